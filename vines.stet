@@ -1,0 +1,1 @@
+// Finds the vines in aerial images of a vineyard, and scores each one for water stress.
