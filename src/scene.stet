@@ -1,0 +1,94 @@
+// Tells leaves from soil. It uses only red and near-infrared light, so no temperature can change
+// which pixels are chosen.
+
+import ./geometry { Meters, Point }
+
+// (near-infrared - red) / (near-infrared + red), which is about 0.85 for leaves and 0.15 for soil.
+pub type Ndvi = F32 where 0.0 < it <= 1.0
+
+// What counts as foliage. The defaults suit calibrated reflectance.
+pub data Thresholds {
+  // A pixel with at least this NDVI has some foliage in it. Such pixels show where the vines are.
+  green_ndvi: Ndvi = 0.4,
+  // A pixel below this NDVI is soil, or is mixed with soil.
+  leaf_ndvi: Ndvi = 0.7,
+  // How many pixels of leaf must lie on every side of a pixel for it to be wholly leaf. Raise it if
+  // the thermal grid is blurred, or was scaled up from a coarser one.
+  leaf_margin: u8 = 1,
+} where green_ndvi <= leaf_ndvi, "green_ndvi can't be above leaf_ndvi"
+
+// The pixels of one block. Those of other blocks are there too, but count as unseen.
+pub data Scene {
+  width: u32,
+  height: u32,
+  pixel_size: Meters,
+  red: [F32],
+  near_infrared: [F32],
+  block_ids: [u16],
+  block: u16,
+  thresholds: Thresholds,
+} where red.size == Int(width) * height, near_infrared.size == red.size, block_ids.size == red.size
+
+pub data Pixel { x: Int, y: Int }
+
+pub type Cover = unseen | bare | green
+
+pub fn Scene.has(self, pixel: Pixel) -> Bool { 0 <= pixel.x < @width and 0 <= pixel.y < @height }
+
+pub fn Scene.index(self, pixel: Pixel) -> Int {
+  require @has(pixel)
+
+  pixel.y * @width + pixel.x
+}
+
+pub fn Scene.center(self, pixel: Pixel) -> Point {
+  Point { x: (F64(pixel.x) + 0.5) * @pixel_size, y: (F64(pixel.y) + 0.5) * @pixel_size }
+}
+
+// The pixel may be outside the image.
+pub fn Scene.pixel_at(self, point: Point) -> Pixel {
+  Pixel {
+    x: (point.x / @pixel_size).floor().to_int_clamped(-1, @width),
+    y: (point.y / @pixel_size).floor().to_int_clamped(-1, @height),
+  }
+}
+
+pub fn Scene.is_in_block(self, pixel: Pixel) -> Bool {
+  @has(pixel) and @block_ids[@index(pixel)] == @block
+}
+
+pub fn Scene.cover(self, pixel: Pixel) -> Cover {
+  if not @is_in_block(pixel) { return :unseen }
+  ndvi = @ndvi(pixel) else return :unseen
+  if ndvi >= @thresholds.green_ndvi { :green } else { :bare }
+}
+
+// A pixel at the canopy's edge can have a leaf's NDVI and still hold some hot soil. So its
+// neighbors have to look like leaves too, whichever block they're in.
+pub fn Scene.is_wholly_leaf(self, pixel: Pixel) -> Bool {
+  if not @looks_like_leaf(pixel) { return false }
+
+  margin = Int(@thresholds.leaf_margin)
+  for y in pixel.y - margin..=pixel.y + margin {
+    for x in pixel.x - margin..=pixel.x + margin {
+      if not @looks_like_leaf(Pixel { x, y }) { return false }
+    }
+  }
+
+  true
+}
+
+fn Scene.looks_like_leaf(self, pixel: Pixel) -> Bool {
+  @ndvi(pixel) is some(ndvi) and ndvi >= @thresholds.leaf_ndvi
+}
+
+// Returns none where there's no data, which mosaics mark with NaN, zeros or a negative number.
+fn Scene.ndvi(self, pixel: Pixel) -> F32? {
+  if not @has(pixel) { return none }
+
+  red = @red[@index(pixel)]
+  near_infrared = @near_infrared[@index(pixel)]
+  total = near_infrared + red
+  if not (red >= 0.0 and near_infrared >= 0.0 and total > 0.0 and total.is_finite()) { return none }
+  (near_infrared - red) / total
+}

@@ -1,0 +1,49 @@
+// Small images for tests, drawn with a character for each pixel. A pixel is a meter wide.
+
+import ./scene { Scene, Thresholds }
+
+pub data Sketch {
+  width: u32,
+  height: u32,
+  red: List<F32>,
+  near_infrared: List<F32>,
+  thermal: List<F32>,
+  block_ids: List<u16>,
+}
+
+// `#` is a leaf at 30 degrees, and a digit is a leaf that's warmer by that much. `+` is half soil,
+// `.` is soil and `?` has no data. `X` is a leaf and `_` is soil, both outside block 1.
+pub fn Sketch.new(lines: [Str]) -> Sketch {
+  marks = lines.flat_map(line => copy line.bytes)
+  Sketch {
+    width: u32(lines[0].size),
+    height: u32(lines.size),
+    red: marks.map(mark => bands(mark).0),
+    near_infrared: marks.map(mark => bands(mark).1),
+    thermal: marks.map(mark => bands(mark).2),
+    block_ids: marks.map(mark => if mark is 'X' | '_' { u16(2) } else { u16(1) }),
+  }
+}
+
+fn bands(mark: u8) -> (F32, F32, F32) {
+  match mark {
+    '#' | 'X' => (0.04, 0.5, 30.0)
+    '0'..='9' => (0.04, 0.5, 30.0 + F32(mark - '0'))
+    '+' => (0.12, 0.38, 40.0)
+    '.' | '_' => (0.2, 0.26, 50.0)
+    else => (F32.nan(), F32.nan(), F32.nan())
+  }
+}
+
+pub fn Sketch.scene(self, thresholds: Thresholds = Thresholds {}) -> Scene {
+  Scene {
+    width: @width,
+    height: @height,
+    pixel_size: 1.0,
+    red: @red,
+    near_infrared: @near_infrared,
+    block_ids: @block_ids,
+    block: 1,
+    thresholds,
+  }
+}
