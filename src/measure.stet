@@ -1,0 +1,128 @@
+// Looks at one place: whether a vine is there, and how warm its leaves are.
+
+import ./geometry { Point }
+import ./layout { Place, Plan }
+import ./scene { Pixel, Scene }
+
+// A temperature in hundredths of a degree, which is finer than a thermal camera can tell.
+pub type Hundredths = Int where -27_315 <= it <= 100_000
+
+pub type MinPixels = u32 where it >= 1
+
+pub type Finding = measured(Hundredths) | too_few_pixels | missing | unseen
+
+pub data Measurement { place: Place, clean_pixels: Size, finding: Finding }
+
+// A place is empty if less than this much of its middle is green.
+const min_green_percent = 5
+
+// It can't be called empty unless this much of its middle was seen.
+const min_seen_percent = 75
+
+pub fn measure(
+  scene: Scene,
+  thermal: [F32],
+  plan: Plan,
+  place: Place,
+  min_pixels: MinPixels,
+) -> Measurement {
+  require thermal.size == scene.red.size
+
+  // This comes first, since neighbors that lean into a gap would otherwise be scored as its vine.
+  middle = survey_middle(scene, plan, place)
+  if not middle.has_vine() {
+    finding: Finding = if middle.was_seen() { :missing } else { :unseen }
+    return Measurement { place, clean_pixels: 0, finding }
+  }
+
+  readings = readings_at(scene, thermal, leaf_pixels(scene, plan, place))
+  finding: Finding = if readings.size < min_pixels {
+    :too_few_pixels
+  } else {
+    :measured(median(readings))
+  }
+
+  Measurement { place, clean_pixels: readings.size, finding }
+}
+
+// Lists the place's pixels that are wholly leaf.
+pub fn leaf_pixels(scene: Scene, plan: Plan, place: Place) -> List<Pixel> {
+  (first, last) = corners(scene, plan, place, 1.0)
+  var pixels = List<Pixel>()
+  for y in first.y..last.y + 1 {
+    for x in first.x..last.x + 1 {
+      pixel = Pixel { x, y }
+      if scene.is_in_block(pixel)
+          and scene.is_wholly_leaf(pixel)
+          and plan.place_at(scene.center(pixel)) == place {
+        pixels.push(pixel)
+      }
+    }
+  }
+
+  pixels
+}
+
+fn readings_at(scene: Scene, thermal: [F32], pixels: [Pixel]) -> List<Hundredths> {
+  pixels.filter_map(pixel => reading(thermal[scene.index(pixel)]))
+}
+
+// Returns none for what can't be a temperature, such as the NaN or -9999 that marks no data.
+fn reading(degrees: F32) -> Hundredths? {
+  Hundredths.of(try (F64(degrees) * 100.0).round().to_int())
+}
+
+// Unlike a mean, this isn't moved by a few pixels where the thermal grid is out of line.
+fn median(readings: [Hundredths]) -> Hundredths {
+  require not readings.is_empty()
+
+  readings.sorted()[(readings.size - 1) / 2]
+}
+
+// Counts of the pixels around a trunk, in the middle half of a place's length and width.
+data Middle { pixels: Size = 0, seen: Size = 0, green: Size = 0, is_center_seen: Bool }
+
+fn Middle.has_vine(self) -> Bool { @green > 0 and 100 * @green >= min_green_percent * @pixels }
+
+fn Middle.was_seen(self) -> Bool {
+  @is_center_seen and @seen > 0 and 100 * @seen >= min_seen_percent * @pixels
+}
+
+fn survey_middle(scene: Scene, plan: Plan, place: Place) -> Middle {
+  center = plan.center(place)
+  (first, last) = corners(scene, plan, place, 0.5)
+  var middle = Middle { is_center_seen: scene.cover(scene.pixel_at(center)) != :unseen }
+  for y in first.y..last.y + 1 {
+    for x in first.x..last.x + 1 {
+      pixel = Pixel { x, y }
+      point = scene.center(pixel)
+      if not is_in_middle(plan, center, point) or plan.place_at(point) != place { continue }
+
+      cover = scene.cover(pixel)
+      middle.pixels += 1
+      middle.seen += Int(cover != :unseen)
+      middle.green += Int(cover == :green)
+    }
+  }
+
+  middle
+}
+
+fn is_in_middle(plan: Plan, center: Point, point: Point) -> Bool {
+  step = Point { x: point.x - center.x, y: point.y - center.y }
+  plan.axes.along(step).abs() <= plan.layout.plant_spacing / 4.0
+    and plan.axes.across(step).abs() <= plan.layout.reach / 2.0
+}
+
+// Returns the first and last pixels of an upright box around the place, shrunk by `scale`.
+fn corners(scene: Scene, plan: Plan, place: Place, scale: F64) -> (Pixel, Pixel) {
+  center = plan.center(place)
+  along = scale * plan.layout.plant_spacing / 2.0
+  across = scale * plan.layout.reach
+  half_width = along * plan.axes.cos.abs() + across * plan.axes.sin.abs()
+  half_height = along * plan.axes.sin.abs() + across * plan.axes.cos.abs()
+  (
+    scene.pixel_at(Point { x: center.x - half_width, y: center.y - half_height }),
+    scene.pixel_at(Point { x: center.x + half_width, y: center.y + half_height }),
+  )
+}
