@@ -1,0 +1,29 @@
+// Turns leaf temperatures into scores. A thirsty vine closes its pores, and so its leaves warm up.
+
+import ./measure { Hundredths }
+
+// 0 is as cool as the block's coolest vines, and 100 is the most stressed.
+pub type Stress = Int where 0 <= it <= 100
+
+// A difference between two temperatures, in hundredths of a degree.
+pub type Spread = Int where 1 <= it <= 10_000
+
+// The temperatures that score 0 and 100.
+pub data Scale { cool: Int, hot: Int } where -27_315 <= cool < hot <= 110_000
+
+// The scale leaves out the coolest and hottest twentieth, so that a few odd vines can't stretch it.
+// It spans at least `min_spread`, or the camera's noise would make an even block look stressed.
+pub fn scale_of(temperatures: [Hundredths], min_spread: Spread) -> Scale? {
+  if temperatures.is_empty() { return none }
+
+  in_order = temperatures.sorted()
+  outliers = in_order.size / 20
+  cool = in_order[outliers]
+  Scale { cool, hot: max(Int(in_order[in_order.size - 1 - outliers]), cool + min_spread) }
+}
+
+pub fn Scale.stress(self, temperature: Hundredths) -> Stress {
+  if temperature <= @cool { return 0 }
+  if temperature >= @hot { return 100 }
+  100 * (temperature - @cool) / (@hot - @cool)
+}

@@ -1,0 +1,85 @@
+// Fills the table of vines for a block whose layout is known.
+
+import parallel
+import ./geometry { Point }
+import ./layout { Plan }
+import ./measure { Hundredths, Measurement, MinPixels, measure }
+import ./scene { Scene }
+import ./stress { Scale, Spread, Stress, scale_of }
+
+// What it takes to get a score.
+pub data Scoring {
+  // A vine with fewer clean pixels than this gets no score.
+  min_pixels: MinPixels = 10,
+  // The least difference between the temperatures that score 0 and 100, in hundredths of a degree.
+  min_spread: Spread = 200,
+}
+
+// What was found at a place.
+pub type Condition =
+  // The temperature is the median of the vine's clean pixels, in degrees.
+  | scored(stress: Stress, leaf_temperature: F64)
+  // A vine is there, but it has too few clean pixels to be scored.
+  | too_few_pixels
+  // The ground where the vine should be is bare.
+  | missing
+  // No vine was seen, but too much of the place is outside the mask or has no data to be sure.
+  | unseen
+
+// One line of the table.
+pub data Vine {
+  // The row's number in its block, from 1.
+  row: Int,
+  // The plant's number in its row, from 1.
+  plant: Int,
+  // Where the plant is or should be, in meters from the image's top left corner.
+  center: Point,
+  // How many of its pixels are wholly leaf and have a temperature. It's 0 where there's no vine.
+  clean_pixels: Size,
+  condition: Condition,
+}
+
+// The leaf temperatures that score 0 and 100 in a block, in degrees.
+pub data Reference { cool: F64, hot: F64 }
+
+pub data Table { vines: List<Vine>, reference: Reference? }
+
+pub fn fill_table(scene: Scene, thermal: [F32], plan: Plan, scoring: Scoring) -> Table {
+  require thermal.size == scene.red.size
+
+  measurements = parallel.map(plan.places(scene), place => {
+    measure(scene, thermal, plan, place, scoring.min_pixels)
+  })
+
+  scale = scale_of(measurements.filter_map(temperature_of), scoring.min_spread)
+  Table {
+    vines: measurements.map(measurement => line_for(measurement, plan, scale)),
+    reference: scale.map(ends => Reference { cool: degrees(ends.cool), hot: degrees(ends.hot) }),
+  }
+}
+
+fn temperature_of(measurement: Measurement) -> Hundredths? {
+  if measurement.finding is :measured(temperature) { temperature } else { none }
+}
+
+fn line_for(measurement: Measurement, plan: Plan, scale: Scale?) -> Vine {
+  condition: Condition = match measurement.finding {
+    :measured(temperature) => {
+      ends = scale else panic("a block with a measured vine has a scale")
+      :scored(stress: ends.stress(temperature), leaf_temperature: degrees(temperature))
+    }
+    :too_few_pixels => :too_few_pixels
+    :missing => :missing
+    :unseen => :unseen
+  }
+
+  Vine {
+    row: measurement.place.row,
+    plant: measurement.place.plant,
+    center: plan.center(measurement.place),
+    clean_pixels: measurement.clean_pixels,
+    condition,
+  }
+}
+
+fn degrees(hundredths: Int) -> F64 { F64(hundredths) / 100.0 }
