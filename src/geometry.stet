@@ -22,6 +22,13 @@ pub fn Axes.point(self, along: F64, across: F64) -> Point {
   Point { x: along * @cos - across * @sin, y: along * @sin + across * @cos }
 }
 
+// These three are for counts of steps across an image, which are far too small to overflow.
+pub fn round_down(steps: F64) -> Int { steps.floor().to_int() else panic("an image is finite") }
+
+pub fn round_up(steps: F64) -> Int { round_down(steps.ceil()) }
+
+pub fn round_nearest(steps: F64) -> Int { round_down(steps + 0.5) }
+
 test "a point is found again from its distances along and across" (degrees: u8, x: u16, y: u16) {
   axes = Axes(F64(degrees))
   point = Point { x: F64(x), y: F64(y) }

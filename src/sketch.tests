@@ -5,6 +5,7 @@ import ./scene { Scene, Thresholds }
 pub data Sketch {
   width: u32,
   height: u32,
+  pixel_size: F64 = 1.0,
   red: List<F32>,
   near_infrared: List<F32>,
   thermal: List<F32>,
@@ -39,7 +40,7 @@ pub fn Sketch.scene(self, thresholds: Thresholds = Thresholds {}) -> Scene {
   Scene {
     width: @width,
     height: @height,
-    pixel_size: 1.0,
+    pixel_size: @pixel_size,
     red: @red,
     near_infrared: @near_infrared,
     block_ids: @block_ids,

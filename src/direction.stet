@@ -1,0 +1,149 @@
+// Finds which way a block's rows run. When the ground is cut into thin strips in that direction,
+// some strips are all canopy and the others all soil, and in any other direction they look alike.
+
+import parallel
+import random
+import ./geometry { Axes, Point, round_down, round_up }
+import ./outline { Extent, Outline }
+import ./scene { Scene }
+
+// Directions are given from here to 180 degrees more. Numbering is reversed at the ends of that
+// range, so they're kept away from the round angles that vineyards are planted at.
+const least_direction = -52.5
+
+// A patch's side, in plant spacings. It holds several rows, but is short enough for them to stand
+// out from half a degree away.
+const patch_side = 16.0
+
+// More patches or samples than these would take longer and change nothing.
+const max_patches = 48
+const samples_per_patch = 2500.0
+const samples_per_block = 400_000.0
+
+// Rows must stand out this many times more than the typical direction does,
+const min_prominence = 2.0
+
+// and explain this much of where the foliage is.
+const min_contrast = 0.04
+
+data Sample { point: Point, is_green: Bool }
+
+// Returns the direction in degrees, or none if the block shows no rows.
+pub fn find_direction(scene: Scene, outline: Outline, plant_spacing: F64) -> F64? {
+  extent = outline.extent(scene, Axes(0.0))
+  patches = sample_patches(scene, extent, patch_side * plant_spacing)
+  if patches.is_empty() { return none }
+
+  strip = max(plant_spacing / 4.0, scene.pixel_size)
+  contrasts = parallel.filled_by(180, degrees => {
+    patches.sum(patch => contrast(patch, F64(degrees), strip)) / F64(patches.size)
+  })
+
+  best = contrasts.find_max_by(it => it) else panic("there are 180 directions")
+  typical = contrasts.sorted_by(it => it)[90]
+  if contrasts[best] < max(min_prominence * typical, min_contrast) { return none }
+
+  degrees = refine(scene, extent, F64(best), max(plant_spacing / 8.0, scene.pixel_size))
+  (degrees - least_direction).floor_mod(180.0) + least_direction
+}
+
+// Narrows a rough direction down over the whole block, until a row's far end is within a fraction
+// of a strip. It leaves the soil out, so that a dead part of the block can't pull it aside.
+fn refine(scene: Scene, extent: Extent, rough: F64, strip: F64) -> F64 {
+  foliage = sample(scene, extent, samples_per_block).filter(it => it.is_green)
+  if foliage.is_empty() { return rough }
+
+  step = (strip / extent.along.length().hypot(extent.across.length())).to_degrees()
+  near = sharpest_around(foliage, rough, step, round_up(3.0 / step), strip)
+  sharpest_around(foliage, near, step / 4.0, 4, strip)
+}
+
+// Returns the direction near `middle` that crowds the foliage into the fewest strips.
+fn sharpest_around(foliage: [Sample], middle: F64, step: F64, steps: Int, strip: F64) -> F64 {
+  directions = List.filled_by(2 * steps + 1, index => middle + F64(index - steps) * step)
+  crowding = parallel.map(directions, degrees => {
+    strips_of(foliage, degrees, strip).sum(it => it.green * it.green)
+  })
+
+  directions[crowding.find_max_by(it => it) else panic("the middle is always tried")]
+}
+
+// Returns the share of the variance in greenness that's between strips, less what chance would
+// give. The samples must be mixed.
+fn contrast(samples: [Sample], degrees: F64, strip: F64) -> F64 {
+  strips = strips_of(samples, degrees, strip).filter(it => it.all > 0.0)
+  green = strips.sum(it => it.green)
+  mean = green / F64(samples.size)
+  between = strips.sum(it => (it.green - mean * it.all).powi(2) / it.all)
+  between / (green * (1.0 - mean)) - F64(strips.size) / F64(samples.size)
+}
+
+data Strip { all: F64 = 0.0, green: F64 = 0.0 }
+
+fn Strip.add(edit self, sample: Sample, weight: F64) {
+  @all += weight
+  @green += weight * F64(Int(sample.is_green))
+}
+
+// Each sample is shared by the two nearest strips, so the counts change smoothly with the
+// direction.
+fn strips_of(samples: [Sample], degrees: F64, strip: F64) -> List<Strip> {
+  require not samples.is_empty()
+
+  axes = Axes(degrees)
+  var low = F64.infinity(), high = -F64.infinity()
+  for it in samples {
+    low = min(low, axes.across(it.point))
+    high = max(high, axes.across(it.point))
+  }
+
+  var strips = List.filled(round_down((high - low) / strip) + 2, Strip {})
+  for it in samples {
+    position = (axes.across(it.point) - low) / strip
+    index = round_down(position)
+    strips[index].add(it, F64(index + 1) - position)
+    strips[index + 1].add(it, position - F64(index))
+  }
+
+  strips
+}
+
+fn is_mixed(samples: [Sample]) -> Bool {
+  samples.any(it => it.is_green) and samples.any(it => not it.is_green)
+}
+
+// Samples some squares that have both foliage and soil. Judging each on its own keeps a dead or
+// unplanted part of the block from looking like one huge row.
+fn sample_patches(scene: Scene, extent: Extent, side: F64) -> List<List<Sample>> {
+  var squares = List<Extent>()
+  for across in extent.across.split(side) {
+    for along in extent.along.split(side) { squares.push(Extent { along, across }) }
+  }
+
+  var rng = random.new(1), patches = List<List<Sample>>()
+  rng.shuffle(edit squares)
+  for square in squares {
+    samples = sample(scene, square, samples_per_patch)
+    if is_mixed(samples) { patches.push(samples) }
+    if patches.size == max_patches { break }
+  }
+
+  patches
+}
+
+// Looks at about `count` points of an upright rectangle. They're scattered, since a regular grid
+// could fall in step with the rows, or with the strips.
+fn sample(scene: Scene, area: Extent, count: F64) -> List<Sample> {
+  step = max((area.along.length() * area.across.length() / count).sqrt(), scene.pixel_size)
+  columns = area.along.split(step)
+  var rng = random.new(1), samples = List<Sample>()
+  for ys in area.across.split(step) {
+    for xs in columns {
+      point = Point { x: xs.at(rng.float()), y: ys.at(rng.float()) }
+      cover = scene.cover(scene.pixel_at(point))
+      if cover != :unseen { samples.push(Sample { point, is_green: cover == :green }) }
+    }
+  }
+
+  samples
+}
