@@ -1,0 +1,78 @@
+// How green a block is at each step across its rows, or along one of them.
+
+import ./geometry { Point }
+import ./outline { Range }
+import ./scene { Scene }
+
+// The share of each step that's green, or none where it wasn't seen. The steps divide the range.
+pub data Profile { range: Range, shares: List<F64?> }
+
+// A stretch of canopy. An edge is seen if it gives way to soil, and not to the mask's end or to a
+// hole in the data.
+pub data Run { range: Range, is_start_seen: Bool, is_end_seen: Bool }
+
+pub fn Run.is_whole(self) -> Bool { @is_start_seen and @is_end_seen }
+
+// A run must rise to the first of these fractions of a typical canopy, and lasts until it falls to
+// the second. With one level, noise would split its edges into slivers.
+const run_peak = 0.6
+const run_edge = 0.4
+
+// Looks at the middle of each step of a line, and returns the share of what it saw that's green.
+pub fn green_share(
+  scene: Scene,
+  steps: [Range],
+  min_seen: F64,
+  point_at: fn(F64) -> Point,
+) -> F64? {
+  var seen = 0, green = 0
+  for step in steps {
+    cover = scene.cover(scene.pixel_at(point_at(step.at(0.5))))
+    seen += Int(cover != :unseen)
+    green += Int(cover == :green)
+  }
+
+  if seen == 0 or F64(seen) < min_seen * F64(steps.size) { none } else { F64(green) / F64(seen) }
+}
+
+// Finds the canopy, above a background of weeds that cover this share of the ground.
+pub fn Profile.runs(self, background: F64) -> List<Run> {
+  height = @typical_height(background) else return []
+
+  var runs = List<Run>(), at = 0
+  while at < @shares.size {
+    start = at
+    var peak = 0.0
+    while @shares.get(at) is some(some(share)) and share - background > run_edge * height {
+      peak = max(peak, share - background)
+      at += 1
+    }
+
+    if peak >= run_peak * height { runs.push(@run(start, at)) }
+    at += 1
+  }
+
+  runs
+}
+
+// Returns how far above the background the profile is where the median leaf lies. Unlike the
+// highest share, that isn't set by a few pixels in a corner.
+fn Profile.typical_height(self, background: F64) -> F64? {
+  heights = @shares.filter_map(it => it).map(it => it - background).filter(it => it > 0.0)
+  var left = heights.sum() / 2.0
+  for height in heights.sorted_by(it => it) {
+    left -= height
+    if left <= 0.0 { return height }
+  }
+
+  none
+}
+
+fn Profile.run(self, start: Int, end: Int) -> Run {
+  steps = F64(@shares.size)
+  Run {
+    range: Range { low: @range.at(F64(start) / steps), high: @range.at(F64(end) / steps) },
+    is_start_seen: @shares.get(start - 1) is some(some(_)),
+    is_end_seen: @shares.get(end) is some(some(_)),
+  }
+}
