@@ -1,0 +1,49 @@
+import ./layout { Place, Plan }
+import ./vineyard { Vineyard, outline_of }
+
+// Expects each number to be within a fifth of a spacing of the vine that was planted under it.
+fn expect_true_numbers(vineyard: Vineyard, given_spacing: Meters = 1.2) {
+  sketch = vineyard.paint()
+  layout = find_layout(sketch.scene(), outline_of(sketch.scene()), given_spacing)
+    else panic("the vineyard has rows")
+
+  expect layout.rows.map(row => Int(row.plants)) == List.filled(vineyard.rows, vineyard.plants)
+  for place in Plan(layout).places(sketch.scene()) {
+    found = Plan(layout).center(place)
+    planted = vineyard.center_of(place.row, place.plant)
+    expect (found.x - planted.x).hypot(found.y - planted.y) < vineyard.plant_spacing / 5.0
+  }
+}
+
+test "plants are found wherever the mask ends, from the last trunk to most of a spacing past it" {
+  vineyard = Vineyard { direction: each(0.0, 28.0, 90.0), end_margin: each(0.0, 0.3, 0.6, 0.9) }
+  expect_true_numbers(vineyard)
+}
+
+test "a hedge is divided from its ends, or from the mask's where it hides them" {
+  vineyard = Vineyard { direction: each(0.0, 61.0), end_margin: each(0.6, 0.9) }
+  expect_true_numbers(vineyard.hedge())
+}
+
+test "no one missing vine changes a number" {
+  gone = (each(1, 3), each(1, 2, 6))
+  vineyard = Vineyard { direction: 28.0, rows: 3, plants: 6, missing: [gone] }
+  expect_true_numbers(each(vineyard, vineyard.hedge()))
+}
+
+test "numbers hold when every row has lost its first vines, and the first row has lost all" {
+  gone = List.filled_by(10, index => (index % 5 + 1, index / 5 + 1))
+  vineyard = Vineyard { direction: -15.0, missing: gone }.without_rows([1])
+  expect_true_numbers(each(vineyard, vineyard.hedge()))
+}
+
+test "a spacing that's a little wrong doesn't add up along a row" {
+  vineyard = Vineyard { rows: 2, plants: 40, missing: [(1, 7), (2, 30), (2, 31)] }
+  expect_true_numbers(vineyard, given_spacing: each(1.15, 1.25))
+}
+
+test "any vines may be missing" (direction: u8, is_hedge: Bool, losses: [u8; 8]) {
+  missing = losses.map(loss => (Int(loss) % 4 + 1, Int(loss) / 4 % 8 + 1))
+  vineyard = Vineyard { direction: F64(direction) * 0.69 - 50.0, rows: 4, plants: 8, missing }
+  expect_true_numbers(if is_hedge { vineyard.hedge() } else { vineyard })
+}

@@ -1,0 +1,120 @@
+// Divides rows into plants. The canopy says where the plants' centers fall, but only the mask says
+// which of them is plant 1, since the first vine that's seen may not be the first that was planted.
+
+import math { tau }
+import parallel
+import ./geometry { Axes, round_down, round_up }
+import ./layout { Row, is_planted }
+import ./outline { Extent, Range }
+import ./profile { Profile, Run, green_share }
+import ./rows { Lines }
+import ./scene { Scene }
+
+pub data Division { plant_spacing: F64, rows: List<Row> }
+
+// A step along a row is unseen unless this much of the row's width was seen there.
+const min_seen_share = 0.4
+
+// How far two vines may be from a whole number of the given spacings, and still correct it.
+const spacing_tolerance = 0.2
+
+pub fn divide(
+  scene: Scene,
+  axes: Axes,
+  extent: Extent,
+  lines: Lines,
+  given_spacing: F64,
+) -> Division {
+  canopies = parallel.map(lines.across, across => {
+    band = Range { low: across - lines.reach, high: across + lines.reach }
+    canopy_of(scene, axes, Extent { along: extent.along, across: band })
+  })
+
+  plant_spacing = measured_spacing(canopies, given_spacing) else given_spacing
+  rows = List.filled_by(canopies.size, index => {
+    line = Line { axes, across: lines.across[index], along: extent.along, plant_spacing }
+    line.row(scene, center_from(canopies[index], plant_spacing) else line.center_from_mask(scene))
+  })
+
+  // A line that only passes by the block isn't its first row, or its last.
+  first = rows.find_where(row => row.plants > 0) else return Division { plant_spacing, rows: [] }
+  last = rows.find_last_where(row => row.plants > 0) else panic("one was just found")
+  Division { plant_spacing, rows: rows[first..last + 1] }
+}
+
+fn canopy_of(scene: Scene, axes: Axes, band: Extent) -> List<Run> {
+  steps = band.across.split(scene.pixel_size)
+  shares = band.along.split(scene.pixel_size).map(slice => {
+    green_share(scene, steps, min_seen_share, across => axes.point(slice.at(0.5), across))
+  })
+
+  Profile { range: band.along, shares }.runs(0.0)
+}
+
+fn is_one_vine(run: Run, plant_spacing: F64) -> Bool {
+  run.is_whole() and run.range.length() < 1.25 * plant_spacing
+}
+
+// An error of one percent, as from a slope, would add up to a whole vine in a hundred. So where
+// most of the canopy is separate vines, the distances between them correct the given spacing.
+fn measured_spacing(canopies: [List<Run>], given: F64) -> F64? {
+  var distance = 0.0, spacings = 0.0, canopy = 0.0
+  for runs in canopies {
+    canopy += runs.sum(run => max(run.range.length() / given, 1.0))
+    centers = runs.filter(run => is_one_vine(run, given)).map(run => run.range.at(0.5))
+    for index in 1..centers.size {
+      gap = centers[index] - centers[index - 1]
+      times = (gap / given).round()
+      if 1.0 <= times <= 3.0 and (gap / given - times).abs() <= spacing_tolerance {
+        distance += gap
+        spacings += times
+      }
+    }
+  }
+
+  if spacings > canopy / 2.0 { distance / spacings } else { none }
+}
+
+// Returns where some plant's center is along the row, or none if the canopy doesn't show that. A
+// lone vine shows its own center, and a hedge ends half a spacing past one.
+fn center_from(runs: [Run], plant_spacing: F64) -> F64? {
+  var centers = List<F64>()
+  for run in runs {
+    if is_one_vine(run, plant_spacing) {
+      centers.push(run.range.at(0.5))
+    } else if run.range.length() >= plant_spacing {
+      if run.is_start_seen { centers.push(run.range.low + plant_spacing / 2.0) }
+      if run.is_end_seen { centers.push(run.range.high - plant_spacing / 2.0) }
+    }
+  }
+
+  if centers.is_empty() { return none }
+
+  // Centers that are whole spacings apart agree, so they're averaged as angles.
+  angles = centers.map(center => tau * center.floor_mod(plant_spacing) / plant_spacing)
+  angles.sum(it => it.sin()).atan2(angles.sum(it => it.cos())) / tau * plant_spacing
+}
+
+data Line { axes: Axes, across: F64, along: Range, plant_spacing: F64 }
+
+// Supposes that the first vine begins where the line enters the mask.
+fn Line.center_from_mask(self, scene: Scene) -> F64 {
+  entry = @along.split(scene.pixel_size)
+    .first_where(step => {
+      scene.is_in_block(scene.pixel_at(@axes.point(step.at(0.5), @across)))
+    })?.low
+
+  (entry else @along.low) + @plant_spacing / 2.0
+}
+
+// Steps both ways from one plant's center, to the first and last places that are in the mask.
+fn Line.row(self, scene: Scene, center: F64) -> Row {
+  from = round_down((@along.low - center) / @plant_spacing)
+  to = round_up((@along.high - center) / @plant_spacing)
+  centers = List.filled_by(to - from + 1, index => center + F64(from + index) * @plant_spacing)
+  planted = centers.map(it => is_planted(scene, @axes, @plant_spacing, @axes.point(it, @across)))
+
+  first = planted.find(true) else return Row { across: @across, first_plant: center, plants: 0 }
+  last = planted.find_last_where(it => it) else panic("one was just found")
+  Row { across: @across, first_plant: centers[first], plants: u32(last - first + 1) }
+}
