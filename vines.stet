@@ -1,1 +1,132 @@
 // Finds the vines in aerial images of a vineyard, and scores each one for water stress.
+
+import ./src/finder { find_layout }
+import ./src/geometry { Meters }
+import ./src/layout { Layout, Plan }
+import ./src/outline { Outline, outlines_of }
+import ./src/scene { Scene, Thresholds }
+import ./src/table { Reference, Scoring, Vine, fill_table }
+
+// Aligned grids of square pixels. Each has `width * height` values, line by line from the top left.
+// Use NaN where there's no data.
+pub data Flight {
+  width: u32,
+  height: u32,
+  // The side of a pixel on the ground, in meters.
+  pixel_size: Meters,
+  // Reflectance, on any scale that the two bands share.
+  red: [F32],
+  near_infrared: [F32],
+  // Degrees Celsius.
+  thermal: [F32],
+  // The block masks, as the id of each pixel's block. Give other ground an id that no block has.
+  block_ids: [u16],
+}
+
+// What's known about how a block was planted.
+pub type Planting =
+  // The distance between the plants of a row, in meters. The rows are found in the images.
+  | spaced(Meters)
+  // The layout from an earlier survey whose grids had the same top left corner.
+  | known(Layout)
+
+// A block to survey.
+pub data Block { id: u16, planting: Planting }
+
+// The defaults suit most flights.
+pub data Settings { thresholds: Thresholds = Thresholds {}, scoring: Scoring = Scoring {} }
+
+// A block's table of vines, and what it was worked out from.
+pub data Survey {
+  layout: Layout,
+  // None if no vine could be scored.
+  reference: Reference?,
+  // Every place where a vine is or should be, by row and then by plant.
+  vines: List<Vine>,
+}
+
+// How the survey of one block ended.
+pub type Outcome =
+  | surveyed(Survey)
+  // No pixel has the block's id.
+  | not_in_flight
+  // The block shows no rows, as when it's bare or its canopy is closed.
+  | no_rows
+
+// Why nothing was surveyed.
+pub type Problem =
+  // The named grid doesn't have `width * height` values.
+  | wrong_size(grid: Text, size: Size)
+  // Two blocks have this id, and would share their pixels.
+  | repeated_block(u16)
+  // This block's plants are less than two pixels apart, so they can't be told from each other.
+  | too_coarse(u16)
+
+pub Problem is Shown {
+  fn text(self) -> Text {
+    match self {
+      :wrong_size(grid, size) => "the {grid} grid has {size} values, and not width times height"
+      :repeated_block(id) => "block {id} is listed twice"
+      :too_coarse(id) => "the plants of block {id} are less than two pixels apart"
+    }
+  }
+}
+
+// Surveys each block on its own, and returns their outcomes in the same order.
+export fn survey(flight: Flight, blocks: [Block], settings: Settings) -> List<Outcome>
+    fails Problem {
+  check_grids(flight)
+  check_blocks(blocks, flight.pixel_size)
+
+  outlines = outlines_of(flight.block_ids, flight.width, flight.height)
+  blocks.map(block => {
+    outline = outlines.get(block.id) else return :not_in_flight
+    survey_block(flight, block, outline, settings)
+  })
+}
+
+fn check_grids(flight: Flight) fails Problem {
+  for (grid, size) in [
+    ("red", flight.red.size),
+    ("near_infrared", flight.near_infrared.size),
+    ("thermal", flight.thermal.size),
+    ("block_ids", flight.block_ids.size),
+  ] {
+    if size != u64(flight.width) * u64(flight.height) { fail :wrong_size(grid: grid, size: size) }
+  }
+}
+
+fn check_blocks(blocks: [Block], pixel_size: Meters) fails Problem {
+  var ids = Set<u16>()
+  for block in blocks {
+    if ids.has(block.id) { fail :repeated_block(block.id) }
+    ids.add(block.id)
+    if block.planting is :spaced(spacing) and spacing < 2.0 * pixel_size {
+      fail :too_coarse(block.id)
+    }
+  }
+}
+
+fn survey_block(flight: Flight, block: Block, outline: Outline, settings: Settings) -> Outcome {
+  scene = scene_of(flight, block.id, settings.thresholds)
+  layout = match block.planting {
+    :spaced(spacing) => find_layout(scene, outline, spacing) else return :no_rows
+    :known(saved) => saved
+  }
+
+  table = fill_table(scene, flight.thermal, Plan(layout), settings.scoring)
+  :surveyed(Survey { layout, reference: table.reference, vines: table.vines })
+}
+
+fn scene_of(flight: Flight, block: u16, thresholds: Thresholds) -> Scene {
+  Scene {
+    width: flight.width,
+    height: flight.height,
+    pixel_size: flight.pixel_size,
+    red: flight.red,
+    near_infrared: flight.near_infrared,
+    block_ids: flight.block_ids,
+    block,
+    thresholds,
+  }
+}

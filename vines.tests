@@ -1,0 +1,140 @@
+import random
+import ./src/scene { Pixel }
+import ./src/sketch { Sketch }
+import ./src/vineyard { Vineyard, leaf_temperature }
+
+fn flight_of(sketch: Sketch) -> Flight {
+  Flight {
+    width: sketch.width,
+    height: sketch.height,
+    pixel_size: sketch.pixel_size,
+    red: sketch.red,
+    near_infrared: sketch.near_infrared,
+    thermal: sketch.thermal,
+    block_ids: sketch.block_ids,
+  }
+}
+
+fn block(id: u16) -> Block { Block { id, planting: :spaced(1.2) } }
+
+fn survey_of(sketch: Sketch, planting: Planting = :spaced(1.2)) -> Survey {
+  outcomes = survey(flight_of(sketch), [Block { id: 1, planting }], Settings {})
+  :surveyed(found) = outcomes[0] else panic("the vineyard has rows")
+  found
+}
+
+test "each vine gets its own leaf temperature, and each gap is listed" {
+  missing: List<(Int, Int)> = [(1, 1), (2, 4), (2, 5), (5, 10)]
+  vineyard = Vineyard { direction: each(0.0, 37.0, 90.0), missing }
+  found = survey_of(each(vineyard, vineyard.hedge()).paint())
+  expect found.vines.size == 50
+  expect found.reference == Reference { cool: 28.0, hot: 33.0 }
+  for vine in found.vines {
+    degrees = leaf_temperature(vine.row, vine.plant)
+    if missing.has((vine.row, vine.plant)) {
+      expect vine.condition == :missing
+    } else {
+      expect vine.condition is :scored(stress, temperature)
+        and temperature == degrees
+        and F64(stress) == 20.0 * (degrees - 28.0)
+    }
+  }
+}
+
+test "heating every pixel that isn't wholly leaf changes nothing" {
+  sketch = Vineyard { direction: 37.0 }.paint()
+  var heated = copy sketch
+  for index, red in sketch.red {
+    // The painter gives a leaf a red of 0.04, give or take 0.005.
+    if red > 0.045 { heated.thermal[index] = 99.0 }
+  }
+
+  expect survey_of(heated) == survey_of(sketch)
+}
+
+test "young vines are present, but too small to score" {
+  found = survey_of(Vineyard { canopy_length: 0.35, canopy_width: 0.35 }.paint())
+  expect found.vines.map(vine => vine.condition) == List.filled(50, table.Condition.too_few_pixels)
+}
+
+test "a saved layout keeps every number, even when the block is bare or the pixels are finer" {
+  vineyard = Vineyard { direction: 37.0 }
+  before = survey_of(vineyard.paint())
+  later = each(vineyard.without_rows([1, 2, 3, 4, 5]), Vineyard { ..vineyard, pixel_size: 0.098 })
+  after = survey_of(later.paint(), :known(before.layout))
+  expect after.vines.map(vine => (vine.row, vine.plant, vine.center))
+    == before.vines.map(vine => (vine.row, vine.plant, vine.center))
+  expect after.vines.count(vine => vine.condition == :missing) == later.missing.size
+}
+
+test "a hotter block beside it doesn't change a block's scores" {
+  var sketch = Vineyard { rows: 6 }.paint()
+  lower_half = sketch.red.size / 2
+  for edit id in sketch.block_ids[lower_half..] { id *= 2 }
+  before = survey(flight_of(sketch), [block(1), block(2)], Settings {})
+  for edit degrees in sketch.thermal[lower_half..] { degrees += 8.0 }
+  after = survey(flight_of(sketch), [block(1), block(2)], Settings {})
+
+  expect after[0] == before[0]
+  (:surveyed(mild), :surveyed(hot)) = (before[1], after[1]) else panic("block 2 has rows")
+  expect mild.vines.size == 30
+  expect mild.reference == Reference { cool: 28.0, hot: 33.0 }
+  expect hot.reference == Reference { cool: 36.0, hot: 41.0 }
+}
+
+test "a block that's absent or bare doesn't stop the others" {
+  sketch = Vineyard {}.paint()
+  outcomes = survey(flight_of(sketch), [block(9), block(0), block(1)], Settings {})
+  expect outcomes is [:not_in_flight, :no_rows, :surveyed(_)]
+}
+
+test "bad input is refused" {
+  sketch = Sketch(["##", ".."])
+  flight = Flight { ..flight_of(sketch), pixel_size: 0.1 }
+  expect survey(Flight { ..flight, thermal: [] }, [], Settings {}) fails :wrong_size("thermal", 0)
+  expect survey(
+    Flight { ..flight, width: u32.max_value(), height: u32.max_value() },
+    [],
+    Settings {},
+  ) fails :wrong_size("red", 4)
+  expect survey(flight, [block(1), block(2), block(1)], Settings {}) fails :repeated_block(1)
+  expect survey(flight_of(sketch), [block(1)], Settings {}) fails :too_coarse(1)
+}
+
+test "any image gives an outcome, and no pixel is counted twice" (
+  width: u8,
+  height: u8,
+  seed: u16,
+  spacing: u8,
+  scale: u8,
+) {
+  var rng = random.new(seed)
+  (period, lean, noise) = (rng.between(2, 12), rng.float(), rng.float() * rng.float())
+  lines = List.filled_by(height % 48 + 1, y => {
+    List
+      .filled_by(width % 48 + 1, x => {
+        stripe = ((F64(y) + lean * F64(x)) / F64(period)).floor_mod(1.0) < 0.5
+        if rng.chance(noise) {
+          ["#", ".", "+", "?", "X", "_"][rng.below(6)]
+        } else if stripe {
+          "#"
+        } else {
+          "."
+        }
+      })
+      .join("")
+  })
+
+  pixel_size = [0.000001, 0.1, 1.0, 3000.0][scale % 4]
+  sketch = Sketch { ..Sketch(lines.map(line => line[..])), pixel_size }
+  planting = Planting.spaced(pixel_size * (2.0 + F64(spacing) / 8.0))
+  settings = Settings { thresholds: Thresholds { leaf_margin: 0 } }
+  outcomes = survey(flight_of(sketch), [Block { id: 1, planting }], settings)
+  counted = if outcomes[0] is :surveyed(found) {
+    found.vines.sum(vine => vine.clean_pixels)
+  } else {
+    0
+  }
+
+  expect counted <= lines.sum(line => line.count("#"))
+}
