@@ -1,0 +1,134 @@
+use std::{path::Path, process::Command, time::Instant};
+use stet_vines::{stet, survey, Block, Condition, Flight, Outcome, Planting, Problem};
+use stet_vines::{Settings, Survey};
+use vine_map::sample::{write_flight, Vineyard, PLANT_SPACING};
+
+const SMALL: Vineyard = Vineyard {
+    rows: 8,
+    plants: 25,
+    direction: 20.0,
+    half_length: 0.5,
+};
+
+fn try_survey(flight: &Flight, planting: Planting) -> Result<Survey, stet::Error<Problem>> {
+    match survey(flight, &[Block { id: 1, planting }], &Settings::default())?.pop() {
+        Some(Outcome::Surveyed(found)) => Ok(found),
+        other => panic!("block 1 wasn't surveyed: {other:?}"),
+    }
+}
+
+fn assert_surveyed_truly(vineyard: &Vineyard) {
+    let flight = vineyard.fly();
+    let start = Instant::now();
+    let found = try_survey(&flight, Planting::Spaced(PLANT_SPACING)).unwrap();
+    println!("{} pixels in {:?}", flight.red.len(), start.elapsed());
+
+    assert_eq!(found.vines.len() as i64, vineyard.rows * vineyard.plants);
+    for vine in &found.vines {
+        let degrees = vineyard.leaf_temperature(vine.row, vine.plant);
+        let is_missing = vineyard.is_missing(vine.row, vine.plant);
+        match vine.condition {
+            Condition::Missing => assert!(is_missing, "{vine:?}"),
+            Condition::Scored {
+                leaf_temperature, ..
+            } => assert!(
+                !is_missing && (leaf_temperature - degrees).abs() < 0.2,
+                "{vine:?}"
+            ),
+            _ => panic!("every place is in plain view: {vine:?}"),
+        }
+    }
+}
+
+#[test]
+fn every_vine_is_found_and_measured() {
+    for direction in [-40.0, 0.0, 20.0, 90.0, 111.0] {
+        for half_length in [0.3, 0.5, 0.7] {
+            assert_surveyed_truly(&Vineyard {
+                direction,
+                half_length,
+                ..SMALL
+            });
+        }
+    }
+}
+
+#[test]
+fn a_ten_hectare_block_is_numbered_to_its_far_corner() {
+    for half_length in [0.5, 0.7] {
+        assert_surveyed_truly(&Vineyard {
+            rows: 125,
+            plants: 270,
+            direction: 7.3,
+            half_length,
+        });
+    }
+}
+
+#[test]
+fn a_saved_layout_gives_the_same_table() {
+    let flight = SMALL.fly();
+    let first = try_survey(&flight, Planting::Spaced(PLANT_SPACING)).unwrap();
+    let again = try_survey(&flight, Planting::Known(first.layout.clone())).unwrap();
+    assert_eq!(again, first);
+}
+
+#[test]
+fn a_bad_spacing_or_layout_is_rejected() {
+    let flight = SMALL.fly();
+    let found = try_survey(&flight, Planting::Spaced(PLANT_SPACING));
+    let mut layout = found.unwrap().layout;
+    layout.rows.swap(0, 1);
+    for planting in [
+        Planting::Spaced(0.0),
+        Planting::Spaced(f64::NAN),
+        Planting::Known(layout),
+    ] {
+        let result = try_survey(&flight, planting);
+        assert!(matches!(result, Err(stet::Error::Call(_))), "{result:?}");
+    }
+}
+
+#[test]
+fn the_job_prints_a_table_and_reports_what_went_wrong() {
+    let folder = Path::new(env!("CARGO_TARGET_TMPDIR")).join("flight");
+    let flight = SMALL.fly();
+    write_flight(&folder, &flight).unwrap();
+    let run = |width: u32, blocks: &[&str]| {
+        let output = Command::new(env!("CARGO_BIN_EXE_vine-map"))
+            .arg(&folder)
+            .args([width.to_string(), flight.height.to_string(), "0.05".into()])
+            .args(blocks)
+            .output()
+            .unwrap();
+        let text = |bytes| String::from_utf8(bytes).unwrap();
+        (
+            output.status.code(),
+            text(output.stdout),
+            text(output.stderr),
+        )
+    };
+
+    let (code, table, errors) = run(flight.width, &["1=1.2"]);
+    assert_eq!((code, &errors[..]), (Some(0), ""));
+    assert_eq!(table.lines().count(), 1 + 8 * 25);
+    for line in table.lines().skip(1) {
+        let cells: Vec<&str> = line.split(',').collect();
+        let (row, plant) = (cells[1].parse().unwrap(), cells[2].parse().unwrap());
+        if SMALL.is_missing(row, plant) {
+            assert_eq!(cells[5..], ["0", "missing", "", ""]);
+        } else {
+            assert_eq!(cells[8].parse::<u8>().unwrap() > 50, row == 3, "{line}");
+        }
+    }
+
+    let absent = "block 2 isn't in this flight\n".into();
+    assert_eq!(
+        run(flight.width, &["1=1.2", "2=1.2"]),
+        (Some(1), table, absent)
+    );
+
+    let size = flight.red.len();
+    let wrong = format!("the red grid has {size} values, and not width times height\n");
+    assert_eq!(run(7, &["1=1.2"]), (Some(1), String::new(), wrong));
+}
