@@ -28,8 +28,14 @@ const min_contrast = 0.04
 
 data Sample { point: Point, is_green: Bool }
 
-// Returns the direction in degrees, or none if the block shows no rows.
-pub fn find_direction(scene: Scene, outline: Outline, plant_spacing: F64) -> F64? {
+// Rows this faint, as a fraction of the clearest ones, may still be the real ones.
+const min_crosswise = 0.25
+
+// Both are in degrees. Separate vines on a grid also line up at right angles to their rows.
+pub data Directions { clearest: F64, crosswise: F64? }
+
+// Returns none if the block shows no rows.
+pub fn find_directions(scene: Scene, outline: Outline, plant_spacing: F64) -> Directions? {
   extent = outline.extent(scene, Axes(0.0))
   patches = sample_patches(scene, extent, patch_side * plant_spacing)
   if patches.is_empty() { return none }
@@ -40,17 +46,26 @@ pub fn find_direction(scene: Scene, outline: Outline, plant_spacing: F64) -> F64
   })
 
   best = contrasts.find_max_by(it => it) else panic("there are 180 directions")
-  typical = contrasts.sorted_by(it => it)[90]
-  if contrasts[best] < max(min_prominence * typical, min_contrast) { return none }
+  least = max(min_prominence * contrasts.sorted_by(it => it)[90], min_contrast)
+  if contrasts[best] < least { return none }
 
-  degrees = refine(scene, extent, F64(best), max(plant_spacing / 8.0, scene.pixel_size))
+  square = (best + 90) % 180
+  is_grid = contrasts[square] >= max(least, min_crosswise * contrasts[best])
+  foliage = sample(scene, extent, samples_per_block).filter(it => it.is_green)
+  fine = max(plant_spacing / 8.0, scene.pixel_size)
+  Directions {
+    clearest: in_range(refine(foliage, extent, F64(best), fine)),
+    crosswise: if is_grid { in_range(refine(foliage, extent, F64(square), fine)) } else { none },
+  }
+}
+
+fn in_range(degrees: F64) -> F64 {
   (degrees - least_direction).floor_mod(180.0) + least_direction
 }
 
 // Narrows a rough direction down over the whole block, until a row's far end is within a fraction
 // of a strip. It leaves the soil out, so that a dead part of the block can't pull it aside.
-fn refine(scene: Scene, extent: Extent, rough: F64, strip: F64) -> F64 {
-  foliage = sample(scene, extent, samples_per_block).filter(it => it.is_green)
+fn refine(foliage: [Sample], extent: Extent, rough: F64, strip: F64) -> F64 {
   if foliage.is_empty() { return rough }
 
   step = (strip / extent.along.length().hypot(extent.across.length())).to_degrees()

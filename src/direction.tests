@@ -3,7 +3,7 @@ import ./sketch { Sketch }
 import ./vineyard { Vineyard, outline_of }
 
 fn direction_in(sketch: Sketch) -> F64? {
-  find_direction(sketch.scene(), outline_of(sketch.scene()), 1.2)
+  find_directions(sketch.scene(), outline_of(sketch.scene()), 1.2)?.clearest
 }
 
 fn is_found(vineyard: Vineyard) -> Bool {

@@ -1,6 +1,6 @@
 // Finds a block's layout: the direction of its rows, then their lines, and then their plants.
 
-import ./direction { find_direction }
+import ./direction { Directions, find_directions }
 import ./geometry { Axes, Meters }
 import ./layout { Layout }
 import ./outline { Outline }
@@ -10,7 +10,8 @@ import ./scene { Scene }
 
 // Returns none if the block shows no rows.
 pub fn find_layout(scene: Scene, outline: Outline, plant_spacing: Meters) -> Layout? {
-  direction = try find_direction(scene, outline, plant_spacing)
+  directions = try find_directions(scene, outline, plant_spacing)
+  direction = choose_direction(scene, outline, directions, plant_spacing)
   axes = Axes(direction)
   extent = outline.extent(scene, axes)
   lines = try find_lines(scene, axes, extent, plant_spacing)
@@ -23,4 +24,33 @@ pub fn find_layout(scene: Scene, outline: Outline, plant_spacing: Meters) -> Lay
     reach: try Meters.of(lines.reach),
     rows: division.rows,
   }
+}
+
+// Lines whose spacing is further than this fraction from the plant spacing don't cross the rows.
+const max_misfit = 0.1
+
+// Spacings that differ by less than this fraction of the plant spacing are taken to be the same.
+const square_tolerance = 0.05
+
+// Vines on a grid form lines both ways, and those that cross the rows are one plant spacing apart.
+fn choose_direction(scene: Scene, outline: Outline, found: Directions, plant_spacing: F64) -> F64 {
+  crosswise = found.crosswise else return found.clearest
+  clearest_misfit = misfit(scene, outline, found.clearest, plant_spacing) else return found.clearest
+  if clearest_misfit > max_misfit { return found.clearest }
+
+  crosswise_misfit = misfit(scene, outline, crosswise, plant_spacing) else return found.clearest
+
+  // On a square grid either would do, but a missing vine mustn't tip the choice.
+  if (clearest_misfit - crosswise_misfit).abs() < square_tolerance {
+    return min(found.clearest, crosswise)
+  }
+
+  if clearest_misfit < crosswise_misfit { crosswise } else { found.clearest }
+}
+
+// Returns how far the lines in a direction are from being one plant spacing apart, as a fraction.
+fn misfit(scene: Scene, outline: Outline, direction: F64, plant_spacing: F64) -> F64? {
+  axes = Axes(direction)
+  spacing = try find_lines(scene, axes, outline.extent(scene, axes), plant_spacing)?.spacing
+  (spacing / plant_spacing - 1.0).abs()
 }

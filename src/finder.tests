@@ -47,3 +47,31 @@ test "any vines may be missing" (direction: u8, is_hedge: Bool, losses: [u8; 8])
   vineyard = Vineyard { direction: F64(direction) * 0.69 - 50.0, rows: 4, plants: 8, missing }
   expect_true_numbers(if is_hedge { vineyard.hedge() } else { vineyard })
 }
+
+test "rows that are closer together than their plants are still the rows" {
+  vineyard = Vineyard {
+    direction: each(10.0, 100.0),
+    rows: 8,
+    plants: 7,
+    row_spacing: each(1.8, 2.2, 2.9),
+    plant_spacing: 2.5,
+    end_margin: 1.2,
+    side_margin: 0.9,
+  }
+
+  expect_true_numbers(vineyard, given_spacing: 2.5)
+}
+
+test "on a square grid, a missing vine doesn't turn the rows" {
+  vineyard = Vineyard {
+    direction: each(-30.0, 0.0, 25.0),
+    rows: 5,
+    plants: 5,
+    plant_spacing: 2.5,
+    end_margin: 1.2,
+    canopy_length: each(0.8, 1.0),
+    missing: [(each(1, 3), each(2, 5))],
+  }
+
+  expect_true_numbers(vineyard, given_spacing: 2.5)
+}
