@@ -75,3 +75,20 @@ test "on a square grid, a missing vine doesn't turn the rows" {
 
   expect_true_numbers(vineyard, given_spacing: 2.5)
 }
+
+test "the first gap in a hedge that runs off the mask renumbers nothing" {
+  end_margin = each(-1.1, -0.95, -0.7, -0.4, -0.2, -0.1, 0.1)
+  whole = Vineyard { rows: 3, end_margin, pixel_size: 0.05 }.hedge()
+  expect numbers_in(Vineyard { ..whole, missing: [(2, 5)] }) == numbers_in(whole)
+}
+
+// Returns the number that each of a row's inner vines is given.
+fn numbers_in(vineyard: Vineyard) -> List<Place> {
+  sketch = vineyard.paint()
+  layout =
+    find_layout(sketch.scene(), outline_of(sketch.scene()), 1.2) else panic("the vineyard has rows")
+
+  [3, 4, 5, 6, 7].map(plant => {
+    Plan(layout).place_at(vineyard.center_of(2, plant)) else panic("the vine is well inside")
+  })
+}

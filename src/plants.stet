@@ -97,14 +97,19 @@ fn center_from(runs: [Run], plant_spacing: F64) -> F64? {
 
 data Line { axes: Axes, across: F64, along: Range, plant_spacing: F64 }
 
-// Supposes that the first vine begins where the line enters the mask.
+// Supposes that the first vine begins at the first point where one could be planted. If a gap later
+// shows where the centers really are, each vine keeps the number of the place that its center is
+// in.
 fn Line.center_from_mask(self, scene: Scene) -> F64 {
-  entry = @along.split(scene.pixel_size)
-    .first_where(step => {
-      scene.is_in_block(scene.pixel_at(@axes.point(step.at(0.5), @across)))
-    })?.low
+  margin = @plant_spacing / 2.0
+  around = Range { low: @along.low - margin, high: @along.high }
+  entry =
+    around.split(scene.pixel_size / 8.0).first_where(step => @is_planted(scene, step.low))?.low
+  (entry else @along.low) + margin
+}
 
-  (entry else @along.low) + @plant_spacing / 2.0
+fn Line.is_planted(self, scene: Scene, along: F64) -> Bool {
+  is_planted(scene, @axes, @plant_spacing, @axes.point(along, @across))
 }
 
 // Steps both ways from one plant's center, to the first and last places that are in the mask.
@@ -112,7 +117,7 @@ fn Line.row(self, scene: Scene, center: F64) -> Row {
   from = round_down((@along.low - center) / @plant_spacing)
   to = round_up((@along.high - center) / @plant_spacing)
   centers = List.filled_by(to - from + 1, index => center + F64(from + index) * @plant_spacing)
-  planted = centers.map(it => is_planted(scene, @axes, @plant_spacing, @axes.point(it, @across)))
+  planted = centers.map(it => @is_planted(scene, it))
 
   first = planted.find(true) else return Row { across: @across, first_plant: center, plants: 0 }
   last = planted.find_last_where(it => it) else panic("one was just found")
