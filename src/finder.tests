@@ -42,6 +42,12 @@ test "a spacing that's a little wrong doesn't add up along a row" {
   expect_true_numbers(vineyard, given_spacing: each(1.15, 1.25))
 }
 
+test "the gaps in a hedge correct its spacing too" {
+  missing: List<(Int, Int)> = [(1, 7), (1, 11), (1, 29), (2, 12), (2, 21), (2, 35)]
+  vineyard = Vineyard { rows: 2, plants: 40, end_margin: 0.9, missing }
+  expect_true_numbers(vineyard.hedge(), given_spacing: each(1.18, 1.2, 1.23))
+}
+
 test "any vines may be missing" (direction: u8, is_hedge: Bool, losses: [u8; 8]) {
   missing = losses.map(loss => (Int(loss) % 4 + 1, Int(loss) / 4 % 8 + 1))
   vineyard = Vineyard { direction: F64(direction) * 0.69 - 50.0, rows: 4, plants: 8, missing }

@@ -15,7 +15,7 @@ pub data Division { plant_spacing: F64, rows: List<Row> }
 // A step along a row is unseen unless this much of the row's width was seen there.
 const min_seen_share = 0.4
 
-// How far two vines may be from a whole number of the given spacings, and still correct it.
+// How far a distance may be from a whole number of spacings, and still correct the spacing.
 const spacing_tolerance = 0.2
 
 pub fn divide(
@@ -55,24 +55,41 @@ fn is_one_vine(run: Run, plant_spacing: F64) -> Bool {
   run.is_whole() and run.range.length() < 1.25 * plant_spacing
 }
 
-// An error of one percent, as from a slope, would add up to a whole vine in a hundred. So where
-// most of the canopy is separate vines, the distances between them correct the given spacing.
+// An error of one percent, as from a slope, would add up to a whole vine in a hundred. So if most
+// of the canopy lies between gaps, the distances between those correct the given spacing.
 fn measured_spacing(canopies: [List<Run>], given: F64) -> F64? {
-  var distance = 0.0, spacings = 0.0, canopy = 0.0
-  for runs in canopies {
-    canopy += runs.sum(run => max(run.range.length() / given, 1.0))
-    centers = runs.filter(run => is_one_vine(run, given)).map(run => run.range.at(0.5))
-    for index in 1..centers.size {
-      gap = centers[index] - centers[index - 1]
-      times = (gap / given).round()
-      if 1.0 <= times <= 3.0 and (gap / given - times).abs() <= spacing_tolerance {
-        distance += gap
-        spacings += times
-      }
-    }
+  distances = canopies.flat_map(distances_between_runs)
+
+  // A long distance can only be counted in spacings once the short ones have corrected the spacing.
+  var spacing = given, counted = 0.0
+  for most in [3.0, 6.0, 12.0, 24.0, 48.0, 96.0, 192.0, 384.0] {
+    whole = distances.filter(distance => {
+      times = distance / spacing
+      1.0 <= times.round() <= most and (times - times.round()).abs() <= spacing_tolerance
+    })
+
+    counted = whole.sum(distance => (distance / spacing).round())
+    if counted > 0.0 { spacing = whole.sum() / counted }
   }
 
-  if spacings > canopy / 2.0 { distance / spacings } else { none }
+  // Each stretch was counted twice, so this asks for half of the canopy.
+  vines = canopies.sum(runs => runs.sum(run => max(run.range.length() / given, 1.0)))
+  if counted > vines { spacing } else { none }
+}
+
+// These go from start to start and from end to end, so that a canopy's overhang cancels out.
+fn distances_between_runs(runs: [Run]) -> List<F64> {
+  var distances = List<F64>()
+  for index in 1..runs.size {
+    (before, run) = (runs[index - 1], runs[index])
+    if before.is_start_seen and run.is_start_seen {
+      distances.push(run.range.low - before.range.low)
+    }
+
+    if before.is_end_seen and run.is_end_seen { distances.push(run.range.high - before.range.high) }
+  }
+
+  distances
 }
 
 // Returns where some plant's center is along the row, or none if the canopy doesn't show that. A

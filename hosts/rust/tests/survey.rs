@@ -17,10 +17,10 @@ fn try_survey(flight: &Flight, planting: Planting) -> Result<Survey, stet::Error
     }
 }
 
-fn assert_surveyed_truly(vineyard: &Vineyard) {
+fn assert_surveyed_truly(vineyard: &Vineyard, given_spacing: f64) {
     let flight = vineyard.fly();
     let start = Instant::now();
-    let found = try_survey(&flight, Planting::Spaced(PLANT_SPACING)).unwrap();
+    let found = try_survey(&flight, Planting::Spaced(given_spacing)).unwrap();
     println!("{} pixels in {:?}", flight.red.len(), start.elapsed());
 
     assert_eq!(found.vines.len() as i64, vineyard.rows * vineyard.plants);
@@ -44,11 +44,12 @@ fn assert_surveyed_truly(vineyard: &Vineyard) {
 fn every_vine_is_found_and_measured() {
     for direction in [-40.0, 0.0, 20.0, 90.0, 111.0] {
         for half_length in [0.3, 0.5, 0.7] {
-            assert_surveyed_truly(&Vineyard {
+            let vineyard = Vineyard {
                 direction,
                 half_length,
                 ..SMALL
-            });
+            };
+            assert_surveyed_truly(&vineyard, PLANT_SPACING);
         }
     }
 }
@@ -56,12 +57,15 @@ fn every_vine_is_found_and_measured() {
 #[test]
 fn a_ten_hectare_block_is_numbered_to_its_far_corner() {
     for half_length in [0.5, 0.7] {
-        assert_surveyed_truly(&Vineyard {
+        let vineyard = Vineyard {
             rows: 125,
             plants: 270,
             direction: 7.3,
             half_length,
-        });
+        };
+        for given_spacing in [PLANT_SPACING, 1.02 * PLANT_SPACING] {
+            assert_surveyed_truly(&vineyard, given_spacing);
+        }
     }
 }
 
