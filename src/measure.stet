@@ -28,6 +28,21 @@ pub fn measure(
 ) -> Measurement {
   require thermal.size == scene.red.size
 
+  spec clean = readings_at(scene, thermal, leaf_pixels(scene, plan, place))
+
+  claim result.place == place
+
+  // A vine's temperature is that of one of its clean pixels, and it must have enough of them.
+  claim if result.finding is :measured(temperature) {
+    clean.has(temperature) and clean.size >= min_pixels and result.clean_pixels == clean.size
+  }
+
+  claim if survey_middle(scene, plan, place).has_vine() and clean.size >= min_pixels {
+    result.finding is :measured(_)
+  }
+
+  claim if result.finding is :missing { scene.cover(scene.pixel_at(plan.center(place))) != :unseen }
+
   // This comes first, since neighbors that lean into a gap would otherwise be scored as its vine.
   middle = survey_middle(scene, plan, place)
   if not middle.has_vine() {
@@ -47,10 +62,23 @@ pub fn measure(
 
 // Lists the place's pixels that are wholly leaf.
 pub fn leaf_pixels(scene: Scene, plan: Plan, place: Place) -> List<Pixel> {
+  claim every pixel in result {
+    scene.is_in_block(pixel)
+      and scene.is_clear_of_soil(pixel)
+      and plan.place_at(scene.center(pixel)) == place
+  }
+
+  claim is_in_reading_order(result)
+
   (first, last) = corners(scene, plan, place, 1.0)
   var pixels = List<Pixel>()
   for y in first.y..last.y + 1 {
+    invariant is_in_reading_order(pixels), every pixel in pixels { pixel.y < y }
+
     for x in first.x..last.x + 1 {
+      invariant is_in_reading_order(pixels),
+        every pixel in pixels { is_before(pixel, Pixel { x, y }) }
+
       pixel = Pixel { x, y }
       if scene.is_in_block(pixel)
           and scene.is_wholly_leaf(pixel)
@@ -63,8 +91,64 @@ pub fn leaf_pixels(scene: Scene, plan: Plan, place: Place) -> List<Pixel> {
   pixels
 }
 
+// So no pixel is listed twice.
+spec fn is_in_reading_order(pixels: [Pixel]) -> Bool {
+  every j in 0..pixels.size {
+    every i in 0..j { is_before(pixels[i], pixels[j]) }
+  }
+}
+
+spec fn is_before(a: Pixel, b: Pixel) -> Bool { a.y < b.y or (a.y == b.y and a.x < b.x) }
+
+// Vines of different blocks, or at different places in one block, have no pixel in common.
+pub proof fn no_pixel_is_shared(
+  a: Scene,
+  b: Scene,
+  plan_a: Plan,
+  plan_b: Plan,
+  place_a: Place,
+  place_b: Place,
+) {
+  require a.width == b.width, a.block_ids == b.block_ids
+  require a.block != b.block
+    or (identical(a, b) and identical(plan_a, plan_b) and place_a != place_b)
+
+  claim every pixel in leaf_pixels(a, plan_a, place_a) {
+    not leaf_pixels(b, plan_b, place_b).has(pixel)
+  }
+}
+
+// Two thermal grids that differ only at soil, at mixed pixels or in other blocks measure the same.
+pub proof fn soil_is_ignored(
+  scene: Scene,
+  a: [F32],
+  b: [F32],
+  plan: Plan,
+  place: Place,
+  min_pixels: MinPixels,
+) {
+  require a.size == scene.red.size, b.size == scene.red.size
+  require every pixel: Pixel {
+    if scene.is_in_block(pixel) and scene.is_clear_of_soil(pixel) {
+      identical(a[scene.index(pixel)], b[scene.index(pixel)])
+    }
+  }
+
+  claim if measure(scene, a, plan, place, min_pixels) returns from_a {
+    if measure(scene, b, plan, place, min_pixels) returns from_b { from_a == from_b }
+  }
+
+  pixels = leaf_pixels(scene, plan, place)
+  prove every pixel in pixels { identical(a[scene.index(pixel)], b[scene.index(pixel)]) }
+  map_same(pixels, pixel => a[scene.index(pixel)], pixel => b[scene.index(pixel)])
+}
+
 fn readings_at(scene: Scene, thermal: [F32], pixels: [Pixel]) -> List<Hundredths> {
-  pixels.filter_map(pixel => reading(thermal[scene.index(pixel)]))
+  proved require thermal.size == scene.red.size, every pixel in pixels { scene.has(pixel) }
+
+  claim never panics
+
+  pixels.map(pixel => thermal[scene.index(pixel)]).filter_map(reading)
 }
 
 // Returns none for what can't be a temperature, such as the NaN or -9999 that marks no data.
@@ -75,6 +159,8 @@ fn reading(degrees: F32) -> Hundredths? {
 // Unlike a mean, this isn't moved by a few pixels where the thermal grid is out of line.
 fn median(readings: [Hundredths]) -> Hundredths {
   require not readings.is_empty()
+
+  claim readings.has(result)
 
   readings.sorted()[(readings.size - 1) / 2]
 }

@@ -38,6 +38,8 @@ pub fn Scene.has(self, pixel: Pixel) -> Bool { 0 <= pixel.x < @width and 0 <= pi
 pub fn Scene.index(self, pixel: Pixel) -> Int {
   require @has(pixel)
 
+  claim 0 <= result < @red.size
+
   pixel.y * @width + pixel.x
 }
 
@@ -66,11 +68,13 @@ pub fn Scene.cover(self, pixel: Pixel) -> Cover {
 // A pixel at the canopy's edge can have a leaf's NDVI and still hold some hot soil. So its
 // neighbors have to look like leaves too, whichever block they're in.
 pub fn Scene.is_wholly_leaf(self, pixel: Pixel) -> Bool {
+  claim result == @is_clear_of_soil(pixel)
+
   if not @looks_like_leaf(pixel) { return false }
 
   margin = Int(@thresholds.leaf_margin)
-  for y in pixel.y - margin..=pixel.y + margin {
-    for x in pixel.x - margin..=pixel.x + margin {
+  for y in pixel.y - margin..pixel.y + margin + 1 {
+    for x in pixel.x - margin..pixel.x + margin + 1 {
       if not @looks_like_leaf(Pixel { x, y }) { return false }
     }
   }
@@ -78,7 +82,27 @@ pub fn Scene.is_wholly_leaf(self, pixel: Pixel) -> Bool {
   true
 }
 
+pub spec fn Scene.is_clear_of_soil(self, pixel: Pixel) -> Bool {
+  margin = Int(@thresholds.leaf_margin)
+  every y in pixel.y - margin..pixel.y + margin + 1 {
+    every x in pixel.x - margin..pixel.x + margin + 1 { @has_leaf_color(x, y) }
+  }
+}
+
+spec fn Scene.has_leaf_color(self, x: Int, y: Int) -> Bool {
+  if not (0 <= x < @width and 0 <= y < @height) { return false }
+
+  (red, infrared) = (@red[y * @width + x], @near_infrared[y * @width + x])
+  red >= 0.0
+    and infrared >= 0.0
+    and infrared + red > 0.0
+    and (infrared + red).is_finite()
+    and (infrared - red) / (infrared + red) >= @thresholds.leaf_ndvi
+}
+
 fn Scene.looks_like_leaf(self, pixel: Pixel) -> Bool {
+  claim result == @has_leaf_color(pixel.x, pixel.y)
+
   @ndvi(pixel) is some(ndvi) and ndvi >= @thresholds.leaf_ndvi
 }
 
