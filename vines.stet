@@ -5,7 +5,7 @@ import ./src/geometry { Meters }
 import ./src/layout { Layout, Plan }
 import ./src/outline { Outline, outlines_of }
 import ./src/scene { Scene, Thresholds }
-import ./src/table { Reference, Scoring, Vine, fill_table }
+import ./src/table { Reference, Scoring, Vine, fill_table, has_earned_its_score }
 
 // Aligned grids of square pixels. Each has `width * height` values, line by line from the top left.
 // Use NaN where there's no data.
@@ -75,6 +75,20 @@ pub Problem is Shown {
 // Surveys each block on its own, and returns their outcomes in the same order.
 export fn survey(flight: Flight, blocks: [Block], settings: Settings) -> List<Outcome>
     fails Problem {
+  claim if succeeds {
+    result.size == blocks.size and every outcome in result {
+      if outcome is :surveyed(found) {
+        every vine in found.vines { has_earned_its_score(vine, settings.scoring) }
+      }
+    }
+  }
+
+  claim if succeeds {
+    every j in 0..blocks.size {
+      every i in 0..j { blocks[i].id != blocks[j].id }
+    }
+  }
+
   check_grids(flight)
   check_blocks(blocks, flight.pixel_size)
 
@@ -108,6 +122,14 @@ fn check_blocks(blocks: [Block], pixel_size: Meters) fails Problem {
 }
 
 fn survey_block(flight: Flight, block: Block, outline: Outline, settings: Settings) -> Outcome {
+  claim if result is :surveyed(found) {
+    every vine in found.vines { has_earned_its_score(vine, settings.scoring) }
+  }
+
+  claim if block.planting is :known(saved) {
+    result is :surveyed(found) and identical(found.layout, saved)
+  }
+
   scene = scene_of(flight, block.id, settings.thresholds)
   layout = match block.planting {
     :spaced(spacing) => find_layout(scene, outline, spacing) else return :no_rows

@@ -67,15 +67,41 @@ fn nearest_row(rows: [Row], across: F64) -> Int? {
 
 // Lists the block's places in order. The numbers run on through any hole in its mask.
 pub fn Plan.places(self, scene: Scene) -> List<Place> {
+  claim every place: Place { result.has(place) == @is_listed(scene, place) }
+
   var places = List<Place>()
   for index, row in @layout.rows {
+    invariant every other: Place {
+      places.has(other) == (other.row <= index and @is_listed(scene, other))
+    }
+
     for before in 0..Int(row.plants) {
+      invariant every other: Place {
+        places.has(other)
+          == (@is_listed(scene, other)
+            and (other.row <= index or (other.row == index + 1 and other.plant <= before)))
+      }
+
       place = Place { row: index + 1, plant: before + 1 }
       if is_planted(scene, @axes, @layout.plant_spacing, @center(place)) { places.push(place) }
     }
   }
 
   places
+}
+
+spec fn Plan.is_listed(self, scene: Scene, place: Place) -> Bool {
+  1 <= place.row <= @layout.rows.size
+    and 1 <= place.plant <= @layout.rows[place.row - 1].plants
+    and is_planted(scene, @axes, @layout.plant_spacing, @center(place))
+}
+
+// Whatever a flight shows, the same layout and mask give the same numbered places.
+pub proof fn numbers_ignore_the_vines(plan: Plan, a: Scene, b: Scene, place: Place) {
+  require a.width == b.width, a.height == b.height, identical(a.pixel_size, b.pixel_size)
+  require a.block_ids == b.block_ids, a.block == b.block
+
+  claim plan.places(a).has(place) == plan.places(b).has(place)
 }
 
 // How far outside the mask a vine's center may be, in plant spacings. Masks are often drawn through

@@ -14,6 +14,9 @@ pub data Scale { cool: Int, hot: Int } where -27_315 <= cool < hot <= 110_000
 // The scale leaves out the coolest and hottest twentieth, so that a few odd vines can't stretch it.
 // It spans at least `min_spread`, or the camera's noise would make an even block look stressed.
 pub fn scale_of(temperatures: [Hundredths], min_spread: Spread) -> Scale? {
+  claim (result is none) == temperatures.is_empty()
+  claim if result is some(scale) { scale.hot - scale.cool >= min_spread }
+
   if temperatures.is_empty() { return none }
 
   in_order = temperatures.sorted()
@@ -23,7 +26,17 @@ pub fn scale_of(temperatures: [Hundredths], min_spread: Spread) -> Scale? {
 }
 
 pub fn Scale.stress(self, temperature: Hundredths) -> Stress {
+  claim never panics
+  claim (result == 100) == (temperature >= @hot)
+  claim if temperature <= @cool { result == 0 }
+
   if temperature <= @cool { return 0 }
   if temperature >= @hot { return 100 }
   100 * (temperature - @cool) / (@hot - @cool)
+}
+
+pub proof fn hotter_never_scores_lower(scale: Scale, cooler: Hundredths, hotter: Hundredths) {
+  require cooler <= hotter
+
+  claim scale.stress(cooler) <= scale.stress(hotter)
 }

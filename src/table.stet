@@ -47,6 +47,28 @@ pub data Table { vines: List<Vine>, reference: Reference? }
 pub fn fill_table(scene: Scene, thermal: [F32], plan: Plan, scoring: Scoring) -> Table {
   require thermal.size == scene.red.size
 
+  spec places = plan.places(scene)
+
+  // Every place has its line and keeps its numbers, whatever was found there or before it.
+  claim result.vines.size == places.size
+  claim every index, vine in result.vines {
+    reports(vine, measure(scene, thermal, plan, places[index], scoring.min_pixels))
+      and identical(vine.center, plan.center(places[index]))
+  }
+
+  claim every vine in result.vines { has_earned_its_score(vine, scoring) }
+
+  // One scale scores the whole block.
+  claim result.reference is none or any ends: Scale {
+    every index, vine in result.vines {
+      is_scored_on(ends, vine, measure(scene, thermal, plan, places[index], scoring.min_pixels))
+    }
+  }
+
+  claim if result.reference is none {
+    every vine in result.vines { vine.condition is not :scored(_, _) }
+  }
+
   measurements = parallel.map(plan.places(scene), place => {
     measure(scene, thermal, plan, place, scoring.min_pixels)
   })
@@ -54,8 +76,33 @@ pub fn fill_table(scene: Scene, thermal: [F32], plan: Plan, scoring: Scoring) ->
   scale = scale_of(measurements.filter_map(temperature_of), scoring.min_spread)
   Table {
     vines: measurements.map(measurement => line_for(measurement, plan, scale)),
-    reference: scale.map(ends => Reference { cool: degrees(ends.cool), hot: degrees(ends.hot) }),
+    reference: scale.map(it => Reference { cool: degrees(it.cool), hot: degrees(it.hot) }),
   }
+}
+
+spec fn reports(vine: Vine, measurement: Measurement) -> Bool {
+  vine.row == measurement.place.row
+    and vine.plant == measurement.place.plant
+    and vine.clean_pixels == measurement.clean_pixels
+    and match measurement.finding {
+      :measured(hundredths) => vine.condition is :scored(_, temperature)
+        and identical(temperature, F64(hundredths) / 100.0)
+      :too_few_pixels => vine.condition is :too_few_pixels
+      :missing => vine.condition is :missing
+      :unseen => vine.condition is :unseen
+    }
+}
+
+spec fn is_scored_on(scale: Scale, vine: Vine, measurement: Measurement) -> Bool {
+  if measurement.finding is :measured(temperature) and vine.condition is :scored(stress, _) {
+    stress == scale.stress(temperature)
+  } else {
+    true
+  }
+}
+
+pub spec fn has_earned_its_score(vine: Vine, scoring: Scoring) -> Bool {
+  vine.condition is not :scored(_, _) or vine.clean_pixels >= scoring.min_pixels
 }
 
 fn temperature_of(measurement: Measurement) -> Hundredths? {
