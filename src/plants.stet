@@ -30,7 +30,7 @@ pub fn divide(
     canopy_of(scene, axes, Extent { along: extent.along, across: band })
   })
 
-  plant_spacing = measured_spacing(canopies, given_spacing) else given_spacing
+  plant_spacing = measured_spacing(canopies, given_spacing, scene.pixel_size) else given_spacing
   rows = List.filled_by(canopies.size, index => {
     line = Line { axes, across: lines.across[index], along: extent.along, plant_spacing }
     line.row(scene, center_from(canopies[index], plant_spacing) else line.center_from_mask(scene))
@@ -57,7 +57,11 @@ fn is_one_vine(run: Run, plant_spacing: F64) -> Bool {
 
 // An error of one percent, as from a slope, would add up to a whole vine in a hundred. So if most
 // of the canopy lies between gaps, the distances between those correct the given spacing.
-fn measured_spacing(canopies: [List<Run>], given: F64) -> F64? {
+fn measured_spacing(canopies: [List<Run>], given: F64, pixel_size: F64) -> F64? {
+  // Distances come in whole pixels. Keeping one rounding and not the other would bias the result.
+  tolerance = spacing_tolerance + pixel_size / given
+  if tolerance >= 0.5 { return none }
+
   distances = canopies.flat_map(distances_between_runs)
 
   // A long distance can only be counted in spacings once the short ones have corrected the spacing.
@@ -65,7 +69,7 @@ fn measured_spacing(canopies: [List<Run>], given: F64) -> F64? {
   for most in [3.0, 6.0, 12.0, 24.0, 48.0, 96.0, 192.0, 384.0] {
     whole = distances.filter(distance => {
       times = distance / spacing
-      1.0 <= times.round() <= most and (times - times.round()).abs() <= spacing_tolerance
+      1.0 <= times.round() <= most and (times - times.round()).abs() <= tolerance
     })
 
     counted = whole.sum(distance => (distance / spacing).round())
