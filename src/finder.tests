@@ -98,3 +98,8 @@ fn numbers_in(vineyard: Vineyard) -> List<Place> {
     Plan(layout).place_at(vineyard.center_of(2, plant)) else panic("the vine is well inside")
   })
 }
+
+test "a hedge that grows far into its gaps keeps its numbers" {
+  missing: List<(Int, Int)> = [(1, 1), (2, 4), (3, 10), (4, 3), (4, 7)]
+  expect_true_numbers(Vineyard { direction: 33.0, canopy_length: each(1.7, 1.9), missing })
+}

@@ -31,9 +31,11 @@ pub fn divide(
   })
 
   plant_spacing = measured_spacing(canopies, given_spacing, scene.pixel_size) else given_spacing
+  overhang = overhang_of(canopies, plant_spacing)
   rows = List.filled_by(canopies.size, index => {
     line = Line { axes, across: lines.across[index], along: extent.along, plant_spacing }
-    line.row(scene, center_from(canopies[index], plant_spacing) else line.center_from_mask(scene))
+    center = center_from(canopies[index], plant_spacing, overhang)
+    line.row(scene, center else line.center_from_mask(scene))
   })
 
   // A line that only passes by the block isn't its first row, or its last.
@@ -96,24 +98,49 @@ fn distances_between_runs(runs: [Run]) -> List<F64> {
   distances
 }
 
+// Returns how far a hedge grows past its last plant's place. That makes every gap look shorter than
+// a whole number of spacings, by twice as much.
+fn overhang_of(canopies: [List<Run>], plant_spacing: F64) -> F64 {
+  var lengths = List<F64>()
+  for runs in canopies {
+    for index, run in runs {
+      if is_one_vine(run, plant_spacing) { continue }
+      if run.is_whole() { lengths.push(run.range.length()) }
+      if runs.get(index + 1) is some(next) and run.is_end_seen and next.is_start_seen {
+        lengths.push(run.range.high - next.range.low)
+      }
+    }
+  }
+
+  // Vines that touch each other can't stop far short of their places' ends.
+  excess = mean_remainder(lengths, plant_spacing) else return 0.0
+  (if excess < -plant_spacing / 4.0 { excess + plant_spacing } else { excess }) / 2.0
+}
+
 // Returns where some plant's center is along the row, or none if the canopy doesn't show that. A
-// lone vine shows its own center, and a hedge ends half a spacing past one.
-fn center_from(runs: [Run], plant_spacing: F64) -> F64? {
+// lone vine shows its own center, and a hedge ends a known distance past one.
+fn center_from(runs: [Run], plant_spacing: F64, overhang: F64) -> F64? {
+  inset = plant_spacing / 2.0 + overhang
   var centers = List<F64>()
   for run in runs {
     if is_one_vine(run, plant_spacing) {
       centers.push(run.range.at(0.5))
     } else if run.range.length() >= plant_spacing {
-      if run.is_start_seen { centers.push(run.range.low + plant_spacing / 2.0) }
-      if run.is_end_seen { centers.push(run.range.high - plant_spacing / 2.0) }
+      if run.is_start_seen { centers.push(run.range.low + inset) }
+      if run.is_end_seen { centers.push(run.range.high - inset) }
     }
   }
 
-  if centers.is_empty() { return none }
+  mean_remainder(centers, plant_spacing)
+}
 
-  // Centers that are whole spacings apart agree, so they're averaged as angles.
-  angles = centers.map(center => tau * center.floor_mod(plant_spacing) / plant_spacing)
-  angles.sum(it => it.sin()).atan2(angles.sum(it => it.cos())) / tau * plant_spacing
+// Distances that differ by whole periods agree, so they're averaged as angles. The result is within
+// half a period of 0.
+fn mean_remainder(distances: [F64], period: F64) -> F64? {
+  if distances.is_empty() { return none }
+
+  angles = distances.map(distance => tau * distance.floor_mod(period) / period)
+  angles.sum(it => it.sin()).atan2(angles.sum(it => it.cos())) / tau * period
 }
 
 data Line { axes: Axes, across: F64, along: Range, plant_spacing: F64 }
