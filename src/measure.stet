@@ -29,6 +29,7 @@ pub fn measure(
   require thermal.size == scene.red.size
 
   spec clean = readings_at(scene, thermal, leaf_pixels(scene, plan, place))
+  spec around_trunk = survey_middle(scene, plan, place)
 
   claim result.place == place
 
@@ -37,7 +38,7 @@ pub fn measure(
     clean.has(temperature) and clean.size >= min_pixels and result.clean_pixels == clean.size
   }
 
-  claim if survey_middle(scene, plan, place).has_vine() and clean.size >= min_pixels {
+  claim if around_trunk.has_vine() and around_trunk.has_clean_leaf and clean.size >= min_pixels {
     result.finding is :measured(_)
   }
 
@@ -48,6 +49,11 @@ pub fn measure(
   if not middle.has_vine() {
     finding: Finding = if middle.was_seen() { :missing } else { :unseen }
     return Measurement { place, clean_pixels: 0, finding }
+  }
+
+  // Likewise, if only weeds or a small replant are in the middle, the leaves are the neighbors'.
+  if not middle.has_clean_leaf {
+    return Measurement { place, clean_pixels: 0, finding: :too_few_pixels }
   }
 
   readings = readings_at(scene, thermal, leaf_pixels(scene, plan, place))
@@ -166,7 +172,13 @@ fn median(readings: [Hundredths]) -> Hundredths {
 }
 
 // Counts of the pixels around a trunk, in the middle half of a place's length and width.
-data Middle { pixels: Size = 0, seen: Size = 0, green: Size = 0, is_center_seen: Bool }
+data Middle {
+  pixels: Size = 0,
+  seen: Size = 0,
+  green: Size = 0,
+  has_clean_leaf: Bool = false,
+  is_center_seen: Bool,
+}
 
 fn Middle.has_vine(self) -> Bool { @green > 0 and 100 * @green >= min_green_percent * @pixels }
 
@@ -188,6 +200,8 @@ fn survey_middle(scene: Scene, plan: Plan, place: Place) -> Middle {
       middle.pixels += 1
       middle.seen += Int(cover != :unseen)
       middle.green += Int(cover == :green)
+      middle.has_clean_leaf =
+        middle.has_clean_leaf or (cover == :green and scene.is_wholly_leaf(pixel))
     }
   }
 

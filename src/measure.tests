@@ -42,6 +42,11 @@ test "neighbors that lean into a gap don't hide it" {
   expect measure_row(sketch).map(found => found.0) == [:measured(3000), :missing, :measured(3000)]
 }
 
+test "a weed in a gap isn't given the temperature of the neighbors' leaves" {
+  sketch = Sketch(List.filled(5, "##########.+..##########"))
+  expect measure_row(sketch)[1] == (:too_few_pixels, 0)
+}
+
 test "a small replant isn't missing" {
   sketch = Sketch(["........", "........", "...+....", "........", "........"])
   expect measure_row(sketch) == [(:too_few_pixels, 0)]
