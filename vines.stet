@@ -115,9 +115,12 @@ fn check_blocks(blocks: [Block], pixel_size: Meters) fails Problem {
   for block in blocks {
     if ids.has(block.id) { fail :repeated_block(block.id) }
     ids.add(block.id)
-    if block.planting is :spaced(spacing) and spacing < 2.0 * pixel_size {
-      fail :too_coarse(block.id)
+    spacing = match block.planting {
+      :spaced(given) => given
+      :known(layout) => layout.plant_spacing
     }
+
+    if spacing < 2.0 * pixel_size { fail :too_coarse(block.id) }
   }
 }
 

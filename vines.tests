@@ -1,5 +1,4 @@
 import random
-import ./src/scene { Pixel }
 import ./src/sketch { Sketch }
 import ./src/vineyard { Vineyard, leaf_temperature }
 
@@ -99,6 +98,9 @@ test "bad input is refused" {
   ) fails :wrong_size("red", 4)
   expect survey(flight, [block(1), block(2), block(1)], Settings {}) fails :repeated_block(1)
   expect survey(flight_of(sketch), [block(1)], Settings {}) fails :too_coarse(1)
+
+  saved = Block { id: 1, planting: :known(survey_of(Vineyard {}.paint()).layout) }
+  expect survey(flight_of(sketch), [saved], Settings {}) fails :too_coarse(1)
 }
 
 test "any image gives an outcome, and no pixel is counted twice" (
