@@ -13,10 +13,12 @@ pub data Run { range: Range, is_start_seen: Bool, is_end_seen: Bool }
 
 pub fn Run.is_whole(self) -> Bool { @is_start_seen and @is_end_seen }
 
-// A run must rise to the first of these fractions of a typical canopy, and lasts until it falls to
-// the second. With one level, noise would split its edges into slivers.
-const run_peak = 0.6
-const run_edge = 0.4
+// A run must rise to `peak` of a typical canopy, and lasts until it falls to `edge`. With one
+// level, noise would split its edges into slivers.
+pub table Strength | peak: F64 | edge: F64 {
+  full             | 0.6       | 0.4
+  faint            | 0.25      | 0.12
+}
 
 // Looks at the middle of each step of a line, and returns the share of what it saw that's green.
 pub fn green_share(
@@ -36,19 +38,19 @@ pub fn green_share(
 }
 
 // Finds the canopy, above a background of weeds that cover this share of the ground.
-pub fn Profile.runs(self, background: F64) -> List<Run> {
+pub fn Profile.runs(self, background: F64, strength: Strength = :full) -> List<Run> {
   height = @typical_height(background) else return []
 
   var runs = List<Run>(), at = 0
   while at < @shares.size {
     start = at
     var peak = 0.0
-    while @shares.get(at) is some(some(share)) and share - background > run_edge * height {
+    while @shares.get(at) is some(some(share)) and share - background > strength.edge * height {
       peak = max(peak, share - background)
       at += 1
     }
 
-    if peak >= run_peak * height { runs.push(@run(start, at)) }
+    if peak >= strength.peak * height { runs.push(@run(start, at)) }
     at += 1
   }
 

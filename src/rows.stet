@@ -4,7 +4,7 @@ import parallel
 import ./geometry { Axes, round_down, round_nearest }
 import ./layout { mask_slack }
 import ./outline { Extent, Range }
-import ./profile { Profile, green_share }
+import ./profile { Profile, Run, green_share }
 import ./scene { Scene }
 
 // Where the rows are, across the block and in order. One row alone has no spacing.
@@ -45,12 +45,23 @@ fn canopy_runs(scene: Scene, axes: Axes, extent: Extent, plant_spacing: F64) -> 
 
   in_order = shares.filter_map(it => it).sorted_by(it => it)
   background = in_order.get(in_order.size / 10) else return []
-  runs = Profile { range: extent.across, shares }.runs(background)
+  runs = full_and_faint_runs(Profile { range: extent.across, shares }, background)
 
   // The middle of a run that the mask cuts isn't its row's line. The other rows can say where it
   // is.
   whole = runs.filter(run => run.is_whole())
   (if whole.size >= 2 { whole } else { runs }).map(run => run.range)
+}
+
+// Rows that have lost many vines are faint. If every other row were overlooked, the spacing would
+// double. But at that level two full rows can run together, so those are found first.
+fn full_and_faint_runs(profile: Profile, background: F64) -> List<Run> {
+  full = profile.runs(background, :full)
+  faint = profile.runs(background, :faint).filter(run => {
+    not full.any(other => run.range.low <= other.range.at(0.5) <= run.range.high)
+  })
+
+  (full + faint).sorted_by(run => run.range.low)
 }
 
 fn gaps_between(lines: [F64]) -> List<F64> {

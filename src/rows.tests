@@ -25,6 +25,11 @@ test "dead rows keep their lines, at the sides too" {
   expect_every_row(Vineyard { direction: 20.0, rows: 6 }.without_rows(dead))
 }
 
+test "every other row may have lost half of its vines" {
+  missing: List<(Int, Int)> = [(4, 6), (4, 1), (4, 5), (4, 7), (2, 1), (2, 2), (2, 8), (2, 5)]
+  expect_every_row(Vineyard { rows: 4, plants: 8, missing })
+}
+
 test "a mask that's drawn through the outer rows keeps them" {
   expect_every_row(Vineyard { direction: each(0.0, 20.0), side_margin: 0.0 })
 }
