@@ -103,3 +103,8 @@ test "a hedge that grows far into its gaps keeps its numbers" {
   missing: List<(Int, Int)> = [(1, 1), (2, 4), (3, 10), (4, 3), (4, 7)]
   expect_true_numbers(Vineyard { direction: 33.0, canopy_length: each(1.7, 1.9), missing })
 }
+
+test "a short hedge with many gaps is divided truly" {
+  missing: List<(Int, Int)> = [(1, 2), (1, 6), (3, 2), (3, 7), (4, 1), (4, 4)]
+  expect_true_numbers(Vineyard { direction: 94.21, rows: 4, plants: 8, missing }.hedge())
+}

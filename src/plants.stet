@@ -47,6 +47,9 @@ pub fn divide(
 fn canopy_of(scene: Scene, axes: Axes, band: Extent) -> List<Run> {
   steps = band.across.split(scene.pixel_size)
   shares = band.along.split(scene.pixel_size).map(slice => {
+    // If the mask's edge hid the line but not the soil beside it, the canopy would seem to end.
+    on_line = scene.pixel_at(axes.point(slice.at(0.5), band.across.at(0.5)))
+    if scene.cover(on_line) == :unseen { return none }
     green_share(scene, steps, min_seen_share, across => axes.point(slice.at(0.5), across))
   })
 
