@@ -108,3 +108,8 @@ test "a short hedge with many gaps is divided truly" {
   missing: List<(Int, Int)> = [(1, 2), (1, 6), (3, 2), (3, 7), (4, 1), (4, 4)]
   expect_true_numbers(Vineyard { direction: 94.21, rows: 4, plants: 8, missing }.hedge())
 }
+
+test "a hedge that has lost only end vines is divided truly" {
+  vineyard = Vineyard { direction: 3.13, rows: 4, plants: 8, missing: [(1, 1), (4, 8)] }
+  expect_true_numbers(vineyard.hedge())
+}

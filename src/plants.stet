@@ -18,6 +18,10 @@ const min_seen_share = 0.4
 // How far a distance may be from a whole number of spacings, and still correct the spacing.
 const spacing_tolerance = 0.2
 
+// With no gap to measure, a hedge is taken to overhang by this many spacings. That's halfway
+// between vines that barely touch, and vines that would hide a gap.
+const usual_overhang = 0.125
+
 pub fn divide(
   scene: Scene,
   axes: Axes,
@@ -115,8 +119,9 @@ fn overhang_of(canopies: [List<Run>], plant_spacing: F64) -> F64 {
     }
   }
 
+  excess = mean_remainder(lengths, plant_spacing) else return usual_overhang * plant_spacing
+
   // Vines that touch each other can't stop far short of their places' ends.
-  excess = mean_remainder(lengths, plant_spacing) else return 0.0
   (if excess < -plant_spacing / 4.0 { excess + plant_spacing } else { excess }) / 2.0
 }
 
