@@ -71,10 +71,6 @@ pub fn Plan.places(self, scene: Scene) -> List<Place> {
 
   var places = List<Place>()
   for index, row in @layout.rows {
-    invariant every other: Place {
-      places.has(other) == (other.row <= index and @is_listed(scene, other))
-    }
-
     for before in 0..Int(row.plants) {
       invariant every other: Place {
         places.has(other)

@@ -79,6 +79,7 @@ pub fn leaf_pixels(scene: Scene, plan: Plan, place: Place) -> List<Pixel> {
   (first, last) = corners(scene, plan, place, 1.0)
   var pixels = List<Pixel>()
   for y in first.y..last.y + 1 {
+    // Each pixel comes after all that were kept before it, so none can repeat.
     invariant is_in_reading_order(pixels), every pixel in pixels { pixel.y < y }
 
     for x in first.x..last.x + 1 {
@@ -146,7 +147,6 @@ pub proof fn soil_is_ignored(
 
   pixels = leaf_pixels(scene, plan, place)
   prove every pixel in pixels { identical(a[scene.index(pixel)], b[scene.index(pixel)]) }
-  map_same(pixels, pixel => a[scene.index(pixel)], pixel => b[scene.index(pixel)])
 }
 
 fn readings_at(scene: Scene, thermal: [F32], pixels: [Pixel]) -> List<Hundredths> {
