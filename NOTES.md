@@ -1,9 +1,9 @@
 # Notes
 
 ## Open questions
-- **How is stress scored?** The spec says only "relative to its block". The score runs from 0 at the block's coolest vines to 100 at its hottest, so it doesn't show that a whole block is dry.
-- **Where does numbering begin?** The first vine of a row may be the missing one, so numbers are counted from the edge of the block's mask, and not from the first vine that's seen.
-- **What is "wholly leaf"?** No pixel says so. Here it's one whose NDVI is a leaf's, as is that of every pixel around it. The threshold depends on the camera, so it's a setting.
+- **Where does numbering begin?** The first vine of a row may be the missing one, so numbers are counted from the edge of the block's mask. But any such rule has a borderline. If a row's first center is within a few centimeters of the limit, two layouts that are found afresh can differ by one along that row. In made-up blocks with masks cut at random, that followed about 1 in 100 losses of a vine, and 3 in 100 in hedges. The spec's "never" holds outright only if the job saves each layout and passes it back. Can it?
+- **How is stress scored?** The spec says only "relative to its block". The score runs from the block's coolest vines to its hottest, so it doesn't show that a whole block is dry.
+- **What is "wholly leaf"?** No pixel says so. Here it's one whose NDVI is a leaf's, as is that of every pixel around it. The default threshold should be checked on a real flight.
 
 ## Rules that must always hold
 1. No pixel counts for two vines, or for a vine of another block.
@@ -12,3 +12,17 @@
 4. A missing vine keeps its number, and so do its neighbors.
 5. A hotter vine never scores lower than a cooler one in its block, and other blocks don't change its score.
 6. A vine isn't called missing where the camera didn't see the ground.
+
+## Other rules
+- A direction is from -52.5 up to 127.5 degrees, clockwise from the image's x axis. Plants are numbered that way, and row 1 is on the left of someone who walks that way.
+- A place is in a block if its center is within an eighth of a plant spacing of the mask. Places in a hole of the mask aren't listed, but use up their numbers.
+- A place is one plant spacing long, and reaches a third of the way to the next row. A lone row reaches the width of its canopy to each side.
+- A dead row keeps its number, provided that the other rows show their spacing.
+- If vines form lines both ways, those that are one plant spacing apart cross the rows. On a square grid, the lower direction is the rows'.
+- The given plant spacing is corrected when most of the canopy lies between visible gaps.
+- A row that shows no end or gap is divided from where it enters the mask.
+- A vine is missing if under 5% of the middle of its place is green, and its center and 75% of that middle were seen. The middle is half the place's length and width. So weeds there can hide a gap.
+- Leaves count for a vine only if one of its wholly leaf pixels is in that middle. Otherwise they're taken to be its neighbors'.
+- A leaf temperature is the median of the clean pixels, or the lower of two, to a hundredth of a degree.
+- A pixel has no data if a band is negative or not finite, or both are 0. It has no temperature unless that's from -273.15 to 1,000 degrees.
+- The whole call is refused if a grid has the wrong size, a block is listed twice, or its plants are under two pixels apart. A block that's absent or shows no rows doesn't stop the others.

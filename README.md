@@ -1,3 +1,73 @@
 # Thirsty Vines from Above
 
-A library that scores each vine in aerial images for water stress. SPEC.md describes it.
+A Stet library, called from Rust, that finds the vines in aerial images and scores each one for water stress against the rest of its block. It measures only pixels that are wholly leaf, so the hot soil between the rows is left out. It reads no files and controls nothing.
+
+## Try it
+
+```sh
+stet release --lib rust vines.stet -o dist/rust
+cd hosts/rust
+cargo run --release --example sample_flight /tmp/flight
+cargo run --release -- /tmp/flight 728 603 0.05 1=1.2
+```
+
+The first run writes a made-up flight whose row 3 has a blocked drip line. The second surveys it, given the grids' width and height, the pixel size, and each block's plant spacing in meters. These are some of its lines:
+
+```
+block,row,plant,x,y,clean_pixels,condition,leaf_temperature,stress
+1,1,1,7.69,1.95,234,scored,29.47,19
+1,1,2,8.82,2.36,0,missing,,
+1,3,1,5.97,6.65,177,scored,33.01,98
+```
+
+## Call it
+
+Add `stet_vines = { path = "dist/rust" }` to your dependencies. `cargo doc` describes every field.
+
+```rust
+use stet_vines::{survey, Block, Condition, Flight, Layout, Outcome, Planting, Settings};
+
+/// Prints block 1's thirsty vines, and returns the layout to save for the next flight.
+fn thirsty(flight: &Flight, saved: Option<Layout>) -> Result<Layout, Box<dyn std::error::Error>> {
+    let planting = saved.map_or(Planting::Spaced(1.2), Planting::Known);
+    let mut outcomes = survey(flight, &[Block { id: 1, planting }], &Settings::default())?;
+    let Outcome::Surveyed(found) = outcomes.remove(0) else {
+        return Err("block 1 isn't in the flight, or shows no rows".into());
+    };
+    for vine in &found.vines {
+        if let Condition::Scored { stress: 80.., .. } = vine.condition {
+            println!("row {}, plant {}", vine.row, vine.plant);
+        }
+    }
+    Ok(found.layout)
+}
+```
+
+- **A flight** is four aligned grids: red, near-infrared, degrees Celsius, and the masks as a block id for each pixel. `borrowed::survey` takes them as slices.
+- **Draw each mask** from about half a spacing outside the outermost trunks. Rows and plants are numbered from its edge, so a headland inside it is listed as missing vines.
+- **Save the layout, and pass it with later flights** whose grids have the same top left corner. A layout that's found afresh can differ by a few centimeters, which is enough to renumber a row whose first vine is right at the mask's limit.
+- **A place** is `Scored`, `TooFewPixels`, `Missing`, or `Unseen` if the mask or a hole in the data hides it.
+- **Stress** runs from 0 at the block's 5th percentile of leaf temperature to 100 at its 95th, or at 2 degrees above the 5th if that's more. `reference` gives both temperatures.
+- **Wholly leaf** means an NDVI of at least 0.7 in a pixel and the eight around it, and a score takes 10 such pixels. `Settings` changes these and the 2 degrees. A canopy that's evenly thin can reach 0.7 with a little soil showing, so set the threshold just under your camera's NDVI for dense leaves.
+
+Rows must be straight and parallel within a block, with mostly bare soil between them. Scores need pixels of about 10 cm or finer. On four cores, 10 hectares at 5 cm take under a second, and 100 hectares take 5 seconds and little memory beyond the grids.
+
+## What's proved
+
+These are about calls that return. A bug could still stop a call with an error, since indexes and arithmetic are checked as it runs.
+
+- No pixel is among the leaf pixels of two places or two blocks, or is listed twice for one.
+- A leaf temperature is the reading of one of that vine's own pixels that's wholly leaf, as defined above. Changing the temperatures of soil, mixed pixels or other blocks changes no measurement.
+- A vine with too few clean pixels gets no score. One with enough gets one, if foliage and a clean leaf were found in the middle of its place.
+- For a given layout and mask, the table has the same numbered places, whichever vines are missing.
+- One scale scores a whole block, and on it a hotter vine never scores lower.
+- A vine isn't called missing if the pixel at its center has no data or is outside the mask.
+
+## What's only tested
+
+- Finding a layout: the direction, the rows and the plants, and that missing vines and dead rows don't change their numbers.
+- That a place is the right patch of ground and gets all of its pixels, that its temperature is their median, and the rest of telling missing vines from present ones.
+- The choice of the scale's ends, and that other blocks don't affect them.
+- The Rust caller. Its tests are run by `test/hosts.sh`.
+
+All the test images are made up. The library hasn't seen a real flight.
