@@ -68,6 +68,7 @@ These are about calls that return. A bug could still stop a call with an error, 
 - Finding a layout: the direction, the rows and the plants, and that missing vines and dead rows don't change their numbers.
 - That a place is the right patch of ground and gets all of its pixels, that its temperature is their median, and the rest of telling missing vines from present ones.
 - The choice of the scale's ends, and that other blocks don't affect them.
+- That `survey` hands each block's grids, layout and thresholds to the proved code, and returns its table.
 - The Rust caller. Its tests are run by `test/hosts.sh`.
 
 All the test images are made up. The library hasn't seen a real flight.

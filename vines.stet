@@ -83,11 +83,7 @@ export fn survey(flight: Flight, blocks: [Block], settings: Settings) -> List<Ou
     }
   }
 
-  claim if succeeds {
-    every j in 0..blocks.size {
-      every i in 0..j { blocks[i].id != blocks[j].id }
-    }
-  }
+  claim if succeeds { have_distinct_ids(blocks) }
 
   check_grids(flight)
   check_blocks(blocks, flight.pixel_size)
@@ -111,8 +107,12 @@ fn check_grids(flight: Flight) fails Problem {
 }
 
 fn check_blocks(blocks: [Block], pixel_size: Meters) fails Problem {
+  claim if succeeds { have_distinct_ids(blocks) }
+
   var ids = Set<u16>()
-  for block in blocks {
+  for index, block in blocks {
+    invariant have_distinct_ids(blocks[..index]), every i in 0..index { ids.has(blocks[i].id) }
+
     if ids.has(block.id) { fail :repeated_block(block.id) }
     ids.add(block.id)
     spacing = match block.planting {
@@ -121,6 +121,12 @@ fn check_blocks(blocks: [Block], pixel_size: Meters) fails Problem {
     }
 
     if spacing < 2.0 * pixel_size { fail :too_coarse(block.id) }
+  }
+}
+
+spec fn have_distinct_ids(blocks: [Block]) -> Bool {
+  every j in 0..blocks.size {
+    every i in 0..j { blocks[i].id != blocks[j].id }
   }
 }
 

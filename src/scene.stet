@@ -56,10 +56,27 @@ pub fn Scene.pixel_at(self, point: Point) -> Pixel {
 }
 
 pub fn Scene.is_in_block(self, pixel: Pixel) -> Bool {
+  claim result
+    == (0 <= pixel.x < @width
+      and 0 <= pixel.y < @height
+      and @block_ids[pixel.y * @width + pixel.x] == @block)
+
   @has(pixel) and @block_ids[@index(pixel)] == @block
 }
 
 pub fn Scene.cover(self, pixel: Pixel) -> Cover {
+  // Only a pixel of this block that has data is seen.
+  claim if result != :unseen {
+    at = pixel.y * @width + pixel.x
+    0 <= pixel.x < @width
+      and 0 <= pixel.y < @height
+      and @block_ids[at] == @block
+      and @red[at] >= 0.0
+      and @near_infrared[at] >= 0.0
+      and @near_infrared[at] + @red[at] > 0.0
+      and (@near_infrared[at] + @red[at]).is_finite()
+  }
+
   if not @is_in_block(pixel) { return :unseen }
   ndvi = @ndvi(pixel) else return :unseen
   if ndvi >= @thresholds.green_ndvi { :green } else { :bare }
