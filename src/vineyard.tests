@@ -22,6 +22,11 @@ pub data Vineyard {
   // The row and plant numbers of the vines that are gone.
   missing: List<(Int, Int)> = [],
   pixel_size: F64 = 0.1,
+  // Each canopy is larger or smaller by up to this fraction.
+  size_variation: F64 = 0.0,
+  // The standard deviation of a trunk from its mark, both along its row and across it.
+  trunk_scatter: F64 = 0.0,
+  seed: u16 = 0,
 }
 
 pub fn Vineyard.hedge(self) -> Vineyard {
@@ -37,8 +42,11 @@ pub fn Vineyard.center_of(self, row: Int, plant: Int) -> Point {
   along = (F64(plant) - F64(@plants + 1) / 2.0) * @plant_spacing
   across = (F64(row) - F64(@rows + 1) / 2.0) * @row_spacing
   (sin, cos) = (@direction.to_radians().sin(), @direction.to_radians().cos())
-  middle = F64(@side()) * @pixel_size / 2.0
-  Point { x: middle + along * cos - across * sin, y: middle + along * sin + across * cos }
+  (width, height) = @image_size()
+  Point {
+    x: F64(width) * @pixel_size / 2.0 + along * cos - across * sin,
+    y: F64(height) * @pixel_size / 2.0 + along * sin + across * cos,
+  }
 }
 
 // Each vine has its own temperature, which shows whose leaves were measured.
@@ -50,21 +58,45 @@ fn Vineyard.length(self) -> F64 { F64(@plants - 1) * @plant_spacing + 2.0 * @end
 
 fn Vineyard.width(self) -> F64 { F64(@rows - 1) * @row_spacing + 2.0 * @side_margin }
 
-fn Vineyard.side(self) -> Int { whole(@length().hypot(@width()) / @pixel_size) + 4 }
+fn Vineyard.image_size(self) -> (Int, Int) {
+  (sin, cos) = (@direction.to_radians().sin().abs(), @direction.to_radians().cos().abs())
+  (
+    whole((@length() * cos + @width() * sin) / @pixel_size) + 8,
+    whole((@length() * sin + @width() * cos) / @pixel_size) + 8,
+  )
+}
 
 fn whole(number: F64) -> Int {
   number.round().to_int() else panic("a test's numbers are small")
 }
 
-// The block has id 1, and is in the middle of a square image.
+// How one vine differs from the others: its size as a multiple, and how far it's off its mark.
+data Growth { scale: F64, along: F64, across: F64 }
+
+// Lists the vines row by row, with none for a gap. Losing one doesn't change the others.
+fn Vineyard.growths(self) -> List<Growth?> {
+  var rng = random.new(@seed)
+  var growths = List.filled_by(@rows * @plants, _ => {
+    some(Growth {
+      scale: 1.0 + @size_variation * (2.0 * rng.float() - 1.0),
+      along: @trunk_scatter * rng.normal(),
+      across: @trunk_scatter * rng.normal(),
+    })
+  })
+
+  for (row, plant) in @missing { growths[(row - 1) * @plants + plant - 1] = none }
+  growths
+}
+
+// The block has id 1, and is in the middle of the image.
 pub fn Vineyard.paint(self) -> Sketch {
-  side = @side()
+  (width, height) = @image_size()
   (sin, cos) = (@direction.to_radians().sin(), @direction.to_radians().cos())
-  gone = Set.of(@missing)
+  growths = @growths()
   var rng = random.new(7)
   var sketch = Sketch {
-    width: u32(side),
-    height: u32(side),
+    width: u32(width),
+    height: u32(height),
     pixel_size: @pixel_size,
     red: [],
     near_infrared: [],
@@ -72,11 +104,11 @@ pub fn Vineyard.paint(self) -> Sketch {
     block_ids: [],
   }
 
-  for index in 0..side * side {
-    x = (F64(index % side) + 0.5 - F64(side) / 2.0) * @pixel_size
-    y = (F64(index / side) + 0.5 - F64(side) / 2.0) * @pixel_size
+  for index in 0..width * height {
+    x = (F64(index % width) + 0.5 - F64(width) / 2.0) * @pixel_size
+    y = (F64(index / width) + 0.5 - F64(height) / 2.0) * @pixel_size
     (along, across) = (x * cos + y * sin, y * cos - x * sin)
-    (leaf, temperature) = @foliage_at(along, across, gone)
+    (leaf, temperature) = @foliage_at(along, across, growths)
     is_inside = along.abs() < @length() / 2.0 and across.abs() < @width() / 2.0
     sketch.red.push(F32(0.2 - 0.16 * leaf + 0.01 * (rng.float() - 0.5)))
     sketch.near_infrared.push(F32(0.26 + 0.24 * leaf + 0.04 * (rng.float() - 0.5)))
@@ -88,7 +120,7 @@ pub fn Vineyard.paint(self) -> Sketch {
 }
 
 // Returns how much of a pixel is leaf, and the leaves' temperature.
-fn Vineyard.foliage_at(self, along: F64, across: F64, gone: Set<(Int, Int)>) -> (F64, F64) {
+fn Vineyard.foliage_at(self, along: F64, across: F64, growths: [Growth?]) -> (F64, F64) {
   row_position = across / @row_spacing + F64(@rows + 1) / 2.0
   plant_position = along / @plant_spacing + F64(@plants + 1) / 2.0
   (row, nearest) = (whole(row_position), whole(plant_position))
@@ -96,11 +128,13 @@ fn Vineyard.foliage_at(self, along: F64, across: F64, gone: Set<(Int, Int)>) -> 
 
   var most = (0.0, 0.0)
   for plant in [nearest, nearest - 1, nearest + 1] {
-    if not 1 <= plant <= @plants or gone.has((row, plant)) { continue }
+    if not 1 <= plant <= @plants { continue }
+    growth = growths[(row - 1) * @plants + plant - 1] else continue
 
-    rounding = min(@canopy_length, @canopy_width) / 3.0
-    past_end = (plant_position - F64(plant)).abs() * @plant_spacing - @canopy_length / 2.0
-    past_side = (row_position - F64(row)).abs() * @row_spacing - @canopy_width / 2.0
+    (length, width) = (growth.scale * @canopy_length, growth.scale * @canopy_width)
+    rounding = min(length, width) / 3.0
+    past_end = ((plant_position - F64(plant)) * @plant_spacing - growth.along).abs() - length / 2.0
+    past_side = ((row_position - F64(row)) * @row_spacing - growth.across).abs() - width / 2.0
     outside = max(past_end + rounding, 0.0).hypot(max(past_side + rounding, 0.0)) - rounding
     leaf = (0.5 - outside / @pixel_size).clamp(0.0, 1.0)
     if leaf > most.0 { most = (leaf, leaf_temperature(row, plant)) }
