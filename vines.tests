@@ -140,3 +140,88 @@ test "any image gives an outcome, and no pixel is counted twice" (
 
   expect counted <= lines.sum(line => line.count("#"))
 }
+
+// Six long hedges with two gaps each. The mask hides their ends.
+fn long_hedges() -> Vineyard {
+  Vineyard {
+    rows: 6,
+    plants: 120,
+    canopy_length: 1.5,
+    canopy_width: 0.8,
+    side_margin: 1.25,
+    pixel_size: 0.05,
+    missing: [
+      (1, 20),
+      (1, 37),
+      (2, 45),
+      (2, 109),
+      (3, 30),
+      (3, 83),
+      (4, 15),
+      (4, 56),
+      (5, 76),
+      (5, 105),
+      (6, 68),
+      (6, 91),
+    ],
+  }
+}
+
+// Expects each place to be within 0.3 m of its own trunk, and just the absent vines to be missing.
+fn expect_true_table(vineyard: Vineyard, given_spacing: Meters) {
+  found = survey_of(vineyard.paint(), :spaced(given_spacing))
+  expect found.layout.rows.map(row => Int(row.plants))
+    == List.filled(vineyard.rows, vineyard.plants)
+  expect found.vines.size == vineyard.rows * vineyard.plants
+  for vine in found.vines {
+    trunk = vineyard.center_of(vine.row, vine.plant)
+    expect (vine.center.x - trunk.x).hypot(vine.center.y - trunk.y) < 0.3
+    if vineyard.missing.has((vine.row, vine.plant)) {
+      expect vine.condition == :missing
+    } else {
+      expect vine.condition is :scored(_, _)
+    }
+  }
+}
+
+test "a few gaps correct a spacing that's a centimeter or two off along a long hedge" {
+  expect_true_table(long_hedges(), each(1.18, 1.19, 1.2, 1.21, 1.22))
+}
+
+test "a long hedge that loses another vine keeps its numbers" {
+  expect_true_table(long_hedges().without(each((3, 110), (2, 1))), each(1.19, 1.21))
+}
+
+test "a long hedge's spacing is corrected at an angle too" {
+  expect_true_table(Vineyard { ..long_hedges(), direction: 35.0 }, 1.21)
+}
+
+test "a hedge with no gap takes its spacing from the other rows, and keeps it when it loses a vine" {
+  vineyard = Vineyard { ..long_hedges(), missing: long_hedges().missing.filter(gap => gap.0 != 4) }
+  expect_true_table(each(vineyard, vineyard.without((4, 60))), 1.21)
+}
+
+test "a long hedge of uneven vines is numbered truly in any direction" {
+  direction = each(-40.0, 0.0, 17.0, 90.0, 118.0)
+  seed = u16((direction + 90.0).to_int() else panic("it's small"))
+  var rng = random.new(seed)
+  places = List.filled_by(12 * 150, index => (index / 150 + 1, index % 150 + 1))
+  vineyard = Vineyard {
+    ..long_hedges(),
+    direction,
+    rows: 12,
+    plants: 150,
+    pixel_size: 0.08,
+    size_variation: 0.1,
+    trunk_scatter: 0.05,
+    seed,
+    missing: rng.sample(places, places.size / 50),
+  }
+
+  expect_true_table(vineyard, 1.212)
+}
+
+test "a long hedge with no gaps, or one, is numbered by the given spacing" {
+  whole = Vineyard { ..long_hedges(), missing: [] }
+  expect_true_table(each(whole, whole.without((3, 60))), 1.2)
+}

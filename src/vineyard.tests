@@ -33,6 +33,10 @@ pub fn Vineyard.hedge(self) -> Vineyard {
   Vineyard { ..self, canopy_length: 1.25 * @plant_spacing }
 }
 
+pub fn Vineyard.without(self, vine: (Int, Int)) -> Vineyard {
+  Vineyard { ..self, missing: @missing + [vine] }
+}
+
 pub fn Vineyard.without_rows(self, rows: [Int]) -> Vineyard {
   gone = rows.flat_map(row => List.filled_by(@plants, before => (row, before + 1)))
   Vineyard { ..self, missing: @missing + gone }
