@@ -113,3 +113,61 @@ test "a hedge that has lost only end vines is divided truly" {
   vineyard = Vineyard { direction: 3.13, rows: 4, plants: 8, missing: [(1, 1), (4, 8)] }
   expect_true_numbers(vineyard.hedge())
 }
+
+// Expects each vine and each gap to be in the place that has its number.
+fn expect_own_places(vineyard: Vineyard, given_spacing: Meters) {
+  sketch = vineyard.paint()
+  layout = find_layout(sketch.scene(), outline_of(sketch.scene()), given_spacing)
+    else panic("the vineyard has rows")
+
+  expect layout.rows.size == vineyard.rows
+  for row in 1..=vineyard.rows {
+    // A row with no gap is divided from the mask's edge, and may list one place past its far end.
+    has_gap = vineyard.missing.any(gap => gap.0 == row)
+    spare = Int(layout.rows[row - 1].plants) - vineyard.plants
+    expect spare == 0 or (spare == 1 and not has_gap)
+
+    for plant in 1..=vineyard.plants {
+      expect Plan(layout).place_at(vineyard.center_of(row, plant)) == Place { row, plant }
+    }
+  }
+}
+
+// Three uneven hedges of 40 to 167 vines, in any direction.
+fn drawn_hedges(seed: u16, direction: u8, length: u8) -> Vineyard {
+  plants = 40 + Int(length) / 2
+  Vineyard { direction: F64(direction) * 0.69 - 50.0, rows: 3, plants }.hedge().uneven(seed)
+}
+
+// The next three tests are the limits that README.md gives.
+test "scattered gaps give the true numbers from any spacing within 2%" (
+  seed: u16,
+  direction: u8,
+  length: u8,
+  error: u8,
+  more_gaps: u8,
+) {
+  vineyard = drawn_hedges(seed, direction, length).without_any(16 + more_gaps % 8)
+  expect_own_places(vineyard, 1.2 * (0.98 + 0.04 * F64(error) / 255.0))
+}
+
+test "scattered gaps give the true numbers along a thousand vines" {
+  vineyard = Vineyard { direction: 0.4, rows: 3, plants: 1000 }.hedge().uneven(each(1, 2, 3))
+  expect_own_places(vineyard.without_any(15), each(1.176, 1.201, 1.224))
+}
+
+test "a spacing within a tenth of a vine per row gives the true numbers, whichever are gone" (
+  seed: u16,
+  direction: u8,
+  length: u8,
+  error: u8,
+  gaps: u8,
+) {
+  vineyard = drawn_hedges(seed, direction, length).without_any(gaps % 16)
+  drift = 0.2 * F64(error) / 255.0 - 0.1
+  expect_own_places(vineyard, 1.2 * (1.0 + drift / F64(vineyard.plants)))
+}
+
+test "a few uneven gaps that measure the spacing 3 mm short misnumber no vine" {
+  expect_own_places(drawn_hedges(18, 23, 104).without_any(7), 1.199)
+}

@@ -37,6 +37,18 @@ pub fn Vineyard.without(self, vine: (Int, Int)) -> Vineyard {
   Vineyard { ..self, missing: @missing + [vine] }
 }
 
+pub fn Vineyard.uneven(self, seed: u16) -> Vineyard {
+  Vineyard { ..self, size_variation: 0.1, trunk_scatter: 0.05, seed }
+}
+
+// Takes away vines at random.
+pub fn Vineyard.without_any(self, count: Size) -> Vineyard {
+  var places = List.filled_by(@rows * @plants, index => (index / @plants + 1, index % @plants + 1))
+  var rng = random.new(Int(@seed) + 1)
+  rng.shuffle(edit places)
+  Vineyard { ..self, missing: @missing + places[..count] }
+}
+
 pub fn Vineyard.without_rows(self, rows: [Int]) -> Vineyard {
   gone = rows.flat_map(row => List.filled_by(@plants, before => (row, before + 1)))
   Vineyard { ..self, missing: @missing + gone }
