@@ -9,14 +9,12 @@ import ./outline { Extent, Range }
 import ./profile { Profile, Run, green_share }
 import ./rows { Lines }
 import ./scene { Scene }
+import ./spacing { measured_spacing }
 
 pub data Division { plant_spacing: F64, rows: List<Row> }
 
 // A step along a row is unseen unless this much of the row's width was seen there.
 const min_seen_share = 0.4
-
-// How far a distance may be from a whole number of spacings, and still correct the spacing.
-const spacing_tolerance = 0.2
 
 // With no gap to measure, a hedge is taken to overhang by this many spacings. That's halfway
 // between vines that barely touch, and vines that would hide a gap.
@@ -62,47 +60,6 @@ fn canopy_of(scene: Scene, axes: Axes, band: Extent) -> List<Run> {
 
 fn is_one_vine(run: Run, plant_spacing: F64) -> Bool {
   run.is_whole() and run.range.length() < 1.25 * plant_spacing
-}
-
-// An error of one percent, as from a slope, would add up to a whole vine in a hundred. So if most
-// of the canopy lies between gaps, the distances between those correct the given spacing.
-fn measured_spacing(canopies: [List<Run>], given: F64, pixel_size: F64) -> F64? {
-  // Distances come in whole pixels. Keeping one rounding and not the other would bias the result.
-  tolerance = spacing_tolerance + pixel_size / given
-  if tolerance >= 0.5 { return none }
-
-  distances = canopies.flat_map(distances_between_runs)
-
-  // A long distance can only be counted in spacings once the short ones have corrected the spacing.
-  var spacing = given, counted = 0.0
-  for most in [3.0, 6.0, 12.0, 24.0, 48.0, 96.0, 192.0, 384.0] {
-    whole = distances.filter(distance => {
-      times = distance / spacing
-      1.0 <= times.round() <= most and (times - times.round()).abs() <= tolerance
-    })
-
-    counted = whole.sum(distance => (distance / spacing).round())
-    if counted > 0.0 { spacing = whole.sum() / counted }
-  }
-
-  // Each stretch was counted twice, so this asks for half of the canopy.
-  vines = canopies.sum(runs => runs.sum(run => max(run.range.length() / given, 1.0)))
-  if counted > vines { spacing } else { none }
-}
-
-// These go from start to start and from end to end, so that a canopy's overhang cancels out.
-fn distances_between_runs(runs: [Run]) -> List<F64> {
-  var distances = List<F64>()
-  for index in 1..runs.size {
-    (before, run) = (runs[index - 1], runs[index])
-    if before.is_start_seen and run.is_start_seen {
-      distances.push(run.range.low - before.range.low)
-    }
-
-    if before.is_end_seen and run.is_end_seen { distances.push(run.range.high - before.range.high) }
-  }
-
-  distances
 }
 
 // Returns how far a hedge grows past its last plant's place. That makes every gap look shorter than
