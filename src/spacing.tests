@@ -69,3 +69,9 @@ test "many gaps correct a spacing that's far off" {
   gaps = List.filled_by(16, it => F64(7 * it + it * it % 5 + 2))
   expect millimeters([gaps, gaps], each(1.0, 1.1, 1.3, 1.5)) == 1200.0
 }
+
+test "a far spacing that fits a little better doesn't unsettle the near one" {
+  // These distances are whole multiples of 1.3 m, and about whole multiples of 1.2 m.
+  rows: List<List<F64>> = [[5.0, 44.0], [20.0, 85.0], [10.0, 114.0], [3.0, 29.0], [9.0, 23.0833]]
+  expect millimeters(rows, each(1.19, 1.21)) == 1200.0
+}
