@@ -1,17 +1,16 @@
 # Notes
 
 ## Open questions
-- **Where does numbering begin?** The first vine of a row may be the missing one, so numbers are counted from the edge of the block's mask. But any such rule has a borderline. If a row's first center is within a few centimeters of the limit, two layouts that are found afresh can differ by one along that row. In made-up blocks with masks cut at random, that followed about 1 in 100 losses of a vine, and 3 in 100 in hedges. The spec's "never" holds outright only if the job saves each layout and passes it back. Can it?
-- **How is stress scored?** The spec says only "relative to its block". The score runs from the block's coolest vines to its hottest, so it doesn't show that a whole block is dry.
-- **What is "wholly leaf"?** No pixel says so. Here it's one whose NDVI is a leaf's, as is that of every pixel around it. The default threshold should be checked on a real flight.
+None.
 
 ## Rules that must always hold
 1. No pixel counts for two vines, or for a vine of another block.
 2. Soil and mixed pixels never change a leaf temperature, however hot they are.
 3. A vine with too few clean pixels gets no score.
-4. A missing vine keeps its number, and so do its neighbors.
+4. A missing vine keeps its number, and so do its neighbors, within the limits that README.md gives.
 5. A hotter vine never scores lower than a cooler one in its block, and other blocks don't change its score.
 6. A vine isn't called missing where the camera didn't see the ground.
+7. Where the gaps show the true spacing, each vine and each gap has its true number, however long the row.
 
 ## Other rules
 - A direction is from -52.5 up to 127.5 degrees, clockwise from the image's x axis. Plants are numbered that way, and row 1 is on the left of someone who walks that way.
@@ -19,8 +18,8 @@
 - A place is one plant spacing long, and reaches a third of the way to the next row. A lone row reaches the width of its canopy to each side.
 - A dead row keeps its number, provided that the other rows show their spacing.
 - If vines form lines both ways, those that are one plant spacing apart cross the rows. On a square grid, the lower direction is the rows'.
-- The given plant spacing is corrected when most of the canopy lies between visible gaps.
-- A row that shows no end or gap is divided from where it enters the mask.
+- Many gaps, or separate vines, correct a plant spacing that's up to a quarter off. But one that's more than 2% from the given spacing has to fit much better than any within 2%.
+- The plant spacing isn't corrected if a pixel is 0.3 of it or more.
 - A vine is missing if under 5% of the middle of its place is green, and its center and 75% of that middle were seen. The middle is half the place's length and width. So weeds there can hide a gap.
 - Leaves count for a vine only if one of its wholly leaf pixels is in that middle. Otherwise they're taken to be its neighbors'.
 - A leaf temperature is the median of the clean pixels, or the lower of two, to a hundredth of a degree.

@@ -52,6 +52,27 @@ fn thirsty(flight: &Flight, saved: Option<Layout>) -> Result<Layout, Box<dyn std
 
 Rows must be straight and parallel within a block, with mostly bare soil between them. Scores need pixels of about 10 cm or finer. On four cores, 10 hectares at 5 cm take under a second, and 100 hectares take 5 seconds and little memory beyond the grids.
 
+## How exact the spacing must be
+
+A saved layout is used as it is. Otherwise the plant spacing is measured from the distances between the gaps in each row, and the returned layout has the one that was used.
+
+**If the gaps show the spacing, the given one only has to be within 2%,** however long the rows are. They show it when just one spacing in that range puts them a whole number of vines apart. Vines that don't touch each other show it by themselves. In hedges, count each row's gaps after its first:
+
+- Twelve in the block are enough, if they're scattered along the rows' whole length at irregular distances. Five or six usually are, if the vines are even.
+- One is never enough. Gaps that are bunched together, or always the same long distance apart, may not be, however many there are.
+
+**If they don't, the block is surveyed with the given spacing, unchanged.** Each row is lined up with its own gaps or ends. One that shows neither is divided from where it enters the mask, and can list one extra place at its far end. The spacing's error, times the number of vines in a row, must then be under a tenth of a spacing:
+
+| Vines in a row | 1.2 m must be right to |
+|-|-|
+| 12 | 1 cm |
+| 40 | 3 mm |
+| 120 | 1 mm |
+
+To get it that close, measure a row from its first trunk to its last, and divide by the number of spaces between them. With a larger error, vines can get wrong numbers, and losing one can renumber others.
+
+Within either limit, and with the mask drawn as above, each vine and gap has its true number, so a missing vine renumbers nothing. Both limits were found with canopies that vary by 10% and trunks about 5 cm off their marks. Holes in a hedge that aren't missing vines can mislead the measure if there are few true gaps.
+
 ## What's proved
 
 These are about calls that return. A bug could still stop a call with an error, since indexes and arithmetic are checked as it runs.
@@ -65,7 +86,7 @@ These are about calls that return. A bug could still stop a call with an error, 
 
 ## What's only tested
 
-- Finding a layout: the direction, the rows and the plants, and that missing vines and dead rows don't change their numbers.
+- Finding a layout: the direction, the rows, the plants and their spacing, both limits on that spacing, and that missing vines and dead rows don't change their numbers.
 - That a place is the right patch of ground and gets all of its pixels, that its temperature is their median, and the rest of telling missing vines from present ones.
 - The choice of the scale's ends, and that other blocks don't affect them.
 - That `survey` hands each block's grids, layout and thresholds to the proved code, and returns its table.
