@@ -54,12 +54,12 @@ Rows must be straight and parallel within a block, with mostly bare soil between
 
 ## How exact the spacing must be
 
-A saved layout is used as it is. Otherwise the plant spacing is measured from the distances between the gaps in each row, and the returned layout has the one that was used.
+A saved layout is used as it is. Otherwise the plant spacing is measured from the distances between the gaps and visible ends of each row, and the returned layout has the one that was used.
 
 **If the gaps show the spacing, the given one only has to be within 2%,** however long the rows are. They show it when just one spacing in that range puts them a whole number of vines apart. Vines that don't touch each other show it by themselves. In hedges, count each row's gaps after its first:
 
 - Twelve in the block are enough, if they're scattered along the rows' whole length at irregular distances. Five or six usually are, if the vines are even.
-- One is never enough. Gaps that are bunched together, or always the same long distance apart, may not be, however many there are.
+- One alone is never enough. Gaps that are bunched together, or always the same long distance apart, may not be, however many there are.
 
 **If they don't, the block is surveyed with the given spacing, unchanged.** Each row is lined up with its own gaps or ends. One that shows neither is divided from where it enters the mask, and can list one extra place at its far end. The spacing's error, times the number of vines in a row, must then be under a tenth of a spacing:
 
