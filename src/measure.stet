@@ -33,9 +33,9 @@ pub fn measure(
 
   claim result.place == place
 
-  // A vine's temperature is that of one of its clean pixels, and it must have enough of them.
+  // A vine's temperature is the median of its clean pixels, and it must have enough of them.
   claim if result.finding is :measured(temperature) {
-    clean.has(temperature) and clean.size >= min_pixels and result.clean_pixels == clean.size
+    is_median(temperature, clean) and clean.size >= min_pixels and result.clean_pixels == clean.size
   }
 
   claim if around_trunk.has_vine() and around_trunk.has_clean_leaf and clean.size >= min_pixels {
@@ -68,23 +68,39 @@ pub fn measure(
 
 // Lists the place's pixels that are wholly leaf.
 pub fn leaf_pixels(scene: Scene, plan: Plan, place: Place) -> List<Pixel> {
-  claim every pixel in result {
-    scene.is_in_block(pixel)
-      and scene.is_clear_of_soil(pixel)
-      and plan.place_at(scene.center(pixel)) == place
-  }
+  spec box = corners(scene, plan, place, 1.0)
 
+  claim every pixel in result { is_leaf_of(scene, plan, place, pixel) }
   claim is_in_reading_order(result)
+
+  // None in the box is left out. That the box covers the place is only tested.
+  claim every pixel: Pixel {
+    if is_between(pixel, box.0, box.1) and is_leaf_of(scene, plan, place, pixel) {
+      result.has(pixel)
+    }
+  }
 
   (first, last) = corners(scene, plan, place, 1.0)
   var pixels = List<Pixel>()
   for y in first.y..last.y + 1 {
     // Each pixel comes after all that were kept before it, so none can repeat.
     invariant is_in_reading_order(pixels), every pixel in pixels { pixel.y < y }
+    invariant every pixel: Pixel {
+      if is_between(pixel, first, last) and pixel.y < y and is_leaf_of(scene, plan, place, pixel) {
+        pixels.has(pixel)
+      }
+    }
 
     for x in first.x..last.x + 1 {
       invariant is_in_reading_order(pixels),
         every pixel in pixels { is_before(pixel, Pixel { x, y }) }
+      invariant every pixel: Pixel {
+        if is_between(pixel, first, last)
+            and is_before(pixel, Pixel { x, y })
+            and is_leaf_of(scene, plan, place, pixel) {
+          pixels.has(pixel)
+        }
+      }
 
       pixel = Pixel { x, y }
       if scene.is_in_block(pixel)
@@ -96,6 +112,16 @@ pub fn leaf_pixels(scene: Scene, plan: Plan, place: Place) -> List<Pixel> {
   }
 
   pixels
+}
+
+spec fn is_leaf_of(scene: Scene, plan: Plan, place: Place, pixel: Pixel) -> Bool {
+  scene.is_in_block(pixel)
+    and scene.is_clear_of_soil(pixel)
+    and plan.place_at(scene.center(pixel)) == place
+}
+
+spec fn is_between(pixel: Pixel, first: Pixel, last: Pixel) -> Bool {
+  first.x <= pixel.x <= last.x and first.y <= pixel.y <= last.y
 }
 
 // So no pixel is listed twice.
@@ -153,12 +179,16 @@ fn readings_at(scene: Scene, thermal: [F32], pixels: [Pixel]) -> List<Hundredths
   proved require thermal.size == scene.red.size, every pixel in pixels { scene.has(pixel) }
 
   claim never panics
+  claim result == pixels.map(pixel => thermal[pixel.y * scene.width + pixel.x]).filter_map(reading)
 
   pixels.map(pixel => thermal[scene.index(pixel)]).filter_map(reading)
 }
 
 // Returns none for what can't be a temperature, such as the NaN or -9999 that marks no data.
 fn reading(degrees: F32) -> Hundredths? {
+  claim if -273.15 <= F64(degrees) <= 1000.0 { result is not none }
+  claim if result is some(hundredths) { (F64(hundredths) / 100.0 - F64(degrees)).abs() <= 0.00501 }
+
   Hundredths.of(try (F64(degrees) * 100.0).round().to_int())
 }
 
@@ -166,9 +196,16 @@ fn reading(degrees: F32) -> Hundredths? {
 fn median(readings: [Hundredths]) -> Hundredths {
   require not readings.is_empty()
 
-  claim readings.has(result)
+  claim is_median(result, readings)
 
   readings.sorted()[(readings.size - 1) / 2]
+}
+
+// Under half of the readings are cooler, and at most half are warmer. So of two, it's the lower.
+spec fn is_median(value: Hundredths, readings: [Hundredths]) -> Bool {
+  readings.has(value)
+    and 2 * readings.count(it => it < value) < readings.size
+    and 2 * readings.count(it => it > value) <= readings.size
 }
 
 // Counts of the pixels around a trunk, in the middle half of a place's length and width.

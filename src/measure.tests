@@ -27,6 +27,20 @@ test "a vine's temperature is the median of its clean pixels" {
   expect measure_row(one_vine()) == [(:measured(3200), 3)]
 }
 
+test "of two middle readings, the lower is the median" {
+  sketch = Sketch(["........", ".999999.", ".981529.", ".999999.", "........"])
+  expect measure_row(sketch) == [(:measured(3200), 4)]
+}
+
+test reading {
+  30.004  => 3000
+  30.006  => 3001
+  -273.15 => -27_315
+  -273.16 => none
+  1000.0  => 100_000
+  1000.01 => none
+}
+
 test "a vine that's one pixel short isn't measured" {
   expect measure_row(one_vine(), min_pixels: 4) == [(:too_few_pixels, 3)]
 }
