@@ -17,6 +17,19 @@ pub fn scale_of(temperatures: [Hundredths], min_spread: Spread) -> Scale? {
   claim (result is none) == temperatures.is_empty()
   claim if result is some(scale) { scale.hot - scale.cool >= min_spread }
 
+  // The cool end is the coolest temperature that isn't in the coolest twentieth.
+  claim if result is some(scale) {
+    20 * temperatures.count(it => it < scale.cool) <= temperatures.size
+      and 20 * temperatures.count(it => it <= scale.cool) > temperatures.size
+  }
+
+  // Likewise for the hot end, unless that would be too close to the cool one.
+  claim if result is some(scale) {
+    20 * temperatures.count(it => it > scale.hot) <= temperatures.size
+      and (20 * temperatures.count(it => it >= scale.hot) > temperatures.size
+        or scale.hot - scale.cool == min_spread)
+  }
+
   if temperatures.is_empty() { return none }
 
   in_order = temperatures.sorted()
@@ -29,6 +42,11 @@ pub fn Scale.stress(self, temperature: Hundredths) -> Stress {
   claim never panics
   claim (result == 100) == (temperature >= @hot)
   claim if temperature <= @cool { result == 0 }
+
+  // In between, it's the percentage of the way up the scale, rounded down.
+  claim if @cool < temperature < @hot {
+    result * (@hot - @cool) <= 100 * (temperature - @cool) < (result + 1) * (@hot - @cool)
+  }
 
   if temperature <= @cool { return 0 }
   if temperature >= @hot { return 100 }

@@ -58,12 +58,22 @@ pub fn fill_table(scene: Scene, thermal: [F32], plan: Plan, scoring: Scoring) ->
 
   claim every vine in result.vines { has_earned_its_score(vine, scoring) }
 
-  // One scale scores the whole block.
-  claim result.reference is none or any ends: Scale {
-    every index, vine in result.vines {
-      is_scored_on(ends, vine, measure(scene, thermal, plan, places[index], scoring.min_pixels))
-    }
+  // One scale scores the whole block. It's set by the block's measured vines, and is returned.
+  spec measured = places
+    .map(place => measure(scene, thermal, plan, place, scoring.min_pixels))
+    .filter_map(temperature_of)
+
+  claim match scale_of(measured, scoring.min_spread) {
+    some(ends) => result.reference is some(reference)
+      and identical(reference.cool, F64(ends.cool) / 100.0)
+      and identical(reference.hot, F64(ends.hot) / 100.0)
+      and every index, vine in result.vines {
+        is_scored_on(ends, vine, measure(scene, thermal, plan, places[index], scoring.min_pixels))
+      }
+    none => result.reference is none
   }
+
+  claim ranks_by_temperature(result.vines)
 
   claim if result.reference is none {
     every vine in result.vines { vine.condition is not :scored(_, _) }
@@ -73,9 +83,17 @@ pub fn fill_table(scene: Scene, thermal: [F32], plan: Plan, scoring: Scoring) ->
     measure(scene, thermal, plan, place, scoring.min_pixels)
   })
 
+  prove measurements
+    == places.map(place => measure(scene, thermal, plan, place, scoring.min_pixels))
+
   scale = scale_of(measurements.filter_map(temperature_of), scoring.min_spread)
+  vines = measurements.map(measurement => line_for(measurement, plan, scale))
+  if scale is some(ends) {
+    proof one_scale_ranks(ends, vines, measurements)
+  }
+
   Table {
-    vines: measurements.map(measurement => line_for(measurement, plan, scale)),
+    vines,
     reference: scale.map(it => Reference { cool: degrees(it.cool), hot: degrees(it.hot) }),
   }
 }
@@ -105,7 +123,41 @@ pub spec fn has_earned_its_score(vine: Vine, scoring: Scoring) -> Bool {
   vine.condition is not :scored(_, _) or vine.clean_pixels >= scoring.min_pixels
 }
 
+// Going by the table alone, a vine that's at least as hot as another scores at least as high.
+pub spec fn ranks_by_temperature(vines: [Vine]) -> Bool {
+  every a in vines {
+    every b in vines {
+      if a.condition is :scored(stress_a, degrees_a)
+          and b.condition is :scored(stress_b, degrees_b) {
+        degrees_a < degrees_b or stress_a >= stress_b
+      } else {
+        true
+      }
+    }
+  }
+}
+
+proof fn one_scale_ranks(scale: Scale, vines: [Vine], measurements: [Measurement]) {
+  require vines.size == measurements.size
+  require every index, vine in vines {
+    reports(vine, measurements[index]) and is_scored_on(scale, vine, measurements[index])
+  }
+
+  claim ranks_by_temperature(vines)
+
+  prove every a: Hundredths {
+    every b: Hundredths {
+      F64(a) / 100.0 < F64(b) / 100.0 or scale.stress(a) >= scale.stress(b)
+    }
+  }
+}
+
 fn temperature_of(measurement: Measurement) -> Hundredths? {
+  claim match measurement.finding {
+    :measured(temperature) => result == temperature
+    :too_few_pixels | :missing | :unseen => result is none
+  }
+
   if measurement.finding is :measured(temperature) { temperature } else { none }
 }
 

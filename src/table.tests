@@ -26,3 +26,9 @@ test "a block without a scored vine has no reference temperatures" {
   expect table.vines.map(vine => vine.condition) == [:missing, :too_few_pixels]
   expect table.vines.map(vine => vine.center.x) == [4.0, 12.0]
 }
+
+test "vines that tie get one score, and a lone vine isn't stressed" {
+  table = table_of(each(".444444.", ".444444..444444..444444."))
+  expect table.reference == Reference { cool: 34.0, hot: 36.0 }
+  expect table.vines.all(vine => vine.condition == :scored(stress: 0, leaf_temperature: 34.0))
+}
