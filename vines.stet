@@ -5,7 +5,9 @@ import ./src/geometry { Meters }
 import ./src/layout { Layout, Plan }
 import ./src/outline { Outline, outlines_of }
 import ./src/scene { Scene, Thresholds }
-import ./src/table { Reference, Scoring, Vine, fill_table, has_earned_its_score }
+import ./src/table {
+  Reference, Scoring, Vine, fill_table, has_earned_its_score, ranks_by_temperature,
+}
 
 // Aligned grids of square pixels. Each has `width * height` values, line by line from the top left.
 // Use NaN where there's no data.
@@ -78,12 +80,29 @@ export fn survey(flight: Flight, blocks: [Block], settings: Settings) -> List<Ou
   claim if succeeds {
     result.size == blocks.size and every outcome in result {
       if outcome is :surveyed(found) {
-        every vine in found.vines { has_earned_its_score(vine, settings.scoring) }
+        ranks_by_temperature(found.vines)
+          and every vine in found.vines { has_earned_its_score(vine, settings.scoring) }
       }
     }
   }
 
-  claim if succeeds { have_distinct_ids(blocks) }
+  claim succeeds == (has_full_grids(flight) and can_be_surveyed(blocks, flight.pixel_size))
+
+  // Each outcome is that of its own block, surveyed alone with the caller's settings.
+  claim if succeeds {
+    every index, block in blocks {
+      match outlines_of(flight.block_ids, flight.width, flight.height).get(block.id) {
+        some(outline) => identical(result[index], survey_block(flight, block, outline, settings))
+        none => result[index] is :not_in_flight
+      }
+    }
+  }
+
+  claim if succeeds {
+    every index, block in blocks {
+      (result[index] is :not_in_flight) == not flight.block_ids.has(block.id)
+    }
+  }
 
   check_grids(flight)
   check_blocks(blocks, flight.pixel_size)
@@ -96,6 +115,8 @@ export fn survey(flight: Flight, blocks: [Block], settings: Settings) -> List<Ou
 }
 
 fn check_grids(flight: Flight) fails Problem {
+  claim succeeds == has_full_grids(flight)
+
   for (grid, size) in [
     ("red", flight.red.size),
     ("near_infrared", flight.near_infrared.size),
@@ -106,12 +127,22 @@ fn check_grids(flight: Flight) fails Problem {
   }
 }
 
+spec fn has_full_grids(flight: Flight) -> Bool {
+  flight.red.size == Int(flight.width) * flight.height
+    and flight.near_infrared.size == flight.red.size
+    and flight.thermal.size == flight.red.size
+    and flight.block_ids.size == flight.red.size
+}
+
 fn check_blocks(blocks: [Block], pixel_size: Meters) fails Problem {
-  claim if succeeds { have_distinct_ids(blocks) }
+  claim succeeds == can_be_surveyed(blocks, pixel_size)
 
   var ids = Set<u16>()
   for index, block in blocks {
-    invariant have_distinct_ids(blocks[..index]), every i in 0..index { ids.has(blocks[i].id) }
+    invariant can_be_surveyed(blocks[..index], pixel_size)
+    invariant every id: u16 {
+      ids.has(id) == any i in 0..index { blocks[i].id == id }
+    }
 
     if ids.has(block.id) { fail :repeated_block(block.id) }
     ids.add(block.id)
@@ -124,6 +155,15 @@ fn check_blocks(blocks: [Block], pixel_size: Meters) fails Problem {
   }
 }
 
+spec fn can_be_surveyed(blocks: [Block], pixel_size: Meters) -> Bool {
+  have_distinct_ids(blocks) and every block in blocks {
+    match block.planting {
+      :spaced(spacing) => spacing >= 2.0 * pixel_size
+      :known(layout) => layout.plant_spacing >= 2.0 * pixel_size
+    }
+  }
+}
+
 spec fn have_distinct_ids(blocks: [Block]) -> Bool {
   every j in 0..blocks.size {
     every i in 0..j { blocks[i].id != blocks[j].id }
@@ -131,12 +171,28 @@ spec fn have_distinct_ids(blocks: [Block]) -> Bool {
 }
 
 fn survey_block(flight: Flight, block: Block, outline: Outline, settings: Settings) -> Outcome {
+  spec own = scene_of(flight, block.id, settings.thresholds)
+
+  // The table is that of the returned layout, with the caller's thresholds and scoring.
   claim if result is :surveyed(found) {
-    every vine in found.vines { has_earned_its_score(vine, settings.scoring) }
+    filled = fill_table(own, flight.thermal, Plan(found.layout), settings.scoring)
+    identical(found.vines, filled.vines) and identical(found.reference, filled.reference)
+  }
+
+  claim if result is :surveyed(found) {
+    ranks_by_temperature(found.vines)
+      and every vine in found.vines { has_earned_its_score(vine, settings.scoring) }
   }
 
   claim if block.planting is :known(saved) {
     result is :surveyed(found) and identical(found.layout, saved)
+  }
+
+  claim if block.planting is :spaced(spacing) {
+    match find_layout(own, outline, spacing) {
+      some(layout) => result is :surveyed(found) and identical(found.layout, layout)
+      none => result is :no_rows
+    }
   }
 
   scene = scene_of(flight, block.id, settings.thresholds)
@@ -150,6 +206,11 @@ fn survey_block(flight: Flight, block: Block, outline: Outline, settings: Settin
 }
 
 fn scene_of(flight: Flight, block: u16, thresholds: Thresholds) -> Scene {
+  claim result.block == block and identical(result.thresholds, thresholds)
+  claim result.width == flight.width and result.height == flight.height
+  claim identical(result.pixel_size, flight.pixel_size) and result.block_ids == flight.block_ids
+  claim identical(result.red, flight.red) and identical(result.near_infrared, flight.near_infrared)
+
   Scene {
     width: flight.width,
     height: flight.height,

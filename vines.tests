@@ -1,5 +1,7 @@
 import random
+import ./src/layout { Row }
 import ./src/sketch { Sketch }
+import ./src/table { Condition }
 import ./src/vineyard { Vineyard, leaf_temperature }
 
 fn flight_of(sketch: Sketch) -> Flight {
@@ -16,8 +18,12 @@ fn flight_of(sketch: Sketch) -> Flight {
 
 fn block(id: u16) -> Block { Block { id, planting: :spaced(1.2) } }
 
-fn survey_of(sketch: Sketch, planting: Planting = :spaced(1.2)) -> Survey {
-  outcomes = survey(flight_of(sketch), [Block { id: 1, planting }], Settings {})
+fn survey_of(
+  sketch: Sketch,
+  planting: Planting = :spaced(1.2),
+  settings: Settings = Settings {},
+) -> Survey {
+  outcomes = survey(flight_of(sketch), [Block { id: 1, planting }], settings)
   :surveyed(found) = outcomes[0] else panic("the vineyard has rows")
   found
 }
@@ -53,7 +59,46 @@ test "heating every pixel that isn't wholly leaf changes nothing" {
 
 test "young vines are present, but too small to score" {
   found = survey_of(Vineyard { canopy_length: 0.35, canopy_width: 0.35 }.paint())
-  expect found.vines.map(vine => vine.condition) == List.filled(50, table.Condition.too_few_pixels)
+  expect found.vines.map(vine => vine.condition) == List.filled(50, Condition.too_few_pixels)
+}
+
+// Surveys two vines that are a degree apart, and a third whose pixels are all half soil.
+fn three_vines(settings: Settings) -> Survey {
+  row = Row { across: 2.5, first_plant: 4.0, plants: 3 }
+  layout = Layout { direction: 0.0, plant_spacing: 8.0, reach: 2.5, rows: [row] }
+  survey_of(Sketch(List.filled(5, ".111111..222222..++++++.")), :known(layout), settings)
+}
+
+test "the caller's thresholds decide what's green and what's wholly leaf" {
+  (thresholds, clean_pixels, third) = each<(Thresholds, List<Int>, Condition)>(
+    (Thresholds {}, [12, 12, 0], :too_few_pixels),
+    (Thresholds { green_ndvi: 0.6 }, [12, 12, 0], :missing),
+    (Thresholds { leaf_ndvi: 0.5 }, [12, 12, 12], :scored(stress: 100, leaf_temperature: 40.0)),
+    (Thresholds { leaf_margin: 0 }, [30, 30, 0], :too_few_pixels),
+  )
+
+  found = three_vines(Settings { thresholds })
+  expect found.vines.map(vine => Int(vine.clean_pixels)) == clean_pixels
+  expect found.vines[2].condition == third
+}
+
+test "the caller's scoring decides which vines are scored, and on what scale" {
+  (scoring, reference, second) = each<(Scoring, Reference?, Condition)>(
+    (Scoring { min_pixels: 13 }, none, :too_few_pixels),
+    (Scoring { min_pixels: 12 }, Reference { cool: 31.0, hot: 33.0 }, :scored(50, 32.0)),
+    (Scoring { min_spread: 50 }, Reference { cool: 31.0, hot: 32.0 }, :scored(100, 32.0)),
+    (Scoring { min_spread: 1000 }, Reference { cool: 31.0, hot: 41.0 }, :scored(10, 32.0)),
+  )
+
+  found = three_vines(Settings { scoring })
+  expect found.reference == reference
+  expect found.vines[1].condition == second
+}
+
+test "the caller's thresholds are used to find the rows too" {
+  // The painter's leaves have an NDVI of under 0.9.
+  settings = Settings { thresholds: Thresholds { green_ndvi: 0.9, leaf_ndvi: 0.9 } }
+  expect survey(flight_of(Vineyard {}.paint()), [block(1)], settings) is [:no_rows]
 }
 
 test "a saved layout keeps every number, even when the block is bare or the pixels are finer" {

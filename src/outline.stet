@@ -27,14 +27,25 @@ pub data Extent { along: Range, across: Range }
 pub fn outlines_of(block_ids: [u16], width: u32, height: u32) -> Map<u16, Outline> {
   require block_ids.size == Int(width) * height
 
+  claim every id: u16 { result.has(id) == block_ids.has(id) }
+
   var ends = Map<u16, List<Pixel>>()
   for y in 0..Int(height) {
+    invariant every id: u16 { ends.has(id) == block_ids[..y * width].has(id) }
+
     line = block_ids[y * width..(y + 1) * width]
     var x = 0
     while x < line.size {
+      invariant every id: u16 { ends.has(id) == block_ids[..y * width + x].has(id) }
+
       id = line[x]
       first = Pixel { x, y }
-      while x < line.size and line[x] == id { x += 1 }
+      while x < line.size and line[x] == id {
+        invariant every at in first.x..x { line[at] == id }
+
+        x += 1
+      }
+
       add_run(edit ends.get_or_insert(id, []), first, Pixel { x: x - 1, y })
     }
   }

@@ -78,6 +78,25 @@ fn a_saved_layout_gives_the_same_table() {
 }
 
 #[test]
+fn the_callers_settings_reach_the_library() {
+    let flight = SMALL.fly();
+    let planting = Planting::Spaced(PLANT_SPACING);
+    let blocks = [Block { id: 1, planting }];
+    let reference = |settings: &Settings| match survey(&flight, &blocks, settings).unwrap().pop() {
+        Some(Outcome::Surveyed(found)) => found.reference,
+        other => panic!("block 1 wasn't surveyed: {other:?}"),
+    };
+
+    let mut settings = Settings::default();
+    settings.scoring.min_spread = 2500;
+    let wide = reference(&settings).unwrap();
+    assert_eq!((100.0 * (wide.hot - wide.cool)).round(), 2500.0);
+
+    settings.thresholds.leaf_ndvi = 1.0;
+    assert_eq!(reference(&settings), None);
+}
+
+#[test]
 fn a_bad_spacing_or_layout_is_rejected() {
     let flight = SMALL.fly();
     let found = try_survey(&flight, Planting::Spaced(PLANT_SPACING));
