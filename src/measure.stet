@@ -44,6 +44,18 @@ pub fn measure(
 
   claim if result.finding is :missing { scene.cover(scene.pixel_at(plan.center(place))) != :unseen }
 
+  // A place is empty if under 5% of its middle is green, and that's a missing vine only if the
+  // center and 75% of the middle were seen.
+  spec is_empty = around_trunk.green == 0 or 20 * around_trunk.green < around_trunk.pixels
+  spec is_in_view = around_trunk.is_center_seen
+    and around_trunk.seen > 0
+    and 4 * around_trunk.seen >= 3 * around_trunk.pixels
+
+  claim (result.finding is :missing) == (is_empty and is_in_view)
+  claim (result.finding is :unseen) == (is_empty and not is_in_view)
+  claim result.clean_pixels
+    == if is_empty or not around_trunk.has_clean_leaf { 0 } else { clean.size }
+
   // This comes first, since neighbors that lean into a gap would otherwise be scored as its vine.
   middle = survey_middle(scene, plan, place)
   if not middle.has_vine() {
@@ -224,11 +236,28 @@ fn Middle.was_seen(self) -> Bool {
 }
 
 fn survey_middle(scene: Scene, plan: Plan, place: Place) -> Middle {
+  spec box = corners(scene, plan, place, 0.5)
+
+  claim result.is_center_seen == (scene.cover(scene.pixel_at(plan.center(place))) != :unseen)
+  claim result.counts(
+    scene,
+    in_middle(scene, plan, place, plan.center(place), pixels_between(box.0, box.1)),
+  )
+
   center = plan.center(place)
   (first, last) = corners(scene, plan, place, 0.5)
   var middle = Middle { is_center_seen: scene.cover(scene.pixel_at(center)) != :unseen }
   for y in first.y..last.y + 1 {
+    spec above =
+      in_middle(scene, plan, place, center, pixels_between(first, Pixel { x: last.x, y: y - 1 }))
+
+    invariant middle.counts(scene, above)
+
     for x in first.x..last.x + 1 {
+      spec left = pixels_between(Pixel { x: first.x, y }, Pixel { x: x - 1, y })
+
+      invariant middle.counts(scene, above + in_middle(scene, plan, place, center, left))
+
       pixel = Pixel { x, y }
       point = scene.center(pixel)
       if not is_in_middle(plan, center, point) or plan.place_at(point) != place { continue }
@@ -243,6 +272,42 @@ fn survey_middle(scene: Scene, plan: Plan, place: Place) -> Middle {
   }
 
   middle
+}
+
+// Says that the counts are those of these pixels.
+spec fn Middle.counts(self, scene: Scene, pixels: [Pixel]) -> Bool {
+  @pixels == pixels.size
+    and @seen == pixels.count(pixel => scene.cover(pixel) != :unseen)
+    and @green == pixels.count(pixel => scene.cover(pixel) == :green)
+    and @has_clean_leaf
+      == pixels.any(pixel => scene.cover(pixel) == :green and scene.is_clear_of_soil(pixel))
+}
+
+spec fn in_middle(
+  scene: Scene,
+  plan: Plan,
+  place: Place,
+  center: Point,
+  pixels: [Pixel],
+) -> [Pixel] {
+  pixels.filter(
+    pixel => is_in_middle(plan, center, scene.center(pixel))
+      and plan.place_at(scene.center(pixel)) == place
+  )
+}
+
+// Lists the pixels of an upright box, in reading order.
+spec fn pixels_between(first: Pixel, last: Pixel) -> [Pixel] {
+  decreases (last.y - first.y, last.x - first.x)
+
+  if last.x < first.x or last.y < first.y { return [] }
+  if first.y < last.y {
+    return pixels_between(first, Pixel { ..last, y: last.y - 1 })
+      + pixels_between(Pixel { ..first, y: last.y }, last)
+  }
+
+  if first.x == last.x { return [last] }
+  pixels_between(first, Pixel { ..last, x: last.x - 1 }) + [last]
 }
 
 fn is_in_middle(plan: Plan, center: Point, point: Point) -> Bool {

@@ -71,6 +71,12 @@ test "a place isn't called missing if its trunk or much of its middle wasn't see
   expect measure_row(Sketch(["........", above, line, "........", "........"])) == [(:unseen, 0)]
 }
 
+test "a place is missing if three quarters of its middle were seen, and not if less was" {
+  (above, finding) = each(("..???...", Finding.missing), ("..????..", Finding.unseen))
+  sketch = Sketch(["........", above, "........", "........", "........"])
+  expect measure_row(sketch) == [(finding, 0)]
+}
+
 test "another block's leaves don't count" {
   expect measure_row(Sketch(List.filled(5, "XXX55XXX"))) == [(:measured(3500), 6)]
 }
