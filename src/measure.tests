@@ -1,3 +1,5 @@
+import random
+import ./geometry { Axes }
 import ./layout { Layout, Row }
 import ./scene { Thresholds }
 import ./sketch { Sketch }
@@ -77,6 +79,15 @@ test "a place is missing if three quarters of its middle were seen, and not if l
   expect measure_row(sketch) == [(finding, 0)]
 }
 
+test "a place isn't called missing if much of its middle is past the image's edge" {
+  sketch = Sketch(List.filled(20, ".".repeat(20)[..]))
+  (x, y) = each((0.5, 10.0), (19.5, 10.0), (10.0, 0.5), (10.0, 19.5))
+  row = Row { across: y, first_plant: x, plants: 1 }
+  layout = Layout { direction: 0.0, plant_spacing: 24.0, reach: 12.0, rows: [row] }
+  found = measure(sketch.scene(), sketch.thermal, Plan(layout), Place { row: 1, plant: 1 }, 3)
+  expect found.finding == :unseen
+}
+
 test "another block's leaves don't count" {
   expect measure_row(Sketch(List.filled(5, "XXX55XXX"))) == [(:measured(3500), 6)]
 }
@@ -117,4 +128,76 @@ test "the places share out the pixels just as a scan of the whole image does" (
       expect leaf_pixels(scene, plan, place) == (scanned.get(place) else [])
     }
   }
+}
+
+// Follows NOTES.md for the one place of a layout. It reads the sketch's marks, and searches no box.
+fn plain_finding(lines: [Text], layout: Layout, center: Point, min_pixels: Int) -> (Finding, Int) {
+  (sin, cos) = (layout.direction.to_radians().sin(), layout.direction.to_radians().cos())
+  var middle = List<u8>(), leaves = List<u8>(), at_center = u8('?')
+  for y in -16..32 {
+    for x in -16..32 {
+      mark = lines.get(y)?.bytes.get(x) else '?'
+      (right, down) = (F64(x) + 0.5 - center.x, F64(y) + 0.5 - center.y)
+      if right.abs() < 0.5 and down.abs() < 0.5 { at_center = mark }
+
+      // The place ends where this is 1.
+      out = max(
+        (right * cos + down * sin).abs() / (layout.plant_spacing / 2.0),
+        (down * cos - right * sin).abs() / layout.reach,
+      )
+
+      if out < 0.5 { middle.push(mark) }
+      if out < 1.0 and mark.is_digit() { leaves.push(mark) }
+    }
+  }
+
+  green = middle.count(mark => mark.is_digit() or mark == '+')
+  seen = middle.count(mark => mark is not '?' | 'X' | '_')
+  if 20 * green < middle.size {
+    is_in_view = at_center is not '?' | 'X' | '_' and 4 * seen >= 3 * middle.size
+    return (if is_in_view { :missing } else { :unseen }, 0)
+  }
+
+  if not middle.any(mark => mark.is_digit()) { return (:too_few_pixels, 0) }
+  if leaves.size < min_pixels { return (:too_few_pixels, leaves.size) }
+
+  lower_half = leaves.filter(mark => 2 * leaves.count(it => it < mark) < leaves.size)
+  warmth = (lower_half.max() else panic("there are leaves")) - '0'
+  (:measured(3000 + 100 * Int(warmth)), leaves.size)
+}
+
+test "any place in any image is measured as a plain scan would measure it" (seed: u16) {
+  var rng = random.new(seed)
+  for _ in 0..20 { compare_a_drawn_place(edit rng) }
+}
+
+fn compare_a_drawn_place(edit rng: random.Rng) {
+  (green, hidden) = (rng.float().powi(4), rng.float().powi(3))
+  lines = List.filled_by(16, _ => {
+    var line = ""
+    for _ in 0..16 {
+      marks = if rng.chance(hidden) { "?X_" } else if rng.chance(green) { "+++13579" } else { "." }
+      line.push(marks[rng.below(marks.size)])
+    }
+
+    line
+  })
+
+  (direction, center) =
+    (360.0 * rng.float(), Point { x: 16.0 * rng.float(), y: 16.0 * rng.float() })
+
+  axes = Axes(direction)
+  layout = Layout {
+    direction,
+    plant_spacing: 4.0 + 16.0 * rng.float(),
+    reach: 2.0 + 8.0 * rng.float(),
+    rows: [Row { across: axes.across(center), first_plant: axes.along(center), plants: 1 }],
+  }
+
+  sketch = Sketch(lines.map(line => line[..]))
+  scene = sketch.scene(Thresholds { leaf_margin: 0 })
+  min_pixels = MinPixels(1 + rng.below(12))
+  found = measure(scene, sketch.thermal, Plan(layout), Place { row: 1, plant: 1 }, min_pixels)
+  expect (found.finding, Int(found.clean_pixels))
+    == plain_finding(lines, layout, center, min_pixels)
 }

@@ -47,11 +47,12 @@ pub fn Scene.center(self, pixel: Pixel) -> Point {
   Point { x: (F64(pixel.x) + 0.5) * @pixel_size, y: (F64(pixel.y) + 0.5) * @pixel_size }
 }
 
-// The pixel may be outside the image.
+// The pixel may be outside the image, since ground that's out there has to count as unseen. It's
+// kept within the image's own size of it, so that no layout can make a place endless to search.
 pub fn Scene.pixel_at(self, point: Point) -> Pixel {
   Pixel {
-    x: (point.x / @pixel_size).floor().to_int_clamped(-1, @width),
-    y: (point.y / @pixel_size).floor().to_int_clamped(-1, @height),
+    x: (point.x / @pixel_size).floor().to_int_clamped(-1 - Int(@width), 2 * Int(@width)),
+    y: (point.y / @pixel_size).floor().to_int_clamped(-1 - Int(@height), 2 * Int(@height)),
   }
 }
 
