@@ -20,8 +20,9 @@ None.
 - If vines form lines both ways, those that are one plant spacing apart cross the rows. On a square grid, the lower direction is the rows'.
 - Many gaps, or separate vines, correct a plant spacing that's up to a quarter off. But one that's more than 2% from the given spacing has to fit much better than any within 2%.
 - The plant spacing isn't corrected if a pixel is 0.3 of it or more.
-- A vine is missing if under 5% of the middle of its place is green, and its center and 75% of that middle were seen. The middle is half the place's length and width. So weeds there can hide a gap.
+- A vine is missing if under 5% of the middle of its place is green, and its center and 75% of that middle were seen. The middle is half the place's length and width. So weeds there can hide a gap. Ground past the image's edge is unseen.
 - Leaves count for a vine only if one of its wholly leaf pixels is in that middle. Otherwise they're taken to be its neighbors'.
+- The pixels around a wholly leaf one have to look like leaves whichever block they're in, as rule 2 needs. So the colors within `leaf_margin` of a block's mask are the one thing outside it that can change its scores.
 - A leaf temperature is the median of the clean pixels, or the lower of two, to a hundredth of a degree.
 - A pixel has no data if a band is negative or not finite, or both are 0. It has no temperature unless that's from -273.15 to 1,000 degrees.
 - The whole call is refused if a grid has the wrong size, a block is listed twice, or its plants are under two pixels apart. A block that's absent or shows no rows doesn't stop the others.

@@ -3,10 +3,12 @@
 import ./src/finder { find_layout }
 import ./src/geometry { Meters }
 import ./src/layout { Layout, Plan }
+import ./src/measure { have_the_same_leaves }
 import ./src/outline { Outline, outlines_of }
-import ./src/scene { Scene, Thresholds }
+import ./src/scene { Scene, Thresholds, show_the_same_block }
 import ./src/table {
-  Reference, Scoring, Vine, fill_table, has_earned_its_score, ranks_by_temperature,
+  Reference, Scoring, Vine, fill_table, has_earned_its_score, other_blocks_are_ignored,
+  ranks_by_temperature,
 }
 
 // Aligned grids of square pixels. Each has `width * height` values, line by line from the top left.
@@ -203,6 +205,44 @@ fn survey_block(flight: Flight, block: Block, outline: Outline, settings: Settin
 
   table = fill_table(scene, flight.thermal, Plan(layout), settings.scoring)
   :surveyed(Survey { layout, reference: table.reference, vines: table.vines })
+}
+
+// Whether its layout is saved or found, a block's outcome depends on no temperature but those of
+// its own pixels that are wholly leaf.
+pub proof fn only_its_leaves_warm_a_block(
+  flight: Flight,
+  thermal: [F32],
+  block: Block,
+  outline: Outline,
+  settings: Settings,
+) {
+  require has_full_grids(flight)
+  require have_the_same_leaves(
+    scene_of(flight, block.id, settings.thresholds),
+    flight.thermal,
+    thermal,
+  )
+
+  claim if survey_block(flight, block, outline, settings) returns before {
+    if survey_block(Flight { ..flight, thermal }, block, outline, settings) returns after {
+      identical(before, after)
+    }
+  }
+
+  scene = scene_of(flight, block.id, settings.thresholds)
+  prove identical(scene, scene_of(Flight { ..flight, thermal }, block.id, settings.thresholds))
+  if survey_block(flight, block, outline, settings) returns before {
+    if before is :surveyed(found) {
+      other_blocks_are_ignored(
+        scene,
+        scene,
+        flight.thermal,
+        thermal,
+        Plan(found.layout),
+        settings.scoring,
+      )
+    }
+  }
 }
 
 fn scene_of(flight: Flight, block: u16, thresholds: Thresholds) -> Scene {

@@ -126,6 +126,39 @@ test "a hotter block beside it doesn't change a block's scores" {
   expect hot.reference == Reference { cool: 36.0, hot: 41.0 }
 }
 
+test "nothing past a block's leaf margin changes its rows, numbers or scores" (
+  seed: u16,
+  direction: u8,
+  is_hedge: Bool,
+) {
+  vineyard = Vineyard { direction: F64(direction), plants: 8 }.uneven(seed).without_any(4)
+  var sketch = (if is_hedge { vineyard.hedge() } else { vineyard }).paint()
+
+  // The edge between blocks 1 and 2 cuts through vines.
+  cut = Int(sketch.height) * 2 / 3 * sketch.width
+  for edit id in sketch.block_ids[cut..] { id *= 2 }
+
+  var rng = random.new(seed), other = copy sketch
+  for index, id in sketch.block_ids {
+    if id == 1 { continue }
+    other.block_ids[index] = u16(2 + rng.below(2))
+    other.thermal[index] = F32(60.0 * rng.float())
+    if not is_beside_block_1(sketch, index) {
+      other.red[index] = F32(0.2 * rng.float())
+      other.near_infrared[index] = F32(0.6 * rng.float())
+    }
+  }
+
+  outcomes = survey(flight_of(other), [block(3), block(1)], Settings {})
+  expect outcomes[1] == :surveyed(survey_of(sketch))
+}
+
+fn is_beside_block_1(sketch: Sketch, index: Int) -> Bool {
+  [index - sketch.width, index, index + sketch.width].any(at => {
+    [at - 1, at, at + 1].any(near => sketch.block_ids.get(near) == 1)
+  })
+}
+
 test "a block that's absent or bare doesn't stop the others" {
   sketch = Vineyard {}.paint()
   outcomes = survey(flight_of(sketch), [block(9), block(0), block(1)], Settings {})

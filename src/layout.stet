@@ -2,7 +2,7 @@
 // knows nothing about which of them are alive.
 
 import ./geometry { Axes, Meters, Point }
-import ./scene { Scene }
+import ./scene { Pixel, Scene }
 
 // A signed distance in meters. The range keeps the geometry's arithmetic finite.
 pub type Offset = F64 where -1e18 <= it <= 1e18
@@ -69,9 +69,13 @@ fn nearest_row(rows: [Row], across: F64) -> Int? {
 pub fn Plan.places(self, scene: Scene) -> List<Place> {
   claim every place: Place { result.has(place) == @is_listed(scene, place) }
 
+  // So no place is listed twice, which would count its pixels for two vines.
+  claim result.strictly_sorted(comes_before)
+
   var places = List<Place>()
   for index, row in @layout.rows {
     for before in 0..Int(row.plants) {
+      invariant places.strictly_sorted(comes_before)
       invariant every other: Place {
         places.has(other)
           == (@is_listed(scene, other)
@@ -86,6 +90,10 @@ pub fn Plan.places(self, scene: Scene) -> List<Place> {
   places
 }
 
+spec fn comes_before(a: Place, b: Place) -> Bool {
+  a.row < b.row or (a.row == b.row and a.plant < b.plant)
+}
+
 spec fn Plan.is_listed(self, scene: Scene, place: Place) -> Bool {
   1 <= place.row <= @layout.rows.size
     and 1 <= place.plant <= @layout.rows[place.row - 1].plants
@@ -93,11 +101,20 @@ spec fn Plan.is_listed(self, scene: Scene, place: Place) -> Bool {
 }
 
 // Whatever a flight shows, the same layout and mask give the same numbered places.
-pub proof fn numbers_ignore_the_vines(plan: Plan, a: Scene, b: Scene, place: Place) {
+pub proof fn numbers_ignore_the_vines(plan: Plan, a: Scene, b: Scene) {
   require a.width == b.width, a.height == b.height, identical(a.pixel_size, b.pixel_size)
-  require a.block_ids == b.block_ids, a.block == b.block
+  require every pixel: Pixel { a.is_in_block(pixel) == b.is_in_block(pixel) }
 
-  claim plan.places(a).has(place) == plan.places(b).has(place)
+  claim if plan.places(a) returns from_a {
+    if plan.places(b) returns from_b { from_a == from_b }
+  }
+
+  if plan.places(a) returns from_a {
+    if plan.places(b) returns from_b {
+      prove every place: Place { from_a.has(place) == from_b.has(place) }
+      same_members_sorted(from_a, from_b, comes_before)
+    }
+  }
 }
 
 // How far outside the mask a vine's center may be, in plant spacings. Masks are often drawn through

@@ -2,7 +2,7 @@
 
 import ./geometry { Point }
 import ./layout { Place, Plan }
-import ./scene { Pixel, Scene }
+import ./scene { Pixel, Scene, pixel_looks_the_same, show_the_same_block }
 
 // A temperature in hundredths of a degree, which is finer than a thermal camera can tell.
 pub type Hundredths = Int where -27_315 <= it <= 100_000
@@ -82,7 +82,10 @@ pub fn measure(
 pub fn leaf_pixels(scene: Scene, plan: Plan, place: Place) -> List<Pixel> {
   spec box = corners(scene, plan, place, 1.0)
 
-  claim every pixel in result { is_leaf_of(scene, plan, place, pixel) }
+  claim every pixel in result {
+    is_between(pixel, box.0, box.1) and is_leaf_of(scene, plan, place, pixel)
+  }
+
   claim is_in_reading_order(result)
 
   // None in the box is left out. That the box covers the place is only tested.
@@ -97,15 +100,8 @@ pub fn leaf_pixels(scene: Scene, plan: Plan, place: Place) -> List<Pixel> {
   for y in first.y..last.y + 1 {
     // Each pixel comes after all that were kept before it, so none can repeat.
     invariant is_in_reading_order(pixels), every pixel in pixels { pixel.y < y }
-    invariant every pixel: Pixel {
-      if is_between(pixel, first, last) and pixel.y < y and is_leaf_of(scene, plan, place, pixel) {
-        pixels.has(pixel)
-      }
-    }
 
     for x in first.x..last.x + 1 {
-      invariant is_in_reading_order(pixels),
-        every pixel in pixels { is_before(pixel, Pixel { x, y }) }
       invariant every pixel: Pixel {
         if is_between(pixel, first, last)
             and is_before(pixel, Pixel { x, y })
@@ -172,12 +168,7 @@ pub proof fn soil_is_ignored(
   place: Place,
   min_pixels: MinPixels,
 ) {
-  require a.size == scene.red.size, b.size == scene.red.size
-  require every pixel: Pixel {
-    if scene.is_in_block(pixel) and scene.is_clear_of_soil(pixel) {
-      identical(a[scene.index(pixel)], b[scene.index(pixel)])
-    }
-  }
+  require have_the_same_leaves(scene, a, b)
 
   claim if measure(scene, a, plan, place, min_pixels) returns from_a {
     if measure(scene, b, plan, place, min_pixels) returns from_b { from_a == from_b }
@@ -185,6 +176,83 @@ pub proof fn soil_is_ignored(
 
   pixels = leaf_pixels(scene, plan, place)
   prove every pixel in pixels { identical(a[scene.index(pixel)], b[scene.index(pixel)]) }
+}
+
+// Says that two thermal grids agree wherever the block is wholly leaf.
+pub spec fn have_the_same_leaves(scene: Scene, a: [F32], b: [F32]) -> Bool {
+  a.size == scene.red.size and b.size == scene.red.size and every pixel: Pixel {
+    if scene.is_in_block(pixel) and scene.is_clear_of_soil(pixel) {
+      identical(a[scene.index(pixel)], b[scene.index(pixel)])
+    }
+  }
+}
+
+// Nor do the colors and ids of other blocks matter, past the leaf margin.
+pub proof fn measures_the_same(
+  a: Scene,
+  b: Scene,
+  thermal_a: [F32],
+  thermal_b: [F32],
+  plan: Plan,
+  place: Place,
+  min_pixels: MinPixels,
+) {
+  require show_the_same_block(a, b), have_the_same_leaves(a, thermal_a, thermal_b)
+
+  claim if measure(a, thermal_a, plan, place, min_pixels) returns from_a {
+    if measure(b, thermal_b, plan, place, min_pixels) returns from_b { from_a == from_b }
+  }
+
+  leaves_are_the_same(a, b, plan, place)
+  middles_are_the_same(a, b, plan, place)
+  if leaf_pixels(a, plan, place) returns pixels {
+    prove every pixel in pixels {
+      identical(thermal_a[a.index(pixel)], thermal_b[b.index(pixel)])
+    }
+
+    prove readings_at(a, thermal_a, pixels) == readings_at(b, thermal_b, pixels)
+  }
+}
+
+proof fn leaves_are_the_same(a: Scene, b: Scene, plan: Plan, place: Place) {
+  require show_the_same_block(a, b)
+
+  claim if leaf_pixels(a, plan, place) returns from_a {
+    if leaf_pixels(b, plan, place) returns from_b { from_a == from_b }
+  }
+
+  prove every pixel: Pixel {
+    is_leaf_of(a, plan, place, pixel) == is_leaf_of(b, plan, place, pixel)
+  } by {
+    pixel_looks_the_same(a, b, pixel)
+  }
+
+  if leaf_pixels(a, plan, place) returns from_a {
+    if leaf_pixels(b, plan, place) returns from_b { same_members_sorted(from_a, from_b, is_before) }
+  }
+}
+
+proof fn middles_are_the_same(a: Scene, b: Scene, plan: Plan, place: Place) {
+  require show_the_same_block(a, b)
+
+  claim if survey_middle(a, plan, place) returns from_a {
+    if survey_middle(b, plan, place) returns from_b { from_a == from_b }
+  }
+
+  prove every pixel: Pixel {
+    a.cover(pixel) == b.cover(pixel)
+      and (a.cover(pixel) == :unseen or a.is_clear_of_soil(pixel) == b.is_clear_of_soil(pixel))
+  } by {
+    pixel_looks_the_same(a, b, pixel)
+  }
+
+  if corners(a, plan, place, 0.5) returns box {
+    prove corners(b, plan, place, 0.5) == box
+    pixels = in_middle(a, plan, place, plan.center(place), pixels_between(box.0, box.1))
+    prove pixels == in_middle(b, plan, place, plan.center(place), pixels_between(box.0, box.1))
+    count_same(pixels, pixel => a.cover(pixel) != :unseen, pixel => b.cover(pixel) != :unseen)
+    count_same(pixels, pixel => a.cover(pixel) == :green, pixel => b.cover(pixel) == :green)
+  }
 }
 
 fn readings_at(scene: Scene, thermal: [F32], pixels: [Pixel]) -> List<Hundredths> {

@@ -134,3 +134,50 @@ fn Scene.ndvi(self, pixel: Pixel) -> F32? {
   if not (red >= 0.0 and near_infrared >= 0.0 and total > 0.0 and total.is_finite()) { return none }
   (near_infrared - red) / total
 }
+
+// Two scenes show the same block if it has the same pixels in both, with the same colors in them
+// and within the leaf margin of them. Everything else may differ.
+pub spec fn show_the_same_block(a: Scene, b: Scene) -> Bool {
+  a.width == b.width
+    and a.height == b.height
+    and identical(a.pixel_size, b.pixel_size)
+    and identical(a.thresholds, b.thresholds)
+    and (every pixel: Pixel { a.is_in_block(pixel) == b.is_in_block(pixel) })
+    and every pixel: Pixel {
+      if a.is_in_block(pixel) { have_the_same_colors_around(a, b, pixel) }
+    }
+}
+
+spec fn have_the_same_colors_around(a: Scene, b: Scene, pixel: Pixel) -> Bool {
+  margin = Int(a.thresholds.leaf_margin)
+  every y in pixel.y - margin..pixel.y + margin + 1 {
+    every x in pixel.x - margin..pixel.x + margin + 1 { have_the_same_color(a, b, x, y) }
+  }
+}
+
+spec fn have_the_same_color(a: Scene, b: Scene, x: Int, y: Int) -> Bool {
+  if not (0 <= x < a.width and 0 <= y < a.height) { return true }
+
+  at = y * a.width + x
+  identical(a.red.get(at), b.red.get(at))
+    and identical(a.near_infrared.get(at), b.near_infrared.get(at))
+}
+
+pub proof fn pixel_looks_the_same(a: Scene, b: Scene, pixel: Pixel) {
+  require show_the_same_block(a, b)
+
+  claim a.cover(pixel) == b.cover(pixel)
+  claim if a.is_in_block(pixel) { a.is_clear_of_soil(pixel) == b.is_clear_of_soil(pixel) }
+
+  if a.is_in_block(pixel) {
+    prove have_the_same_color(a, b, pixel.x, pixel.y)
+    margin = Int(a.thresholds.leaf_margin)
+    prove every y in pixel.y - margin..pixel.y + margin + 1 {
+      every x in pixel.x - margin..pixel.x + margin + 1 {
+        a.has_leaf_color(x, y) == b.has_leaf_color(x, y)
+      }
+    } by {
+      prove have_the_same_color(a, b, x, y)
+    }
+  }
+}

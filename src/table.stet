@@ -2,9 +2,11 @@
 
 import parallel
 import ./geometry { Point }
-import ./layout { Plan }
-import ./measure { Hundredths, Measurement, MinPixels, measure }
-import ./scene { Scene }
+import ./layout { Plan, numbers_ignore_the_vines }
+import ./measure {
+  Hundredths, Measurement, MinPixels, have_the_same_leaves, measure, measures_the_same,
+}
+import ./scene { Scene, show_the_same_block }
 import ./stress { Scale, Spread, Stress, scale_of }
 
 // What it takes to get a score.
@@ -95,6 +97,37 @@ pub fn fill_table(scene: Scene, thermal: [F32], plan: Plan, scoring: Scoring) ->
   Table {
     vines,
     reference: scale.map(it => Reference { cool: degrees(it.cool), hot: degrees(it.hot) }),
+  }
+}
+
+// Other blocks and hot soil change nothing in a block's table, not even the ends of its scale.
+pub proof fn other_blocks_are_ignored(
+  a: Scene,
+  b: Scene,
+  thermal_a: [F32],
+  thermal_b: [F32],
+  plan: Plan,
+  scoring: Scoring,
+) {
+  require show_the_same_block(a, b), have_the_same_leaves(a, thermal_a, thermal_b)
+
+  claim if fill_table(a, thermal_a, plan, scoring) returns from_a {
+    if fill_table(b, thermal_b, plan, scoring) returns from_b { identical(from_a, from_b) }
+  }
+
+  if fill_table(a, thermal_a, plan, scoring) returns from_a {
+    if fill_table(b, thermal_b, plan, scoring) returns from_b {
+      numbers_ignore_the_vines(plan, a, b)
+      places = plan.places(a)
+      prove every place in places {
+        measure(a, thermal_a, plan, place, scoring.min_pixels)
+          == measure(b, thermal_b, plan, place, scoring.min_pixels)
+      } by {
+        measures_the_same(a, b, thermal_a, thermal_b, plan, place, scoring.min_pixels)
+      }
+
+      prove identical(from_a.reference, from_b.reference)
+    }
   }
 }
 
