@@ -41,8 +41,11 @@ pub fn find_directions(scene: Scene, outline: Outline, plant_spacing: F64) -> Di
   if patches.is_empty() { return none }
 
   strip = max(plant_spacing / 4.0, scene.pixel_size)
+
+  // Each patch counts by its size, since one that only clips a corner of the block is all noise.
+  samples = F64(patches.sum(patch => patch.size))
   contrasts = parallel.filled_by(180, degrees => {
-    patches.sum(patch => contrast(patch, F64(degrees), strip)) / F64(patches.size)
+    patches.sum(patch => F64(patch.size) * contrast(patch, F64(degrees), strip)) / samples
   })
 
   best = contrasts.find_max_by(it => it) else panic("there are 180 directions")

@@ -2,12 +2,13 @@ import random
 import ./sketch { Sketch }
 import ./vineyard { Vineyard, outline_of }
 
-fn direction_in(sketch: Sketch) -> F64? {
-  find_directions(sketch.scene(), outline_of(sketch.scene()), 1.2)?.clearest
+fn direction_in(sketch: Sketch, plant_spacing: F64 = 1.2) -> F64? {
+  find_directions(sketch.scene(), outline_of(sketch.scene()), plant_spacing)?.clearest
 }
 
 fn is_found(vineyard: Vineyard) -> Bool {
-  direction_in(vineyard.paint()) is some(found) and found.is_near(vineyard.direction, 0.3)
+  direction_in(vineyard.paint(), vineyard.plant_spacing) is some(found)
+    and found.is_near(vineyard.direction, 0.3)
 }
 
 test "the direction of separate vines and of hedges is found at any angle" {
@@ -23,6 +24,19 @@ test "rows are found in a block whose far end is dead" {
   dead = List.filled_by(4 * 30, index => (index % 4 + 1, index / 4 + 11))
   direction = each(8.0, 20.0)
   expect is_found(Vineyard { direction, rows: 4, plants: 40, missing: dead, pixel_size: 0.2 })
+}
+
+test "patches that only clip a narrow diagonal block don't hide its rows" {
+  vineyard = Vineyard {
+    direction: each(-43.6, 45.5),
+    rows: 1,
+    plants: 114,
+    plant_spacing: 2.26,
+    end_margin: 1.13,
+    side_margin: 1.0,
+  }
+
+  expect is_found(vineyard.hedge())
 }
 
 test "a direction and its opposite are given the same way" {
