@@ -18,6 +18,7 @@ None.
 - A place is one plant spacing long, and reaches a third of the way to the next row. A lone row reaches the width of its canopy to each side.
 - A dead row keeps its number, provided that the other rows show their spacing.
 - If vines form lines both ways, those that are one plant spacing apart cross the rows. On a square grid, the lower direction is the rows'.
+- A block that's under 5 plant spacings wide and at least 3 times as long, with one line of canopy along it that's under 1.5 spacings wide, is one row, however many vines it has lost. So one clump of weeds can make a bare strip a row.
 - Many gaps, or separate vines, correct a plant spacing that's up to a quarter off. But one that's more than 2% from the given spacing has to fit much better than any within 2%.
 - The plant spacing isn't corrected if a pixel is 0.3 of it or more.
 - A vine is missing if under 5% of the middle of its place is green, and its center and 75% of that middle were seen. The middle is half the place's length and width. So weeds there can hide a gap. Ground past the image's edge is unseen.

@@ -62,6 +62,44 @@ pub fn find_directions(scene: Scene, outline: Outline, plant_spacing: F64) -> Di
   }
 }
 
+// A strip is a block that's under this many plant spacings wide, and is at least this many times as
+// long as it's wide.
+const max_strip_width = 5.0
+const min_strip_ratio = 3.0
+
+// This is what a canopy gives if it leaves a sixth of the strip's width bare.
+const min_strip_contrast = 0.2
+
+// Returns the direction of a block that's a strip, if its foliage runs along it. That needn't be
+// the clearest direction, since the gaps in a lone row stand out from almost any angle.
+pub fn along_the_strip(scene: Scene, outline: Outline, plant_spacing: F64) -> F64? {
+  rough = outline.lengthwise(scene)
+  strip = outline.extent(scene, Axes(rough))
+  width = strip.across.length()
+  if width >= max_strip_width * plant_spacing { return none }
+  if strip.along.length() < min_strip_ratio * width { return none }
+
+  extent = outline.extent(scene, Axes(0.0))
+  samples = sample(scene, extent, samples_per_block)
+  if not is_mixed(samples) { return none }
+
+  fine = max(plant_spacing / 8.0, scene.pixel_size)
+  foliage = samples.filter(it => it.is_green)
+
+  // A few vines that are close together say less about the direction than the mask does.
+  axes = Axes(rough)
+  is_spread_out = foliage.any(it => {
+    (axes.along(it.point) - axes.along(foliage[0].point)).abs() > strip.along.length() / 4.0
+  })
+
+  direction = if is_spread_out { refine(foliage, extent, rough, fine) } else { rough }
+
+  // Contrast falls as vines are lost, and this makes up for that.
+  soil_per_leaf = F64(samples.size - foliage.size) / F64(foliage.size)
+  if contrast(samples, direction, fine) * soil_per_leaf < min_strip_contrast { return none }
+  in_range(direction)
+}
+
 fn in_range(degrees: F64) -> F64 {
   (degrees - least_direction).floor_mod(180.0) + least_direction
 }

@@ -1,6 +1,6 @@
 // Finds a block's layout: the direction of its rows, then their lines, and then their plants.
 
-import ./direction { Directions, find_directions }
+import ./direction { Directions, along_the_strip, find_directions }
 import ./geometry { Axes, Meters }
 import ./layout { Layout }
 import ./outline { Outline }
@@ -10,8 +10,11 @@ import ./scene { Scene }
 
 // Returns none if the block shows no rows.
 pub fn find_layout(scene: Scene, outline: Outline, plant_spacing: Meters) -> Layout? {
-  directions = try find_directions(scene, outline, plant_spacing)
-  direction = choose_direction(scene, outline, directions, plant_spacing)
+  direction = lone_row_direction(scene, outline, plant_spacing) else {
+    directions = try find_directions(scene, outline, plant_spacing)
+    choose_direction(scene, outline, directions, plant_spacing)
+  }
+
   axes = Axes(direction)
   extent = outline.extent(scene, axes)
   lines = try find_lines(scene, axes, extent, plant_spacing)
@@ -23,6 +26,22 @@ pub fn find_layout(scene: Scene, outline: Outline, plant_spacing: Meters) -> Lay
     plant_spacing: try Meters.of(division.plant_spacing),
     reach: try Meters.of(lines.reach),
     rows: division.rows,
+  }
+}
+
+// A line of canopy that's this many plant spacings wide may be many short rows, side by side.
+const max_lone_row_width = 1.5
+
+// Returns none unless the block is one row. Its mask then says which way it runs, so that losing
+// vines can't turn it into many rows of one plant.
+fn lone_row_direction(scene: Scene, outline: Outline, plant_spacing: F64) -> F64? {
+  direction = try along_the_strip(scene, outline, plant_spacing)
+  axes = Axes(direction)
+  lines = try find_lines(scene, axes, outline.extent(scene, axes), plant_spacing)
+  if lines.spacing is none and lines.reach < max_lone_row_width * plant_spacing {
+    direction
+  } else {
+    none
   }
 }
 

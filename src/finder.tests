@@ -1,4 +1,6 @@
+import random
 import ./layout { Place, Plan }
+import ./sketch { Sketch }
 import ./vineyard { Vineyard, outline_of }
 
 // Expects each number to be within a fifth of a spacing of the vine that was planted under it.
@@ -80,6 +82,27 @@ test "on a square grid, a missing vine doesn't turn the rows" {
   }
 
   expect_true_numbers(vineyard, given_spacing: 2.5)
+}
+
+test "a lone row keeps its direction and its numbers, however few of its vines are left" {
+  vineyard = Vineyard { direction: each(-11.0, 19.0, 90.0), rows: 1, plants: 25, side_margin: 1.0 }
+  expect_true_numbers(each(vineyard, vineyard.hedge()).without_any(each(10, 15, 21, 24)))
+}
+
+test "a narrow block of many short rows isn't taken for a lone row" {
+  vineyard = Vineyard { direction: 28.0, rows: 12, plants: each(2, 3), end_margin: each(0.6, 0.9) }
+  expect_true_numbers(each(vineyard, vineyard.hedge()))
+}
+
+test "a strip of bare soil, closed canopy or scattered weeds isn't a lone row" (seed: u8) {
+  green_share = each(0.0, 0.02, 0.4, 1.0)
+  var rng = random.new(seed)
+  lines = List.filled_by(20, _ => {
+    List.filled_by(100, _ => if rng.chance(green_share) { "#" } else { "." }).join("")
+  })
+
+  sketch = Sketch { ..Sketch(lines.map(line => line[..])), pixel_size: 0.1 }
+  expect lone_row_direction(sketch.scene(), outline_of(sketch.scene()), 1.2) is none
 }
 
 test "the first gap in a hedge that runs off the mask renumbers nothing" {

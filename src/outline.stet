@@ -70,6 +70,19 @@ pub fn Outline.extent(self, scene: Scene, axes: Axes) -> Extent {
   }
 }
 
+// Returns the direction that a long, narrow block lies in, to about a thousandth of a degree.
+pub fn Outline.lengthwise(self, scene: Scene) -> F64 {
+  var best = 0.0, step = 45.0
+  while step > 0.001 {
+    best = [best, best - step, best + step].min_by(it => @extent(scene, Axes(it)).across.length())
+      else panic("three were tried")
+
+    step /= 2.0
+  }
+
+  best
+}
+
 fn Outline.range_of(self, scene: Scene, distance: fn(Pixel) -> F64) -> Range {
   var low = F64.infinity(), high = -F64.infinity()
   for pixel in @ends {
