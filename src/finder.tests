@@ -194,3 +194,16 @@ test "a spacing within a tenth of a vine per row gives the true numbers, whichev
 test "a few uneven gaps that measure the spacing 3 mm short misnumber no vine" {
   expect_own_places(drawn_hedges(18, 23, 104).without_any(7), 1.199)
 }
+
+test "separate vines that touch here and there aren't divided as an overgrown hedge" {
+  vineyard = Vineyard {
+    direction: 28.0,
+    rows: 12,
+    plants: 3,
+    plant_spacing: 0.9,
+    canopy_length: 0.7,
+    end_margin: 0.45,
+  }
+
+  expect_own_places(vineyard.uneven(each(1, 7, 8, 9)), 0.9)
+}

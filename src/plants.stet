@@ -58,8 +58,11 @@ fn canopy_of(scene: Scene, axes: Axes, band: Extent) -> List<Run> {
   Profile { range: band.along, shares }.runs(0.0)
 }
 
+// A run that's this many spacings long is more than one vine.
+const max_vine_length = 1.25
+
 fn is_one_vine(run: Run, plant_spacing: F64) -> Bool {
-  run.is_whole() and run.range.length() < 1.25 * plant_spacing
+  run.is_whole() and run.range.length() < max_vine_length * plant_spacing
 }
 
 // Returns how far a hedge grows past its last plant's place. That makes every gap look shorter than
@@ -78,8 +81,17 @@ fn overhang_of(canopies: [List<Run>], plant_spacing: F64) -> F64 {
 
   excess = mean_remainder(lengths, plant_spacing) else return usual_overhang * plant_spacing
 
-  // Vines that touch each other can't stop far short of their places' ends.
-  (if excess < -plant_spacing / 4.0 { excess + plant_spacing } else { excess }) / 2.0
+  // A hedge's vines can't stop far short of their places' ends. But where most vines stand apart,
+  // the few that happen to touch are no longer than the rest.
+  least = plant_spacing * if stand_apart(canopies, plant_spacing) { -0.6 } else { -0.25 }
+  (least + (excess - least).floor_mod(plant_spacing)) / 2.0
+}
+
+fn stand_apart(canopies: [List<Run>], plant_spacing: F64) -> Bool {
+  lone = canopies.sum(runs => runs.count(run => is_one_vine(run, plant_spacing)))
+  joined =
+    canopies.sum(runs => runs.count(run => run.range.length() >= max_vine_length * plant_spacing))
+  lone > joined
 }
 
 // Returns where some plant's center is along the row, or none if the canopy doesn't show that. A
