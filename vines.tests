@@ -1,8 +1,8 @@
 import random
-import ./src/layout { Row }
+import ./src/layout { Place, Row }
 import ./src/sketch { Sketch }
 import ./src/table { Condition }
-import ./src/vineyard { Vineyard, leaf_temperature }
+import ./src/vineyard { Vineyard, any_vineyard, leaf_temperature }
 
 fn flight_of(sketch: Sketch) -> Flight {
   Flight {
@@ -302,4 +302,96 @@ test "a long hedge of uneven vines is numbered truly in any direction" {
 test "a long hedge with no gaps, or one, is numbered by the given spacing" {
   whole = Vineyard { ..long_hedges(), missing: [] }
   expect_true_table(each(whole, whole.without((3, 60))), 1.2)
+}
+
+// Expects each trunk to be in the place that has its number, each vine to have its own temperature,
+// and each gap to be missing.
+fn expect_true_survey(vineyard: Vineyard, found: Survey) {
+  expect found.layout.rows.size == vineyard.rows
+  expect found.vines.count(vine => vine.plant <= vineyard.plants) == vineyard.rows * vineyard.plants
+
+  plan = Plan(found.layout)
+  for vine in found.vines {
+    if vine.plant > vineyard.plants {
+      // A row that's all vines or all gaps is divided from the mask, and may list one more place.
+      expect vine.plant == vineyard.plants + 1 and vine.condition != :missing
+      gaps = Set.of(vineyard.missing.filter(gap => gap.0 == vine.row))
+      expect gaps.size == 0 or gaps.size == vineyard.plants
+      continue
+    }
+
+    mark = vineyard.center_of(vine.row, vine.plant)
+    expect plan.place_at(mark) == Place { row: vine.row, plant: vine.plant }
+
+    if not vineyard.missing.has((vine.row, vine.plant)) {
+      expect vine.condition is :scored(_, degrees)
+        and degrees == leaf_temperature(vine.row, vine.plant)
+    } else {
+      // By NOTES.md, leaves that reach the middle of a place can hide its gap.
+      off = (plan.axes.along(vine.center) - plan.axes.along(mark)).abs()
+      is_overgrown = vineyard.room_at(vine.row, vine.plant) - off < vineyard.plant_spacing / 4.0
+      expect vine.condition == :missing or is_overgrown
+    }
+  }
+}
+
+// Surveys a vineyard, takes away up to three vines in a line, and surveys it again: afresh, and
+// with the first layout. The loss is often at one end of its row.
+fn expect_a_loss_to_renumber_nothing(before: Vineyard, given_spacing: Meters) {
+  var rng = random.new(Int(before.seed) + 3), after = copy before
+  (row, count) = (1 + rng.below(before.rows), 1 + rng.below(3))
+  last_start = before.plants - count + 1
+  start = [1, last_start, 1 + rng.below(last_start), 1 + rng.below(last_start)][rng.below(4)]
+  for plant in start..start + count { after = after.without((row, plant)) }
+
+  first = survey_of(before.paint(), :spaced(given_spacing))
+  expect_true_survey(before, first)
+
+  sketch = after.paint()
+  expect_true_survey(after, survey_of(sketch, :spaced(given_spacing)))
+
+  // With one layout, no place but the lost vines' and their neighbors' changes at all.
+  again = survey_of(sketch, :known(first.layout))
+  expect again.vines.map(vine => (vine.row, vine.plant, vine.center))
+    == first.vines.map(vine => (vine.row, vine.plant, vine.center))
+  for index, vine in again.vines {
+    if vine.row != row or not start - 1 <= vine.plant <= start + count {
+      expect vine.clean_pixels == first.vines[index].clean_pixels
+      expect (vine.condition == :missing) == (first.vines[index].condition == :missing)
+    }
+  }
+}
+
+// A spacing that's off by up to a tenth of a vine over a row.
+fn near_spacing(vineyard: Vineyard, error: u8) -> Meters {
+  vineyard.plant_spacing * (1.0 + (0.2 * F64(error) / 255.0 - 0.1) / F64(vineyard.plants))
+}
+
+test "a loss renumbers nothing in long rows whose gaps correct the spacing" (seed: u16, error: u8) {
+  set_time_limit(120s)
+  var rng = random.new(seed)
+  rows = 1 + rng.below(5)
+  vineyard = any_vineyard(seed, rows, 40 + rng.below(240 / (rows + 1)))
+  given = vineyard.plant_spacing * (0.98 + 0.04 * F64(error) / 255.0)
+  expect_a_loss_to_renumber_nothing(vineyard.without_any(12 + rows + rng.below(6)), given)
+}
+
+test "a loss renumbers nothing in long rows with few gaps or none" (seed: u16, error: u8) {
+  set_time_limit(120s)
+  var rng = random.new(seed)
+  rows = 1 + rng.below(5)
+  vineyard = any_vineyard(seed, rows, 20 + rng.below(240 / (rows + 1))).without_any(rng.below(6))
+  expect_a_loss_to_renumber_nothing(vineyard, near_spacing(vineyard, error))
+}
+
+test "a loss renumbers nothing in many short rows" (seed: u16, error: u8) {
+  set_time_limit(120s)
+  var rng = random.new(seed)
+  vineyard = any_vineyard(seed, 6 + rng.below(7), 3 + rng.below(8)).without_any(rng.below(6))
+  expect_a_loss_to_renumber_nothing(vineyard, near_spacing(vineyard, error))
+}
+
+test "a short row that loses every vine keeps its numbers" {
+  vineyard = any_vineyard(748, 7, 3).without_rows([4])
+  expect_true_survey(vineyard, survey_of(vineyard.paint(), :spaced(2.12)))
 }

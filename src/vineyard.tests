@@ -54,6 +54,25 @@ pub fn Vineyard.without_rows(self, rows: [Int]) -> Vineyard {
   Vineyard { ..self, missing: @missing + gone }
 }
 
+// Draws uneven hedges or separate vines, 0.9 to 2.4 m apart, in any direction. The mask is about
+// half a spacing outside the end trunks.
+pub fn any_vineyard(seed: u16, rows: Int, plants: Int) -> Vineyard {
+  var rng = random.new(Int(seed) + 2)
+  spacing = 0.9 + 1.5 * rng.float()
+  Vineyard {
+    direction: -50.0 + 175.0 * rng.float(),
+    rows,
+    plants,
+    plant_spacing: spacing,
+    row_spacing: max(2.0, 1.3 * spacing) + 1.2 * rng.float(),
+    canopy_length: spacing * (0.2 * rng.float() + if rng.chance(0.6) { 1.1 } else { 0.7 }),
+    canopy_width: 0.9 + 0.2 * rng.float(),
+    end_margin: spacing * (0.4 + 0.2 * rng.float()),
+    side_margin: 1.0,
+    pixel_size: 0.08 + 0.02 * rng.float(),
+  }.uneven(seed)
+}
+
 pub fn Vineyard.center_of(self, row: Int, plant: Int) -> Point {
   along = (F64(plant) - F64(@plants + 1) / 2.0) * @plant_spacing
   across = (F64(row) - F64(@rows + 1) / 2.0) * @row_spacing
@@ -63,6 +82,20 @@ pub fn Vineyard.center_of(self, row: Int, plant: Int) -> Point {
     x: F64(width) * @pixel_size / 2.0 + along * cos - across * sin,
     y: F64(height) * @pixel_size / 2.0 + along * sin + across * cos,
   }
+}
+
+// Returns how near a gap's mark the leaves of the vines on either side come, along the row.
+pub fn Vineyard.room_at(self, row: Int, plant: Int) -> F64 {
+  growths = @growths()
+  var room = @plant_spacing
+  for side in [-1, 1] {
+    if not 1 <= plant + side <= @plants { continue }
+    growth = growths[(row - 1) * @plants + plant + side - 1] else continue
+    trunk = @plant_spacing + F64(side) * growth.along
+    room = min(room, trunk - growth.scale * @canopy_length / 2.0)
+  }
+
+  room
 }
 
 // Each vine has its own temperature, which shows whose leaves were measured.
