@@ -69,6 +69,13 @@ fn three_vines(settings: Settings) -> Survey {
   survey_of(Sketch(List.filled(5, ".111111..222222..++++++.")), :known(layout), settings)
 }
 
+test "the default settings are those that README.md gives" {
+  expect Settings {} == Settings {
+    thresholds: Thresholds { green_ndvi: 0.4, leaf_ndvi: 0.7, leaf_margin: 1 },
+    scoring: Scoring { min_pixels: 10, min_spread: 200 },
+  }
+}
+
 test "the caller's thresholds decide what's green and what's wholly leaf" {
   (thresholds, clean_pixels, third) = each<(Thresholds, List<Int>, Condition)>(
     (Thresholds {}, [12, 12, 0], :too_few_pixels),
@@ -368,7 +375,6 @@ fn near_spacing(vineyard: Vineyard, error: u8) -> Meters {
 }
 
 test "a loss renumbers nothing in long rows whose gaps correct the spacing" (seed: u16, error: u8) {
-  set_time_limit(120s)
   var rng = random.new(seed)
   rows = 1 + rng.below(5)
   vineyard = any_vineyard(seed, rows, 40 + rng.below(240 / (rows + 1)))
@@ -377,7 +383,6 @@ test "a loss renumbers nothing in long rows whose gaps correct the spacing" (see
 }
 
 test "a loss renumbers nothing in long rows with few gaps or none" (seed: u16, error: u8) {
-  set_time_limit(120s)
   var rng = random.new(seed)
   rows = 1 + rng.below(5)
   vineyard = any_vineyard(seed, rows, 20 + rng.below(240 / (rows + 1))).without_any(rng.below(6))
@@ -385,7 +390,6 @@ test "a loss renumbers nothing in long rows with few gaps or none" (seed: u16, e
 }
 
 test "a loss renumbers nothing in many short rows" (seed: u16, error: u8) {
-  set_time_limit(120s)
   var rng = random.new(seed)
   vineyard = any_vineyard(seed, 6 + rng.below(7), 3 + rng.below(8)).without_any(rng.below(6))
   expect_a_loss_to_renumber_nothing(vineyard, near_spacing(vineyard, error))

@@ -39,6 +39,13 @@ test "patches that only clip a narrow diagonal block don't hide its rows" {
   expect is_found(vineyard.hedge())
 }
 
+test "the foliage runs along a strip of one row, but not along one of many short hedges" {
+  (rows, plants) = each((1, 25), (12, 2))
+  sketch = Vineyard { direction: 28.0, rows, plants }.hedge().paint()
+  found = along_the_strip(sketch.scene(), outline_of(sketch.scene()), 1.2)
+  expect if rows == 1 { found is some(it) and it.is_near(28.0, 0.3) } else { found is none }
+}
+
 test "a direction and its opposite are given the same way" {
   found = direction_in(Vineyard { direction: 170.0 }.paint()) else panic("there are rows")
   expect found.is_near(-10.0, 0.3)

@@ -94,6 +94,28 @@ test "a narrow block of many short rows isn't taken for a lone row" {
   expect_true_numbers(each(vineyard, vineyard.hedge()))
 }
 
+test "nor is one whose short hedges have a headland at each end" {
+  sketch = Vineyard { direction: 28.0, rows: 12, plants: 2, end_margin: 2.0 }.hedge().paint()
+  expect lone_row_direction(sketch.scene(), outline_of(sketch.scene()), 1.2) is none
+}
+
+test "a line that only passes by the block isn't its first row, or its last" {
+  var sketch = Vineyard { rows: 6, side_margin: 1.2 }.paint()
+
+  // Rows 1 and 6 are another block's, but a thin spur of this one runs past their ends.
+  for index, edit id in sketch.block_ids {
+    (x, y) = (index % sketch.width, index / sketch.width)
+    if not 29 <= y < 128 {
+      id = if x == 0 { 1 } else { 2 }
+    }
+  }
+
+  layout =
+    find_layout(sketch.scene(), outline_of(sketch.scene()), 1.2) else panic("the vineyard has rows")
+
+  expect layout.rows.map(row => Int(row.plants)) == [10, 10, 10, 10]
+}
+
 test "a strip of bare soil, closed canopy or scattered weeds isn't a lone row" (seed: u8) {
   green_share = each(0.0, 0.02, 0.4, 1.0)
   var rng = random.new(seed)

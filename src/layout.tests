@@ -49,4 +49,6 @@ test "a vine that's just outside the mask is still in the block" {
   sketch = Sketch(["_..", "_.."])
   expect is_planted(sketch.scene(), Axes(0.0), 2.0, Point { x: 0.8, y: 2.2 })
   expect not is_planted(sketch.scene(), Axes(0.0), 2.0, Point { x: 0.7, y: 1.0 })
+  expect is_planted(sketch.scene(), Axes(0.0), 2.0, Point { x: 0.751, y: 1.0 })
+  expect not is_planted(sketch.scene(), Axes(0.0), 2.0, Point { x: 0.749, y: 1.0 })
 }

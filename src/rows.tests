@@ -47,6 +47,14 @@ test "a strip of weeds in an alley isn't a row" {
   expect whole_meters(lines) == [2, 10, 18, 26, 34, 42, 50, 58]
 }
 
+test "a vine reaches a third of the way to the next row, or a lone row's own width" {
+  (marks, reach) = each((".##.......##.......##.", 3.0), ("...##...", 2.0))
+  sketch = stripes(marks)
+  extent = outline_of(sketch.scene()).extent(sketch.scene(), Axes(0.0))
+  expect find_lines(sketch.scene(), Axes(0.0), extent, 1.2) is some(lines)
+    and lines.reach.is_near(reach, 1e-9)
+}
+
 test "uneven rows are found where they are" {
   expect whole_meters(lines_in(stripes(".##......##.......##.....##."), 0.0)) == [2, 10, 19, 26]
 }

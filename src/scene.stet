@@ -66,17 +66,10 @@ pub fn Scene.is_in_block(self, pixel: Pixel) -> Bool {
 }
 
 pub fn Scene.cover(self, pixel: Pixel) -> Cover {
-  // Only a pixel of this block that has data is seen.
-  claim if result != :unseen {
-    at = pixel.y * @width + pixel.x
-    0 <= pixel.x < @width
-      and 0 <= pixel.y < @height
-      and @block_ids[at] == @block
-      and @red[at] >= 0.0
-      and @near_infrared[at] >= 0.0
-      and @near_infrared[at] + @red[at] > 0.0
-      and (@near_infrared[at] + @red[at]).is_finite()
-  }
+  // Just the pixels of this block that have data are seen.
+  claim (result != :unseen) == (@is_in_block(pixel) and @has_data(pixel.x, pixel.y))
+  claim (result == :green)
+    == (@is_in_block(pixel) and @has_ndvi_of(pixel.x, pixel.y, @thresholds.green_ndvi))
 
   if not @is_in_block(pixel) { return :unseen }
   ndvi = @ndvi(pixel) else return :unseen
@@ -108,14 +101,21 @@ pub spec fn Scene.is_clear_of_soil(self, pixel: Pixel) -> Bool {
 }
 
 spec fn Scene.has_leaf_color(self, x: Int, y: Int) -> Bool {
+  @has_ndvi_of(x, y, @thresholds.leaf_ndvi)
+}
+
+spec fn Scene.has_ndvi_of(self, x: Int, y: Int, least: Ndvi) -> Bool {
+  if not @has_data(x, y) { return false }
+
+  (red, infrared) = (@red[y * @width + x], @near_infrared[y * @width + x])
+  (infrared - red) / (infrared + red) >= least
+}
+
+spec fn Scene.has_data(self, x: Int, y: Int) -> Bool {
   if not (0 <= x < @width and 0 <= y < @height) { return false }
 
   (red, infrared) = (@red[y * @width + x], @near_infrared[y * @width + x])
-  red >= 0.0
-    and infrared >= 0.0
-    and infrared + red > 0.0
-    and (infrared + red).is_finite()
-    and (infrared - red) / (infrared + red) >= @thresholds.leaf_ndvi
+  red >= 0.0 and infrared >= 0.0 and infrared + red > 0.0 and (infrared + red).is_finite()
 }
 
 fn Scene.looks_like_leaf(self, pixel: Pixel) -> Bool {
