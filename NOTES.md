@@ -21,7 +21,7 @@ None.
 - A block that's under 5 plant spacings wide and at least 3 times as long, with one line of canopy along it that's under 1.5 spacings wide, is one row, however many vines it has lost. So one clump of weeds can make a bare strip a row.
 - Many gaps, or separate vines, correct a plant spacing that's up to a quarter off. But one that's more than 2% from the given spacing has to fit much better than any within 2%.
 - The plant spacing isn't corrected if a pixel is 0.3 of it or more.
-- A vine is missing if under 5% of the middle of its place is green, and its center and 75% of that middle were seen. The middle is half the place's length and width. So weeds there can hide a gap. Ground past the image's edge is unseen.
+- A vine is missing if under 5% of the middle of its place is green, and its center and 75% of that middle were seen. The middle is half the place's length and width. So weeds there, or a large neighbor's leaves, can hide a gap. Ground past the image's edge is unseen.
 - Leaves count for a vine only if one of its wholly leaf pixels is in that middle. Otherwise they're taken to be its neighbors'.
 - The pixels around a wholly leaf one have to look like leaves whichever block they're in, as rule 2 needs. So the colors within `leaf_margin` of a block's mask are the one thing outside it that can change its scores.
 - A leaf temperature is the median of the clean pixels, or the lower of two, to a hundredth of a degree.

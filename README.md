@@ -46,7 +46,7 @@ fn thirsty(flight: &Flight, saved: Option<Layout>) -> Result<Layout, Box<dyn std
 - **A flight** is four aligned grids: red, near-infrared, degrees Celsius, and the masks as a block id for each pixel. `borrowed::survey` takes them as slices.
 - **Draw each mask** from about half a spacing outside the outermost trunks. Rows and plants are numbered from its edge, so a headland inside it is listed as missing vines.
 - **Save the layout, and pass it with later flights** whose grids have the same top left corner. A layout that's found afresh can differ by a few centimeters, which is enough to renumber a row whose first vine is right at the mask's limit.
-- **A place** is `Scored`, `TooFewPixels`, `Missing`, or `Unseen` if the mask or a hole in the data hides it.
+- **A place** is `Scored`, `TooFewPixels`, `Missing`, or `Unseen` if the mask, the image's edge or a hole in the data hides it. It's missing if under 5% of its middle half has an NDVI of 0.4, so a gap isn't reported if weeds or a neighbor's leaves grow that far into it.
 - **Stress** runs from 0 at the block's 5th percentile of leaf temperature to 100 at its 95th, or at 2 degrees above the 5th if that's more. `reference` gives both temperatures.
 - **Wholly leaf** means an NDVI of at least 0.7 in a pixel and the eight around it, and a score takes 10 such pixels. `Settings` changes these and the 2 degrees. A canopy that's evenly thin can reach 0.7 with a little soil showing, so set the threshold just under your camera's NDVI for dense leaves.
 
@@ -61,7 +61,7 @@ A saved layout is used as it is. Otherwise the plant spacing is measured from th
 - Twelve in the block are enough, if they're scattered along the rows' whole length at irregular distances. Five or six usually are, if the vines are even.
 - One alone is never enough. Gaps that are bunched together, or always the same long distance apart, may not be, however many there are.
 
-**If they don't, the block is surveyed with the given spacing, unchanged.** Each row is lined up with its own gaps or ends. One that shows neither is divided from where it enters the mask, and can list one extra place at its far end. The spacing's error, times the number of vines in a row, must then be under a tenth of a spacing:
+**If they don't, the block is surveyed with the given spacing, unchanged.** Each row is lined up with its own gaps or ends. One that shows neither is divided from where it enters the mask, and can list one extra place at its far end, which may be scored from the last vine's leaves. The spacing's error, times the number of vines in a row, must then be under a tenth of a spacing:
 
 | Vines in a row | 1.2 m must be right to |
 |-|-|
@@ -77,19 +77,24 @@ Within either limit, and with the mask drawn as above, each vine and gap has its
 
 These are about calls that return. A bug could still stop a call with an error, since indexes and arithmetic are checked as it runs.
 
-- No pixel is among the leaf pixels of two places or two blocks, or is listed twice for one.
-- A leaf temperature is the reading of one of that vine's own pixels that's wholly leaf, as defined above. Changing the temperatures of soil, mixed pixels or other blocks changes no measurement.
-- A vine with too few clean pixels gets no score. One with enough gets one, if foliage and a clean leaf were found in the middle of its place.
-- For a given layout and mask, the table has the same numbered places, whichever vines are missing.
-- One scale scores a whole block, and on it a hotter vine never scores lower.
-- A vine isn't called missing if the pixel at its center has no data or is outside the mask.
+- **The call.** `survey` refuses a call just when a grid has the wrong size, a block is listed twice or its plants are under two pixels apart. Otherwise each block gets the table of its returned layout, filled from the caller's grids with the caller's settings, so all that follows is true of what it returns. A saved layout is returned unchanged, and a block is `NotInFlight` just when no pixel has its id.
+- **Pixels.** No place is listed twice. No pixel is among the leaf pixels of two places or two blocks, or is listed twice for one.
+- **Leaf temperatures.** Each is the median of that vine's own pixels that are wholly leaf, as defined above, and have a temperature. Changing the temperatures of soil, mixed pixels or other blocks changes nothing in a block's outcome.
+- **Who gets a score.** A vine with too few clean pixels gets none. One with enough gets one, if 5% of the middle of its place is green and a pixel there is wholly leaf.
+- **Scores.** The returned `reference` is the percentiles of the block's own scored vines, as given above, and each score is its vine's position between them. A hotter vine never scores lower, and two that are equally hot score the same.
+- **Other blocks.** For a given layout, nothing outside a block changes its table, except the colors within the leaf margin of its mask. Those say whether a leaf at its edge is mixed with soil.
+- **Numbers.** For a given layout and mask, the table has the same numbered places in the same order, whichever vines are missing.
+- **Missing vines.** A place is called missing just when under 5% of its middle is green, and its center and 75% of its middle have data and are in the mask.
+
+The proofs stop at the geometry. They take from the code where a place's center is, which place a point is in, and which boxes of pixels hold a place and its middle. They also say nothing of whether a found layout is the true one.
 
 ## What's only tested
 
-- Finding a layout: the direction, the rows, the plants and their spacing, both limits on that spacing, and that missing vines and dead rows don't change their numbers.
-- That a place is the right patch of ground and gets all of its pixels, that its temperature is their median, and the rest of telling missing vines from present ones.
-- The choice of the scale's ends, and that other blocks don't affect them.
-- That `survey` hands each block's grids, layout and thresholds to the proved code, and returns its table.
+- That geometry, and which places the mask includes. A place's measurement is compared with a plain scan of drawn images, including at their edges.
+- Finding a layout: the direction, the rows, the plants and their spacing, both limits on that spacing, and that dead rows keep their numbers.
+- That a loss renumbers nothing when the layout is found afresh. Drawn blocks of 1 to 12 rows, with hedges or separate vines 0.9 to 2.4 m apart, are surveyed before and after a loss. Every number and temperature has to be true, and every gap missing unless a neighbor's leaves reach its middle.
+- That the colors and masks of other blocks don't change a found layout.
+- The default settings, and which `Problem` a refused call reports.
 - The Rust caller. Its tests are run by `test/hosts.sh`.
 
 All the test images are made up. The library hasn't seen a real flight.
