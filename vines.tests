@@ -2,7 +2,7 @@ import random
 import ./src/layout { Place, Row }
 import ./src/sketch { Sketch }
 import ./src/table { Condition }
-import ./src/vineyard { Vineyard, any_vineyard, leaf_temperature }
+import ./src/vineyard { Vineyard, Weeds, any_vineyard, leaf_temperature }
 
 fn flight_of(sketch: Sketch) -> Flight {
   Flight {
@@ -398,4 +398,9 @@ test "a loss renumbers nothing in many short rows" (seed: u16, error: u8) {
 test "a short row that loses every vine keeps its numbers" {
   vineyard = any_vineyard(748, 7, 3).without_rows([4])
   expect_true_survey(vineyard, survey_of(vineyard.paint(), :spaced(2.12)))
+}
+
+test "a strip of weeds in one alley of a small block adds no rows" {
+  vineyard = Vineyard { rows: each(3, 5, 7), weeds: [Weeds { after_row: 2, width: 0.3 }] }
+  expect_true_table(vineyard, 1.2)
 }

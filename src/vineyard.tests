@@ -21,6 +21,7 @@ pub data Vineyard {
   side_margin: F64 = 1.2,
   // The row and plant numbers of the vines that are gone.
   missing: List<(Int, Int)> = [],
+  weeds: List<Weeds> = [],
   pixel_size: F64 = 0.1,
   // Each canopy is larger or smaller by up to this fraction.
   size_variation: F64 = 0.0,
@@ -28,6 +29,9 @@ pub data Vineyard {
   trunk_scatter: F64 = 0.0,
   seed: u16 = 0,
 }
+
+// A green strip down the middle of the alley that follows a row.
+pub data Weeds { after_row: Int, width: F64 }
 
 pub fn Vineyard.hedge(self) -> Vineyard {
   Vineyard { ..self, canopy_length: 1.25 * @plant_spacing }
@@ -175,7 +179,7 @@ fn Vineyard.foliage_at(self, along: F64, across: F64, growths: [Growth?]) -> (F6
   (row, nearest) = (whole(row_position), whole(plant_position))
   if not 1 <= row <= @rows { return (0.0, 0.0) }
 
-  var most = (0.0, 0.0)
+  var most = (@weeds_at(row_position), weed_temperature)
   for plant in [nearest, nearest - 1, nearest + 1] {
     if not 1 <= plant <= @plants { continue }
     growth = growths[(row - 1) * @plants + plant - 1] else continue
@@ -190,6 +194,16 @@ fn Vineyard.foliage_at(self, along: F64, across: F64, growths: [Growth?]) -> (F6
   }
 
   most
+}
+
+const weed_temperature = 40.0
+
+// Returns how much of a pixel is weeds.
+fn Vineyard.weeds_at(self, row_position: F64) -> F64 {
+  @weeds.sum(strip => {
+    outside = (row_position - F64(strip.after_row) - 0.5).abs() * @row_spacing - strip.width / 2.0
+    (0.5 - outside / @pixel_size).clamp(0.0, 1.0)
+  })
 }
 
 pub fn outline_of(scene: Scene) -> Outline {
