@@ -404,3 +404,37 @@ test "a strip of weeds in one alley of a small block adds no rows" {
   vineyard = Vineyard { rows: each(3, 5, 7), weeds: [Weeds { after_row: 2, width: 0.3 }] }
   expect_true_table(vineyard, 1.2)
 }
+
+// The next three tests are the limits on weeds and dead rows that README.md gives.
+test "narrow strips of weeds in up to every other alley change no number" (seed: u16) {
+  var rng = random.new(seed)
+  vineyard = any_vineyard(seed, 4 + rng.below(6), 10 + rng.below(10)).without_any(rng.below(6))
+  var weeds = List<Weeds>()
+  for after_row in 1 + rng.below(2)..vineyard.rows by 2 {
+    if weeds.is_empty() or rng.chance(0.6) {
+      weeds.push(Weeds { after_row, width: vineyard.canopy_width * (0.15 + 0.35 * rng.float()) })
+    }
+  }
+
+  expect_true_afresh(Vineyard { ..vineyard, weeds })
+}
+
+test "one strip of weeds as wide as a row changes no number among five rows or more" (seed: u16) {
+  var rng = random.new(seed)
+  vineyard = any_vineyard(seed, 5 + rng.below(5), 10 + rng.below(10)).without_any(rng.below(6))
+
+  // Any wider, and the weeds would be within the vines' reach.
+  width = min(vineyard.canopy_width, vineyard.row_spacing / 3.0)
+  strip = Weeds { after_row: 1 + rng.below(vineyard.rows - 1), width }
+  expect_true_afresh(Vineyard { ..vineyard, weeds: [strip] })
+}
+
+test "any two dead rows among six or more change no number" (seed: u16) {
+  var rng = random.new(seed)
+  vineyard = any_vineyard(seed, 6 + rng.below(4), 10 + rng.below(10))
+  expect_true_afresh(vineyard.without_rows(List.filled_by(2, _ => 1 + rng.below(vineyard.rows))))
+}
+
+fn expect_true_afresh(vineyard: Vineyard) {
+  expect_true_survey(vineyard, survey_of(vineyard.paint(), :spaced(vineyard.plant_spacing)))
+}
