@@ -16,7 +16,7 @@ None.
 - A direction is from -52.5 up to 127.5 degrees, clockwise from the image's x axis. Plants are numbered that way, and row 1 is on the left of someone who walks that way.
 - A place is in a block if its center is within an eighth of a plant spacing of the mask. Places in a hole of the mask aren't listed, but use up their numbers.
 - A place is one plant spacing long, and reaches a third of the way to the next row. A lone row reaches the width of its canopy to each side.
-- A dead row keeps its number, provided that the other rows show their spacing.
+- A dead row keeps its number, provided that the other rows show their spacing. Where lines could be read as weeds or as rows between dead ones, a line of the usual width is weeds only if that saves three stretches of dead rows.
 - If vines form lines both ways, those that are one plant spacing apart cross the rows. On a square grid, the lower direction is the rows'.
 - A block that's under 5 plant spacings wide and at least 3 times as long, with one line of canopy along it that's under 1.5 spacings wide, is one row, however many vines it has lost. So one clump of weeds can make a bare strip a row.
 - Many gaps, or separate vines, correct a plant spacing that's up to a quarter off. But one that's more than 2% from the given spacing has to fit much better than any within 2%.

@@ -405,6 +405,16 @@ test "a strip of weeds in one alley of a small block adds no rows" {
   expect_true_table(vineyard, 1.2)
 }
 
+test "weeds in two of three alleys aren't rows on each side of a dead one" {
+  weeds = [1, 3].map(after_row => Weeds { after_row, width: 0.3 })
+  expect_true_table(Vineyard { rows: 4, weeds }, 1.2)
+}
+
+test "weeds that touch a row don't pull its line toward them" {
+  weeds = [Weeds { after_row: 4, width: 0.67 }]
+  expect_true_afresh(Vineyard { ..any_vineyard(310, 6, 18), missing: [(1, 1), (3, 4)], weeds })
+}
+
 // The next three tests are the limits on weeds and dead rows that README.md gives.
 test "narrow strips of weeds in up to every other alley change no number" (seed: u16) {
   var rng = random.new(seed)

@@ -19,6 +19,12 @@ const spacing_tolerance = 0.15
 // Two lines that are closer than this many spacings can't both be rows.
 const least_gap = 0.7
 
+// A line of foliage, which may be a row or weeds.
+data Candidate { across: F64, has_usual_width: Bool }
+
+// A usual width is within this factor of the median.
+const max_width_ratio = 1.5
+
 pub fn find_lines(scene: Scene, axes: Axes, extent: Extent, plant_spacing: F64) -> Lines? {
   runs = canopy_runs(scene, axes, extent, plant_spacing)
   first = try runs.first()
@@ -26,15 +32,13 @@ pub fn find_lines(scene: Scene, axes: Axes, extent: Extent, plant_spacing: F64) 
     return Lines { across: [first.at(0.5)], spacing: none, reach: first.length() }
   }
 
-  seen = runs.map(run => run.at(0.5))
-  spacing = spacing_of(gaps_between(seen))
+  candidates = candidates_from(runs)
+  rough = likeliest_spacing(candidates)
+  seen = without_strays(candidates, rough).map(line => line.across)
+  spacing = mean_spacing(gaps_between(seen), rough)
   slack = mask_slack * plant_spacing
   room = Range { low: extent.across.low - slack, high: extent.across.high + slack }
-  Lines {
-    across: fill_in(without_strays(seen, spacing), spacing, room),
-    spacing,
-    reach: reach_in_spacings * spacing,
-  }
+  Lines { across: fill_in(seen, spacing, room), spacing, reach: reach_in_spacings * spacing }
 }
 
 fn canopy_runs(scene: Scene, axes: Axes, extent: Extent, plant_spacing: F64) -> List<Range> {
@@ -68,17 +72,47 @@ fn gaps_between(lines: [F64]) -> List<F64> {
   List.filled_by(lines.size - 1, index => lines[index + 1] - lines[index])
 }
 
-// Takes the widest gap of which most are whole multiples. So neither dead rows nor a strip of weeds
-// changes it, as they would an average.
-fn spacing_of(gaps: [F64]) -> F64 {
-  require not gaps.is_empty()
+fn candidates_from(runs: [Range]) -> List<Candidate> {
+  median = runs.map(run => run.length()).sorted_by(it => it)[runs.size / 2]
+  runs.map(run => Candidate {
+    across: run.at(0.5),
+    has_usual_width: median / max_width_ratio <= run.length() <= median * max_width_ratio,
+  })
+}
 
-  in_order = gaps.sorted_by(it => it)
-  rough = in_order.last_where(
-    unit => 4 * gaps.count(gap => is_multiple(gap, unit)) >= 3 * gaps.size
-  ) else in_order[(gaps.size - 1) / 2]
+// Weeds in the middle of an alley make every gap a multiple of half the spacing, just as if most of
+// the other rows were dead. So each spacing is judged by how much it leaves to explain.
+fn likeliest_spacing(lines: [Candidate]) -> F64 {
+  require lines.size >= 2
+
+  var spacings = List<F64>()
+  for index, line in lines {
+    for later in lines[index + 1..].first_items(2) { spacings.push(later.across - line.across) }
+  }
+
+  spacings.min_by(spacing => oddness(lines, spacing)) else panic("two lines have a gap")
+}
+
+// Counts 1 for each gap that would have dead rows or a wider alley in it, and adds the strays.
+fn oddness(lines: [Candidate], spacing: F64) -> F64 {
+  rows = without_strays(lines, spacing)
+  if rows.is_empty() { return F64.infinity() }
+
+  gaps = gaps_between(rows.map(row => row.across))
+  odd_gaps = gaps.count(gap => (gap / spacing - 1.0).abs() > spacing_tolerance)
+  F64(odd_gaps) + lines.sum(oddness_as_weeds) - rows.sum(oddness_as_weeds)
+}
+
+// Weeds that look like a row are less likely than two dead rows, and more likely than three. Any
+// others are much more likely than one.
+fn oddness_as_weeds(line: Candidate) -> F64 {
+  if line.has_usual_width { 2.5 } else { 0.25 }
+}
+
+// Leaves out the gaps that aren't whole spacings, so that one wide alley doesn't change the result.
+fn mean_spacing(gaps: [F64], rough: F64) -> F64 {
   regular = gaps.filter(gap => is_multiple(gap, rough))
-  regular.sum() / regular.sum(gap => (gap / rough).round())
+  if regular.is_empty() { rough } else { regular.sum() / regular.sum(gap => (gap / rough).round()) }
 }
 
 fn is_multiple(gap: F64, unit: F64) -> Bool {
@@ -86,19 +120,30 @@ fn is_multiple(gap: F64, unit: F64) -> Bool {
   times.round() >= 1.0 and (times - times.round()).abs() <= spacing_tolerance
 }
 
-// Of two lines that are too close, either may be weeds, so both go. The real one is filled in
-// again.
-fn without_strays(lines: [F64], spacing: F64) -> List<F64> {
-  var kept = List<F64>()
-  for index, line in lines {
-    is_crowded = [index - 1, index + 1].any(neighbor => {
-      lines.get(neighbor) is some(other) and (other - line).abs() < least_gap * spacing
+// Of two lines that are too close, the one that's less like a row goes. In a tie both go, and the
+// real one is filled in again. So is a row that has run together with weeds, whose middle is off.
+fn without_strays(lines: [Candidate], spacing: F64) -> List<Candidate> {
+  lines.filter(line => {
+    likeness = row_likeness(line, lines, spacing)
+    likeness != (0, false) and lines_near(lines, line.across, least_gap * spacing).all(other => {
+      other == line or row_likeness(other, lines, spacing) < likeness
     })
+  })
+}
 
-    if not is_crowded { kept.push(line) }
-  }
+// What counts most is having a line one spacing away on each side.
+fn row_likeness(line: Candidate, lines: [Candidate], spacing: F64) -> (Int, Bool) {
+  neighbors = [-spacing, spacing].count(step => {
+    not lines_near(lines, line.across + step, spacing_tolerance * spacing).is_empty()
+  })
 
-  if kept.is_empty() { [lines[0]] } else { kept }
+  (neighbors, line.has_usual_width)
+}
+
+fn lines_near(lines: [Candidate], across: F64, distance: F64) -> [Candidate] {
+  first = lines.partition_point(line => line.across <= across - distance)
+  end = lines.partition_point(line => line.across < across + distance)
+  lines[first..end]
 }
 
 // Adds the rows that weren't seen: between the others, and out to the sides of the block.
