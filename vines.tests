@@ -448,3 +448,8 @@ test "any two dead rows among six or more change no number" (seed: u16) {
 fn expect_true_afresh(vineyard: Vineyard) {
   expect_true_survey(vineyard, survey_of(vineyard.paint(), :spaced(vineyard.plant_spacing)))
 }
+
+test "a dead stretch across a block neither turns its rows nor hides them" {
+  vineyard = Vineyard { direction: 20.0, rows: each(10, 4), plants: 20, row_spacing: 2.0 }
+  expect_true_table(vineyard.hedge().without_plants(6, 10), 1.2)
+}

@@ -58,6 +58,12 @@ pub fn Vineyard.without_rows(self, rows: [Int]) -> Vineyard {
   Vineyard { ..self, missing: @missing + gone }
 }
 
+// Takes the same stretch of vines out of every row.
+pub fn Vineyard.without_plants(self, first: Int, count: Int) -> Vineyard {
+  gone = List.filled_by(@rows * count, index => (index / count + 1, first + index % count))
+  Vineyard { ..self, missing: @missing + gone }
+}
+
 // Draws uneven hedges or separate vines, 0.9 to 2.4 m apart, in any direction. The mask is about
 // half a spacing outside the end trunks.
 pub fn any_vineyard(seed: u16, rows: Int, plants: Int) -> Vineyard {
