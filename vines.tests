@@ -453,3 +453,14 @@ test "a dead stretch across a block neither turns its rows nor hides them" {
   vineyard = Vineyard { direction: 20.0, rows: each(10, 4), plants: 20, row_spacing: 2.0 }
   expect_true_table(vineyard.hedge().without_plants(6, 10), 1.2)
 }
+
+test "a dead stretch across up to half of a block changes no number" (seed: u16) {
+  var rng = random.new(seed)
+  drawn = any_vineyard(seed, 4 + rng.below(8), 12 + rng.below(12))
+
+  // The less soil there is between the rows, the more the dead stretch stands out.
+  canopy_width = min(drawn.row_spacing * (0.35 + 0.15 * rng.float()), 1.6)
+  count = drawn.plants / 2 - rng.below(4)
+  first = 1 + rng.below(drawn.plants - count + 1)
+  expect_true_afresh(Vineyard { ..drawn, canopy_width }.without_plants(first, count))
+}
