@@ -73,15 +73,16 @@ To get it that close, measure a row from its first trunk to its last, and divide
 
 Within either limit, and with the mask drawn as above, each vine and gap has its true number, so a missing vine renumbers nothing. Both limits were found with canopies that vary by 10% and trunks about 5 cm off their marks. Holes in a hedge that aren't missing vines can mislead the measure if there are few true gaps.
 
-## Weeds and dead rows
+## Weeds and dead vines
 
 Weeds down the middle of an alley look like a row, and dead rows look like a wide alley. A layout that's found afresh keeps the true numbers with any one of these:
 
 - Strips of weeds up to half as wide as the canopy, in up to every other alley of a block of four rows or more.
 - One strip as wide as the canopy, in a block of five rows or more.
 - Any two dead rows, in a block of six rows or more.
+- A dead stretch across every row, up to half their length, in a block of four rows of twelve vines or more.
 
-Past those limits rows can be added or lost without warning, so check the row count of a first survey before you save its layout. Weeds that come within a third of a row spacing of a row can be measured as its leaves.
+Past those limits rows can be added, lost or turned without warning, so check the row count of a first survey before you save its layout. Weeds that come within a third of a row spacing of a row can be measured as its leaves.
 
 ## What's proved
 
@@ -101,7 +102,7 @@ The proofs stop at the geometry. They take from the code where a place's center 
 ## What's only tested
 
 - That geometry, and which places the mask includes. A place's measurement is compared with a plain scan of drawn images, including at their edges.
-- Finding a layout: the direction, the rows, the plants and their spacing, both limits on that spacing, and those on weeds and dead rows.
+- Finding a layout: the direction, the rows, the plants and their spacing, both limits on that spacing, and those on weeds and dead vines.
 - That a loss renumbers nothing when the layout is found afresh. Drawn blocks of 1 to 12 rows, with hedges or separate vines 0.9 to 2.4 m apart, are surveyed before and after a loss. Every number and temperature has to be true, and every gap missing unless a neighbor's leaves reach its middle.
 - That the colors and masks of other blocks don't change a found layout.
 - The default settings, and which `Problem` a refused call reports.

@@ -415,7 +415,17 @@ test "weeds that touch a row don't pull its line toward them" {
   expect_true_afresh(Vineyard { ..any_vineyard(310, 6, 18), missing: [(1, 1), (3, 4)], weeds })
 }
 
-// The next three tests are the limits on weeds and dead rows that README.md gives.
+test "a dead stretch across a block neither turns its rows nor hides them" {
+  vineyard = Vineyard { direction: 20.0, rows: each(10, 4), plants: 20, row_spacing: 2.0 }
+  expect_true_table(vineyard.hedge().without_plants(6, 10), 1.2)
+}
+
+test "the two ends of a block whose middle is dead aren't joined a row apart" {
+  vineyard = Vineyard { ..any_vineyard(4147, 4, 12), canopy_width: 1.6 }
+  expect_true_afresh(vineyard.without_plants(4, 6))
+}
+
+// The next four tests are the limits on weeds and dead vines that README.md gives.
 test "narrow strips of weeds in up to every other alley change no number" (seed: u16) {
   var rng = random.new(seed)
   vineyard = any_vineyard(seed, 4 + rng.below(6), 10 + rng.below(10)).without_any(rng.below(6))
@@ -445,15 +455,6 @@ test "any two dead rows among six or more change no number" (seed: u16) {
   expect_true_afresh(vineyard.without_rows(List.filled_by(2, _ => 1 + rng.below(vineyard.rows))))
 }
 
-fn expect_true_afresh(vineyard: Vineyard) {
-  expect_true_survey(vineyard, survey_of(vineyard.paint(), :spaced(vineyard.plant_spacing)))
-}
-
-test "a dead stretch across a block neither turns its rows nor hides them" {
-  vineyard = Vineyard { direction: 20.0, rows: each(10, 4), plants: 20, row_spacing: 2.0 }
-  expect_true_table(vineyard.hedge().without_plants(6, 10), 1.2)
-}
-
 test "a dead stretch across up to half of a block changes no number" (seed: u16) {
   var rng = random.new(seed)
   drawn = any_vineyard(seed, 4 + rng.below(8), 12 + rng.below(12))
@@ -463,4 +464,8 @@ test "a dead stretch across up to half of a block changes no number" (seed: u16)
   count = drawn.plants / 2 - rng.below(4)
   first = 1 + rng.below(drawn.plants - count + 1)
   expect_true_afresh(Vineyard { ..drawn, canopy_width }.without_plants(first, count))
+}
+
+fn expect_true_afresh(vineyard: Vineyard) {
+  expect_true_survey(vineyard, survey_of(vineyard.paint(), :spaced(vineyard.plant_spacing)))
 }

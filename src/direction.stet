@@ -3,7 +3,7 @@
 
 import parallel
 import random
-import ./geometry { Axes, Point, round_down, round_up }
+import ./geometry { Axes, Point, round_down, round_nearest, round_up }
 import ./outline { Extent, Outline }
 import ./scene { Scene }
 
@@ -20,11 +20,15 @@ const max_patches = 48
 const samples_per_patch = 2500.0
 const samples_per_block = 400_000.0
 
+// A strip is compared with those within this many plant spacings of it. That takes in the soil
+// beside a row, but a dead stretch of the block looks much the same all through.
+const surroundings = 2.0
+
 // Rows must stand out this many times more than the typical direction does,
 const min_prominence = 2.0
 
 // and explain this much of where the foliage is.
-const min_contrast = 0.04
+const min_contrast = 0.033
 
 data Sample { point: Point, is_green: Bool }
 
@@ -44,8 +48,9 @@ pub fn find_directions(scene: Scene, outline: Outline, plant_spacing: F64) -> Di
 
   // Each patch counts by its size, since one that only clips a corner of the block is all noise.
   samples = F64(patches.sum(patch => patch.size))
+  around = surroundings * plant_spacing
   contrasts = parallel.filled_by(180, degrees => {
-    patches.sum(patch => F64(patch.size) * contrast(patch, F64(degrees), strip)) / samples
+    patches.sum(patch => F64(patch.size) * contrast(patch, F64(degrees), strip, around)) / samples
   })
 
   best = contrasts.find_max_by(it => it) else panic("there are 180 directions")
@@ -96,7 +101,7 @@ pub fn along_the_strip(scene: Scene, outline: Outline, plant_spacing: F64) -> F6
 
   // Contrast falls as vines are lost, and this makes up for that.
   soil_per_leaf = F64(samples.size - foliage.size) / F64(foliage.size)
-  if contrast(samples, direction, fine) * soil_per_leaf < min_strip_contrast { return none }
+  if contrast(samples, direction, fine, width) * soil_per_leaf < min_strip_contrast { return none }
   in_range(direction)
 }
 
@@ -124,14 +129,23 @@ fn sharpest_around(foliage: [Sample], middle: F64, step: F64, steps: Int, strip:
   directions[crowding.find_max_by(it => it) else panic("the middle is always tried")]
 }
 
-// Returns the share of the variance in greenness that's between strips, less what chance would
-// give. The samples must be mixed.
-fn contrast(samples: [Sample], degrees: F64, strip: F64) -> F64 {
+// Returns the share of the variance in greenness that's between each strip and those within
+// `around` of it, less what chance would give. The samples must be mixed.
+fn contrast(samples: [Sample], degrees: F64, strip: F64, around: F64) -> F64 {
   strips = strips_of(samples, degrees, strip).filter(it => it.all > 0.0)
+  each_side = round_nearest(around / strip)
+  var between = 0.0
+  for index, it in strips {
+    nearby = strips[max(index - each_side, 0)..min(index + each_side + 1, strips.size)]
+    expected = it.all * nearby.sum(near => near.green) / nearby.sum(near => near.all)
+    between += (it.green - expected).powi(2)
+  }
+
   green = strips.sum(it => it.green)
-  mean = green / F64(samples.size)
-  between = strips.sum(it => (it.green - mean * it.all).powi(2) / it.all)
-  between / (green * (1.0 - mean)) - F64(strips.size) / F64(samples.size)
+  by_chance = green * (1.0 - green / F64(samples.size))
+
+  // Long strips count for more, since a short one across a corner is often all canopy or all soil.
+  (between / by_chance - 1.0) * F64(samples.size) / strips.sum(it => it.all * it.all)
 }
 
 data Strip { all: F64 = 0.0, green: F64 = 0.0 }

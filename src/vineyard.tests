@@ -94,7 +94,7 @@ pub fn Vineyard.center_of(self, row: Int, plant: Int) -> Point {
   }
 }
 
-// Returns how near a gap's mark the leaves of the vines on either side come, along the row.
+// Returns how near a gap's mark the green pixels of the vines on either side come, along the row.
 pub fn Vineyard.room_at(self, row: Int, plant: Int) -> F64 {
   growths = @growths()
   var room = @plant_spacing
@@ -102,7 +102,9 @@ pub fn Vineyard.room_at(self, row: Int, plant: Int) -> F64 {
     if not 1 <= plant + side <= @plants { continue }
     growth = growths[(row - 1) * @plants + plant + side - 1] else continue
     trunk = @plant_spacing + F64(side) * growth.along
-    room = min(room, trunk - growth.scale * @canopy_length / 2.0)
+
+    // A pixel is green from three tenths leaf, which is a fifth of a pixel outside the canopy.
+    room = min(room, trunk - growth.scale * @canopy_length / 2.0 - @pixel_size / 5.0)
   }
 
   room
