@@ -469,3 +469,13 @@ test "a dead stretch across up to half of a block changes no number" (seed: u16)
 fn expect_true_afresh(vineyard: Vineyard) {
   expect_true_survey(vineyard, survey_of(vineyard.paint(), :spaced(vineyard.plant_spacing)))
 }
+
+test "one uneven end of a hedge doesn't put a place before its first vine" {
+  barely_seen = Vineyard { ..any_vineyard(6429, 7, 16), missing: [(2, 3), (7, 16)] }
+  cut_short = Vineyard { ..any_vineyard(4214, 9, 16), canopy_width: 1.38 }.without_plants(11, 6)
+  expect_true_afresh(each(barely_seen, cut_short))
+}
+
+test "a hedge with no gap lists no place past its last vine" {
+  expect_true_table(Vineyard { canopy_length: 1.7, end_margin: 0.8 }, 1.2)
+}
