@@ -311,22 +311,15 @@ test "a long hedge with no gaps, or one, is numbered by the given spacing" {
   expect_true_table(each(whole, whole.without((3, 60))), 1.2)
 }
 
-// Expects each trunk to be in the place that has its number, each vine to have its own temperature,
-// and each gap to be missing.
+// Expects one place for each trunk, which has its number. Each vine has to have its own
+// temperature, and each gap to be missing.
 fn expect_true_survey(vineyard: Vineyard, found: Survey) {
   expect found.layout.rows.size == vineyard.rows
-  expect found.vines.count(vine => vine.plant <= vineyard.plants) == vineyard.rows * vineyard.plants
+  expect found.layout.rows.all(row => row.plants == vineyard.plants)
+  expect found.vines.size == vineyard.rows * vineyard.plants
 
   plan = Plan(found.layout)
   for vine in found.vines {
-    if vine.plant > vineyard.plants {
-      // A row that's all vines or all gaps is divided from the mask, and may list one more place.
-      expect vine.plant == vineyard.plants + 1 and vine.condition != :missing
-      gaps = Set.of(vineyard.missing.filter(gap => gap.0 == vine.row))
-      expect gaps.size == 0 or gaps.size == vineyard.plants
-      continue
-    }
-
     mark = vineyard.center_of(vine.row, vine.plant)
     expect plan.place_at(mark) == Place { row: vine.row, plant: vine.plant }
 

@@ -1,7 +1,7 @@
 import random
 import ./layout { Place, Plan }
 import ./sketch { Sketch }
-import ./vineyard { Vineyard, outline_of }
+import ./vineyard { Vineyard, any_vineyard, outline_of }
 
 // Expects each number to be within a fifth of a spacing of the vine that was planted under it.
 fn expect_true_numbers(vineyard: Vineyard, given_spacing: Meters = 1.2) {
@@ -167,11 +167,7 @@ fn expect_own_places(vineyard: Vineyard, given_spacing: Meters) {
 
   expect layout.rows.size == vineyard.rows
   for row in 1..=vineyard.rows {
-    // A row with no gap is divided from the mask's edge, and may list one place past its far end.
-    has_gap = vineyard.missing.any(gap => gap.0 == row)
-    spare = Int(layout.rows[row - 1].plants) - vineyard.plants
-    expect spare == 0 or (spare == 1 and not has_gap)
-
+    expect layout.rows[row - 1].plants == vineyard.plants
     for plant in 1..=vineyard.plants {
       expect Plan(layout).place_at(vineyard.center_of(row, plant)) == Place { row, plant }
     }
@@ -228,4 +224,17 @@ test "separate vines that touch here and there aren't divided as an overgrown he
   }
 
   expect_own_places(vineyard.uneven(each(1, 7, 8, 9)), 0.9)
+}
+
+test "hedges that show one end or none list just the places that were planted" (seed: u16) {
+  var rng = random.new(seed)
+  drawn = any_vineyard(seed, 12, 5 + rng.below(5))
+  var vineyard = Vineyard { ..drawn.hedge(), end_margin: 0.6 * drawn.plant_spacing }
+  for row in 1..=vineyard.rows {
+    if rng.chance(0.7) {
+      vineyard = vineyard.without((row, [1, vineyard.plants][rng.below(2)]))
+    }
+  }
+
+  expect_own_places(vineyard, vineyard.plant_spacing)
 }
