@@ -14,7 +14,7 @@ None.
 
 ## Other rules
 - A direction is from -52.5 up to 127.5 degrees, clockwise from the image's x axis. Plants are numbered that way, and row 1 is on the left of someone who walks that way.
-- A place is in a block if its center is within an eighth of a plant spacing of the mask. Places in a hole of the mask aren't listed, but use up their numbers.
+- A place is in a block if its center is within an eighth of a plant spacing of the mask, both along the row and across it. A row whose canopy shows only one center has to end inside the mask, and one that shows none an eighth of a spacing inside. Places in a hole of the mask aren't listed, but use up their numbers.
 - A place is one plant spacing long, and reaches a third of the way to the next row. A lone row reaches the width of its canopy to each side.
 - A dead row keeps its number, provided that the other rows show their spacing. Where lines could be read as weeds or as rows between dead ones, a line of the usual width is weeds only if that saves three stretches of dead rows.
 - If vines form lines both ways, those that are one plant spacing apart cross the rows. On a square grid, the lower direction is the rows'.

@@ -44,7 +44,7 @@ fn thirsty(flight: &Flight, saved: Option<Layout>) -> Result<Layout, Box<dyn std
 ```
 
 - **A flight** is four aligned grids: red, near-infrared, degrees Celsius, and the masks as a block id for each pixel. `borrowed::survey` takes them as slices.
-- **Draw each mask** from about half a spacing outside the outermost trunks. Rows and plants are numbered from its edge, so a headland inside it is listed as missing vines.
+- **Draw each mask** about half a spacing outside the outermost trunks, measured along the row at its ends. Rows and plants are numbered from its edge, so a headland inside it is listed as missing vines.
 - **Save the layout, and pass it with later flights** whose grids have the same top left corner. A layout that's found afresh can differ by a few centimeters, which is enough to renumber a row whose first vine is right at the mask's limit.
 - **A place** is `Scored`, `TooFewPixels`, `Missing`, or `Unseen` if the mask, the image's edge or a hole in the data hides it. It's missing if under 5% of its middle half has an NDVI of 0.4, so a gap isn't reported if weeds or a neighbor's leaves grow that far into it.
 - **Stress** runs from 0 at the block's 5th percentile of leaf temperature to 100 at its 95th, or at 2 degrees above the 5th if that's more. `reference` gives both temperatures.
@@ -61,7 +61,7 @@ A saved layout is used as it is. Otherwise the plant spacing is measured from th
 - Twelve in the block are enough, if they're scattered along the rows' whole length at irregular distances. Five or six usually are, if the vines are even.
 - One alone is never enough. Gaps that are bunched together, or always the same long distance apart, may not be, however many there are.
 
-**If they don't, the block is surveyed with the given spacing, unchanged.** Each row is lined up with its own gaps or ends. One that shows neither is divided from where it enters the mask, and can list one extra place at its far end, which may be scored from the last vine's leaves. The spacing's error, times the number of vines in a row, must then be under a tenth of a spacing:
+**If they don't, the block is surveyed with the given spacing, unchanged.** Each row is lined up with its own gaps or ends. One that shows neither is divided from where it enters the mask. The spacing's error, times the number of vines in a row, must then be under a tenth of a spacing:
 
 | Vines in a row | 1.2 m must be right to |
 |-|-|

@@ -470,5 +470,5 @@ test "one uneven end of a hedge doesn't put a place before its first vine" {
 }
 
 test "a hedge with no gap lists no place past its last vine" {
-  expect_true_table(Vineyard { canopy_length: 1.7, end_margin: 0.8 }, 1.2)
+  expect_true_afresh(Vineyard { canopy_length: 1.7, end_margin: 0.8 })
 }

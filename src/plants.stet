@@ -4,7 +4,7 @@
 import math { tau }
 import parallel
 import ./geometry { Axes, round_down, round_up }
-import ./layout { Row, is_planted }
+import ./layout { Row, is_planted, mask_slack }
 import ./outline { Extent, Range }
 import ./profile { Profile, Run, green_share }
 import ./rows { Lines }
@@ -36,8 +36,9 @@ pub fn divide(
   overhang = overhang_of(canopies, plant_spacing)
   rows = List.filled_by(canopies.size, index => {
     line = Line { axes, across: lines.across[index], along: extent.along, plant_spacing }
-    center = center_from(canopies[index], plant_spacing, overhang)
-    line.row(scene, center else line.center_from_mask(scene))
+    centers = centers_from(canopies[index], plant_spacing, overhang)
+    center = mean_remainder(centers, plant_spacing) else line.center_from_mask(scene)
+    line.row(scene, center, doubt(centers.size) * plant_spacing)
   })
 
   // A line that only passes by the block isn't its first row, or its last.
@@ -94,9 +95,9 @@ fn stand_apart(canopies: [List<Run>], plant_spacing: F64) -> Bool {
   lone > joined
 }
 
-// Returns where some plant's center is along the row, or none if the canopy doesn't show that. A
-// lone vine shows its own center, and a hedge ends a known distance past one.
-fn center_from(runs: [Run], plant_spacing: F64, overhang: F64) -> F64? {
+// Lists the plants' centers that the canopy shows along a row. A lone vine shows its own center,
+// and a hedge ends a known distance past one.
+fn centers_from(runs: [Run], plant_spacing: F64, overhang: F64) -> List<F64> {
   inset = plant_spacing / 2.0 + overhang
   var centers = List<F64>()
   for run in runs {
@@ -108,7 +109,16 @@ fn center_from(runs: [Run], plant_spacing: F64, overhang: F64) -> F64? {
     }
   }
 
-  mean_remainder(centers, plant_spacing)
+  centers
+}
+
+// How much of the mask's slack a row's ends lose, in plant spacings. One center can be a third of a
+// spacing off, and with none the places lean toward the row's start. With the full slack, either
+// could let in a place beyond the end vine.
+table doubt(centers_shown: Size) -> F64 {
+  0    => 2.0 * mask_slack
+  1    => mask_slack
+  else => 0.0
 }
 
 // Distances that differ by whole periods agree, so they're averaged as angles. The result is within
@@ -137,12 +147,13 @@ fn Line.is_planted(self, scene: Scene, along: F64) -> Bool {
   is_planted(scene, @axes, @plant_spacing, @axes.point(along, @across))
 }
 
-// Steps both ways from one plant's center, to the first and last places that are in the mask.
-fn Line.row(self, scene: Scene, center: F64) -> Row {
+// Steps both ways from one plant's center, to the first and last places that would be in the mask
+// even if they were moved by `margin`.
+fn Line.row(self, scene: Scene, center: F64, margin: F64) -> Row {
   from = round_down((@along.low - center) / @plant_spacing)
   to = round_up((@along.high - center) / @plant_spacing)
   centers = List.filled_by(to - from + 1, index => center + F64(from + index) * @plant_spacing)
-  planted = centers.map(it => @is_planted(scene, it))
+  planted = centers.map(it => @is_planted(scene, it - margin) and @is_planted(scene, it + margin))
 
   first = planted.find(true) else return Row { across: @across, first_plant: center, plants: 0 }
   last = planted.find_last_where(it => it) else panic("one was just found")
