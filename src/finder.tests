@@ -238,3 +238,8 @@ test "hedges that show one end or none list just the places that were planted" (
 
   expect_own_places(vineyard, vineyard.plant_spacing)
 }
+
+test "hedges beside rows of stunted vines aren't divided half a spacing off" {
+  hedges = Vineyard { rows: 8, plants: 20, missing: [(1, 7), (2, 12)] }.hedge().uneven(each(1, 2))
+  expect_own_places(Vineyard { ..hedges, last_vigorous_row: 2, stunting: 0.65 }, 1.2)
+}

@@ -25,6 +25,9 @@ pub data Vineyard {
   pixel_size: F64 = 0.1,
   // Each canopy is larger or smaller by up to this fraction.
   size_variation: F64 = 0.0,
+  // The vines of the rows after this one are stunted, to this fraction of their size.
+  last_vigorous_row: Int = 0,
+  stunting: F64 = 1.0,
   // The standard deviation of a trunk from its mark, both along its row and across it.
   trunk_scatter: F64 = 0.0,
   seed: u16 = 0,
@@ -137,9 +140,10 @@ data Growth { scale: F64, along: F64, across: F64 }
 // Lists the vines row by row, with none for a gap. Losing one doesn't change the others.
 fn Vineyard.growths(self) -> List<Growth?> {
   var rng = random.new(@seed)
-  var growths = List.filled_by(@rows * @plants, _ => {
+  var growths = List.filled_by(@rows * @plants, index => {
+    vigor = if index / @plants < @last_vigorous_row { 1.0 } else { @stunting }
     some(Growth {
-      scale: 1.0 + @size_variation * (2.0 * rng.float() - 1.0),
+      scale: vigor * (1.0 + @size_variation * (2.0 * rng.float() - 1.0)),
       along: @trunk_scatter * rng.normal(),
       across: @trunk_scatter * rng.normal(),
     })
