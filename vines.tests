@@ -472,3 +472,18 @@ test "one uneven end of a hedge doesn't put a place before its first vine" {
 test "a hedge with no gap lists no place past its last vine" {
   expect_true_afresh(Vineyard { canopy_length: 1.7, end_margin: 0.8 })
 }
+
+test "however stunted some rows are, every row keeps its numbers and temperatures" (seed: u16) {
+  var rng = random.new(seed)
+  drawn = any_vineyard(seed, 4 + rng.below(5), 15 + rng.below(10)).without_any(12)
+  vineyard = Vineyard {
+    ..drawn,
+    canopy_length: drawn.plant_spacing * (1.2 + 0.2 * rng.float()),
+    last_vigorous_row: 1 + rng.below(drawn.rows - 1),
+    stunting: 0.6 + 0.3 * rng.float(),
+  }
+
+  // The smallest vines have only a few clean pixels.
+  settings = Settings { scoring: Scoring { min_pixels: 1 } }
+  expect_true_survey(vineyard, survey_of(vineyard.paint(), :spaced(drawn.plant_spacing), settings))
+}
