@@ -473,7 +473,15 @@ test "a hedge with no gap lists no place past its last vine" {
   expect_true_afresh(Vineyard { canopy_length: 1.7, end_margin: 0.8 })
 }
 
-test "however stunted some rows are, every row keeps its numbers and temperatures" (seed: u16) {
+test "vigorous and stunted rows in one block keep their numbers and temperatures" (seed: u16) {
+  expect_true_with_stunted_rows(seed)
+}
+
+test "so do rows that barely close, among hedges that grow far into their gaps" {
+  expect_true_with_stunted_rows(each(170, 1456, 1535, 6357, 8112, 23_823))
+}
+
+fn expect_true_with_stunted_rows(seed: u16) {
   var rng = random.new(seed)
   drawn = any_vineyard(seed, 4 + rng.below(5), 15 + rng.below(10)).without_any(12)
   vineyard = Vineyard {

@@ -33,9 +33,10 @@ pub fn divide(
   })
 
   plant_spacing = measured_spacing(canopies, given_spacing, scene.pixel_size) else given_spacing
-  overhang = overhang_of(canopies, plant_spacing)
+  block_overhang = overhang_of(canopies, plant_spacing)
   rows = List.filled_by(canopies.size, index => {
     line = Line { axes, across: lines.across[index], along: extent.along, plant_spacing }
+    overhang = overhang_in(canopies[index], plant_spacing, block_overhang)
     centers = centers_from(canopies[index], plant_spacing, overhang)
     center = mean_remainder(centers, plant_spacing) else line.center_from_mask(scene)
     line.row(scene, center, doubt(centers.size) * plant_spacing)
@@ -80,19 +81,49 @@ fn overhang_of(canopies: [List<Run>], plant_spacing: F64) -> F64 {
     }
   }
 
-  excess = mean_remainder(lengths, plant_spacing) else return usual_overhang * plant_spacing
+  if lengths.is_empty() { return usual_overhang * plant_spacing }
 
-  // A hedge's vines can't stop far short of their places' ends. But where most vines stand apart,
-  // the few that happen to touch are no longer than the rest.
-  least = plant_spacing * if stand_apart(canopies, plant_spacing) { -0.6 } else { -0.25 }
-  (least + (excess - least).floor_mod(plant_spacing)) / 2.0
+  // A hedge's vines can't stop far short of their places' ends. But where vines stand apart,
+  // those that happen to touch are no longer than the rest.
+  least = plant_spacing * if stand_apart(canopies, plant_spacing) { -0.5 } else { -0.25 }
+
+  // A mean of vigorous and stunted vines would suit neither, so this is the median.
+  excesses = lengths.map(length => least + (length - least).floor_mod(plant_spacing))
+  excesses.sorted_by(it => it)[excesses.size / 2] / 2.0
 }
 
+// Even a fifth of the runs being lone vines shows that the others can't overhang by much.
 fn stand_apart(canopies: [List<Run>], plant_spacing: F64) -> Bool {
   lone = canopies.sum(runs => runs.count(run => is_one_vine(run, plant_spacing)))
   joined =
     canopies.sum(runs => runs.count(run => run.range.length() >= max_vine_length * plant_spacing))
-  lone > joined
+  4 * lone > joined
+}
+
+// A row with this many runs, not counting lone vines, shows its own overhang.
+const min_own_runs = 4
+
+// Vines that only touch here and there seldom make a run of this many spacings.
+const min_hedge_length = 4.0
+
+// A row may be more or less vigorous than its block. If its overhang were a quarter of a spacing
+// out, the two sides of each gap would agree on centers that are halfway between the true ones.
+fn overhang_in(runs: [Run], plant_spacing: F64, block_overhang: F64) -> F64 {
+  if runs.count(run => not is_one_vine(run, plant_spacing)) >= min_own_runs {
+    return overhang_of([runs], plant_spacing)
+  }
+
+  // A break that's far shorter than the block's gaps is where two vines don't quite touch.
+  notch = (plant_spacing - 2.0 * block_overhang) / 3.0
+  if runs.any(run => runs.any(next => 0.0 < next.range.low - run.range.high < notch)) {
+    return min(block_overhang, 0.0)
+  }
+
+  // A row that's mostly hedge overhangs a little, however stunted the others are.
+  lengths = runs.map(run => run.range.length())
+  in_hedges = lengths.filter(it => it >= min_hedge_length * plant_spacing).sum()
+  if in_hedges <= lengths.sum() / 2.0 { return block_overhang }
+  max(block_overhang, usual_overhang * plant_spacing / 2.0)
 }
 
 // Lists the plants' centers that the canopy shows along a row. A lone vine shows its own center,
