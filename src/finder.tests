@@ -243,3 +243,9 @@ test "hedges beside rows of stunted vines aren't divided half a spacing off" {
   hedges = Vineyard { rows: 8, plants: 20, missing: [(1, 7), (2, 12)] }.hedge().uneven(each(1, 2))
   expect_own_places(Vineyard { ..hedges, last_vigorous_row: 2, stunting: 0.65 }, 1.2)
 }
+
+test "rows that are a little further apart than their plants are still the rows" {
+  (plant_spacing, row_spacing) = each((2.4, 2.5), (2.0, 2.1))
+  vineyard = Vineyard { direction: 100.0, plants: 8, plant_spacing, row_spacing, end_margin: 1.0 }
+  expect_true_numbers(vineyard, given_spacing: plant_spacing)
+}
