@@ -249,3 +249,23 @@ test "rows that are a little further apart than their plants are still the rows"
   vineyard = Vineyard { direction: 100.0, plants: 8, plant_spacing, row_spacing, end_margin: 1.0 }
   expect_true_numbers(vineyard, given_spacing: plant_spacing)
 }
+
+test "separate vines are in their true rows on any grid that's square or 4% from it" (seed: u16) {
+  var rng = random.new(seed)
+  plant_spacing = 1.8 + 0.7 * rng.float()
+  oblong = [-1.0, 0.0, 1.0][rng.below(3)] * (0.04 + 0.1 * rng.float() * rng.float())
+
+  // On a square grid the lower direction is the rows'.
+  directions = if oblong == 0.0 { 85.0 } else { 175.0 }
+  vineyard = Vineyard {
+    direction: -50.0 + directions * rng.float(),
+    rows: 6 + rng.below(4),
+    plants: 6 + rng.below(4),
+    plant_spacing,
+    row_spacing: plant_spacing * (1.0 + oblong),
+    end_margin: plant_spacing / 2.0,
+    side_margin: plant_spacing / 2.0,
+  }
+
+  expect_own_places(vineyard.uneven(seed).without_any(rng.below(6)), plant_spacing)
+}
