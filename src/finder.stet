@@ -49,7 +49,8 @@ fn lone_row_direction(scene: Scene, outline: Outline, plant_spacing: F64) -> F64
 const max_misfit = 0.1
 
 // Spacings that differ by less than this fraction of the plant spacing are taken to be the same.
-const square_tolerance = 0.05
+// That's more than the error in measuring them, and half of the 4% of a grid of 2.4 by 2.5 m.
+const square_tolerance = 0.02
 
 // Vines on a grid form lines both ways, and those that cross the rows are one plant spacing apart.
 fn choose_direction(scene: Scene, outline: Outline, found: Directions, plant_spacing: F64) -> F64 {
