@@ -115,8 +115,9 @@ fn overhang_in(runs: [Run], plant_spacing: F64, block_overhang: F64) -> F64 {
 
   // A break that's far shorter than the block's gaps is where two vines don't quite touch.
   notch = (plant_spacing - 2.0 * block_overhang) / 3.0
-  if runs.any(run => runs.any(next => 0.0 < next.range.low - run.range.high < notch)) {
-    return min(block_overhang, 0.0)
+  for index in 1..runs.size {
+    is_notch = runs[index].range.low - runs[index - 1].range.high < notch
+    if is_notch { return min(block_overhang, 0.0) }
   }
 
   // A row that's mostly hedge overhangs a little, however stunted the others are.
