@@ -1,7 +1,15 @@
 # Notes
 
 ## Open questions
-None.
+Each of these was tried on made-up images. The spec doesn't settle them, so they work as described.
+
+1. Should a thermal value of exactly 0 mean no data? Today it's 0 degrees. With the top quarter of the sample flight's thermal grid filled with zeros, 170 vines scored 80 or more, where 24 should.
+2. Do any blocks have a cover crop in every alley, paired rows, or a track across the rows? Today a cover crop is listed as rows, paired rows gain empty ones, and past a track the places can fall between the vines. Taking the row spacing from the caller would settle a cover crop, and also dead rows past README.md's limits. A block with a track can be given as two.
+3. Should a gap be found when its neighbors grow far into it? Today it's missing only if under 5% of its middle is green. With canopies 1.3 to 1.6 spacings long, two blocks in three hide a gap, and one in five scores a gap from its neighbors' leaves. A looser rule would call some small replants missing.
+4. Should a bare block with a few clumps of weeds be refused? Today about 7% of such blocks, and half of those that are one row wide, are listed as rows of missing vines, and a clump can be scored. Refusing them would also refuse a row that has lost nearly all its vines.
+5. Do first-year vines have to be found? With canopies under 30 cm, over half of the blocks are `NoRows`, and young rows beside just one or two grown ones can be left out. A lower threshold found rows in bare, weedy ground. A saved layout avoids both.
+6. Should a vine that's mostly hidden by a hole in the data be scored? Today 10 clean pixels are enough, and in a hedge they can be its neighbor's.
+7. May the colors just outside a mask matter? They're the one exception to rule 5, as "Other rules" says. The alternative is to drop every leaf pixel at a mask's edge.
 
 ## Rules that must always hold
 1. No pixel counts for two vines, or for a vine of another block.

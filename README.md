@@ -43,14 +43,14 @@ fn thirsty(flight: &Flight, saved: Option<Layout>) -> Result<Layout, Box<dyn std
 }
 ```
 
-- **A flight** is four aligned grids: red, near-infrared, degrees Celsius, and the masks as a block id for each pixel. `borrowed::survey` takes them as slices.
-- **Draw each mask** about half a spacing outside the outermost trunks, measured along the row at its ends. Rows and plants are numbered from its edge, so a headland inside it is listed as missing vines.
+- **A flight** is four aligned grids: red, near-infrared, degrees Celsius, and the masks as a block id for each pixel. `borrowed::survey` takes them as slices. Use NaN where there's no data, since a thermal 0 is read as 0 degrees.
+- **Draw each mask** about half a spacing outside the outermost trunks, measured along the row at its ends. Rows and plants are numbered from its edge, so a headland inside it is listed as missing vines. An edge that meets the rows at under 45 degrees can add a place to them.
 - **Save the layout, and pass it with later flights** whose grids have the same top left corner. A layout that's found afresh can differ by a few centimeters, which is enough to renumber a row whose first vine is right at the mask's limit.
-- **A place** is `Scored`, `TooFewPixels`, `Missing`, or `Unseen` if the mask, the image's edge or a hole in the data hides it. It's missing if under 5% of its middle half has an NDVI of 0.4, so a gap isn't reported if weeds or a neighbor's leaves grow that far into it.
+- **A place** is `Scored`, `TooFewPixels`, `Missing`, or `Unseen` if the mask, the image's edge or a hole in the data hides it. It's missing if under 5% of its middle half has an NDVI of 0.4, so a gap isn't reported if weeds or a neighbor's leaves grow that far into it, and it can even be scored from them.
 - **Stress** runs from 0 at the block's 5th percentile of leaf temperature to 100 at its 95th, or at 2 degrees above the 5th if that's more. `reference` gives both temperatures.
 - **Wholly leaf** means an NDVI of at least 0.7 in a pixel and the eight around it, and a score takes 10 such pixels. `Settings` changes these and the 2 degrees. A canopy that's evenly thin can reach 0.7 with a little soil showing, so set the threshold just under your camera's NDVI for dense leaves.
 
-Rows must be straight and parallel within a block, with mostly bare soil between them. Scores need pixels of about 10 cm or finer. On four cores, 10 hectares at 5 cm take under a second, and 100 hectares take 5 seconds and little memory beyond the grids.
+Rows must be straight, parallel and evenly spaced within a block, with mostly bare soil between them. If a track crosses the rows, make each side its own block. Finding the rows takes canopies of about 40 cm, and scores need pixels of about 10 cm or finer. On four cores, 10 hectares at 5 cm take under a second, and 100 hectares take 5 seconds and little memory beyond the grids.
 
 ## How exact the spacing must be
 
@@ -82,7 +82,7 @@ Weeds down the middle of an alley look like a row, and dead rows look like a wid
 - Any two dead rows, in a block of six rows or more.
 - A dead stretch across every row, up to half their length, in a block of four rows of twelve vines or more.
 
-Past those limits rows can be added, lost or turned without warning, so check the row count of a first survey before you save its layout. Weeds that come within a third of a row spacing of a row can be measured as its leaves.
+Past those limits, or in a small block that has lost half its vines, rows can be added, lost or turned without warning, so check the row count of a first survey before you save its layout. Weeds that come within a third of a row spacing of a row can be measured as its leaves.
 
 ## What's proved
 
@@ -97,12 +97,12 @@ These are about calls that return. A bug could still stop a call with an error, 
 - **Numbers.** For a given layout and mask, the table has the same numbered places in the same order, whichever vines are missing.
 - **Missing vines.** A place is called missing just when under 5% of its middle is green, and its center and 75% of its middle have data and are in the mask.
 
-The proofs stop at the geometry. They take from the code where a place's center is, which place a point is in, and which boxes of pixels hold a place and its middle. They also say nothing of whether a found layout is the true one.
+The proofs stop at the geometry. They take from the code where a place's center is, which place a point is in, and which boxes of pixels hold a place and its middle. They also say nothing of whether a layout is found, or whether it's the true one.
 
 ## What's only tested
 
 - That geometry, and which places the mask includes. A place's measurement is compared with a plain scan of drawn images, including at their edges.
-- Finding a layout: the direction, the rows, the plants and their spacing, both limits on that spacing, and those on weeds and dead vines.
+- Finding a layout: the direction, the rows, the plants and their spacing, both limits on that spacing, those on weeds and dead vines, nearly square grids, and stunted rows.
 - That a loss renumbers nothing when the layout is found afresh. Drawn blocks of 1 to 12 rows, with hedges or separate vines 0.9 to 2.4 m apart, are surveyed before and after a loss. Every number and temperature has to be true, and every gap missing unless a neighbor's leaves reach its middle.
 - That the colors and masks of other blocks don't change a found layout.
 - The default settings, and which `Problem` a refused call reports.
