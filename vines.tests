@@ -1,4 +1,5 @@
 import random
+import ./src/geometry { Point }
 import ./src/layout { Place, Row }
 import ./src/sketch { Sketch }
 import ./src/table { Condition }
@@ -313,7 +314,7 @@ test "a long hedge with no gaps, or one, is numbered by the given spacing" {
 
 // Expects one place for each trunk, which has its number. Each vine has to have its own
 // temperature, and each gap to be missing.
-fn expect_true_survey(vineyard: Vineyard, found: Survey) {
+fn expect_true_survey(vineyard: Vineyard, sketch: Sketch, found: Survey) {
   expect found.layout.rows.size == vineyard.rows
   expect found.layout.rows.all(row => row.plants == vineyard.plants)
   expect found.vines.size == vineyard.rows * vineyard.plants
@@ -327,12 +328,31 @@ fn expect_true_survey(vineyard: Vineyard, found: Survey) {
       expect vine.condition is :scored(_, degrees)
         and degrees == leaf_temperature(vine.row, vine.plant)
     } else {
-      // By NOTES.md, leaves that reach the middle of a place can hide its gap.
+      // By NOTES.md, a gap is hidden if its neighbors' leaves make 5% of its middle green.
       off = (plan.axes.along(vine.center) - plan.axes.along(mark)).abs()
-      is_overgrown = vineyard.room_at(vine.row, vine.plant) - off < vineyard.plant_spacing / 4.0
-      expect vine.condition == :missing or is_overgrown
+      is_reached = vineyard.room_at(vine.row, vine.plant) - off < vineyard.plant_spacing / 4.0
+      expect vine.condition == :missing
+        or (is_reached and has_green_middle(sketch, found.layout, vine.center))
     }
   }
+}
+
+// Counts the painted pixels, with none of the library's code.
+fn has_green_middle(sketch: Sketch, layout: Layout, center: Point) -> Bool {
+  (sin, cos) = (layout.direction.to_radians().sin(), layout.direction.to_radians().cos())
+  var pixels = 0, green = 0
+  for index, red in sketch.red {
+    right = (F64(index % sketch.width) + 0.5) * sketch.pixel_size - center.x
+    down = (F64(index / sketch.width) + 0.5) * sketch.pixel_size - center.y
+    if (right * cos + down * sin).abs() > layout.plant_spacing / 4.0 { continue }
+    if (down * cos - right * sin).abs() > layout.reach / 2.0 { continue }
+
+    infrared = sketch.near_infrared[index]
+    pixels += 1
+    green += Int((infrared - red) / (infrared + red) >= 0.4)
+  }
+
+  20 * green >= pixels
 }
 
 // Surveys a vineyard, takes away up to three vines in a line, and surveys it again: afresh, and
@@ -344,11 +364,12 @@ fn expect_a_loss_to_renumber_nothing(before: Vineyard, given_spacing: Meters) {
   start = [1, last_start, 1 + rng.below(last_start), 1 + rng.below(last_start)][rng.below(4)]
   for plant in start..start + count { after = after.without((row, plant)) }
 
-  first = survey_of(before.paint(), :spaced(given_spacing))
-  expect_true_survey(before, first)
+  first_sketch = before.paint()
+  first = survey_of(first_sketch, :spaced(given_spacing))
+  expect_true_survey(before, first_sketch, first)
 
   sketch = after.paint()
-  expect_true_survey(after, survey_of(sketch, :spaced(given_spacing)))
+  expect_true_survey(after, sketch, survey_of(sketch, :spaced(given_spacing)))
 
   // With one layout, no place but the lost vines' and their neighbors' changes at all.
   again = survey_of(sketch, :known(first.layout))
@@ -390,7 +411,8 @@ test "a loss renumbers nothing in many short rows" (seed: u16, error: u8) {
 
 test "a short row that loses every vine keeps its numbers" {
   vineyard = any_vineyard(748, 7, 3).without_rows([4])
-  expect_true_survey(vineyard, survey_of(vineyard.paint(), :spaced(2.12)))
+  sketch = vineyard.paint()
+  expect_true_survey(vineyard, sketch, survey_of(sketch, :spaced(2.12)))
 }
 
 test "a strip of weeds in one alley of a small block adds no rows" {
@@ -460,7 +482,8 @@ test "a dead stretch across up to half of a block changes no number" (seed: u16)
 }
 
 fn expect_true_afresh(vineyard: Vineyard) {
-  expect_true_survey(vineyard, survey_of(vineyard.paint(), :spaced(vineyard.plant_spacing)))
+  sketch = vineyard.paint()
+  expect_true_survey(vineyard, sketch, survey_of(sketch, :spaced(vineyard.plant_spacing)))
 }
 
 test "one uneven end of a hedge doesn't put a place before its first vine" {
@@ -493,5 +516,6 @@ fn expect_true_with_stunted_rows(seed: u16) {
 
   // The smallest vines have only a few clean pixels.
   settings = Settings { scoring: Scoring { min_pixels: 1 } }
-  expect_true_survey(vineyard, survey_of(vineyard.paint(), :spaced(drawn.plant_spacing), settings))
+  sketch = vineyard.paint()
+  expect_true_survey(vineyard, sketch, survey_of(sketch, :spaced(drawn.plant_spacing), settings))
 }
