@@ -519,3 +519,59 @@ fn expect_true_with_stunted_rows(seed: u16) {
   sketch = vineyard.paint()
   expect_true_survey(vineyard, sketch, survey_of(sketch, :spaced(drawn.plant_spacing), settings))
 }
+
+// An unbroken hedge in 144 by 40 pixels of 5 cm. Its leaves are at 30 degrees up to 3.2 m from the
+// left, and at 34 past that.
+fn one_hedge() -> Sketch {
+  (soil, leaves) = (".".repeat(144), "0".repeat(64) + "4".repeat(80))
+  lines = List.filled_by(40, y => if 12 <= y < 28 { leaves[..] } else { soil[..] })
+  Sketch { ..Sketch(lines), pixel_size: 0.05 }
+}
+
+// Surveys that hedge as five plants, which are 1.2 m apart and begin 1.2 m from the left.
+fn five_plants(sketch: Sketch) -> Survey {
+  row = Row { across: 1.0, first_plant: 1.2, plants: 5 }
+  survey_of(sketch, :known(Layout { direction: 0.0, plant_spacing: 1.2, reach: 0.8, rows: [row] }))
+}
+
+// Fills one of that hedge's grids with a value, from this many meters to its right edge.
+fn fill_past(edit grid: [F32], meters: F64, value: F32) {
+  for index, edit it in grid {
+    if (F64(index % 144) + 0.5) * 0.05 > meters { it = value }
+  }
+}
+
+fn findings(found: Survey) -> List<(Int, Condition)> {
+  found.vines.map(vine => (Int(vine.clean_pixels), vine.condition))
+}
+
+const cool_vine: (Int, Condition) = (336, :scored(stress: 0, leaf_temperature: 30.0))
+const hot_vine: (Int, Condition) = (336, :scored(stress: 100, leaf_temperature: 34.0))
+const hidden_vine: (Int, Condition) = (0, :too_few_pixels)
+
+expect findings(five_plants(one_hedge())) == [cool_vine, cool_vine, hot_vine, hot_vine, hot_vine]
+
+test "zeros that pad the thermal grid aren't cold leaves" {
+  var sketch = one_hedge()
+  fill_past(edit sketch.thermal, 5.4, each(0.0, -0.0))
+  found = five_plants(sketch)
+  expect findings(found) == [cool_vine, cool_vine, hot_vine, hot_vine, hidden_vine]
+  expect found.reference == Reference { cool: 30.0, hot: 34.0 }
+}
+
+test "leaves just above 0 degrees are still scored" {
+  var sketch = one_hedge()
+  fill_past(edit sketch.thermal, 5.4, 0.01)
+  expect findings(five_plants(sketch))[4] == (336, :scored(stress: 0, leaf_temperature: 0.01))
+}
+
+test "soil and mixed pixels needn't have a temperature" {
+  var sketch = one_hedge()
+  mark: F32 = each(F32.nan(), 0.0)
+  for index, edit degrees in sketch.thermal {
+    is_wholly_leaf = 1 <= index % 144 < 143 and 13 <= index / 144 < 27
+    if not is_wholly_leaf { degrees = mark }
+  }
+
+  expect five_plants(sketch) == five_plants(one_hedge())
+}
