@@ -41,6 +41,10 @@ test reading {
   -273.16 => none
   1000.0  => 100_000
   1000.01 => none
+  0.0     => none
+  -0.0    => none
+  0.001   => 0
+  -0.01   => -1
 }
 
 test "a vine that's one pixel short isn't measured" {
