@@ -33,5 +33,5 @@ Each of these was tried on made-up images. The spec doesn't settle them, so they
 - Leaves count for a vine only if one of its wholly leaf pixels is in that middle. Otherwise they're taken to be its neighbors'.
 - The pixels around a wholly leaf one have to look like leaves whichever block they're in, as rule 2 needs. So the colors within `leaf_margin` of a block's mask are the one thing outside it that can change its scores.
 - A leaf temperature is the median of the clean pixels, or the lower of two, to a hundredth of a degree.
-- A pixel has no data if a band is negative or not finite, or both are 0. It has no temperature unless that's from -273.15 to 1,000 degrees.
+- A pixel has no data if a band is negative or not finite, or both are 0. It has no temperature unless that's from -273.15 to 1,000 degrees, and isn't exactly 0.
 - The whole call is refused if a grid has the wrong size, a block is listed twice, or its plants are under two pixels apart. A block that's absent or shows no rows doesn't stop the others.

@@ -43,7 +43,7 @@ fn thirsty(flight: &Flight, saved: Option<Layout>) -> Result<Layout, Box<dyn std
 }
 ```
 
-- **A flight** is four aligned grids: red, near-infrared, degrees Celsius, and the masks as a block id for each pixel. `borrowed::survey` takes them as slices. Use NaN where there's no data, since a thermal 0 is read as 0 degrees.
+- **A flight** is four aligned grids: red, near-infrared, degrees Celsius, and the masks as a block id for each pixel. `borrowed::survey` takes them as slices. Use NaN where there's no data. A thermal value of exactly 0 means no temperature too, so a mosaic can be padded with zeros.
 - **Draw each mask** about half a spacing outside the outermost trunks, measured along the row at its ends. Rows and plants are numbered from its edge, so a headland inside it is listed as missing vines. An edge that meets the rows at under 45 degrees can add a place to them.
 - **Save the layout, and pass it with later flights** whose grids have the same top left corner. A layout that's found afresh can differ by a few centimeters, which is enough to renumber a row whose first vine is right at the mask's limit.
 - **A place** is `Scored`, `TooFewPixels`, `Missing`, or `Unseen` if the mask, the image's edge or a hole in the data hides it. It's missing if under 5% of its middle half has an NDVI of 0.4, so a gap isn't reported if weeds or a neighbor's leaves grow that far into it, and it can even be scored from them.

@@ -21,7 +21,7 @@ pub data Flight {
   // Reflectance, on any scale that the two bands share.
   red: [F32],
   near_infrared: [F32],
-  // Degrees Celsius.
+  // Degrees Celsius. Exactly 0 means no temperature, as NaN does.
   thermal: [F32],
   // The block masks, as the id of each pixel's block. Give other ground an id that no block has.
   block_ids: [u16],

@@ -152,12 +152,13 @@ fn readings_at(scene: Scene, thermal: [F32], pixels: [Pixel]) -> List<Hundredths
   pixels.map(pixel => thermal[scene.index(pixel)]).filter_map(reading)
 }
 
-// Returns none for what can't be a temperature, such as the NaN or -9999 that marks no data.
+// Returns none for what can't be a temperature, or marks no data, as NaN, 0 and -9999 do.
 fn reading(degrees: F32) -> Hundredths? {
   claim if -273.15 <= F64(degrees) <= 1000.0 and degrees != 0.0 { result is not none }
   claim if degrees == 0.0 or not degrees.is_finite() { result is none }
   claim if result is some(hundredths) { (F64(hundredths) / 100.0 - F64(degrees)).abs() <= 0.00501 }
 
+  if degrees == 0.0 { return none }
   Hundredths.of(try (F64(degrees) * 100.0).round().to_int())
 }
 
