@@ -575,3 +575,29 @@ test "soil and mixed pixels needn't have a temperature" {
 
   expect five_plants(sketch) == five_plants(one_hedge())
 }
+
+test "a vine isn't scored if over half of the leaves in its middle have no temperature" {
+  var sketch = one_hedge()
+  fill_past(edit sketch.thermal, each(3.3, 3.55), F32.nan())
+  found = five_plants(sketch)
+  expect findings(found) == [cool_vine, cool_vine, hidden_vine, hidden_vine, hidden_vine]
+  expect found.reference == Reference { cool: 30.0, hot: 32.0 }
+}
+
+test "a vine isn't scored if over half of its middle has no colors" {
+  var sketch = one_hedge()
+  edge = each(3.4, 3.55)
+  fill_past(edit sketch.red, edge, F32.nan())
+  fill_past(edit sketch.near_infrared, edge, F32.nan())
+  expect findings(five_plants(sketch))
+    == [cool_vine, cool_vine, hidden_vine, (0, :unseen), (0, :unseen)]
+}
+
+test "exactly half of a vine's middle is enough for a score" {
+  var no_thermal = one_hedge(), no_colors = one_hedge()
+  fill_past(edit no_thermal.thermal, 3.6, F32.nan())
+  fill_past(edit no_colors.red, 3.6, F32.nan())
+  fill_past(edit no_colors.near_infrared, 3.6, F32.nan())
+  expect findings(five_plants(no_thermal))[2] == (168, hot_vine.1)
+  expect findings(five_plants(no_colors))[2] == (154, hot_vine.1)
+}
