@@ -1,6 +1,7 @@
 import random
-import ./src/geometry { Point }
+import ./src/geometry { Axes, Point }
 import ./src/layout { Place, Row }
+import ./src/scene { Pixel }
 import ./src/sketch { Sketch }
 import ./src/table { Condition }
 import ./src/vineyard { Vineyard, Weeds, any_vineyard, leaf_temperature }
@@ -600,4 +601,30 @@ test "exactly half of a vine's middle is enough for a score" {
   fill_past(edit no_colors.near_infrared, 3.6, F32.nan())
   expect findings(five_plants(no_thermal))[2] == (168, hot_vine.1)
   expect findings(five_plants(no_colors))[2] == (154, hot_vine.1)
+}
+
+test "wherever the data ends across a hedge, no vine is given its neighbor's temperature" (
+  seed: u16,
+  has_colors: Bool,
+) {
+  var rng = random.new(seed)
+  vineyard = any_vineyard(seed, 4, 5).hedge()
+  var sketch = vineyard.paint()
+  layout = survey_of(sketch, :spaced(vineyard.plant_spacing)).layout
+
+  // The hole is all that's past a line through the second plant of row 2 or 3.
+  (trunk, axes) = (vineyard.center_of(2 + rng.below(2), 2), Axes(360.0 * rng.float()))
+  edge = axes.along(trunk) + vineyard.plant_spacing * (rng.float() - 0.5)
+  for index in 0..sketch.thermal.size {
+    center = sketch.scene().center(Pixel { x: index % sketch.width, y: index / sketch.width })
+    if axes.along(center) < edge { continue }
+    sketch.thermal[index] = F32.nan()
+    if not has_colors { sketch.red[index] = F32.nan() }
+  }
+
+  for vine in survey_of(sketch, :known(layout)).vines {
+    if vine.condition is :scored(_, degrees) {
+      expect degrees == leaf_temperature(vine.row, vine.plant)
+    }
+  }
 }

@@ -33,6 +33,13 @@ pub fn measure(
   spec clean = readings_at(scene, thermal, leaf_pixels(scene, plan, place))
   spec around_trunk = survey_middle(scene, plan, place)
 
+  // A hole hides a vine if over half of the wholly leaf pixels in its middle have no temperature,
+  // or over half of the mask's pixels there have no colors.
+  spec inner_leaves = leaf_pixels(scene, plan, place)
+    .filter(pixel => is_in_middle(plan, plan.center(place), scene.center(pixel)))
+  spec is_hidden = 2 * readings_at(scene, thermal, inner_leaves).size < inner_leaves.size
+    or 2 * around_trunk.seen < around_trunk.in_mask
+
   claim result.place == place
 
   // A vine's temperature is the median of its clean pixels, and it must have enough of them.
@@ -40,9 +47,11 @@ pub fn measure(
     is_median(temperature, clean) and clean.size >= min_pixels and result.clean_pixels == clean.size
   }
 
-  claim if around_trunk.has_vine() and around_trunk.has_clean_leaf and clean.size >= min_pixels {
-    result.finding is :measured(_)
-  }
+  claim (result.finding is :measured(_))
+    == (around_trunk.has_vine()
+      and around_trunk.has_clean_leaf
+      and not is_hidden
+      and clean.size >= min_pixels)
 
   claim if result.finding is :missing { scene.cover(scene.pixel_at(plan.center(place))) != :unseen }
 
@@ -56,7 +65,7 @@ pub fn measure(
   claim (result.finding is :missing) == (is_empty and is_in_view)
   claim (result.finding is :unseen) == (is_empty and not is_in_view)
   claim result.clean_pixels
-    == if is_empty or not around_trunk.has_clean_leaf { 0 } else { clean.size }
+    == if is_empty or is_hidden or not around_trunk.has_clean_leaf { 0 } else { clean.size }
 
   // This comes first, since neighbors that lean into a gap would otherwise be scored as its vine.
   middle = survey_middle(scene, plan, place)
@@ -181,6 +190,7 @@ spec fn is_median(value: Hundredths, readings: [Hundredths]) -> Bool {
 // Counts of the pixels around a trunk, in the middle half of a place's length and width.
 data Middle {
   pixels: Size = 0,
+  in_mask: Size = 0,
   seen: Size = 0,
   green: Size = 0,
   has_clean_leaf: Bool = false,
@@ -222,6 +232,7 @@ fn survey_middle(scene: Scene, plan: Plan, place: Place) -> Middle {
 
       cover = scene.cover(pixel)
       middle.pixels += 1
+      middle.in_mask += Int(scene.is_in_block(pixel))
       middle.seen += Int(cover != :unseen)
       middle.green += Int(cover == :green)
       middle.has_clean_leaf =
@@ -235,6 +246,7 @@ fn survey_middle(scene: Scene, plan: Plan, place: Place) -> Middle {
 // Says that the counts are those of these pixels.
 spec fn Middle.counts(self, scene: Scene, pixels: [Pixel]) -> Bool {
   @pixels == pixels.size
+    and @in_mask == pixels.count(pixel => scene.is_in_block(pixel))
     and @seen == pixels.count(pixel => scene.cover(pixel) != :unseen)
     and @green == pixels.count(pixel => scene.cover(pixel) == :green)
     and @has_clean_leaf

@@ -137,10 +137,10 @@ test "the places share out the pixels just as a scan of the whole image does" (
 // Follows NOTES.md for the one place of a layout. It reads the sketch's marks, and searches no box.
 fn plain_finding(lines: [Text], layout: Layout, center: Point, min_pixels: Int) -> (Finding, Int) {
   (sin, cos) = (layout.direction.to_radians().sin(), layout.direction.to_radians().cos())
-  var middle = List<u8>(), leaves = List<u8>(), at_center = u8('?')
+  var middle = List<u8>(), leaves = List<u8>(), at_center = u8('_')
   for y in -16..32 {
     for x in -16..32 {
-      mark = lines.get(y)?.bytes.get(x) else '?'
+      mark = lines.get(y)?.bytes.get(x) else '_'
       (right, down) = (F64(x) + 0.5 - center.x, F64(y) + 0.5 - center.y)
       if right.abs() < 0.5 and down.abs() < 0.5 { at_center = mark }
 
@@ -155,7 +155,7 @@ fn plain_finding(lines: [Text], layout: Layout, center: Point, min_pixels: Int) 
     }
   }
 
-  green = middle.count(mark => mark.is_digit() or mark == '+')
+  green = middle.count(mark => mark.is_digit() or mark is '+' | 'o')
   seen = middle.count(mark => mark is not '?' | 'X' | '_')
   if 20 * green < middle.size {
     is_in_view = at_center is not '?' | 'X' | '_' and 4 * seen >= 3 * middle.size
@@ -163,6 +163,10 @@ fn plain_finding(lines: [Text], layout: Layout, center: Point, min_pixels: Int) 
   }
 
   if not middle.any(mark => mark.is_digit()) { return (:too_few_pixels, 0) }
+
+  no_temperature = middle.count(mark => mark == 'o')
+  if no_temperature > middle.count(mark => mark.is_digit()) { return (:too_few_pixels, 0) }
+  if middle.count(mark => mark == '?') > seen { return (:too_few_pixels, 0) }
   if leaves.size < min_pixels { return (:too_few_pixels, leaves.size) }
 
   lower_half = leaves.filter(mark => 2 * leaves.count(it => it < mark) < leaves.size)
@@ -177,10 +181,12 @@ test "any place in any image is measured as a plain scan would measure it" (seed
 
 fn compare_a_drawn_place(edit rng: random.Rng) {
   (green, hidden) = (rng.float().powi(4), rng.float().powi(3))
+  no_data = ["?X_", "?", "X_"][rng.below(3)]
+  foliage = ["+++13579", "+oooo13579"][rng.below(2)]
   lines = List.filled_by(16, _ => {
     var line = ""
     for _ in 0..16 {
-      marks = if rng.chance(hidden) { "?X_" } else if rng.chance(green) { "+++13579" } else { "." }
+      marks = if rng.chance(hidden) { no_data } else if rng.chance(green) { foliage } else { "." }
       line.push(marks[rng.below(marks.size)])
     }
 

@@ -111,6 +111,7 @@ proof fn middles_are_the_same(a: Scene, b: Scene, plan: Plan, place: Place) {
     prove corners(b, plan, place, 0.5) == box
     pixels = in_middle(a, plan, place, plan.center(place), pixels_between(box.0, box.1))
     prove pixels == in_middle(b, plan, place, plan.center(place), pixels_between(box.0, box.1))
+    count_same(pixels, pixel => a.is_in_block(pixel), pixel => b.is_in_block(pixel))
     count_same(pixels, pixel => a.cover(pixel) != :unseen, pixel => b.cover(pixel) != :unseen)
     count_same(pixels, pixel => a.cover(pixel) == :green, pixel => b.cover(pixel) == :green)
   }

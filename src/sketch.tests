@@ -13,7 +13,8 @@ pub data Sketch {
 }
 
 // `#` is a leaf at 30 degrees, and a digit is a leaf that's warmer by that much. `+` is half soil,
-// `.` is soil and `?` has no data. `X` is a leaf and `_` is soil, both outside block 1.
+// `.` is soil and `?` has no data. `X` is a leaf and `_` is soil, both outside block 1. `o` is a
+// leaf where the thermal grid is padded with 0.
 pub fn Sketch.new(lines: [Str]) -> Sketch {
   marks = lines.flat_map(line => copy line.bytes)
   Sketch {
@@ -30,6 +31,7 @@ fn bands(mark: u8) -> (F32, F32, F32) {
   match mark {
     '#' | 'X' => (0.04, 0.5, 30.0)
     '0'..='9' => (0.04, 0.5, 30.0 + F32(mark - '0'))
+    'o' => (0.04, 0.5, 0.0)
     '+' => (0.12, 0.38, 40.0)
     '.' | '_' => (0.2, 0.26, 50.0)
     else => (F32.nan(), F32.nan(), F32.nan())
