@@ -13,8 +13,8 @@ Each of these was tried on made-up images. The spec doesn't settle them, so they
 
 ## Rules that must always hold
 1. No pixel counts for two vines, or for a vine of another block.
-2. Soil and mixed pixels never change a leaf temperature, however hot they are.
-3. A vine with too few clean pixels gets no score.
+2. Soil and mixed pixels never change a leaf temperature, however hot they are, and even if they have no temperature.
+3. A vine with too few clean pixels gets no score, and nor does one whose middle is mostly hidden by a hole in the data.
 4. A missing vine keeps its number, and so do its neighbors, within the limits that README.md gives.
 5. A hotter vine never scores lower than a cooler one in its block, and other blocks don't change its score.
 6. A vine isn't called missing where the camera didn't see the ground.

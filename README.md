@@ -46,7 +46,7 @@ fn thirsty(flight: &Flight, saved: Option<Layout>) -> Result<Layout, Box<dyn std
 - **A flight** is four aligned grids: red, near-infrared, degrees Celsius, and the masks as a block id for each pixel. `borrowed::survey` takes them as slices. Use NaN where there's no data. A thermal value of exactly 0 means no temperature too, so a mosaic can be padded with zeros.
 - **Draw each mask** about half a spacing outside the outermost trunks, measured along the row at its ends. Rows and plants are numbered from its edge, so a headland inside it is listed as missing vines. An edge that meets the rows at under 45 degrees can add a place to them.
 - **Save the layout, and pass it with later flights** whose grids have the same top left corner. A layout that's found afresh can differ by a few centimeters, which is enough to renumber a row whose first vine is right at the mask's limit.
-- **A place** is `Scored`, `TooFewPixels`, `Missing`, or `Unseen` if the mask, the image's edge or a hole in the data hides it. It's missing if under 5% of its middle half has an NDVI of 0.4, so a gap isn't reported if weeds or a neighbor's leaves grow that far into it, and it can even be scored from them.
+- **A place** is `Scored`, `TooFewPixels`, `Missing`, or `Unseen` if the mask, the image's edge or a hole in the data hides it. It's missing if under 5% of its middle half has an NDVI of 0.4, so a gap isn't reported if weeds or a neighbor's leaves grow that far into it, and it can even be scored from them. A vine is `TooFewPixels`, with 0 clean pixels, if over half of the wholly leaf pixels in its middle have no temperature, or over half of the mask's pixels there have no colors.
 - **Stress** runs from 0 at the block's 5th percentile of leaf temperature to 100 at its 95th, or at 2 degrees above the 5th if that's more. `reference` gives both temperatures.
 - **Wholly leaf** means an NDVI of at least 0.7 in a pixel and the eight around it, and a score takes 10 such pixels. `Settings` changes these and the 2 degrees. A canopy that's evenly thin can reach 0.7 with a little soil showing, so set the threshold just under your camera's NDVI for dense leaves.
 
@@ -90,8 +90,8 @@ These are about calls that return. A bug could still stop a call with an error, 
 
 - **The call.** `survey` refuses a call just when a grid has the wrong size, a block is listed twice or its plants are under two pixels apart. Otherwise each block gets the table of its returned layout, filled from the caller's grids with the caller's settings, so all that follows is true of what it returns. A saved layout is returned unchanged, and a block is `NotInFlight` just when no pixel has its id.
 - **Pixels.** No place is listed twice. No pixel is among the leaf pixels of two places or two blocks, or is listed twice for one.
-- **Leaf temperatures.** Each is the median of that vine's own pixels that are wholly leaf, as defined above, and have a temperature. Changing the temperatures of soil, mixed pixels or other blocks changes nothing in a block's outcome.
-- **Who gets a score.** A vine with too few clean pixels gets none. One with enough gets one, if 5% of the middle of its place is green and a pixel there is wholly leaf.
+- **Leaf temperatures.** Each is the median of that vine's own pixels that are wholly leaf, as defined above, and have a temperature. A thermal 0 or NaN is never read as one. Changing or removing the temperatures of soil, mixed pixels or other blocks changes nothing in a block's outcome.
+- **Who gets a score.** A vine with too few clean pixels gets none. Nor does one whose middle is mostly hidden by a hole in the temperatures or the colors, as defined above. Any other gets one just when 5% of the middle of its place is green and a pixel there is wholly leaf.
 - **Scores.** The returned `reference` is the percentiles of the block's own scored vines, as given above, and each score is its vine's position between them. A hotter vine never scores lower, and two that are equally hot score the same.
 - **Other blocks.** For a given layout, nothing outside a block changes its table, except the colors within the leaf margin of its mask. Those say whether a leaf at its edge is mixed with soil.
 - **Numbers.** For a given layout and mask, the table has the same numbered places in the same order, whichever vines are missing.

@@ -610,7 +610,9 @@ test "wherever the data ends across a hedge, no vine is given its neighbor's tem
   var rng = random.new(seed)
   vineyard = any_vineyard(seed, 4, 5).hedge()
   var sketch = vineyard.paint()
-  layout = survey_of(sketch, :spaced(vineyard.plant_spacing)).layout
+
+  // Each place begins an eighth of a spacing inside its neighbor's leaves.
+  layout = shifted_layout(vineyard, vineyard.plant_spacing / 8.0)
 
   // The hole is all that's past a line through the second plant of row 2 or 3.
   (trunk, axes) = (vineyard.center_of(2 + rng.below(2), 2), Axes(360.0 * rng.float()))
@@ -626,5 +628,19 @@ test "wherever the data ends across a hedge, no vine is given its neighbor's tem
     if vine.condition is :scored(_, degrees) {
       expect degrees == leaf_temperature(vine.row, vine.plant)
     }
+  }
+}
+
+fn shifted_layout(vineyard: Vineyard, shift: F64) -> Layout {
+  axes = Axes(vineyard.direction)
+  Layout {
+    direction: vineyard.direction,
+    plant_spacing: vineyard.plant_spacing,
+    reach: vineyard.row_spacing / 3.0,
+    rows: List.filled_by(vineyard.rows, index => {
+      mark = vineyard.center_of(index + 1, 1)
+      first_plant = axes.along(mark) - shift
+      Row { across: axes.across(mark), first_plant, plants: u32(vineyard.plants) }
+    }),
   }
 }

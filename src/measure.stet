@@ -74,12 +74,16 @@ pub fn measure(
     return Measurement { place, clean_pixels: 0, finding }
   }
 
-  // Likewise, if only weeds or a small replant are in the middle, the leaves are the neighbors'.
-  if not middle.has_clean_leaf {
+  // Likewise, if only weeds or a small replant are in the middle, the leaves are the neighbors'. So
+  // may be all that a hole in the data leaves in view.
+  leaves = leaf_pixels(scene, plan, place)
+  if not middle.has_clean_leaf
+      or middle.lacks_colors()
+      or lacks_temperatures(scene, thermal, plan, place, leaves) {
     return Measurement { place, clean_pixels: 0, finding: :too_few_pixels }
   }
 
-  readings = readings_at(scene, thermal, leaf_pixels(scene, plan, place))
+  readings = readings_at(scene, thermal, leaves)
   finding: Finding = if readings.size < min_pixels {
     :too_few_pixels
   } else {
@@ -87,6 +91,21 @@ pub fn measure(
   }
 
   Measurement { place, clean_pixels: readings.size, finding }
+}
+
+// Only the leaves are asked, so that the soil's temperatures can't matter even by their absence.
+fn lacks_temperatures(
+  scene: Scene,
+  thermal: [F32],
+  plan: Plan,
+  place: Place,
+  leaves: [Pixel],
+) -> Bool {
+  proved require thermal.size == scene.red.size, every pixel in leaves { scene.has(pixel) }
+
+  center = plan.center(place)
+  inner = leaves.filter(pixel => is_in_middle(plan, center, scene.center(pixel)))
+  2 * readings_at(scene, thermal, inner).size < inner.size
 }
 
 // Lists the place's pixels that are wholly leaf.
@@ -202,6 +221,8 @@ fn Middle.has_vine(self) -> Bool { @green > 0 and 100 * @green >= min_green_perc
 fn Middle.was_seen(self) -> Bool {
   @is_center_seen and @seen > 0 and 100 * @seen >= min_seen_percent * @pixels
 }
+
+fn Middle.lacks_colors(self) -> Bool { 2 * @seen < @in_mask }
 
 fn survey_middle(scene: Scene, plan: Plan, place: Place) -> Middle {
   spec box = corners(scene, plan, place, 0.5)

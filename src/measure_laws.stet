@@ -35,8 +35,7 @@ pub proof fn soil_is_ignored(
     if measure(scene, b, plan, place, min_pixels) returns from_b { from_a == from_b }
   }
 
-  pixels = leaf_pixels(scene, plan, place)
-  prove every pixel in pixels { identical(a[scene.index(pixel)], b[scene.index(pixel)]) }
+  measures_the_same(scene, scene, a, b, plan, place, min_pixels)
 }
 
 // Says that two thermal grids agree wherever the block is wholly leaf.
@@ -72,6 +71,14 @@ pub proof fn measures_the_same(
     }
 
     prove readings_at(a, thermal_a, pixels) == readings_at(b, thermal_b, pixels)
+
+    inner = pixels.filter(pixel => is_in_middle(plan, plan.center(place), a.center(pixel)))
+    prove inner == pixels.filter(pixel => is_in_middle(plan, plan.center(place), b.center(pixel)))
+    prove every pixel in inner {
+      identical(thermal_a[a.index(pixel)], thermal_b[b.index(pixel)])
+    }
+
+    prove readings_at(a, thermal_a, inner) == readings_at(b, thermal_b, inner)
   }
 }
 

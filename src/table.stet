@@ -21,7 +21,8 @@ pub data Scoring {
 pub type Condition =
   // The temperature is the median of the vine's clean pixels, in degrees.
   | scored(stress: Stress, leaf_temperature: F64)
-  // A vine is there, but it has too few clean pixels to be scored.
+  // A vine is there, but it has too few clean pixels to be scored, or a hole in the data hides most
+  // of its middle.
   | too_few_pixels
   // The ground where the vine should be is bare.
   | missing
@@ -36,7 +37,8 @@ pub data Vine {
   plant: Int,
   // Where the plant is or should be, in meters from the image's top left corner.
   center: Point,
-  // How many of its pixels are wholly leaf and have a temperature. It's 0 where there's no vine.
+  // How many of its pixels are wholly leaf and have a temperature. It's 0 where there's no vine, or
+  // where a hole hides it.
   clean_pixels: Size,
   condition: Condition,
 }
