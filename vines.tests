@@ -441,6 +441,20 @@ test "the two ends of a block whose middle is dead aren't joined a row apart" {
   expect_true_afresh(vineyard.without_plants(4, 6))
 }
 
+// The ticket's blocks have 5 cm pixels, and a mask that's half a spacing outside the trunks.
+fn planted(rows: Int, plants: Int) -> Vineyard {
+  Vineyard { direction: 20.0, rows, plants, canopy_width: 0.8, side_margin: 1.25, pixel_size: 0.05 }
+}
+
+test "dead rows that alternate with living ones keep their numbers" {
+  expect_true_table(planted(9, 20).without_rows([2, 4, 6]), 1.2)
+}
+
+test "a stunted row beside a dead one isn't taken for weeds" {
+  vineyard = Vineyard { ..planted(4, 20), last_vigorous_row: 3, stunting: 0.6 }
+  expect_true_table(vineyard.without_rows([2]), 1.2)
+}
+
 // The next four tests are the limits on weeds and dead vines that README.md gives.
 test "narrow strips of weeds in up to every other alley change no number" (seed: u16) {
   var rng = random.new(seed)
