@@ -4,7 +4,7 @@ import ./src/layout { Place, Row }
 import ./src/scene { Pixel }
 import ./src/sketch { Sketch }
 import ./src/table { Condition }
-import ./src/vineyard { Vineyard, Weeds, any_vineyard, leaf_temperature }
+import ./src/vineyard { Vineyard, Weeds, any_vineyard, leaf_temperature, shows_its_spacing }
 
 fn flight_of(sketch: Sketch) -> Flight {
   Flight {
@@ -455,7 +455,7 @@ test "a stunted row beside a dead one isn't taken for weeds" {
   expect_true_table(vineyard.without_rows([2]), 1.2)
 }
 
-// The next four tests are the limits on weeds and dead vines that README.md gives.
+// The next five tests are the limits on weeds and dead vines that README.md gives.
 test "narrow strips of weeds in up to every other alley change no number" (seed: u16) {
   var rng = random.new(seed)
   vineyard = any_vineyard(seed, 4 + rng.below(6), 10 + rng.below(10)).without_any(rng.below(6))
@@ -483,6 +483,27 @@ test "any two dead rows among six or more change no number" (seed: u16) {
   var rng = random.new(seed)
   vineyard = any_vineyard(seed, 6 + rng.below(4), 10 + rng.below(10))
   expect_true_afresh(vineyard.without_rows(List.filled_by(2, _ => 1 + rng.below(vineyard.rows))))
+}
+
+test "dead rows change no number if the others show their spacing, even if some are stunted" (
+  seed: u16,
+) {
+  var rng = random.new(seed)
+  drawn = any_vineyard(seed, 4 + rng.below(7), 10 + rng.below(5))
+  var dead = List<Int>()
+  while dead.is_empty() or not shows_its_spacing(drawn.rows, dead) {
+    dead = List.filled_by(drawn.rows / 2, _ => 1 + rng.below(drawn.rows))
+  }
+
+  vineyard = Vineyard {
+    ..drawn.without_rows(dead),
+    last_vigorous_row: 1 + rng.below(drawn.rows),
+    stunting: 0.6 + 0.2 * rng.float(),
+  }
+
+  plan = Plan(survey_of(vineyard.paint(), :spaced(drawn.plant_spacing)).layout)
+  expect plan.layout.rows.size == vineyard.rows
+  for row in 1..=vineyard.rows { expect plan.place_at(vineyard.center_of(row, 5))?.row == row }
 }
 
 test "a dead stretch across up to half of a block changes no number" (seed: u16) {

@@ -1,5 +1,5 @@
 import ./sketch { Sketch }
-import ./vineyard { Vineyard, outline_of }
+import ./vineyard { Vineyard, outline_of, shows_its_spacing }
 
 fn lines_in(sketch: Sketch, direction: F64) -> List<F64> {
   (scene, axes) = (sketch.scene(), Axes(direction))
@@ -45,6 +45,18 @@ fn whole_meters(lines: [F64]) -> List<Int> { lines.map(line => round_nearest(lin
 test "a strip of weeds in an alley isn't a row" {
   lines = lines_in(stripes(".##...#..##......##......##......##......##......##......##."), 0.0)
   expect whole_meters(lines) == [2, 10, 18, 26, 34, 42, 50, 58]
+}
+
+test "of up to twelve rows, any may be dead if the others show their spacing" {
+  rows = each(2..=12)
+  for pattern in 0..1 << rows {
+    numbers = List.filled_by(rows, index => index + 1)
+    dead = numbers.filter(row => (pattern >> (row - 1)) % 2 == 1)
+    if not shows_its_spacing(rows, dead) { continue }
+
+    marks = numbers.map(row => if dead.has(row) { "........" } else { "...##..." }).join("")
+    expect whole_meters(lines_in(stripes(marks), 0.0)) == numbers.map(row => 8 * row - 4)
+  }
 }
 
 test "a vine reaches a third of the way to the next row, or a lone row's own width" {

@@ -113,6 +113,17 @@ pub fn Vineyard.room_at(self, row: Int, plant: Int) -> F64 {
   room
 }
 
+// README.md's limit on dead rows when no row spacing is given: two neighbors are alive, and no
+// longer step from one living row to the next divides three quarters of those steps.
+pub fn shows_its_spacing(rows: Int, dead: [Int]) -> Bool {
+  living = List.filled_by(rows, index => index + 1).filter(row => not dead.has(row))
+  if living.is_empty() { return false }
+
+  steps = List.filled_by(living.size - 1, index => living[index + 1] - living[index])
+  steps.has(1)
+    and steps.all(step => step == 1 or 4 * steps.count(it => it % step == 0) < 3 * steps.size)
+}
+
 // Each vine has its own temperature, which shows whose leaves were measured.
 pub fn leaf_temperature(row: Int, plant: Int) -> F64 {
   28.0 + F64((3 * row + 7 * plant) % 11) / 2.0
