@@ -24,7 +24,7 @@ Each of these was tried on made-up images. The spec doesn't settle them, so they
 - A direction is from -52.5 up to 127.5 degrees, clockwise from the image's x axis. Plants are numbered that way, and row 1 is on the left of someone who walks that way.
 - A place is in a block if its center is within an eighth of a plant spacing of the mask, both along the row and across it. A row whose canopy shows only one center has to end inside the mask, and one that shows none an eighth of a spacing inside. Places in a hole of the mask aren't listed, but use up their numbers.
 - A place is one plant spacing long, and reaches a third of the way to the next row. A lone row reaches the width of its canopy to each side.
-- A dead row keeps its number, provided that the other rows show their spacing. Where lines could be read as weeds or as rows between dead ones, a line of the usual width is weeds only if that saves three stretches of dead rows.
+- A dead row keeps its number, provided that the other rows show their spacing. Where lines could be read as weeds or as rows between dead ones, the dead rows come first. A line is then weeds only if it's narrow and shows no separate plants, or if three quarters of the gaps fit the wider spacing.
 - If vines form lines both ways, those that are one plant spacing apart cross the rows. If the two fit the given spacing within 2% of each other, the grid is square, and the lower direction is the rows'.
 - A block that's under 5 plant spacings wide and at least 3 times as long, with one line of canopy along it that's under 1.5 spacings wide, is one row, however many vines it has lost. So one clump of weeds can make a bare strip a row.
 - Many gaps, or separate vines, correct a plant spacing that's up to a quarter off. But one that's more than 2% from the given spacing has to fit much better than any within 2%.

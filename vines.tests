@@ -469,9 +469,9 @@ test "narrow strips of weeds in up to every other alley change no number" (seed:
   expect_true_afresh(Vineyard { ..vineyard, weeds })
 }
 
-test "one strip of weeds as wide as a row changes no number among five rows or more" (seed: u16) {
+test "one strip of weeds as wide as a row changes no number among eight rows or more" (seed: u16) {
   var rng = random.new(seed)
-  vineyard = any_vineyard(seed, 5 + rng.below(5), 10 + rng.below(10)).without_any(rng.below(6))
+  vineyard = any_vineyard(seed, 8 + rng.below(3), 10 + rng.below(10)).without_any(rng.below(6))
 
   // Any wider, and the weeds would be within the vines' reach.
   width = min(vineyard.canopy_width, vineyard.row_spacing / 3.0)

@@ -20,7 +20,7 @@ const spacing_tolerance = 0.15
 const least_gap = 0.7
 
 // A line of foliage, which may be a row or weeds.
-data Candidate { across: F64, has_usual_width: Bool }
+data Candidate { across: F64, has_usual_width: Bool, is_narrow_strip: Bool }
 
 // A usual width is within this factor of the median.
 const max_width_ratio = 1.5
@@ -32,8 +32,11 @@ pub fn find_lines(scene: Scene, axes: Axes, extent: Extent, plant_spacing: F64) 
     return Lines { across: [first.at(0.5)], spacing: none, reach: first.length() }
   }
 
-  candidates = candidates_from(runs)
-  rough = likeliest_spacing(candidates)
+  candidates = candidates_from(runs, run => {
+    shows_plants(scene, axes, Extent { along: extent.along, across: run }, plant_spacing)
+  })
+
+  rough = rough_spacing(candidates)
   seen = without_strays(candidates, rough).map(line => line.across)
   spacing = mean_spacing(gaps_between(seen), rough)
   slack = mask_slack * plant_spacing
@@ -72,12 +75,56 @@ fn gaps_between(lines: [F64]) -> List<F64> {
   List.filled_by(lines.size - 1, index => lines[index + 1] - lines[index])
 }
 
-fn candidates_from(runs: [Range]) -> List<Candidate> {
+fn candidates_from(runs: [Range], has_plants: fn(Range) -> Bool) -> List<Candidate> {
   median = runs.map(run => run.length()).sorted_by(it => it)[runs.size / 2]
   runs.map(run => Candidate {
     across: run.at(0.5),
     has_usual_width: median / max_width_ratio <= run.length() <= median * max_width_ratio,
+    is_narrow_strip: run.length() < median / max_width_ratio and not has_plants(run),
   })
+}
+
+// Stunted vines make a narrow line too, but they stand apart. So unlike weeds, their line looks
+// more the same a whole plant spacing further on than it does half of one.
+fn shows_plants(scene: Scene, axes: Axes, band: Extent, plant_spacing: F64) -> Bool {
+  steps = band.across.split(scene.pixel_size)
+  is_green = band.along.split(plant_spacing / 12.0).map(slice => {
+    green_share(scene, steps, 0.0, across => axes.point(slice.at(0.5), across)).map(it => it > 0.0)
+  })
+
+  3 * changes(is_green, 12) < 2 * changes(is_green, 6)
+}
+
+// Counts the steps that differ from the one that's `lag` further on, where both were seen.
+fn changes(is_green: [Bool?], lag: Size) -> Int {
+  var count = 0
+  for index in lag..is_green.size {
+    if is_green[index - lag] is some(a) and is_green[index] is some(b) { count += Int(a != b) }
+  }
+
+  count
+}
+
+// Keeping dead rows' numbers comes first. So only narrow strips are left out for being the likelier
+// reading, and the other lines may still show that the rows are closer.
+fn rough_spacing(lines: [Candidate]) -> F64 {
+  likeliest = likeliest_spacing(lines)
+  kept = without_strays(lines, likeliest)
+  rows = lines.filter(line => kept.has(line) or not line.is_narrow_strip).map(line => line.across)
+  if rows.size < 2 { return likeliest }
+
+  common = common_spacing(gaps_between(rows))
+  is_closer = common < least_gap * likeliest and not without_strays(lines, common).is_empty()
+  if is_closer { common } else { likeliest }
+}
+
+// Takes the widest gap of which three quarters are whole multiples, or else the median.
+fn common_spacing(gaps: [F64]) -> F64 {
+  require not gaps.is_empty()
+
+  in_order = gaps.sorted_by(it => it)
+  in_order.last_where(unit => 4 * gaps.count(gap => is_multiple(gap, unit)) >= 3 * gaps.size)
+    else in_order[(gaps.size - 1) / 2]
 }
 
 // Weeds in the middle of an alley make every gap a multiple of half the spacing, just as if most of
