@@ -33,6 +33,9 @@ pub type Planting =
   | spaced(Meters)
   // The layout from an earlier survey whose grids had the same top left corner.
   | known(Layout)
+  // The distances between the plants of a row and between the rows, in meters. With both, a cover
+  // crop isn't taken for rows, and dead rows keep their numbers.
+  | spaced_with_rows(plant_spacing: Meters, row_spacing: Meters)
 
 // A block to survey.
 pub data Block { id: u16, planting: Planting }
@@ -63,7 +66,8 @@ pub type Problem =
   | wrong_size(grid: Text, size: Size)
   // Two blocks have this id, and would share their pixels.
   | repeated_block(u16)
-  // This block's plants are less than two pixels apart, so they can't be told from each other.
+  // This block's plants or rows are less than two pixels apart, so they can't be told from each
+  // other.
   | too_coarse(u16)
 
 pub Problem is Shown {
@@ -71,7 +75,7 @@ pub Problem is Shown {
     match self {
       :wrong_size(grid, size) => "the {grid} grid has {size} values, and not width times height"
       :repeated_block(id) => "block {id} is listed twice"
-      :too_coarse(id) => "the plants of block {id} are less than two pixels apart"
+      :too_coarse(id) => "the plants or rows of block {id} are less than two pixels apart"
     }
   }
 }
@@ -151,6 +155,7 @@ fn check_blocks(blocks: [Block], pixel_size: Meters) fails Problem {
     spacing = match block.planting {
       :spaced(given) => given
       :known(layout) => layout.plant_spacing
+      :spaced_with_rows(plants, rows) => min(plants, rows)
     }
 
     if spacing < 2.0 * pixel_size { fail :too_coarse(block.id) }
@@ -162,6 +167,7 @@ spec fn can_be_surveyed(blocks: [Block], pixel_size: Meters) -> Bool {
     match block.planting {
       :spaced(spacing) => spacing >= 2.0 * pixel_size
       :known(layout) => layout.plant_spacing >= 2.0 * pixel_size
+      :spaced_with_rows(plants, rows) => plants >= 2.0 * pixel_size and rows >= 2.0 * pixel_size
     }
   }
 }
@@ -201,6 +207,7 @@ fn survey_block(flight: Flight, block: Block, outline: Outline, settings: Settin
   layout = match block.planting {
     :spaced(spacing) => find_layout(scene, outline, spacing) else return :no_rows
     :known(saved) => saved
+    :spaced_with_rows(plants, _) => find_layout(scene, outline, plants) else return :no_rows
   }
 
   table = fill_table(scene, flight.thermal, Plan(layout), settings.scoring)

@@ -190,6 +190,17 @@ test "bad input is refused" {
   expect survey(flight_of(sketch), [saved], Settings {}) fails :too_coarse(1)
 }
 
+test "a row spacing under two pixels is refused, as a plant spacing is" {
+  flight = flight_of(Vineyard { pixel_size: 0.05 }.paint())
+  planting = each<Planting>(:spaced_with_rows(1.2, 0.09), :spaced_with_rows(0.09, 2.5))
+  expect survey(flight, [Block { id: 1, planting }], Settings {}) fails :too_coarse(1)
+  expect survey(
+    flight,
+    [Block { id: 1, planting: :spaced_with_rows(1.2, 0.1) }],
+    Settings {},
+  ) succeeds
+}
+
 test "any image gives an outcome, and no pixel is counted twice" (
   width: u8,
   height: u8,

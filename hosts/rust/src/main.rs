@@ -2,7 +2,8 @@ use std::{env, error::Error, io, io::Write, path::Path, process::ExitCode};
 use stet_vines::{survey, Block, Outcome, Planting, Settings};
 use vine_map::{read_flight, write_vines, HEADER};
 
-const USAGE: &str = "usage: vine-map FOLDER WIDTH HEIGHT PIXEL_SIZE BLOCK=PLANT_SPACING...";
+const USAGE: &str =
+    "usage: vine-map FOLDER WIDTH HEIGHT PIXEL_SIZE BLOCK=PLANT_SPACING[xROW_SPACING]...";
 
 fn main() -> ExitCode {
     run().unwrap_or_else(|error| {
@@ -49,9 +50,16 @@ fn run() -> Result<ExitCode, Box<dyn Error>> {
 }
 
 fn parse_block(arg: &str) -> Option<Block> {
-    let (id, spacing) = arg.split_once('=')?;
+    let (id, spacings) = arg.split_once('=')?;
+    let planting = match spacings.split_once('x') {
+        Some((plants, rows)) => Planting::SpacedWithRows {
+            plant_spacing: plants.parse().ok()?,
+            row_spacing: rows.parse().ok()?,
+        },
+        None => Planting::Spaced(spacings.parse().ok()?),
+    };
     Some(Block {
         id: id.parse().ok()?,
-        planting: Planting::Spaced(spacing.parse().ok()?),
+        planting,
     })
 }

@@ -105,6 +105,10 @@ fn a_bad_spacing_or_layout_is_rejected() {
     for planting in [
         Planting::Spaced(0.0),
         Planting::Spaced(f64::NAN),
+        Planting::SpacedWithRows {
+            plant_spacing: PLANT_SPACING,
+            row_spacing: f64::NAN,
+        },
         Planting::Known(layout),
     ] {
         let result = try_survey(&flight, planting);
@@ -143,6 +147,17 @@ fn the_job_prints_a_table_and_reports_what_went_wrong() {
         } else {
             assert_eq!(cells[8].parse::<u8>().unwrap() > 50, row == 3, "{line}");
         }
+    }
+
+    assert_eq!(run(flight.width, &["1=1.2x2.5"]).1, table);
+    let coarse = "the plants or rows of block 1 are less than two pixels apart\n".into();
+    assert_eq!(
+        run(flight.width, &["1=1.2x0.09"]),
+        (Some(1), String::new(), coarse)
+    );
+    for bad in ["1=1.2x", "1=x2.5", "1=1.2x2.5x3"] {
+        let (code, _, errors) = run(flight.width, &[bad]);
+        assert!(code == Some(1) && errors.starts_with("usage"), "{errors}");
     }
 
     let absent = "block 2 isn't in this flight\n".into();
