@@ -690,3 +690,35 @@ fn shifted_layout(vineyard: Vineyard, shift: F64) -> Layout {
     }),
   }
 }
+
+fn expect_true_given(vineyard: Vineyard, row_spacing: Meters) {
+  sketch = vineyard.paint()
+  found = survey_of(sketch, :spaced_with_rows(vineyard.plant_spacing, row_spacing))
+  expect_true_survey(vineyard, sketch, found)
+}
+
+fn outcome_given(vineyard: Vineyard, row_spacing: Meters) -> Outcome {
+  planting = Planting.spaced_with_rows(vineyard.plant_spacing, row_spacing)
+  survey(flight_of(vineyard.paint()), [Block { id: 1, planting }], Settings {})[0]
+}
+
+test "given the row spacing, a cover crop in every alley isn't listed as rows" {
+  hedges = planted(12, 40).hedge().without((3, 7)).without((8, 20))
+  width = each(0.4, 0.6)
+  sown = hedges.with_cover_crop(width)
+  on_edges = [0, 12].map(after_row => Weeds { after_row, width })
+  vineyard = each(sown, Vineyard { ..sown, weeds: sown.weeds + on_edges })
+  sketch = vineyard.paint()
+  found = survey_of(sketch, :spaced_with_rows(1.2, each(2.4, 2.5, 2.6)))
+  expect_true_survey(vineyard, sketch, found)
+  expect found.vines.count(vine => vine.condition == :missing) == 2
+}
+
+test "given the row spacing, every other row may be dead, or one of two" {
+  vineyard = each(planted(7, 20).without_rows([2, 4, 6]), planted(2, 20).without_rows([1]))
+  expect_true_given(vineyard, 2.5)
+}
+
+test "a row spacing that the rows plainly don't fit gives no rows" {
+  expect outcome_given(each(planted(12, 20), planted(12, 20).hedge()), 3.0) is :no_rows
+}

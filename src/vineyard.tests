@@ -33,7 +33,7 @@ pub data Vineyard {
   seed: u16 = 0,
 }
 
-// A green strip down the middle of the alley that follows a row.
+// A green strip down the middle of the alley that follows a row. Row 0's is before the first.
 pub data Weeds { after_row: Int, width: F64 }
 
 pub fn Vineyard.hedge(self) -> Vineyard {
@@ -59,6 +59,14 @@ pub fn Vineyard.without_any(self, count: Size) -> Vineyard {
 pub fn Vineyard.without_rows(self, rows: [Int]) -> Vineyard {
   gone = rows.flat_map(row => List.filled_by(@plants, before => (row, before + 1)))
   Vineyard { ..self, missing: @missing + gone }
+}
+
+// Sows a strip in every alley.
+pub fn Vineyard.with_cover_crop(self, width: F64) -> Vineyard {
+  Vineyard {
+    ..self,
+    weeds: List.filled_by(@rows - 1, index => Weeds { after_row: index + 1, width }),
+  }
 }
 
 // Takes the same stretch of vines out of every row.
@@ -200,9 +208,9 @@ fn Vineyard.foliage_at(self, along: F64, across: F64, growths: [Growth?]) -> (F6
   row_position = across / @row_spacing + F64(@rows + 1) / 2.0
   plant_position = along / @plant_spacing + F64(@plants + 1) / 2.0
   (row, nearest) = (whole(row_position), whole(plant_position))
-  if not 1 <= row <= @rows { return (0.0, 0.0) }
-
   var most = (@weeds_at(row_position), weed_temperature)
+  if not 1 <= row <= @rows { return most }
+
   for plant in [nearest, nearest - 1, nearest + 1] {
     if not 1 <= plant <= @plants { continue }
     growth = growths[(row - 1) * @plants + plant - 1] else continue
@@ -219,7 +227,7 @@ fn Vineyard.foliage_at(self, along: F64, across: F64, growths: [Growth?]) -> (F6
   most
 }
 
-const weed_temperature = 40.0
+const weed_temperature = 36.0
 
 // Returns how much of a pixel is weeds.
 fn Vineyard.weeds_at(self, row_position: F64) -> F64 {
