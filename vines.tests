@@ -722,3 +722,45 @@ test "given the row spacing, every other row may be dead, or one of two" {
 test "a row spacing that the rows plainly don't fit gives no rows" {
   expect outcome_given(each(planted(12, 20), planted(12, 20).hedge()), 3.0) is :no_rows
 }
+
+// Draws a block whose mask is half a row spacing outside its outer rows.
+fn any_block(seed: u16, rows: Int, plants: Int) -> Vineyard {
+  drawn = any_vineyard(seed, rows, plants)
+  Vineyard { ..drawn, side_margin: drawn.row_spacing / 2.0 }
+}
+
+// A row spacing that's within 5%, and is often just that far off.
+fn near_row_spacing(vineyard: Vineyard, edit rng: random.Rng) -> Meters {
+  vineyard.row_spacing * (0.95 + 0.1 * [0.0, 1.0, rng.float()][rng.below(3)])
+}
+
+// Sows all the alleys or some, with those on the mask's edges, up to a quarter of a spacing wide.
+fn with_any_strips(vineyard: Vineyard, edit rng: random.Rng) -> Vineyard {
+  share = if rng.chance(0.5) { 1.0 } else { rng.float() }
+  width = vineyard.row_spacing * min(0.05 + 0.3 * rng.float(), 0.25)
+  strips = List.filled_by(vineyard.rows + 1, after_row => Weeds { after_row, width })
+  Vineyard { ..vineyard, weeds: strips.filter(_ => rng.chance(share)) }
+}
+
+// The next three tests are the limits that README.md gives for a row spacing.
+test "given the row spacing, strips in any alleys change no number and no temperature" (seed: u16) {
+  var rng = random.new(seed)
+  drawn = any_block(seed, 2 + rng.below(6), 8 + rng.below(6)).without_any(rng.below(3))
+  expect_true_given(with_any_strips(drawn, edit rng), near_row_spacing(drawn, edit rng))
+}
+
+test "given the row spacing, any half of the rows may be dead" (seed: u16) {
+  var rng = random.new(seed)
+  drawn = any_block(seed, 2 + rng.below(8), 8 + rng.below(6))
+  dead = rng.sample(List.filled_by(drawn.rows, index => index + 1), drawn.rows / 2 - rng.below(2))
+  given = if drawn.rows == 2 { drawn.row_spacing } else { near_row_spacing(drawn, edit rng) }
+  expect_true_given(drawn.without_rows(dead), given)
+}
+
+test "a row spacing that's from 15% to a factor of three off gives no rows" (seed: u16) {
+  var rng = random.new(seed)
+  drawn = any_block(seed, 4 + rng.below(5), 8)
+  factor = [1.15 + 1.85 * rng.float(), 1.5, 2.0, 3.0][rng.below(4)]
+  given = if rng.chance(0.5) { drawn.row_spacing * factor } else { drawn.row_spacing / factor }
+  expect outcome_given(drawn, given) is :no_rows
+}
