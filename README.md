@@ -11,7 +11,7 @@ cargo run --release --example sample_flight /tmp/flight
 cargo run --release -- /tmp/flight 728 603 0.05 1=1.2
 ```
 
-The first run writes a made-up flight whose row 3 has a blocked drip line. The second surveys it, given the grids' width and height, the pixel size, and each block's plant spacing in meters. These are some of its lines:
+The first run writes a made-up flight whose row 3 has a blocked drip line. The second surveys it, given the grids' width and height, the pixel size, and each block's plant spacing in meters. To give the row spacing too, write `1=1.2x2.5`, plants first. These are some of its lines:
 
 ```
 block,row,plant,x,y,clean_pixels,condition,leaf_temperature,stress
@@ -29,7 +29,8 @@ use stet_vines::{survey, Block, Condition, Flight, Layout, Outcome, Planting, Se
 
 /// Prints block 1's thirsty vines, and returns the layout to save for the next flight.
 fn thirsty(flight: &Flight, saved: Option<Layout>) -> Result<Layout, Box<dyn std::error::Error>> {
-    let planting = saved.map_or(Planting::Spaced(1.2), Planting::Known);
+    let spacings = Planting::SpacedWithRows { plant_spacing: 1.2, row_spacing: 2.5 };
+    let planting = saved.map_or(spacings, Planting::Known);
     let mut outcomes = survey(flight, &[Block { id: 1, planting }], &Settings::default())?;
     let Outcome::Surveyed(found) = outcomes.remove(0) else {
         return Err("block 1 isn't in the flight, or shows no rows".into());
@@ -44,15 +45,16 @@ fn thirsty(flight: &Flight, saved: Option<Layout>) -> Result<Layout, Box<dyn std
 ```
 
 - **A flight** is four aligned grids: red, near-infrared, degrees Celsius, and the masks as a block id for each pixel. `borrowed::survey` takes them as slices. Use NaN where there's no data. A thermal value of exactly 0 means no temperature too, so a mosaic can be padded with zeros.
-- **Draw each mask** about half a spacing outside the outermost trunks, measured along the row at its ends. Rows and plants are numbered from its edge, so a headland inside it is listed as missing vines. An edge that meets the rows at under 45 degrees can add a place to them.
+- **Give the row spacing if you know it.** `Planting::Spaced(1.2)` works without one, but not with a cover crop or many dead rows.
+- **Draw each mask** about half a plant spacing past the end trunks, measured along the row, and half a row spacing outside the outer rows. Rows and plants are numbered from its edge, so a headland inside it is listed as missing vines. An edge that meets the rows at under 45 degrees can add a place to them.
 - **Save the layout, and pass it with later flights** whose grids have the same top left corner. A layout that's found afresh can differ by a few centimeters, which is enough to renumber a row whose first vine is right at the mask's limit.
 - **A place** is `Scored`, `TooFewPixels`, `Missing`, or `Unseen` if the mask, the image's edge or a hole in the data hides it. It's missing if under 5% of its middle half has an NDVI of 0.4, so a gap isn't reported if weeds or a neighbor's leaves grow that far into it, and it can even be scored from them. A vine is `TooFewPixels`, with 0 clean pixels, if over half of the wholly leaf pixels in its middle have no temperature, or over half of the mask's pixels there have no colors.
 - **Stress** runs from 0 at the block's 5th percentile of leaf temperature to 100 at its 95th, or at 2 degrees above the 5th if that's more. `reference` gives both temperatures.
 - **Wholly leaf** means an NDVI of at least 0.7 in a pixel and the eight around it, and a score takes 10 such pixels. `Settings` changes these and the 2 degrees. A canopy that's evenly thin can reach 0.7 with a little soil showing, so set the threshold just under your camera's NDVI for dense leaves.
 
-Rows must be straight, parallel and evenly spaced within a block, with mostly bare soil between them. If a track crosses the rows, make each side its own block. Finding the rows takes canopies of about 40 cm, and scores need pixels of about 10 cm or finer. On four cores, 10 hectares at 5 cm take under a second, and 100 hectares take 5 seconds and little memory beyond the grids.
+Rows must be straight, parallel and evenly spaced within a block, with mostly bare soil between them unless you give the row spacing. Paired rows aren't supported, and nor are tracks, so make each side of one its own block. Finding the rows takes canopies of about 40 cm, and scores need pixels of about 10 cm or finer. On four cores, 10 hectares at 5 cm take under a second, and 100 hectares take 5 seconds and little memory beyond the grids.
 
-## How exact the spacing must be
+## How exact the plant spacing must be
 
 A saved layout is used as it is. Otherwise the plant spacing is measured from the distances between the gaps and visible ends of each row, and the returned layout has the one that was used.
 
@@ -73,7 +75,22 @@ To get it that close, measure a row from its first trunk to its last, and divide
 
 Within either limit, and with the mask drawn as above, each vine and gap has its true number, so a missing vine renumbers nothing. Both limits were found with canopies that vary by 10% and trunks about 5 cm off their marks. Whole rows can also be up to 40% smaller than the others, though about one such made-up block in 2,000 still has a misnumbered row. Holes in a hedge that aren't missing vines can mislead the measure if there are few true gaps.
 
-## Weeds and dead vines
+## With a row spacing
+
+It only has to be within 5%, however many rows there are, since it's measured from them. If just one is alive, it's used as given. With the mask half a row spacing outside the outer rows:
+
+- **Strips down the middle of any or all alleys change no number and no temperature.** They may be as green as the vines and a quarter of a row spacing wide, if they don't touch them. Where canopies cover over 60% of the row spacing and leave under four pixels of bare ground beside the strips, about 3 made-up blocks in 100 are `NoRows`, and a rare one gains a row.
+- **With bare alleys, any dead rows keep their numbers,** while at least half the rows live.
+
+A block is `NoRows` if its rows are over 10% from the given spacing, or over a quarter of its foliage is neither in a row nor down an alley's middle. Two or three rows can fit a wrong spacing by chance.
+
+A cover crop can look just like rows, so **the mask decides: its long sides run along the middles of alleys.** For that, a side has to be parallel to the rows, and from a third to two thirds of a row spacing outside the outer one. These are that rule's limits:
+
+- If the mask doesn't say, bare alleys or a few strips of weeds are still fine, but a cover crop gives `NoRows`.
+- So does a cover crop that's wider than both the vines and a quarter of the spacing, or that has over twice as many lines as there are living rows.
+- If the mask's sides run through the outer rows, or a whole spacing outside them, a cover crop can be listed in place of the vines. So it is in a block where no vine shows leaves.
+
+## Without a row spacing
 
 Weeds down the middle of an alley look like a row, and dead rows look like a wide alley. A layout that's found afresh keeps the true numbers with any one of these:
 
@@ -85,11 +102,18 @@ Weeds down the middle of an alley look like a row, and dead rows look like a wid
 
 Past those limits, or in a small block that has lost half its vines, rows can be added, lost or turned without warning, so check the row count of a first survey before you save its layout. Weeds that come within a third of a row spacing of a row can be measured as its leaves.
 
+## Other limits
+
+- Large neighbors can hide a gap. With canopies 1.3 to 1.6 spacings long, two made-up blocks in three hide one, and one in five scores a gap from its neighbors' leaves.
+- A few clumps of weeds can make a bare block into rows of missing vines, and a clump can be scored. That happens to about 7% of such blocks, and half of those that are one row wide.
+- With canopies under 30 cm, over half of the blocks are `NoRows`, and young rows beside just one or two grown ones can be left out. A saved layout avoids both.
+- The colors just outside a mask, within the leaf margin, can change which of its pixels are wholly leaf.
+
 ## What's proved
 
 These are about calls that return. A bug could still stop a call with an error, since indexes and arithmetic are checked as it runs.
 
-- **The call.** `survey` refuses a call just when a grid has the wrong size, a block is listed twice or its plants are under two pixels apart. Otherwise each block gets the table of its returned layout, filled from the caller's grids with the caller's settings, so all that follows is true of what it returns. A saved layout is returned unchanged, and a block is `NotInFlight` just when no pixel has its id.
+- **The call.** `survey` refuses a call just when a grid has the wrong size, a block is listed twice, or its plants or its given rows are under two pixels apart. Otherwise each block gets the table of its returned layout, filled from the caller's grids with the caller's settings, so all that follows is true of what it returns. A saved layout is returned unchanged, and a block is `NotInFlight` just when no pixel has its id.
 - **Pixels.** No place is listed twice. No pixel is among the leaf pixels of two places or two blocks, or is listed twice for one.
 - **Leaf temperatures.** Each is the median of that vine's own pixels that are wholly leaf, as defined above, and have a temperature. A thermal 0 or NaN is never read as one. Changing or removing the temperatures of soil, mixed pixels or other blocks changes nothing in a block's outcome.
 - **Who gets a score.** A vine with too few clean pixels gets none. Nor does one whose middle is mostly hidden by a hole in the temperatures or the colors, as defined above. Any other gets one just when 5% of the middle of its place is green and a pixel there is wholly leaf.
@@ -103,7 +127,7 @@ The proofs stop at the geometry. They take from the code where a place's center 
 ## What's only tested
 
 - That geometry, and which places the mask includes. A place's measurement is compared with a plain scan of drawn images, including at their edges.
-- Finding a layout: the direction, the rows, the plants and their spacing, both limits on that spacing, those on weeds and dead vines, nearly square grids, and stunted rows.
+- Finding a layout: the direction, the rows, the plants and their spacing, both limits on that spacing, those on cover crops, weeds and dead vines with a row spacing and without, nearly square grids, and stunted rows.
 - That a loss renumbers nothing when the layout is found afresh. Drawn blocks of 1 to 12 rows, with hedges or separate vines 0.9 to 2.4 m apart, are surveyed before and after a loss. Every number and temperature has to be true, and every gap missing unless a neighbor's leaves reach its middle.
 - That the colors and masks of other blocks don't change a found layout.
 - The default settings, and which `Problem` a refused call reports.

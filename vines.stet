@@ -57,7 +57,8 @@ pub type Outcome =
   | surveyed(Survey)
   // No pixel has the block's id.
   | not_in_flight
-  // The block shows no rows, as when it's bare or its canopy is closed.
+  // The block shows no rows, as when it's bare or its canopy is closed, or none that fit the given
+  // row spacing.
   | no_rows
 
 // Why nothing was surveyed.
@@ -203,11 +204,19 @@ fn survey_block(flight: Flight, block: Block, outline: Outline, settings: Settin
     }
   }
 
+  claim if block.planting is :spaced_with_rows(plants, rows) {
+    match find_layout(own, outline, plants, rows) {
+      some(layout) => result is :surveyed(found) and identical(found.layout, layout)
+      none => result is :no_rows
+    }
+  }
+
   scene = scene_of(flight, block.id, settings.thresholds)
   layout = match block.planting {
     :spaced(spacing) => find_layout(scene, outline, spacing) else return :no_rows
     :known(saved) => saved
-    :spaced_with_rows(plants, _) => find_layout(scene, outline, plants) else return :no_rows
+    :spaced_with_rows(plants, rows) =>
+      find_layout(scene, outline, plants, rows) else return :no_rows
   }
 
   table = fill_table(scene, flight.thermal, Plan(layout), settings.scoring)

@@ -206,6 +206,7 @@ test "any image gives an outcome, and no pixel is counted twice" (
   height: u8,
   seed: u16,
   spacing: u8,
+  row_spacing: u8?,
   scale: u8,
 ) {
   var rng = random.new(seed)
@@ -227,7 +228,12 @@ test "any image gives an outcome, and no pixel is counted twice" (
 
   pixel_size = [0.000001, 0.1, 1.0, 3000.0][scale % 4]
   sketch = Sketch { ..Sketch(lines.map(line => line[..])), pixel_size }
-  planting = Planting.spaced(pixel_size * (2.0 + F64(spacing) / 8.0))
+  plants = pixel_size * (2.0 + F64(spacing) / 8.0)
+  planting: Planting = match row_spacing {
+    some(rows) => :spaced_with_rows(plants, pixel_size * (2.0 + F64(rows) / 16.0))
+    none => :spaced(plants)
+  }
+
   settings = Settings { thresholds: Thresholds { leaf_margin: 0 } }
   outcomes = survey(flight_of(sketch), [Block { id: 1, planting }], settings)
   counted = if outcomes[0] is :surveyed(found) {
@@ -721,6 +727,25 @@ test "given the row spacing, every other row may be dead, or one of two" {
 
 test "a row spacing that the rows plainly don't fit gives no rows" {
   expect outcome_given(each(planted(12, 20), planted(12, 20).hedge()), 3.0) is :no_rows
+}
+
+test "given the row spacing, young vines are found beside a cover crop that's far greener" {
+  young = Vineyard { plant_spacing: 2.2, end_margin: 1.1, canopy_length: 0.45, canopy_width: 0.45 }
+  vineyard = Vineyard { ..young, side_margin: 1.25, pixel_size: 0.05 }.with_cover_crop(0.6)
+  expect_true_given(vineyard, 2.5)
+}
+
+test "a cover crop doesn't turn rows that are about one or two plant spacings apart" {
+  (plant_spacing, row_spacing) = each((1.2, 2.4), (2.4, 2.4), (2.4, 2.5), (2.4, 2.0))
+  vineyard = Vineyard {
+    direction: each(10.0, 100.0),
+    plant_spacing,
+    row_spacing,
+    end_margin: plant_spacing / 2.0,
+    side_margin: row_spacing / 2.0,
+  }
+
+  expect_true_given(vineyard.with_cover_crop(row_spacing / 4.0), row_spacing)
 }
 
 // Draws a block whose mask is half a row spacing outside its outer rows.

@@ -3,7 +3,7 @@
 
 import parallel
 import random
-import ./geometry { Axes, Point, round_down, round_nearest, round_up }
+import ./geometry { Axes, Meters, Point, round_down, round_nearest, round_up }
 import ./outline { Extent, Outline }
 import ./scene { Scene }
 
@@ -39,12 +39,21 @@ const min_crosswise = 0.25
 pub data Directions { clearest: F64, crosswise: F64? }
 
 // Returns none if the block shows no rows.
-pub fn find_directions(scene: Scene, outline: Outline, plant_spacing: F64) -> Directions? {
+pub fn find_directions(
+  scene: Scene,
+  outline: Outline,
+  plant_spacing: F64,
+  row_spacing: Meters? = none,
+) -> Directions? {
   extent = outline.extent(scene, Axes(0.0))
   patches = sample_patches(scene, extent, patch_side * plant_spacing)
   if patches.is_empty() { return none }
 
-  strip = max(plant_spacing / 4.0, scene.pixel_size)
+  // A cover crop puts lines half a row spacing apart, and the strips have to be thinner than that.
+  // No vineyard needs them four times thinner, which would be slow.
+  closest = row_spacing.map(rows => (rows / 2.0).clamp(plant_spacing / 4.0, plant_spacing))
+    else plant_spacing
+  strip = max(closest / 4.0, scene.pixel_size)
 
   // Each patch counts by its size, since one that only clips a corner of the block is all noise.
   samples = F64(patches.sum(patch => patch.size))
@@ -60,7 +69,7 @@ pub fn find_directions(scene: Scene, outline: Outline, plant_spacing: F64) -> Di
   square = (best + 90) % 180
   is_grid = contrasts[square] >= max(least, min_crosswise * contrasts[best])
   foliage = sample(scene, extent, samples_per_block).filter(it => it.is_green)
-  fine = max(plant_spacing / 8.0, scene.pixel_size)
+  fine = max(closest / 8.0, scene.pixel_size)
   Directions {
     clearest: in_range(refine(foliage, extent, F64(best), fine)),
     crosswise: if is_grid { in_range(refine(foliage, extent, F64(square), fine)) } else { none },

@@ -1,5 +1,6 @@
 // Finds a block's layout: the direction of its rows, then their lines, and then their plants.
 
+import ./alleys { fit_lines }
 import ./direction { Directions, along_the_strip, find_directions }
 import ./geometry { Axes, Meters }
 import ./layout { Layout }
@@ -8,16 +9,25 @@ import ./plants { divide }
 import ./rows { find_lines }
 import ./scene { Scene }
 
-// Returns none if the block shows no rows.
-pub fn find_layout(scene: Scene, outline: Outline, plant_spacing: Meters) -> Layout? {
+// Returns none if the block shows no rows, or none that fit the row spacing.
+pub fn find_layout(
+  scene: Scene,
+  outline: Outline,
+  plant_spacing: Meters,
+  row_spacing: Meters? = none,
+) -> Layout? {
   direction = lone_row_direction(scene, outline, plant_spacing) else {
-    directions = try find_directions(scene, outline, plant_spacing)
-    choose_direction(scene, outline, directions, plant_spacing)
+    directions = try find_directions(scene, outline, plant_spacing, row_spacing)
+    choose_direction(scene, outline, directions, plant_spacing, row_spacing)
   }
 
   axes = Axes(direction)
   extent = outline.extent(scene, axes)
-  lines = try find_lines(scene, axes, extent, plant_spacing)
+  lines = try match row_spacing {
+    some(given) => fit_lines(scene, axes, extent, plant_spacing, given)
+    none => find_lines(scene, axes, extent, plant_spacing)
+  }
+
   division = divide(scene, axes, extent, lines, plant_spacing)
   if division.rows.is_empty() { return none }
 
@@ -53,12 +63,20 @@ const max_misfit = 0.1
 const square_tolerance = 0.02
 
 // Vines on a grid form lines both ways, and those that cross the rows are one plant spacing apart.
-fn choose_direction(scene: Scene, outline: Outline, found: Directions, plant_spacing: F64) -> F64 {
+fn choose_direction(
+  scene: Scene,
+  outline: Outline,
+  found: Directions,
+  plant_spacing: F64,
+  row_spacing: Meters?,
+) -> F64 {
   crosswise = found.crosswise else return found.clearest
-  clearest_misfit = misfit(scene, outline, found.clearest, plant_spacing) else return found.clearest
+  clearest_misfit =
+    misfit(scene, outline, found.clearest, plant_spacing, row_spacing) else return found.clearest
   if clearest_misfit > max_misfit { return found.clearest }
 
-  crosswise_misfit = misfit(scene, outline, crosswise, plant_spacing) else return found.clearest
+  crosswise_misfit =
+    misfit(scene, outline, crosswise, plant_spacing, row_spacing) else return found.clearest
 
   // On a square grid either would do, but a missing vine mustn't tip the choice.
   if (clearest_misfit - crosswise_misfit).abs() < square_tolerance {
@@ -69,8 +87,22 @@ fn choose_direction(scene: Scene, outline: Outline, found: Directions, plant_spa
 }
 
 // Returns how far the lines in a direction are from being one plant spacing apart, as a fraction.
-fn misfit(scene: Scene, outline: Outline, direction: F64, plant_spacing: F64) -> F64? {
+fn misfit(
+  scene: Scene,
+  outline: Outline,
+  direction: F64,
+  plant_spacing: F64,
+  row_spacing: Meters?,
+) -> F64? {
   axes = Axes(direction)
-  spacing = try find_lines(scene, axes, outline.extent(scene, axes), plant_spacing)?.spacing
-  (spacing / plant_spacing - 1.0).abs()
+  extent = outline.extent(scene, axes)
+  var spacings: List<F64?> = [find_lines(scene, axes, extent, plant_spacing)?.spacing]
+
+  // Rows and a cover crop between them can be one plant spacing apart too, but they fit the row
+  // spacing as well.
+  if row_spacing is some(given) {
+    spacings.push(fit_lines(scene, axes, extent, plant_spacing, given)?.spacing)
+  }
+
+  spacings.filter_map(it => it).map(spacing => (spacing / plant_spacing - 1.0).abs()).max()
 }

@@ -1,6 +1,6 @@
 // How green a block is at each step across its rows, or along one of them.
 
-import ./geometry { Point }
+import ./geometry { Point, round_nearest }
 import ./outline { Range }
 import ./scene { Scene }
 
@@ -18,6 +18,7 @@ pub fn Run.is_whole(self) -> Bool { @is_start_seen and @is_end_seen }
 pub table Strength | peak: F64 | edge: F64 {
   full             | 0.6       | 0.4
   faint            | 0.25      | 0.12
+  sparse           | 0.1       | 0.05
 }
 
 // Looks at the middle of each step of a line, and returns the share of what it saw that's green.
@@ -55,6 +56,36 @@ pub fn Profile.runs(self, background: F64, strength: Strength = :full) -> List<R
   }
 
   runs
+}
+
+// Full runs can join at a fainter level, so list the strengths from the strongest. Each adds only
+// the runs that hold none of those before it.
+pub fn Profile.runs_of_each(self, background: F64, strengths: [Strength]) -> List<Run> {
+  var found = List<Run>()
+  for strength in strengths {
+    fainter = @runs(background, strength).filter(run => {
+      not found.any(other => run.range.low <= other.range.at(0.5) <= run.range.high)
+    })
+
+    found.append(fainter)
+  }
+
+  found.sorted_by(run => run.range.low)
+}
+
+// Returns the share that one step in so many is below, or none if nothing was seen.
+pub fn Profile.low_share(self, one_in: Int) -> F64? {
+  in_order = @shares.filter_map(it => it).sorted_by(it => it)
+  in_order.get(in_order.size / one_in)
+}
+
+// Adds up how far a run is above the background, times its length.
+pub fn Profile.area(self, run: Range, background: F64) -> F64 {
+  step = @range.length() / F64(@shares.size)
+  (start, end) =
+    (round_nearest((run.low - @range.low) / step), round_nearest((run.high - @range.low) / step))
+
+  step * @shares[start..end].filter_map(it => it).sum(share => share - background)
 }
 
 // Returns how far above the background the profile is where the median leaf lies. Unlike the

@@ -4,7 +4,7 @@ import parallel
 import ./geometry { Axes, round_down, round_nearest }
 import ./layout { mask_slack }
 import ./outline { Extent, Range }
-import ./profile { Profile, Run, green_share }
+import ./profile { Profile, green_share }
 import ./scene { Scene }
 
 // Where the rows are, across the block and in order. One row alone has no spacing.
@@ -38,21 +38,32 @@ pub fn find_lines(scene: Scene, axes: Axes, extent: Extent, plant_spacing: F64) 
 
   rough = rough_spacing(candidates)
   seen = without_strays(candidates, rough).map(line => line.across)
-  spacing = mean_spacing(gaps_between(seen), rough)
+  lines_through(seen, mean_spacing(gaps_between(seen), rough), extent, plant_spacing)
+}
+
+// Lists the rows that were seen, with all the others that the block has room for.
+pub fn lines_through(seen: [F64], spacing: F64, extent: Extent, plant_spacing: F64) -> Lines {
   slack = mask_slack * plant_spacing
   room = Range { low: extent.across.low - slack, high: extent.across.high + slack }
   Lines { across: fill_in(seen, spacing, room), spacing, reach: reach_in_spacings * spacing }
 }
 
-fn canopy_runs(scene: Scene, axes: Axes, extent: Extent, plant_spacing: F64) -> List<Range> {
+pub fn profile_across(scene: Scene, axes: Axes, extent: Extent, plant_spacing: F64) -> Profile {
   steps = extent.along.split(max(plant_spacing / 12.0, scene.pixel_size))
   shares = parallel.map(extent.across.split(scene.pixel_size), strip => {
     green_share(scene, steps, 0.0, along => axes.point(along, strip.at(0.5)))
   })
 
-  in_order = shares.filter_map(it => it).sorted_by(it => it)
-  background = in_order.get(in_order.size / 10) else return []
-  runs = full_and_faint_runs(Profile { range: extent.across, shares }, background)
+  Profile { range: extent.across, shares }
+}
+
+fn canopy_runs(scene: Scene, axes: Axes, extent: Extent, plant_spacing: F64) -> List<Range> {
+  profile = profile_across(scene, axes, extent, plant_spacing)
+  background = profile.low_share(10) else return []
+
+  // Rows that have lost many vines are faint. If every other row were overlooked, the spacing would
+  // double.
+  runs = profile.runs_of_each(background, [:full, :faint])
 
   // The middle of a run that the mask cuts isn't its row's line. The other rows can say where it
   // is.
@@ -60,18 +71,7 @@ fn canopy_runs(scene: Scene, axes: Axes, extent: Extent, plant_spacing: F64) -> 
   (if whole.size >= 2 { whole } else { runs }).map(run => run.range)
 }
 
-// Rows that have lost many vines are faint. If every other row were overlooked, the spacing would
-// double. But at that level two full rows can run together, so those are found first.
-fn full_and_faint_runs(profile: Profile, background: F64) -> List<Run> {
-  full = profile.runs(background, :full)
-  faint = profile.runs(background, :faint).filter(run => {
-    not full.any(other => run.range.low <= other.range.at(0.5) <= run.range.high)
-  })
-
-  (full + faint).sorted_by(run => run.range.low)
-}
-
-fn gaps_between(lines: [F64]) -> List<F64> {
+pub fn gaps_between(lines: [F64]) -> List<F64> {
   List.filled_by(lines.size - 1, index => lines[index + 1] - lines[index])
 }
 
@@ -157,7 +157,7 @@ fn oddness_as_weeds(line: Candidate) -> F64 {
 }
 
 // Leaves out the gaps that aren't whole spacings, so that one wide alley doesn't change the result.
-fn mean_spacing(gaps: [F64], rough: F64) -> F64 {
+pub fn mean_spacing(gaps: [F64], rough: F64) -> F64 {
   regular = gaps.filter(gap => is_multiple(gap, rough))
   if regular.is_empty() { rough } else { regular.sum() / regular.sum(gap => (gap / rough).round()) }
 }

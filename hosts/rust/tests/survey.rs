@@ -1,7 +1,7 @@
 use std::{path::Path, process::Command, time::Instant};
 use stet_vines::{stet, survey, Block, Condition, Flight, Outcome, Planting, Problem};
 use stet_vines::{Settings, Survey};
-use vine_map::sample::{write_flight, Vineyard, PLANT_SPACING};
+use vine_map::sample::{write_flight, Vineyard, PLANT_SPACING, ROW_SPACING};
 
 const SMALL: Vineyard = Vineyard {
     rows: 8,
@@ -17,10 +17,10 @@ fn try_survey(flight: &Flight, planting: Planting) -> Result<Survey, stet::Error
     }
 }
 
-fn assert_surveyed_truly(vineyard: &Vineyard, given_spacing: f64) {
+fn assert_surveyed_truly(vineyard: &Vineyard, planting: Planting) {
     let flight = vineyard.fly();
     let start = Instant::now();
-    let found = try_survey(&flight, Planting::Spaced(given_spacing)).unwrap();
+    let found = try_survey(&flight, planting).unwrap();
     println!("{} pixels in {:?}", flight.red.len(), start.elapsed());
 
     assert_eq!(found.vines.len() as i64, vineyard.rows * vineyard.plants);
@@ -49,7 +49,7 @@ fn every_vine_is_found_and_measured() {
                 half_length,
                 ..SMALL
             };
-            assert_surveyed_truly(&vineyard, PLANT_SPACING);
+            assert_surveyed_truly(&vineyard, Planting::Spaced(PLANT_SPACING));
         }
     }
 }
@@ -64,8 +64,13 @@ fn a_ten_hectare_block_is_numbered_to_its_far_corner() {
             half_length,
         };
         for given_spacing in [PLANT_SPACING, 1.02 * PLANT_SPACING] {
-            assert_surveyed_truly(&vineyard, given_spacing);
+            assert_surveyed_truly(&vineyard, Planting::Spaced(given_spacing));
         }
+        let planting = Planting::SpacedWithRows {
+            plant_spacing: PLANT_SPACING,
+            row_spacing: 1.05 * ROW_SPACING,
+        };
+        assert_surveyed_truly(&vineyard, planting);
     }
 }
 

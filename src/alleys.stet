@@ -1,0 +1,193 @@
+// Finds the rows of a block whose row spacing is given, and tells them from a cover crop. The lines
+// of foliage fall into two sets, half a spacing apart. One is the rows, and the other is the
+// middles of the alleys.
+
+import arrays
+import math { tau }
+import parallel
+import ./geometry { Axes, round_down, round_nearest, round_up }
+import ./outline { Extent, Range }
+import ./rows { Lines, gaps_between, lines_through, mean_spacing, profile_across }
+import ./scene { Scene }
+
+// How far the rows' spacing may be from the given one, as a fraction. That's the 5% that a caller
+// is allowed, and as much again for measuring it from two short rows.
+const max_error = 0.1
+
+// How far a line of foliage may be from the line of a row or an alley, in row spacings.
+const max_offset = 0.1
+
+// The spacing doesn't fit unless this much of the foliage is on those lines.
+const min_fitting_share = 0.75
+
+// Nor does it fit a block that's this many times narrower. Most of each place would be outside it.
+const max_block_widths = 4.0
+
+// The mask says which lines are the rows if half a row's length of its edge favors them.
+const min_lean = 0.5
+
+// Returns none if the rows don't fit the spacing, or can't be told from a cover crop.
+pub fn fit_lines(
+  scene: Scene,
+  axes: Axes,
+  extent: Extent,
+  plant_spacing: F64,
+  given: F64,
+) -> Lines? {
+  if given > max_block_widths * extent.across.length() { return none }
+
+  bands = bands_of(scene, axes, extent, plant_spacing)
+  if bands.is_empty() { return none }
+
+  comb = likeliest_comb(bands, given)
+  between = Comb { ..comb, origin: comb.origin + comb.spacing / 2.0 }
+
+  // The mask is drawn half a spacing outside the outer rows, so its sides run along the alleys.
+  lean = side_lean(scene, axes, extent, comb)
+  (inside, on_sides) = if lean < 0.0 {
+    (comb.pick(bands), between.pick(bands))
+  } else {
+    (between.pick(bands), comb.pick(bands))
+  }
+
+  if foliage_in(inside + on_sides) < min_fitting_share * foliage_in(bands) { return none }
+
+  is_by_mask =
+    lean.abs() > min_lean and could_be_cover_crop(on_sides, inside, comb.spacing, scene.pixel_size)
+
+  // Where the mask doesn't say, only a few strips of weeds can be told from the rows. And where it
+  // says that the few are the rows, either it's drawn wrongly or most of them are dead.
+  rows = if far_outnumber(on_sides, inside) {
+    if is_by_mask { return none }
+    on_sides
+  } else {
+    if not is_by_mask and not far_outnumber(inside, on_sides) { return none }
+    inside
+  }
+
+  seen = rows.map(row => row.across)
+  if seen.size == 1 { return lines_through(seen, given, extent, plant_spacing) }
+
+  gaps = gaps_between(seen)
+  spacing = mean_spacing(gaps, comb.spacing)
+  if (spacing / given - 1.0).abs() > max_error { return none }
+  if is_a_fraction(spacing, gaps, is_by_mask) { return none }
+  lines_through(seen, spacing, extent, plant_spacing)
+}
+
+// A line of foliage. `foliage` is how wide it would be if it had no gaps.
+data Band { across: F64, width: F64, foliage: F64 }
+
+fn foliage_in(bands: [Band]) -> F64 { bands.sum(band => band.foliage) }
+
+fn bands_of(scene: Scene, axes: Axes, extent: Extent, plant_spacing: F64) -> List<Band> {
+  profile = profile_across(scene, axes, extent, plant_spacing)
+
+  // A cover crop can leave little bare ground, and beside it young vines are very faint.
+  background = profile.low_share(30) else return []
+  runs = profile.runs_of_each(background, [:full, :faint, :sparse])
+
+  // The middle of a run that the mask cuts isn't its line.
+  whole = runs.filter(run => run.is_whole())
+  (if whole.is_empty() { runs } else { whole }).map(run => Band {
+    across: run.range.at(0.5),
+    width: run.range.length(),
+    foliage: profile.area(run.range, background),
+  })
+}
+
+// Evenly spaced lines, of which one is at `origin`.
+data Comb { origin: F64, spacing: F64 }
+
+fn Comb.position(self, across: F64) -> F64 { (across - @origin) / @spacing }
+
+fn Comb.offset(self, across: F64) -> F64 { @position(across) - @position(across).round() }
+
+// Returns the band with the most foliage on each of the comb's lines that has any.
+fn Comb.pick(self, bands: [Band]) -> List<Band> {
+  bands
+    .filter(band => @offset(band.across).abs() <= max_offset)
+    .chunks_by(band => round_nearest(@position(band.across)))
+    .map(same => same.max_by(band => band.foliage) else panic("no chunk is empty"))
+}
+
+// An error of 5% adds up to a whole row in twenty, so each spacing near the given one is tried
+// against all the bands at once.
+fn likeliest_comb(bands: [Band], given: F64) -> Comb {
+  require not bands.is_empty()
+
+  // From one trial to the next, the far band moves by a fiftieth of a spacing.
+  span = bands[bands.size - 1].across - bands[0].across
+  steps = max(round_up(50.0 * max_error * span / given), 1)
+  errors = List.filled_by(2 * steps + 1, index => max_error * F64(index - steps) / F64(steps))
+
+  // A few bands that are far apart fit several spacings. Of those, it prefers one that needs no
+  // cover crop, and then the nearest to the given one.
+  fits = parallel.map(errors, error => {
+    spacing = given * (1.0 + error)
+    fit = agreement(bands, spacing / 2.0).strength + 0.1 * agreement(bands, spacing).strength
+    fit * (1.0 - 2.0 * error * error)
+  })
+
+  spacing = given * (1.0 + errors[fits.find_max_by(it => it) else panic("some were tried")])
+  Comb { origin: agreement(bands, spacing / 2.0).remainder, spacing }
+}
+
+data Agreement { remainder: F64, strength: F64 }
+
+// Takes each band as an angle, with a period for a full turn, and adds them up by their foliage.
+fn agreement(bands: [Band], period: F64) -> Agreement {
+  x = bands.sum(band => band.foliage * (tau * band.across / period).cos())
+  y = bands.sum(band => band.foliage * (tau * band.across / period).sin())
+  Agreement { remainder: y.atan2(x) / tau * period, strength: x.hypot(y) }
+}
+
+// A side of the mask runs along a line if it's within this many row spacings of it.
+const max_side_offset = 1.0 / 6.0
+
+// Returns how much more of the mask's edge runs along the comb's lines than midway between them, in
+// lengths of the longest line. A rectangle gives 2 or -2, and a slanting edge adds nothing.
+fn side_lean(scene: Scene, axes: Axes, extent: Extent, comb: Comb) -> F64 {
+  steps = extent.along.split(max(comb.spacing / 12.0, scene.pixel_size))
+  first = round_down(2.0 * comb.position(extent.across.low))
+  last = round_up(2.0 * comb.position(extent.across.high))
+  var lean = 0, longest = 1
+  for half in first..=last {
+    [left, right] = arrays.map([-max_side_offset, max_side_offset], offset => {
+      across = comb.origin + (F64(half) / 2.0 + offset) * comb.spacing
+      steps.count(step => scene.is_in_block(scene.pixel_at(axes.point(step.at(0.5), across))))
+    })
+
+    lean += (left - right).abs() * if half % 2 == 0 { 1 } else { -1 }
+    longest = max(longest, max(left, right))
+  }
+
+  F64(lean) / F64(longest)
+}
+
+// Rows with less than this share of a cover crop's foliage are only weeds. Young vines have a
+// tenth.
+const min_row_foliage = 0.025
+
+// A cover crop is up to a quarter of a spacing wide, or else no wider than the rows.
+fn could_be_cover_crop(strips: [Band], rows: [Band], spacing: F64, pixel_size: F64) -> Bool {
+  foliage_in(rows) > min_row_foliage * foliage_in(strips)
+    and median_width(strips) <= max(spacing / 4.0 + 2.0 * pixel_size, median_width(rows))
+}
+
+fn median_width(bands: [Band]) -> F64 {
+  bands.map(band => band.width).sorted_by(it => it).get(bands.size / 2) else 0.0
+}
+
+fn far_outnumber(many: [Band], few: [Band]) -> Bool { many.size > 2 * few.size }
+
+// Rows fit a half or a third of their spacing too, as if those between them were dead. So if the
+// living rows show a wider spacing, the mask has to agree, and about half of the rows have to live.
+fn is_a_fraction(spacing: F64, gaps: [F64], is_by_mask: Bool) -> Bool {
+  steps = gaps.map(gap => round_nearest(gap / spacing))
+  nearest = steps.min() else panic("two rows have a gap")
+  if nearest < 2 or steps.any(step => step % nearest != 0) { return false }
+
+  could_half_live = nearest == 2 or (nearest == 3 and steps.size == 1)
+  not (is_by_mask and could_half_live)
+}
