@@ -73,7 +73,6 @@ pub proof fn measures_the_same(
     prove readings_at(a, thermal_a, pixels) == readings_at(b, thermal_b, pixels)
 
     inner = pixels.filter(pixel => is_in_middle(plan, plan.center(place), a.center(pixel)))
-    prove inner == pixels.filter(pixel => is_in_middle(plan, plan.center(place), b.center(pixel)))
     prove every pixel in inner {
       identical(thermal_a[a.index(pixel)], thermal_b[b.index(pixel)])
     }
