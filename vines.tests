@@ -443,6 +443,11 @@ test "weeds in two of three alleys aren't rows on each side of a dead one" {
   expect_true_table(Vineyard { rows: 4, weeds }, 1.2)
 }
 
+test "a strip that's half as wide as the rows isn't a row, however the pixels round it" {
+  weeds = [Weeds { after_row: 2, width: 0.452 }, Weeds { after_row: 4, width: 0.16 }]
+  expect_true_afresh(Vineyard { ..any_vineyard(301, 6, 16), missing: [(6, 16)], weeds })
+}
+
 test "weeds that touch a row don't pull its line toward them" {
   weeds = [Weeds { after_row: 4, width: 0.67 }]
   expect_true_afresh(Vineyard { ..any_vineyard(310, 6, 18), missing: [(1, 1), (3, 4)], weeds })
@@ -505,6 +510,14 @@ test "any two dead rows among six or more change no number" (seed: u16) {
 test "dead rows change no number if the others show their spacing, even if some are stunted" (
   seed: u16,
 ) {
+  expect_true_rows_with_dead_and_stunted(seed)
+}
+
+test "nor if a stunted row's vines nearly touch, so that it looks like a strip" {
+  expect_true_rows_with_dead_and_stunted(each(2211, 3922, 4528, 5302, 5663))
+}
+
+fn expect_true_rows_with_dead_and_stunted(seed: u16) {
   var rng = random.new(seed)
   drawn = any_vineyard(seed, 4 + rng.below(7), 10 + rng.below(5))
   var dead = List<Int>()
