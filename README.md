@@ -97,7 +97,7 @@ Weeds down the middle of an alley look like a row, and dead rows look like a wid
 - Strips of weeds up to half as wide as the canopy, in up to every other alley of a block of four rows or more.
 - One strip as wide as the canopy, in a block of eight rows or more.
 - Any two dead rows, in a block of six rows or more.
-- Any dead rows, if two neighboring rows live, and no longer step from one living row to the next divides three quarters of those steps. So rows 2, 4 and 6 of nine may be dead, but not of seven. A hedge that's under two thirds as wide as the others can be taken for weeds here.
+- Any dead rows, if two neighboring rows live, and no longer step from one living row to the next divides three quarters of those steps. So rows 2, 4 and 6 of nine may be dead, but not of seven. An unbroken hedge that's under three fifths as wide as the others can be taken for weeds here.
 - A dead stretch across every row, up to half their length, in a block of four rows of twelve vines or more.
 
 Past those limits, or in a small block that has lost half its vines, rows can be added, lost or turned without warning, so check the row count of a first survey before you save its layout. Weeds that come within a third of a row spacing of a row can be measured as its leaves.

@@ -446,6 +446,13 @@ test "weeds in two of three alleys aren't rows on each side of a dead one" {
 test "a strip that's half as wide as the rows isn't a row, however the pixels round it" {
   weeds = [Weeds { after_row: 2, width: 0.452 }, Weeds { after_row: 4, width: 0.16 }]
   expect_true_afresh(Vineyard { ..any_vineyard(301, 6, 16), missing: [(6, 16)], weeds })
+
+  one = [Weeds { after_row: 2, width: 0.4408 }]
+  expect_true_afresh(Vineyard {
+    ..any_vineyard(2730, 4, 14),
+    missing: [(1, 8), (3, 14)],
+    weeds: one,
+  })
 }
 
 test "weeds that touch a row don't pull its line toward them" {

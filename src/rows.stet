@@ -20,10 +20,13 @@ const spacing_tolerance = 0.15
 const least_gap = 0.7
 
 // A line of foliage, which may be a row or weeds.
-data Candidate { across: F64, has_usual_width: Bool, is_narrow_strip: Bool }
+data Candidate { run: Range, across: F64, has_usual_width: Bool }
 
 // A usual width is within this factor of the median.
 const max_width_ratio = 1.5
+
+// A narrow strip of weeds is up to half as wide as a row, and a stunted row at least three fifths.
+const max_strip_width = 0.58
 
 pub fn find_lines(scene: Scene, axes: Axes, extent: Extent, plant_spacing: F64) -> Lines? {
   runs = canopy_runs(scene, axes, extent, plant_spacing)
@@ -32,11 +35,15 @@ pub fn find_lines(scene: Scene, axes: Axes, extent: Extent, plant_spacing: F64) 
     return Lines { across: [first.at(0.5)], spacing: none, reach: first.length() }
   }
 
-  candidates = candidates_from(runs, run => {
-    shows_plants(scene, axes, Extent { along: extent.along, across: run }, plant_spacing)
+  median = runs.sorted_by(run => run.length())[runs.size / 2]
+  candidates = runs.map(run => Candidate(run, median.length()))
+  rough = rough_spacing(candidates, line => {
+    widths = widths_along(scene, axes, Extent { ..extent, across: line.run }, plant_spacing)
+    usual = widths_along(scene, axes, Extent { ..extent, across: median }, plant_spacing)
+    full_width(widths, scene.pixel_size) < max_strip_width * full_width(usual, scene.pixel_size)
+      and not shows_plants(widths)
   })
 
-  rough = rough_spacing(candidates)
   seen = without_strays(candidates, rough).map(line => line.across)
   lines_through(seen, mean_spacing(gaps_between(seen), rough), extent, plant_spacing)
 }
@@ -75,31 +82,51 @@ pub fn gaps_between(lines: [F64]) -> List<F64> {
   List.filled_by(lines.size - 1, index => lines[index + 1] - lines[index])
 }
 
-fn candidates_from(runs: [Range], has_plants: fn(Range) -> Bool) -> List<Candidate> {
-  median = runs.map(run => run.length()).sorted_by(it => it)[runs.size / 2]
-  runs.map(run => Candidate {
+fn Candidate.new(run: Range, median: F64) -> Candidate {
+  Candidate {
+    run,
     across: run.at(0.5),
     has_usual_width: median / max_width_ratio <= run.length() <= median * max_width_ratio,
-    is_narrow_strip: run.length() < median / max_width_ratio and not has_plants(run),
+  }
+}
+
+const steps_per_plant = 12
+
+// Returns how wide a line's foliage is at each step along it, or none where it wasn't seen.
+fn widths_along(scene: Scene, axes: Axes, line: Extent, plant_spacing: F64) -> List<F64?> {
+  band = Range {
+    low: line.across.low - scene.pixel_size,
+    high: line.across.high + scene.pixel_size,
+  }
+
+  steps = band.split(scene.pixel_size)
+  line.along.split(plant_spacing / F64(steps_per_plant)).map(slice => {
+    share = green_share(scene, steps, 0.0, across => axes.point(slice.at(0.5), across))
+    share.map(it => it * band.length())
   })
 }
 
-// Stunted vines make a narrow line too, but they stand apart. So unlike weeds, their line looks
-// more the same a whole plant spacing further on than it does half of one.
-fn shows_plants(scene: Scene, axes: Axes, band: Extent, plant_spacing: F64) -> Bool {
-  steps = band.across.split(scene.pixel_size)
-  is_green = band.along.split(plant_spacing / 12.0).map(slice => {
-    green_share(scene, steps, 0.0, across => axes.point(slice.at(0.5), across)).map(it => it > 0.0)
-  })
-
-  3 * changes(is_green, 12) < 2 * changes(is_green, 6)
+// Takes the mean of the wider half of the foliage. That's finer than a pixel, and leaves out the
+// rounded ends of vines. Partly green pixels add about one to it.
+fn full_width(widths: [F64?], pixel_size: F64) -> F64 {
+  green = widths.filter_map(it => it).filter(it => it > 0.0).sorted_by(it => it)
+  wider = green[green.size / 2..]
+  if wider.is_empty() { 0.0 } else { wider.sum() / F64(wider.size) - pixel_size }
 }
 
-// Counts the steps that differ from the one that's `lag` further on, where both were seen.
-fn changes(is_green: [Bool?], lag: Size) -> Int {
+// Young vines make a narrow line too, but they stand apart. So unlike weeds, their line looks more
+// the same a whole plant spacing further on than it does half of one.
+fn shows_plants(widths: [F64?]) -> Bool {
+  3 * changes(widths, steps_per_plant) < 2 * changes(widths, steps_per_plant / 2)
+}
+
+// Counts the steps that are bare where the one that's `lag` before is green, or the other way.
+fn changes(widths: [F64?], lag: Size) -> Int {
   var count = 0
-  for index in lag..is_green.size {
-    if is_green[index - lag] is some(a) and is_green[index] is some(b) { count += Int(a != b) }
+  for index in lag..widths.size {
+    if widths[index - lag] is some(a) and widths[index] is some(b) {
+      count += Int((a > 0.0) != (b > 0.0))
+    }
   }
 
   count
@@ -107,10 +134,10 @@ fn changes(is_green: [Bool?], lag: Size) -> Int {
 
 // Keeping dead rows' numbers comes first. So only narrow strips are left out for being the likelier
 // reading, and the other lines may still show that the rows are closer.
-fn rough_spacing(lines: [Candidate]) -> F64 {
+fn rough_spacing(lines: [Candidate], is_narrow_strip: fn(Candidate) -> Bool) -> F64 {
   likeliest = likeliest_spacing(lines)
   kept = without_strays(lines, likeliest)
-  rows = lines.filter(line => kept.has(line) or not line.is_narrow_strip).map(line => line.across)
+  rows = lines.filter(line => kept.has(line) or not is_narrow_strip(line)).map(line => line.across)
   if rows.size < 2 { return likeliest }
 
   common = common_spacing(gaps_between(rows))
