@@ -749,6 +749,10 @@ test "a row spacing that the rows plainly don't fit gives no rows" {
   expect outcome_given(each(planted(12, 20), planted(12, 20).hedge()), 3.0) is :no_rows
 }
 
+test "so does one that most of the rows come near by chance" {
+  expect outcome_given(any_block(2754, 8, 8), 2.361224445800746) is :no_rows
+}
+
 test "given the row spacing, young vines are found beside a cover crop that's far greener" {
   young = Vineyard { plant_spacing: 2.2, end_margin: 1.1, canopy_length: 0.45, canopy_width: 0.45 }
   vineyard = Vineyard { ..young, side_margin: 1.25, pixel_size: 0.05 }.with_cover_crop(0.6)
