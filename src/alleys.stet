@@ -17,10 +17,8 @@ const max_error = 0.1
 // How far a line of foliage may be from the line of a row or an alley, in row spacings.
 const max_offset = 0.1
 
-// The spacing doesn't fit unless this much of the foliage is on those lines.
-const min_fitting_share = 0.75
-
-// Nor does it fit a block that's this many times narrower. Most of each place would be outside it.
+// The spacing doesn't fit a block that's this many times narrower. Most of each place would be
+// outside it.
 const max_block_widths = 4.0
 
 // The mask says which lines are the rows if half a row's length of its edge favors them.
@@ -50,7 +48,7 @@ pub fn fit_lines(
     (between.pick(bands), comb.pick(bands))
   }
 
-  if foliage_in(inside + on_sides) < min_fitting_share * foliage_in(bands) { return none }
+  if not fits(inside + on_sides, bands, comb.spacing) { return none }
 
   is_by_mask =
     lean.abs() > min_lean and could_be_cover_crop(on_sides, inside, comb.spacing, scene.pixel_size)
@@ -140,6 +138,16 @@ fn agreement(bands: [Band], period: F64) -> Agreement {
   x = bands.sum(band => band.foliage * (tau * band.across / period).cos())
   y = bands.sum(band => band.foliage * (tau * band.across / period).sin())
   Agreement { remainder: y.atan2(x) / tau * period, strength: x.hypot(y) }
+}
+
+// This much of the foliage has to be on the lines of the rows and alleys. And it has to agree this
+// well, since with a wrong spacing it can come near them by chance.
+const min_fitting_share = 0.75
+const min_agreement = 0.8
+
+fn fits(on_lines: [Band], all: [Band], spacing: F64) -> Bool {
+  foliage_in(on_lines) >= min_fitting_share * foliage_in(all)
+    and agreement(on_lines, spacing / 2.0).strength >= min_agreement * foliage_in(on_lines)
 }
 
 // A side of the mask runs along a line if it's within this many row spacings of it.
