@@ -18,7 +18,7 @@
 - A direction is from -52.5 up to 127.5 degrees, clockwise from the image's x axis. Plants are numbered that way, and row 1 is on the left of someone who walks that way.
 - A place is in a block if its center is within an eighth of a plant spacing of the mask, both along the row and across it. A row whose canopy shows only one center has to end inside the mask, and one that shows none an eighth of a spacing inside. Places in a hole of the mask aren't listed, but use up their numbers.
 - A place is one plant spacing long, and reaches a third of the way to the next row. A lone row reaches the width of its canopy to each side, or a third of the row spacing if that's given.
-- With a row spacing, a line of foliage is a row only if it's within a tenth of a spacing of where one should be. If the living rows are all a multiple of two or more spacings apart, the block is `NoRows` unless the mask agrees and half of the rows could be alive. So is a block that's under a quarter of the spacing wide.
+- With a row spacing, a line of foliage is a row only if it's within a tenth of a spacing of where one should be. If the living rows are all a multiple of two or more spacings apart, the block is `NoRows` unless the mask agrees, and either that step is two or just two rows live. So is a block that's under a quarter of the spacing wide.
 - Without one, a dead row keeps its number, provided that the other rows show their spacing. Where lines could be read as weeds or as rows between dead ones, the dead rows come first. A line is then weeds only if it's narrow and shows no separate plants, or if three quarters of the gaps fit the wider spacing.
 - If vines form lines both ways, those that are one plant spacing apart cross the rows. If the two fit the given spacing within 2% of each other, the grid is square, and the lower direction is the rows', unless a cover crop runs the other way.
 - A block that's under 5 plant spacings wide and at least 3 times as long, with one line of canopy along it that's under 1.5 spacings wide, is one row, however many vines it has lost. So one clump of weeds can make a bare strip a row.

@@ -190,12 +190,12 @@ fn median_width(bands: [Band]) -> F64 {
 fn far_outnumber(many: [Band], few: [Band]) -> Bool { many.size > 2 * few.size }
 
 // Rows fit a half or a third of their spacing too, as if those between them were dead. So if the
-// living rows show a wider spacing, the mask has to agree, and about half of the rows have to live.
+// living rows show a wider spacing, the mask has to agree. And three or more that are each several
+// spacings apart are too regular to be survivors.
 fn is_a_fraction(spacing: F64, gaps: [F64], is_by_mask: Bool) -> Bool {
   steps = gaps.map(gap => round_nearest(gap / spacing))
   nearest = steps.min() else panic("two rows have a gap")
   if nearest < 2 or steps.any(step => step % nearest != 0) { return false }
 
-  could_half_live = nearest == 2 or (nearest == 3 and steps.size == 1)
-  not (is_by_mask and could_half_live)
+  not is_by_mask or (nearest > 2 and steps.size > 1)
 }

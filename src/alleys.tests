@@ -33,6 +33,10 @@ test "an error in the spacing doesn't add up over hundreds of rows, or across ma
   expect lines_in(marks, each(19.0, 21.0)) == rows_of(300)
 }
 
+test "two living rows measure the spacing, even with most of the others dead" {
+  expect lines_in(dead + living + dead.repeat(4) + living + dead, each(19.0, 21.0)) == rows_of(8)
+}
+
 test "with one row alive, the spacing is used as given" {
   expect lines_in(dead + living, 21.0) == [9, 30]
 }
