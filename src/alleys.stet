@@ -7,7 +7,7 @@ import math { tau }
 import parallel
 import ./geometry { Axes, round_down, round_nearest, round_up }
 import ./outline { Extent, Range }
-import ./rows { Lines, gaps_between, lines_through, mean_spacing, profile_across }
+import ./rows { Lines, gaps_between, lines_through, max_width_ratio, mean_spacing, profile_across }
 import ./scene { Scene }
 
 // How far the rows' spacing may be from the given one, as a fraction. That's the 5% that a caller
@@ -48,8 +48,6 @@ pub fn fit_lines(
     (between.pick(bands), comb.pick(bands))
   }
 
-  if not fits(inside + on_sides, bands, comb.spacing) { return none }
-
   is_by_mask =
     lean.abs() > min_lean and could_be_cover_crop(on_sides, inside, comb.spacing, scene.pixel_size)
 
@@ -62,6 +60,11 @@ pub fn fit_lines(
     if not is_by_mask and not far_outnumber(inside, on_sides) { return none }
     inside
   }
+
+  // A line that's much narrower than the rows is weeds, wherever it is.
+  least = median_width(rows) / max_width_ratio
+  on_lines = (inside + on_sides).filter(band => band.width >= least)
+  if not fits(on_lines, bands.filter(band => band.width >= least), comb.spacing) { return none }
 
   seen = rows.map(row => row.across)
   if seen.size == 1 { return lines_through(seen, given, extent, plant_spacing) }

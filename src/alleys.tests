@@ -46,6 +46,11 @@ test "strips that are wider than the rows, or lie beside dead ones, are still st
   expect lines_in(sown + middle + sown, 20.0) == rows_of(3)
 }
 
+test "narrow strips aren't rows even if they're off the alleys' middles" {
+  marks = each("..##....####........", "....##..####........").repeat(6)
+  expect lines_in(marks, 20.0) == rows_of(6)
+}
+
 test "with bare alleys or one strip of weeds, the mask needn't say which lines are the rows" {
   weedy = each(living, "##.......##.........")
   marks = "....." + living.repeat(2) + weedy + living.repeat(2) + "....."

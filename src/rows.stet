@@ -23,7 +23,7 @@ const least_gap = 0.7
 data Candidate { run: Range, across: F64, has_usual_width: Bool }
 
 // A usual width is within this factor of the median.
-const max_width_ratio = 1.5
+pub const max_width_ratio = 1.5
 
 // A narrow strip of weeds is up to half as wide as a row, and a stunted row at least three fifths.
 const max_strip_width = 0.58
