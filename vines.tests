@@ -753,6 +753,15 @@ test "so does one that most of the rows come near by chance" {
   expect outcome_given(any_block(2754, 8, 8), 2.361224445800746) is :no_rows
 }
 
+test "given the row spacing, a cover crop isn't listed as rows where every vine is gone" {
+  pulled = planted(4, 10).without_rows([1, 2, 3, 4]).with_cover_crop(each(0.4, 0.6))
+  expect outcome_given(pulled, 2.5) is :no_rows
+}
+
+test "given the row spacing, a mask through the outer rows keeps them, however narrow they are" {
+  expect_true_given(Vineyard { ..planted(5, 10), canopy_width: 0.6, side_margin: 0.1 }, 2.5)
+}
+
 test "given the row spacing, young vines are found beside a cover crop that's far greener" {
   young = Vineyard { plant_spacing: 2.2, end_margin: 1.1, canopy_length: 0.45, canopy_width: 0.45 }
   vineyard = Vineyard { ..young, side_margin: 1.25, pixel_size: 0.05 }.with_cover_crop(0.6)
