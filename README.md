@@ -82,13 +82,14 @@ It only has to be within 5%, however many rows there are, since it's measured fr
 - **Strips down the middle of any or all alleys change no number and no temperature.** They may be as green as the vines and a quarter of a row spacing wide, if they don't touch them. Where canopies cover over 60% of the row spacing and leave under four pixels of bare ground beside the strips, about 3 made-up blocks in 100 are `NoRows`, and a rare one gains a row.
 - **With bare alleys, any dead rows keep their numbers,** while at least half the rows live.
 
-A block is `NoRows` if its rows are over 10% from the given spacing, or if lines about as wide as the rows are off both the rows and the alleys' middles, and hold a quarter of the foliage. Two or three rows can fit a wrong spacing by chance.
+A block is `NoRows` if its rows are over 10% from the given spacing, or if lines about as wide as the rows are off both the rows and the alleys' middles, and hold a quarter of the foliage. A few rows can fit a wrong spacing by chance, and rows with weeds between them fit half of theirs.
 
 A cover crop can look just like rows, so **the mask decides: its long sides run along the middles of alleys.** For that, a side has to be parallel to the rows, and from a third to two thirds of a row spacing outside the outer one. These are that rule's limits:
 
 - If the mask doesn't say, bare alleys or a few strips of weeds are still fine, but a cover crop gives `NoRows`.
 - So does a cover crop that's wider than both the vines and a quarter of the spacing, or that has over twice as many lines as there are living rows.
-- If the mask's sides run through the outer rows, or a whole spacing outside them, a cover crop can be listed in place of the vines. So it is in a block where no vine shows leaves.
+- If the mask's sides run through the outer rows, or a whole spacing outside them, a cover crop can be listed in place of the vines. So it can if no vine shows leaves and it grows on the mask's sides too.
+- Rows that are as narrow as a cover crop give `NoRows` if the mask is a whole spacing outside them.
 
 ## Without a row spacing
 
@@ -104,6 +105,7 @@ Past those limits, or in a small block that has lost half its vines, rows can be
 
 ## Other limits
 
+- Weeds that are scattered along a dead row can add a place to it, or take one away.
 - Large neighbors can hide a gap. With canopies 1.3 to 1.6 spacings long, two made-up blocks in three hide one, and one in five scores a gap from its neighbors' leaves.
 - A few clumps of weeds can make a bare block into rows of missing vines, and a clump can be scored. That happens to about 7% of such blocks, and half of those that are one row wide.
 - With canopies under 30 cm, over half of the blocks are `NoRows`, and young rows beside just one or two grown ones can be left out. A saved layout avoids both.

@@ -759,7 +759,10 @@ test "given the row spacing, a cover crop isn't listed as rows where every vine 
 }
 
 test "given the row spacing, a mask through the outer rows keeps them, however narrow they are" {
-  expect_true_given(Vineyard { ..planted(5, 10), canopy_width: 0.6, side_margin: 0.1 }, 2.5)
+  expect_true_given(
+    Vineyard { ..planted(5, 10), canopy_width: 0.6, side_margin: each(0.1, 0.4) },
+    2.5,
+  )
 }
 
 test "given the row spacing, young vines are found beside a cover crop that's far greener" {

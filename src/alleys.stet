@@ -24,6 +24,10 @@ const max_block_widths = 4.0
 // The mask says which lines are the rows if half a row's length of its edge favors them.
 const min_lean = 0.5
 
+// Rows with less than this share of a cover crop's foliage are only weeds. Young vines have a
+// tenth.
+const min_row_foliage = 0.025
+
 // Returns none if the rows don't fit the spacing, or can't be told from a cover crop.
 pub fn fit_lines(
   scene: Scene,
@@ -34,8 +38,12 @@ pub fn fit_lines(
 ) -> Lines? {
   if given > max_block_widths * extent.across.length() { return none }
 
-  bands = bands_of(scene, axes, extent, plant_spacing)
-  if bands.is_empty() { return none }
+  all = bands_of(scene, axes, extent, plant_spacing)
+  if all.is_empty() { return none }
+
+  // The middle of a band that the mask cuts isn't its line.
+  is_any_whole = all.any(band => band.is_whole)
+  bands = all.filter(band => band.is_whole or not is_any_whole)
 
   comb = likeliest_comb(bands, given)
   between = Comb { ..comb, origin: comb.origin + comb.spacing / 2.0 }
@@ -48,8 +56,13 @@ pub fn fit_lines(
     (between.pick(bands), comb.pick(bands))
   }
 
-  is_by_mask =
-    lean.abs() > min_lean and could_be_cover_crop(on_sides, inside, comb.spacing, scene.pixel_size)
+  // A mask may also be drawn through the outer rows, and then there's next to nothing between them.
+  margin = min(all[0].across - extent.across.low, extent.across.high - all[all.size - 1].across)
+  is_through_rows =
+    margin < comb.spacing / 4.0 and foliage_in(inside) <= min_row_foliage * foliage_in(on_sides)
+  is_by_mask = lean.abs() > min_lean
+    and not is_through_rows
+    and could_be_cover_crop(on_sides, inside, comb.spacing, scene.pixel_size)
 
   // Where the mask doesn't say, only a few strips of weeds can be told from the rows. And where it
   // says that the few are the rows, either it's drawn wrongly or most of them are dead.
@@ -77,7 +90,7 @@ pub fn fit_lines(
 }
 
 // A line of foliage. `foliage` is how wide it would be if it had no gaps.
-data Band { across: F64, width: F64, foliage: F64 }
+data Band { across: F64, width: F64, foliage: F64, is_whole: Bool }
 
 fn foliage_in(bands: [Band]) -> F64 { bands.sum(band => band.foliage) }
 
@@ -86,14 +99,11 @@ fn bands_of(scene: Scene, axes: Axes, extent: Extent, plant_spacing: F64) -> Lis
 
   // A cover crop can leave little bare ground, and beside it young vines are very faint.
   background = profile.low_share(30) else return []
-  runs = profile.runs_of_each(background, [:full, :faint, :sparse])
-
-  // The middle of a run that the mask cuts isn't its line.
-  whole = runs.filter(run => run.is_whole())
-  (if whole.is_empty() { runs } else { whole }).map(run => Band {
+  profile.runs_of_each(background, [:full, :faint, :sparse]).map(run => Band {
     across: run.range.at(0.5),
     width: run.range.length(),
     foliage: profile.area(run.range, background),
+    is_whole: run.is_whole(),
   })
 }
 
@@ -176,14 +186,9 @@ fn side_lean(scene: Scene, axes: Axes, extent: Extent, comb: Comb) -> F64 {
   F64(lean) / F64(longest)
 }
 
-// Rows with less than this share of a cover crop's foliage are only weeds. Young vines have a
-// tenth.
-const min_row_foliage = 0.025
-
 // A cover crop is up to a quarter of a spacing wide, or else no wider than the rows.
 fn could_be_cover_crop(strips: [Band], rows: [Band], spacing: F64, pixel_size: F64) -> Bool {
-  foliage_in(rows) > min_row_foliage * foliage_in(strips)
-    and median_width(strips) <= max(spacing / 4.0 + 2.0 * pixel_size, median_width(rows))
+  median_width(strips) <= max(spacing / 4.0 + 2.0 * pixel_size, median_width(rows))
 }
 
 fn median_width(bands: [Band]) -> F64 {
