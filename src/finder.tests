@@ -269,3 +269,7 @@ test "separate vines are in their true rows on any grid that's square or 4% from
 
   expect_own_places(vineyard.uneven(seed).without_any(rng.below(6)), plant_spacing)
 }
+
+test "a row of small vines that touch here and there isn't divided half a spacing off" {
+  expect_own_places(any_vineyard(3556, 6, 12), any_vineyard(3556, 6, 12).plant_spacing)
+}
