@@ -273,3 +273,18 @@ test "separate vines are in their true rows on any grid that's square or 4% from
 test "a row of small vines that touch here and there isn't divided half a spacing off" {
   expect_own_places(any_vineyard(3556, 6, 12), any_vineyard(3556, 6, 12).plant_spacing)
 }
+
+test "vines about a meter apart that nearly fill their places keep their numbers" (seed: u16) {
+  var rng = random.new(seed)
+  drawn = any_vineyard(seed, 4 + rng.below(4), 8 + rng.below(12))
+  plant_spacing = 0.9 + 0.2 * rng.float()
+  vineyard = Vineyard {
+    ..drawn,
+    row_spacing: 2.2,
+    plant_spacing,
+    end_margin: plant_spacing / 2.0,
+    canopy_length: plant_spacing * (0.8 + 0.15 * rng.float()),
+  }
+
+  expect_own_places(vineyard, plant_spacing)
+}
