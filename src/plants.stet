@@ -106,11 +106,20 @@ const min_own_runs = 4
 // Vines that only touch here and there seldom make a run of this many spacings.
 const min_hedge_length = 4.0
 
+// No row overhangs by this many spacings in a block whose vines are mostly small.
+const max_overhang_among_small = 0.28
+
 // A row may be more or less vigorous than its block. If its overhang were a quarter of a spacing
 // out, the two sides of each gap would agree on centers that are halfway between the true ones.
 fn overhang_in(runs: [Run], plant_spacing: F64, block_overhang: F64) -> F64 {
   if runs.count(run => not is_one_vine(run, plant_spacing)) >= min_own_runs {
-    return overhang_of([runs], plant_spacing)
+    own = overhang_of([runs], plant_spacing)
+
+    // The wider breaks between vines that only touch here and there look like overgrown gaps.
+    is_misread = own > max_overhang_among_small * plant_spacing
+      and block_overhang < usual_overhang * plant_spacing
+
+    return if is_misread { own - plant_spacing / 2.0 } else { own }
   }
 
   // A break that's far shorter than the block's gaps is where two vines don't quite touch.
