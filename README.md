@@ -82,7 +82,7 @@ It only has to be within 5%, however many rows there are, since it's measured fr
 - **Strips down the middle of any or all alleys change no number and no temperature.** They may be as green as the vines and a quarter of a row spacing wide, if they don't touch them. Where canopies cover over 60% of the row spacing and leave under four pixels of bare ground beside the strips, about 3 made-up blocks in 100 are `NoRows`, and a rare one gains a row.
 - **With bare alleys, any dead rows keep their numbers,** while at least half the rows live.
 
-A block is `NoRows` if its rows are over 10% from the given spacing, or if lines about as wide as the rows are off both the rows and the alleys' middles, and hold a quarter of the foliage. A few rows can fit a wrong spacing by chance, and rows with weeds between them fit half of theirs.
+A block is `NoRows` if the given spacing is over 10% from its rows' own, or if lines about as wide as the rows are off both the rows and the alleys' middles, and hold a quarter of the foliage. A few rows can fit a wrong spacing by chance, and rows with weeds between them fit half of theirs.
 
 A cover crop can look just like rows, so **the mask decides: its long sides run along the middles of alleys.** For that, a side has to be parallel to the rows, and from a third to two thirds of a row spacing outside the outer one. These are that rule's limits:
 

@@ -765,6 +765,11 @@ test "given the row spacing, a mask through the outer rows keeps them, however n
   )
 }
 
+test "two short rows that stand 4% too far apart still fit a spacing that's 5% too small" {
+  vineyard = any_block(5022, 2, 11)
+  expect_true_given(vineyard, 0.95 * vineyard.row_spacing)
+}
+
 test "given the row spacing, young vines are found beside a cover crop that's far greener" {
   young = Vineyard { plant_spacing: 2.2, end_margin: 1.1, canopy_length: 0.45, canopy_width: 0.45 }
   vineyard = Vineyard { ..young, side_margin: 1.25, pixel_size: 0.05 }.with_cover_crop(0.6)

@@ -10,7 +10,7 @@ import ./outline { Extent, Range }
 import ./rows { Lines, gaps_between, lines_through, max_width_ratio, mean_spacing, profile_across }
 import ./scene { Scene }
 
-// How far the rows' spacing may be from the given one, as a fraction. That's the 5% that a caller
+// How far the given spacing may be from the rows' own, as a fraction. That's the 5% that a caller
 // is allowed, and as much again for measuring it from two short rows.
 const max_error = 0.1
 
@@ -84,7 +84,7 @@ pub fn fit_lines(
 
   gaps = gaps_between(seen)
   spacing = mean_spacing(gaps, comb.spacing)
-  if (spacing / given - 1.0).abs() > max_error { return none }
+  if (given / spacing - 1.0).abs() > max_error { return none }
   if is_a_fraction(spacing, gaps, is_by_mask) { return none }
   lines_through(seen, spacing, extent, plant_spacing)
 }
@@ -135,12 +135,12 @@ fn likeliest_comb(bands: [Band], given: F64) -> Comb {
   // A few bands that are far apart fit several spacings. Of those, it prefers one that needs no
   // cover crop, and then the nearest to the given one.
   fits = parallel.map(errors, error => {
-    spacing = given * (1.0 + error)
+    spacing = given / (1.0 + error)
     fit = agreement(bands, spacing / 2.0).strength + 0.1 * agreement(bands, spacing).strength
     fit * (1.0 - 2.0 * error * error)
   })
 
-  spacing = given * (1.0 + errors[fits.find_max_by(it => it) else panic("some were tried")])
+  spacing = given / (1.0 + errors[fits.find_max_by(it => it) else panic("some were tried")])
   Comb { origin: agreement(bands, spacing / 2.0).remainder, spacing }
 }
 
