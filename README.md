@@ -73,7 +73,7 @@ A saved layout is used as it is. Otherwise the plant spacing is measured from th
 
 To get it that close, measure a row from its first trunk to its last, and divide by the number of spaces between them. With a larger error, vines can get wrong numbers, and losing one can renumber others.
 
-Within either limit, and with the mask drawn as above, each vine and gap has its true number, so a missing vine renumbers nothing. Both limits were found with canopies that vary by 10% and trunks about 5 cm off their marks. Whole rows can also be up to 40% smaller than the others, though about one such made-up block in 2,000 still has a misnumbered row. So does one in 6,000 whose vines are about a meter apart and nearly touch. Holes in a hedge that aren't missing vines can mislead the measure if there are few true gaps.
+Within either limit, and with the mask drawn as above, each vine and gap has its true number, so a missing vine renumbers nothing. Both limits were found with canopies that vary by 10% and trunks about 5 cm off their marks. Whole rows can also be up to 40% smaller than the others, though about one such made-up block in 2,000 still has a misnumbered row. So does one in 6,000 whose vines are about a meter apart and nearly touch. Holes in a hedge that aren't missing vines can mislead the measure if there are few true gaps, and misnumber a row in about one small made-up block in 10,000.
 
 ## With a row spacing
 
