@@ -130,7 +130,7 @@ The proofs stop at the geometry. They take from the code where a place's center 
 
 - That geometry, and which places the mask includes. A place's measurement is compared with a plain scan of drawn images, including at their edges.
 - Finding a layout: the direction, the rows, the plants and their spacing, both limits on that spacing, those on cover crops, weeds and dead vines with a row spacing and without, nearly square grids, and stunted rows.
-- That a loss renumbers nothing when the layout is found afresh. Drawn blocks of 1 to 12 rows, with hedges or separate vines 0.9 to 2.4 m apart, are surveyed before and after a loss. Every number and temperature has to be true, and every gap missing unless a neighbor's leaves reach its middle.
+- That a loss renumbers nothing when the layout is found afresh. Drawn blocks of 1 to 12 rows, with hedges or separate vines 0.9 to 2.4 m apart, are surveyed before and after a loss. Every number and temperature has to be true, and every gap missing unless a neighbor's painted leaves make 5% of its middle green.
 - That the colors and masks of other blocks don't change a found layout.
 - The default settings, and which `Problem` a refused call reports.
 - The Rust caller. Its tests are run by `test/hosts.sh`.

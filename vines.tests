@@ -160,6 +160,10 @@ test "nothing past a block's leaf margin changes its rows, numbers or scores" (
 
   outcomes = survey(flight_of(other), [block(3), block(1)], Settings {})
   expect outcomes[1] == :surveyed(survey_of(sketch))
+
+  with_rows = [Block { id: 1, planting: :spaced_with_rows(1.2, 2.5) }]
+  expect survey(flight_of(other), with_rows, Settings {})
+    == survey(flight_of(sketch), with_rows, Settings {})
 }
 
 fn is_beside_block_1(sketch: Sketch, index: Int) -> Bool {

@@ -2,7 +2,6 @@
 // of foliage fall into two sets, half a spacing apart. One is the rows, and the other is the
 // middles of the alleys.
 
-import arrays
 import math { tau }
 import parallel
 import ./geometry { Axes, round_down, round_nearest, round_up }
@@ -64,15 +63,7 @@ pub fn fit_lines(
     and not is_through_rows
     and could_be_cover_crop(on_sides, inside, comb.spacing, scene.pixel_size)
 
-  // Where the mask doesn't say, only a few strips of weeds can be told from the rows. And where it
-  // says that the few are the rows, either it's drawn wrongly or most of them are dead.
-  rows = if far_outnumber(on_sides, inside) {
-    if is_by_mask { return none }
-    on_sides
-  } else {
-    if not is_by_mask and not far_outnumber(inside, on_sides) { return none }
-    inside
-  }
+  rows = try choose_rows(inside, on_sides, is_by_mask)
 
   // A line that's much narrower than the rows is weeds, wherever it is.
   least = median_width(rows) / max_width_ratio
@@ -174,16 +165,18 @@ fn side_lean(scene: Scene, axes: Axes, extent: Extent, comb: Comb) -> F64 {
   last = round_up(2.0 * comb.position(extent.across.high))
   var lean = 0, longest = 1
   for half in first..=last {
-    [left, right] = arrays.map([-max_side_offset, max_side_offset], offset => {
-      across = comb.origin + (F64(half) / 2.0 + offset) * comb.spacing
-      steps.count(step => scene.is_in_block(scene.pixel_at(axes.point(step.at(0.5), across))))
-    })
-
+    middle = comb.origin + F64(half) / 2.0 * comb.spacing
+    left = steps_in_block(scene, axes, steps, middle - max_side_offset * comb.spacing)
+    right = steps_in_block(scene, axes, steps, middle + max_side_offset * comb.spacing)
     lean += (left - right).abs() * if half % 2 == 0 { 1 } else { -1 }
     longest = max(longest, max(left, right))
   }
 
   F64(lean) / F64(longest)
+}
+
+fn steps_in_block(scene: Scene, axes: Axes, steps: [Range], across: F64) -> Int {
+  steps.count(step => scene.is_in_block(scene.pixel_at(axes.point(step.at(0.5), across))))
 }
 
 // A cover crop is up to a quarter of a spacing wide, or else no wider than the rows.
@@ -193,6 +186,16 @@ fn could_be_cover_crop(strips: [Band], rows: [Band], spacing: F64, pixel_size: F
 
 fn median_width(bands: [Band]) -> F64 {
   bands.map(band => band.width).sorted_by(it => it).get(bands.size / 2) else 0.0
+}
+
+// Where the mask doesn't say, only a few strips of weeds can be told from the rows. And where it
+// says that the few are the rows, either it's drawn wrongly or most of them are dead.
+fn choose_rows(inside: [Band], on_sides: [Band], is_by_mask: Bool) -> [Band]? {
+  if far_outnumber(on_sides, inside) {
+    return if is_by_mask { none } else { on_sides }
+  }
+
+  if is_by_mask or far_outnumber(inside, on_sides) { inside } else { none }
 }
 
 fn far_outnumber(many: [Band], few: [Band]) -> Bool { many.size > 2 * few.size }

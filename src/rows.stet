@@ -26,7 +26,7 @@ data Candidate { run: Range, across: F64, has_usual_width: Bool }
 pub const max_width_ratio = 1.5
 
 // A narrow strip of weeds is up to half as wide as a row, and a stunted row at least three fifths.
-const max_strip_width = 0.58
+const max_narrow_ratio = 0.58
 
 pub fn find_lines(scene: Scene, axes: Axes, extent: Extent, plant_spacing: F64) -> Lines? {
   runs = canopy_runs(scene, axes, extent, plant_spacing)
@@ -40,7 +40,7 @@ pub fn find_lines(scene: Scene, axes: Axes, extent: Extent, plant_spacing: F64) 
   rough = rough_spacing(candidates, line => {
     widths = widths_along(scene, axes, Extent { ..extent, across: line.run }, plant_spacing)
     usual = widths_along(scene, axes, Extent { ..extent, across: median }, plant_spacing)
-    full_width(widths, scene.pixel_size) < max_strip_width * full_width(usual, scene.pixel_size)
+    full_width(widths, scene.pixel_size) < max_narrow_ratio * full_width(usual, scene.pixel_size)
       and not shows_plants(widths)
   })
 
