@@ -10,6 +10,7 @@ import ./src/table {
   Reference, Scoring, Vine, fill_table, has_earned_its_score, other_blocks_are_ignored,
   ranks_by_temperature,
 }
+import ./src/thermal { Thermal, ThermalGrid }
 
 // Aligned grids of square pixels. Each has `width * height` values, line by line from the top left.
 // Use NaN where there's no data.
@@ -95,11 +96,14 @@ export fn survey(flight: Flight, blocks: [Block], settings: Settings) -> List<Ou
 
   claim succeeds == (has_full_grids(flight) and can_be_surveyed(blocks, flight.pixel_size))
 
+  spec grid = ThermalGrid.aligned(flight.width, flight.height, flight.pixel_size)
+
   // Each outcome is that of its own block, surveyed alone with the caller's settings.
   claim if succeeds {
     every index, block in blocks {
       match outlines_of(flight.block_ids, flight.width, flight.height).get(block.id) {
-        some(outline) => identical(result[index], survey_block(flight, block, outline, settings))
+        some(outline) =>
+          identical(result[index], survey_block(flight, grid, block, outline, settings))
         none => result[index] is :not_in_flight
       }
     }
@@ -114,10 +118,11 @@ export fn survey(flight: Flight, blocks: [Block], settings: Settings) -> List<Ou
   check_grids(flight)
   check_blocks(blocks, flight.pixel_size)
 
+  aligned = ThermalGrid.aligned(flight.width, flight.height, flight.pixel_size)
   outlines = outlines_of(flight.block_ids, flight.width, flight.height)
   blocks.map(block => {
     outline = outlines.get(block.id) else return :not_in_flight
-    survey_block(flight, block, outline, settings)
+    survey_block(flight, aligned, block, outline, settings)
   })
 }
 
@@ -179,12 +184,18 @@ spec fn have_distinct_ids(blocks: [Block]) -> Bool {
   }
 }
 
-fn survey_block(flight: Flight, block: Block, outline: Outline, settings: Settings) -> Outcome {
+fn survey_block(
+  flight: Flight,
+  grid: ThermalGrid,
+  block: Block,
+  outline: Outline,
+  settings: Settings,
+) -> Outcome {
   spec own = scene_of(flight, block.id, settings.thresholds)
 
   // The table is that of the returned layout, with the caller's thresholds and scoring.
   claim if result is :surveyed(found) {
-    filled = fill_table(own, flight.thermal, Plan(found.layout), settings.scoring)
+    filled = fill_table(own, thermal_of(flight, grid), Plan(found.layout), settings.scoring)
     identical(found.vines, filled.vines) and identical(found.reference, filled.reference)
   }
 
@@ -219,46 +230,51 @@ fn survey_block(flight: Flight, block: Block, outline: Outline, settings: Settin
       find_layout(scene, outline, plants, rows) else return :no_rows
   }
 
-  table = fill_table(scene, flight.thermal, Plan(layout), settings.scoring)
+  table = fill_table(scene, thermal_of(flight, grid), Plan(layout), settings.scoring)
   :surveyed(Survey { layout, reference: table.reference, vines: table.vines })
 }
 
 // Whether its layout is saved or found, a block's outcome depends on no temperature but those of
-// its own pixels that are wholly leaf.
+// the thermal pixels that belong to its vines.
 pub proof fn only_its_leaves_warm_a_block(
   flight: Flight,
+  grid: ThermalGrid,
   thermal: [F32],
   block: Block,
   outline: Outline,
   settings: Settings,
 ) {
-  require has_full_grids(flight)
-  require have_the_same_leaves(
-    scene_of(flight, block.id, settings.thresholds),
-    flight.thermal,
-    thermal,
-  )
+  require flight.thermal.size == Int(grid.width) * grid.height, thermal.size == flight.thermal.size
 
-  claim if survey_block(flight, block, outline, settings) returns before {
-    if survey_block(Flight { ..flight, thermal }, block, outline, settings) returns after {
+  spec other = Flight { ..flight, thermal }
+  spec (a, b) = (thermal_of(flight, grid), thermal_of(other, grid))
+
+  claim if survey_block(flight, grid, block, outline, settings) returns before {
+    if survey_block(other, grid, block, outline, settings) returns after {
       identical(before, after)
+        or (before is :surveyed(found)
+          and not have_the_same_leaves(
+            scene_of(flight, block.id, settings.thresholds),
+            Plan(found.layout),
+            a,
+            b,
+          ))
     }
   }
 
-  scene = scene_of(flight, block.id, settings.thresholds)
-  prove identical(scene, scene_of(Flight { ..flight, thermal }, block.id, settings.thresholds))
-  if survey_block(flight, block, outline, settings) returns before {
-    if before is :surveyed(found) {
-      other_blocks_are_ignored(
-        scene,
-        scene,
-        flight.thermal,
-        thermal,
-        Plan(found.layout),
-        settings.scoring,
-      )
+  if survey_block(flight, grid, block, outline, settings) returns before {
+    scene = scene_of(flight, block.id, settings.thresholds)
+    prove identical(scene, scene_of(other, block.id, settings.thresholds))
+    if before is :surveyed(found) and have_the_same_leaves(scene, Plan(found.layout), a, b) {
+      other_blocks_are_ignored(scene, scene, a, b, Plan(found.layout), settings.scoring)
     }
   }
+}
+
+fn thermal_of(flight: Flight, grid: ThermalGrid) -> Thermal {
+  claim identical(result.grid, grid) and identical(result.degrees, flight.thermal)
+
+  Thermal { grid, degrees: flight.thermal }
 }
 
 fn scene_of(flight: Flight, block: u16, thresholds: Thresholds) -> Scene {

@@ -5,6 +5,7 @@ part measure_laws
 import ./geometry { Point }
 import ./layout { Place, Plan }
 import ./scene { Pixel, Scene, pixel_looks_the_same, show_the_same_block }
+import ./thermal { Cell, Thermal, ThermalGrid }
 
 // A temperature in hundredths of a degree, which is finer than a thermal camera can tell.
 pub type Hundredths = Int where -27_315 <= it <= 100_000
@@ -23,21 +24,19 @@ const min_seen_percent = 75
 
 pub fn measure(
   scene: Scene,
-  thermal: [F32],
+  thermal: Thermal,
   plan: Plan,
   place: Place,
   min_pixels: MinPixels,
 ) -> Measurement {
-  require thermal.size == scene.red.size
-
-  spec clean = readings_at(scene, thermal, leaf_pixels(scene, plan, place))
+  spec own = own_cells(scene, thermal.grid, plan, place)
+  spec clean = readings_at(thermal, own)
   spec around_trunk = survey_middle(scene, plan, place)
 
-  // A hole hides a vine if over half of the wholly leaf pixels in its middle have no temperature,
-  // or over half of the mask's pixels there have no colors.
-  spec inner_leaves = leaf_pixels(scene, plan, place)
-    .filter(pixel => is_in_middle(plan, plan.center(place), scene.center(pixel)))
-  spec is_hidden = 2 * readings_at(scene, thermal, inner_leaves).size < inner_leaves.size
+  // A hole hides a vine if over half of its thermal pixels in its middle have no temperature, or
+  // over half of the mask's pixels there have no colors.
+  spec inner = own.filter(cell => is_in_middle(plan, plan.center(place), thermal.grid.center(cell)))
+  spec is_hidden = 2 * readings_at(thermal, inner).size < inner.size
     or 2 * around_trunk.seen < around_trunk.in_mask
 
   claim result.place == place
@@ -49,7 +48,7 @@ pub fn measure(
 
   claim (result.finding is :measured(_))
     == (around_trunk.has_vine()
-      and around_trunk.has_clean_leaf
+      and not inner.is_empty()
       and not is_hidden
       and clean.size >= min_pixels)
 
@@ -65,7 +64,7 @@ pub fn measure(
   claim (result.finding is :missing) == (is_empty and is_in_view)
   claim (result.finding is :unseen) == (is_empty and not is_in_view)
   claim result.clean_pixels
-    == if is_empty or is_hidden or not around_trunk.has_clean_leaf { 0 } else { clean.size }
+    == if is_empty or is_hidden or inner.is_empty() { 0 } else { clean.size }
 
   // This comes first, since neighbors that lean into a gap would otherwise be scored as its vine.
   middle = survey_middle(scene, plan, place)
@@ -76,14 +75,12 @@ pub fn measure(
 
   // Likewise, if only weeds or a small replant are in the middle, the leaves are the neighbors'. So
   // may be all that a hole in the data leaves in view.
-  leaves = leaf_pixels(scene, plan, place)
-  if not middle.has_clean_leaf
-      or middle.lacks_colors()
-      or lacks_temperatures(scene, thermal, plan, place, leaves) {
+  cells = own_cells(scene, thermal.grid, plan, place)
+  if middle.lacks_colors() or lacks_temperatures(thermal, plan, place, cells) {
     return Measurement { place, clean_pixels: 0, finding: :too_few_pixels }
   }
 
-  readings = readings_at(scene, thermal, leaves)
+  readings = readings_at(thermal, cells)
   finding: Finding = if readings.size < min_pixels {
     :too_few_pixels
   } else {
@@ -93,63 +90,89 @@ pub fn measure(
   Measurement { place, clean_pixels: readings.size, finding }
 }
 
-// Only the leaves are asked, so that the soil's temperatures can't matter even by their absence.
-fn lacks_temperatures(
-  scene: Scene,
-  thermal: [F32],
-  plan: Plan,
-  place: Place,
-  leaves: [Pixel],
-) -> Bool {
-  proved require thermal.size == scene.red.size, every pixel in leaves { scene.has(pixel) }
-
+// Only the vine's own pixels are asked, so that the soil's temperatures can't matter even by their
+// absence.
+fn lacks_temperatures(thermal: Thermal, plan: Plan, place: Place, cells: [Cell]) -> Bool {
   center = plan.center(place)
-  inner = leaves.filter(pixel => is_in_middle(plan, center, scene.center(pixel)))
-  2 * readings_at(scene, thermal, inner).size < inner.size
+  inner = cells.filter(cell => is_in_middle(plan, center, thermal.grid.center(cell)))
+  inner.is_empty() or 2 * readings_at(thermal, inner).size < inner.size
 }
 
-// Lists the place's pixels that are wholly leaf.
-pub fn leaf_pixels(scene: Scene, plan: Plan, place: Place) -> List<Pixel> {
-  spec box = corners(scene, plan, place, 1.0)
+// Lists the thermal pixels that belong to the place's vine.
+pub fn own_cells(scene: Scene, grid: ThermalGrid, plan: Plan, place: Place) -> List<Cell> {
+  spec box = cell_corners(scene, grid, plan, place)
 
-  claim every pixel in result {
-    is_between(pixel, box.0, box.1) and is_leaf_of(scene, plan, place, pixel)
+  claim every cell in result {
+    is_between(cell, box.0, box.1) and belongs_to(scene, grid, plan, place, cell)
   }
 
   claim is_in_reading_order(result)
 
   // None in the box is left out. That the box covers the place is only tested.
-  claim every pixel: Pixel {
-    if is_between(pixel, box.0, box.1) and is_leaf_of(scene, plan, place, pixel) {
-      result.has(pixel)
+  claim every cell: Cell {
+    if is_between(cell, box.0, box.1) and belongs_to(scene, grid, plan, place, cell) {
+      result.has(cell)
     }
   }
 
-  (first, last) = corners(scene, plan, place, 1.0)
-  var pixels = List<Pixel>()
+  (first, last) = cell_corners(scene, grid, plan, place)
+  var cells = List<Cell>()
   for y in first.y..last.y + 1 {
     // Each pixel comes after all that were kept before it, so none can repeat.
-    invariant is_in_reading_order(pixels), every pixel in pixels { pixel.y < y }
+    invariant is_in_reading_order(cells), every cell in cells { cell.y < y }
 
     for x in first.x..last.x + 1 {
-      invariant every pixel: Pixel {
-        if is_between(pixel, first, last)
-            and is_before(pixel, Pixel { x, y })
-            and is_leaf_of(scene, plan, place, pixel) {
-          pixels.has(pixel)
+      invariant every cell: Cell {
+        if is_between(cell, first, last)
+            and is_before(cell, Cell { x, y })
+            and belongs_to(scene, grid, plan, place, cell) {
+          cells.has(cell)
         }
       }
 
-      pixel = Pixel { x, y }
-      if scene.is_in_block(pixel)
-          and scene.is_wholly_leaf(pixel)
-          and plan.place_at(scene.center(pixel)) == place {
-        pixels.push(pixel)
-      }
+      cell = Cell { x, y }
+      if covers_only_leaves_of(scene, grid, plan, place, cell) { cells.push(cell) }
     }
   }
 
-  pixels
+  cells
+}
+
+fn covers_only_leaves_of(
+  scene: Scene,
+  grid: ThermalGrid,
+  plan: Plan,
+  place: Place,
+  cell: Cell,
+) -> Bool {
+  claim result == belongs_to(scene, grid, plan, place, cell)
+
+  (first, last) = grid.footprint(scene, cell)
+
+  // Setting up the loops for a single pixel would slow an aligned grid by a quarter.
+  if first == last { return is_own_leaf(scene, plan, place, first) }
+
+  for y in first.y..last.y + 1 {
+    for x in first.x..last.x + 1 {
+      if not is_own_leaf(scene, plan, place, Pixel { x, y }) { return false }
+    }
+  }
+
+  true
+}
+
+inline fn is_own_leaf(scene: Scene, plan: Plan, place: Place, pixel: Pixel) -> Bool {
+  scene.is_in_block(pixel)
+    and scene.is_wholly_leaf(pixel)
+    and plan.place_at(scene.center(pixel)) == place
+}
+
+// Every color pixel that the thermal one covers is wholly leaf, in the mask and in the place.
+spec fn belongs_to(scene: Scene, grid: ThermalGrid, plan: Plan, place: Place, cell: Cell) -> Bool {
+  (first, last) = grid.footprint(scene, cell)
+  every y in first.y..last.y + 1 {
+    every x in first.x..last.x + 1 { is_leaf_of(scene, plan, place, Pixel { x, y }) }
+  }
 }
 
 spec fn is_leaf_of(scene: Scene, plan: Plan, place: Place, pixel: Pixel) -> Bool {
@@ -158,26 +181,24 @@ spec fn is_leaf_of(scene: Scene, plan: Plan, place: Place, pixel: Pixel) -> Bool
     and plan.place_at(scene.center(pixel)) == place
 }
 
-spec fn is_between(pixel: Pixel, first: Pixel, last: Pixel) -> Bool {
-  first.x <= pixel.x <= last.x and first.y <= pixel.y <= last.y
+spec fn is_between(cell: Cell, first: Cell, last: Cell) -> Bool {
+  first.x <= cell.x <= last.x and first.y <= cell.y <= last.y
 }
 
 // So no pixel is listed twice.
-spec fn is_in_reading_order(pixels: [Pixel]) -> Bool {
-  every j in 0..pixels.size {
-    every i in 0..j { is_before(pixels[i], pixels[j]) }
+spec fn is_in_reading_order(cells: [Cell]) -> Bool {
+  every j in 0..cells.size {
+    every i in 0..j { is_before(cells[i], cells[j]) }
   }
 }
 
-spec fn is_before(a: Pixel, b: Pixel) -> Bool { a.y < b.y or (a.y == b.y and a.x < b.x) }
+spec fn is_before(a: Cell, b: Cell) -> Bool { a.y < b.y or (a.y == b.y and a.x < b.x) }
 
-fn readings_at(scene: Scene, thermal: [F32], pixels: [Pixel]) -> List<Hundredths> {
-  proved require thermal.size == scene.red.size, every pixel in pixels { scene.has(pixel) }
-
+fn readings_at(thermal: Thermal, cells: [Cell]) -> List<Hundredths> {
   claim never panics
-  claim result == pixels.map(pixel => thermal[pixel.y * scene.width + pixel.x]).filter_map(reading)
+  claim result == cells.map(cell => thermal.at(cell)).filter_map(reading)
 
-  pixels.map(pixel => thermal[scene.index(pixel)]).filter_map(reading)
+  cells.map(cell => thermal.at(cell)).filter_map(reading)
 }
 
 // Returns none for what can't be a temperature, or marks no data, as NaN, 0 and -9999 do.
@@ -212,7 +233,6 @@ data Middle {
   in_mask: Size = 0,
   seen: Size = 0,
   green: Size = 0,
-  has_clean_leaf: Bool = false,
   is_center_seen: Bool,
 }
 
@@ -256,8 +276,6 @@ fn survey_middle(scene: Scene, plan: Plan, place: Place) -> Middle {
       middle.in_mask += Int(scene.is_in_block(pixel))
       middle.seen += Int(cover != :unseen)
       middle.green += Int(cover == :green)
-      middle.has_clean_leaf =
-        middle.has_clean_leaf or (cover == :green and scene.is_wholly_leaf(pixel))
     }
   }
 
@@ -270,8 +288,6 @@ spec fn Middle.counts(self, scene: Scene, pixels: [Pixel]) -> Bool {
     and @in_mask == pixels.count(pixel => scene.is_in_block(pixel))
     and @seen == pixels.count(pixel => scene.cover(pixel) != :unseen)
     and @green == pixels.count(pixel => scene.cover(pixel) == :green)
-    and @has_clean_leaf
-      == pixels.any(pixel => scene.cover(pixel) == :green and scene.is_clear_of_soil(pixel))
 }
 
 spec fn in_middle(
@@ -305,6 +321,12 @@ fn is_in_middle(plan: Plan, center: Point, point: Point) -> Bool {
   step = Point { x: point.x - center.x, y: point.y - center.y }
   plan.axes.along(step).abs() <= plan.layout.plant_spacing / 4.0
     and plan.axes.across(step).abs() <= plan.layout.reach / 2.0
+}
+
+// Returns the first and last thermal pixels that could belong to the place.
+fn cell_corners(scene: Scene, grid: ThermalGrid, plan: Plan, place: Place) -> (Cell, Cell) {
+  (first, last) = corners(scene, plan, place, 1.0)
+  (grid.cell_over(scene, first), grid.cell_over(scene, last))
 }
 
 // Returns the first and last pixels of an upright box around the place, shrunk by `scale`.

@@ -9,7 +9,7 @@ fn measure_row(sketch: Sketch, min_pixels: MinPixels = 3) -> List<(Finding, Int)
   row = Row { across: 2.5, first_plant: 4.0, plants: sketch.width / 8 }
   layout = Layout { direction: 0.0, plant_spacing: 8.0, reach: 2.5, rows: [row] }
   Plan(layout).places(sketch.scene()).map(place => {
-    found = measure(sketch.scene(), sketch.thermal, Plan(layout), place, min_pixels)
+    found = measure(sketch.scene(), sketch.temperatures(), Plan(layout), place, min_pixels)
     (found.finding, Int(found.clean_pixels))
   })
 }
@@ -88,7 +88,8 @@ test "a place isn't called missing if much of its middle is past the image's edg
   (x, y) = each((0.5, 10.0), (19.5, 10.0), (10.0, 0.5), (10.0, 19.5))
   row = Row { across: y, first_plant: x, plants: 1 }
   layout = Layout { direction: 0.0, plant_spacing: 24.0, reach: 12.0, rows: [row] }
-  found = measure(sketch.scene(), sketch.thermal, Plan(layout), Place { row: 1, plant: 1 }, 3)
+  found =
+    measure(sketch.scene(), sketch.temperatures(), Plan(layout), Place { row: 1, plant: 1 }, 3)
   expect found.finding == :unseen
 }
 
@@ -117,19 +118,20 @@ test "the places share out the pixels just as a scan of the whole image does" (
   }
 
   plan = Plan(layout)
-  var scanned = Map<Place, List<Pixel>>()
+  var scanned = Map<Place, List<Cell>>()
   for index in 0..256 {
     pixel = Pixel { x: index % 16, y: index / 16 }
     if pixel.x is 11 | 14 | 15 { continue }
     if plan.place_at(scene.center(pixel)) is some(place) {
-      scanned.get_or_insert(place, []).push(pixel)
+      scanned.get_or_insert(place, []).push(Cell { x: pixel.x, y: pixel.y })
     }
   }
 
   for row in 1..=9 {
     for plant in 1..=12 {
       place = Place { row, plant }
-      expect leaf_pixels(scene, plan, place) == (scanned.get(place) else [])
+      expect own_cells(scene, sketch.temperatures().grid, plan, place)
+        == (scanned.get(place) else [])
     }
   }
 }
@@ -193,21 +195,153 @@ fn compare_a_drawn_place(edit rng: random.Rng) {
     line
   })
 
-  (direction, center) =
-    (360.0 * rng.float(), Point { x: 16.0 * rng.float(), y: 16.0 * rng.float() })
+  center = Point { x: 16.0 * rng.float(), y: 16.0 * rng.float() }
+  layout = any_lone_place(center, edit rng)
+  sketch = Sketch(lines.map(line => line[..]))
+  scene = sketch.scene(Thresholds { leaf_margin: 0 })
+  min_pixels = MinPixels(1 + rng.below(12))
+  found =
+    measure(scene, sketch.temperatures(), Plan(layout), Place { row: 1, plant: 1 }, min_pixels)
+  expect (found.finding, Int(found.clean_pixels))
+    == plain_finding(lines, layout, center, min_pixels)
+}
 
+// Follows NOTES.md for a thermal grid with its own pixels, where the colors show a vine. It
+// compares every thermal pixel near the image with every color pixel, and searches no box.
+fn plain_readings(
+  lines: [Text],
+  thermal: Thermal,
+  layout: Layout,
+  center: Point,
+  margin: Int,
+) -> List<F32> {
+  grid = thermal.grid
+  var clean = List<F32>(), in_middle = 0, holes = 0
+  for y in -8..24 {
+    for x in -8..24 {
+      left = grid.corner.x + F64(x) * grid.pixel_size
+      top = grid.corner.y + F64(y) * grid.pixel_size
+      (columns, rows) = (overlapped(left, grid.pixel_size), overlapped(top, grid.pixel_size))
+      belongs = not columns.is_empty() and not rows.is_empty() and rows.all(j => {
+        columns.all(i => {
+          is_plainly_leaf(lines, i, j, margin)
+            and how_far_out(layout, center, F64(i) + 0.5, F64(j) + 0.5) < 1.0
+        })
+      })
+
+      if not belongs { continue }
+
+      is_in_grid = 0 <= x < grid.width and 0 <= y < grid.height
+      degrees = if is_in_grid { thermal.degrees[y * grid.width + x] } else { 0.0 }
+      if degrees > 0.0 { clean.push(degrees) }
+
+      half = grid.pixel_size / 2.0
+      if how_far_out(layout, center, left + half, top + half) < 0.5 {
+        in_middle += 1
+        holes += Int(not (degrees > 0.0))
+      }
+    }
+  }
+
+  if in_middle == 0 or 2 * holes > in_middle { [] } else { clean.sorted_by(it => it) }
+}
+
+// Lists the color pixels that a stretch overlaps, out to one past each edge of the image.
+fn overlapped(start: F64, length: F64) -> List<Int> {
+  List
+    .filled_by(18, index => index - 1)
+    .filter(at => min(start + length, F64(at + 1)) - max(start, F64(at)) > 0.001)
+}
+
+fn is_plainly_leaf(lines: [Text], x: Int, y: Int, margin: Int) -> Bool {
+  for j in y - margin..=y + margin {
+    for i in x - margin..=x + margin {
+      if (lines.get(j)?.bytes.get(i) else '?') is not '#' | 'X' { return false }
+    }
+  }
+
+  lines[y][x] == '#'
+}
+
+// The place ends where this is 1, and its middle where it's a half.
+fn how_far_out(layout: Layout, center: Point, x: F64, y: F64) -> F64 {
+  (sin, cos) = (layout.direction.to_radians().sin(), layout.direction.to_radians().cos())
+  (right, down) = (x - center.x, y - center.y)
+  max(
+    (right * cos + down * sin).abs() / (layout.plant_spacing / 2.0),
+    (down * cos - right * sin).abs() / layout.reach,
+  )
+}
+
+test "any thermal grid is measured as a plain scan would measure it" (seed: u16) {
+  var rng = random.new(seed)
+  for _ in 0..5 { compare_a_drawn_grid(edit rng) }
+}
+
+fn compare_a_drawn_grid(edit rng: random.Rng) {
+  flaws = 0.15 * rng.float().powi(2)
+  lines = List.filled_by(16, _ => {
+    List
+      .filled_by(16, _ => if rng.chance(flaws) { [".", "+", "?", "X"][rng.below(4)] } else { "#" })
+      .join("")
+  })
+
+  center = Point { x: 3.0 + 10.0 * rng.float(), y: 3.0 + 10.0 * rng.float() }
+  layout = any_lone_place(center, edit rng)
+
+  // Half of the grids have edges that fall on the colors', or just either side of the same edge.
+  is_snapped = rng.chance(0.5)
+  [x, y] = List.filled_by(2, _ => {
+    off = if is_snapped {
+      [0.0, 0.0009, -0.0009, 0.0011, -0.0011][rng.below(5)]
+    } else {
+      rng.float()
+    }
+
+    F64(rng.below(12) - 6) + off
+  }) else panic("there are two")
+
+  grid = ThermalGrid {
+    width: u32(rng.below(20)),
+    height: u32(4 + rng.below(16)),
+    pixel_size: 1.0 + if is_snapped { F64(rng.below(3)) } else { 3.0 * rng.float().powi(2) },
+    corner: Point { x, y },
+  }
+
+  holes = rng.float().powi(2)
+  degrees = List.filled_by(Int(grid.width) * grid.height, _ => {
+    if rng.chance(holes) { [F32.nan(), 0.0][rng.below(2)] } else { F32(20 + rng.below(30)) }
+  })
+
+  (thermal, margin, min_pixels) = (Thermal { grid, degrees }, rng.below(2), 1 + rng.below(5))
+  sketch = Sketch(lines.map(line => line[..]))
+  scene = sketch.scene(Thresholds { leaf_margin: u8(margin) })
+  found = measure(scene, thermal, Plan(layout), Place { row: 1, plant: 1 }, MinPixels(min_pixels))
+
+  // Where the colors alone decide, the thermal grid changes nothing.
+  plain_lines = lines.map(line => line.replace("#", "0").replace("+", "0"))
+  by_colors = plain_finding(plain_lines, layout, center, 1)
+  if by_colors.0 is not :measured(_) {
+    expect (found.finding, Int(found.clean_pixels)) == by_colors
+    return
+  }
+
+  clean = plain_readings(lines, thermal, layout, center, margin)
+  expect found.clean_pixels == clean.size
+  if clean.size < min_pixels {
+    expect found.finding == :too_few_pixels
+  } else {
+    expect found.finding is :measured(it) and F32(it) == 100.0 * clean[(clean.size - 1) / 2]
+  }
+}
+
+fn any_lone_place(center: Point, edit rng: random.Rng) -> Layout {
+  direction = 360.0 * rng.float()
   axes = Axes(direction)
-  layout = Layout {
+  Layout {
     direction,
     plant_spacing: 4.0 + 16.0 * rng.float(),
     reach: 2.0 + 8.0 * rng.float(),
     rows: [Row { across: axes.across(center), first_plant: axes.along(center), plants: 1 }],
   }
-
-  sketch = Sketch(lines.map(line => line[..]))
-  scene = sketch.scene(Thresholds { leaf_margin: 0 })
-  min_pixels = MinPixels(1 + rng.below(12))
-  found = measure(scene, sketch.thermal, Plan(layout), Place { row: 1, plant: 1 }, min_pixels)
-  expect (found.finding, Int(found.clean_pixels))
-    == plain_finding(lines, layout, center, min_pixels)
 }

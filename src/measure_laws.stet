@@ -2,34 +2,36 @@
 
 part of measure
 
-// Vines of different blocks, or at different places in one block, have no pixel in common.
+// Vines of different blocks, or at different places in one block, have no thermal pixel in common.
 pub proof fn no_pixel_is_shared(
   a: Scene,
   b: Scene,
+  grid: ThermalGrid,
   plan_a: Plan,
   plan_b: Plan,
   place_a: Place,
   place_b: Place,
 ) {
-  require a.width == b.width, a.block_ids == b.block_ids
+  require a.width == b.width, identical(a.pixel_size, b.pixel_size), a.block_ids == b.block_ids
   require a.block != b.block
     or (identical(a, b) and identical(plan_a, plan_b) and place_a != place_b)
 
-  claim every pixel in leaf_pixels(a, plan_a, place_a) {
-    not leaf_pixels(b, plan_b, place_b).has(pixel)
+  claim every cell in own_cells(a, grid, plan_a, place_a) {
+    not own_cells(b, grid, plan_b, place_b).has(cell)
   }
 }
 
-// Two thermal grids that differ only at soil, at mixed pixels or in other blocks measure the same.
+// Two thermal grids measure the same if they differ only at pixels that cover soil, a mixed pixel,
+// another block or parts of two vines.
 pub proof fn soil_is_ignored(
   scene: Scene,
-  a: [F32],
-  b: [F32],
+  a: Thermal,
+  b: Thermal,
   plan: Plan,
   place: Place,
   min_pixels: MinPixels,
 ) {
-  require have_the_same_leaves(scene, a, b)
+  require have_the_same_leaves(scene, plan, a, b)
 
   claim if measure(scene, a, plan, place, min_pixels) returns from_a {
     if measure(scene, b, plan, place, min_pixels) returns from_b { from_a == from_b }
@@ -38,11 +40,11 @@ pub proof fn soil_is_ignored(
   measures_the_same(scene, scene, a, b, plan, place, min_pixels)
 }
 
-// Says that two thermal grids agree wherever the block is wholly leaf.
-pub spec fn have_the_same_leaves(scene: Scene, a: [F32], b: [F32]) -> Bool {
-  a.size == scene.red.size and b.size == scene.red.size and every pixel: Pixel {
-    if scene.is_in_block(pixel) and scene.is_clear_of_soil(pixel) {
-      identical(a[scene.index(pixel)], b[scene.index(pixel)])
+// Says that two thermal grids have the same pixels, and agree at those that belong to a vine.
+pub spec fn have_the_same_leaves(scene: Scene, plan: Plan, a: Thermal, b: Thermal) -> Bool {
+  identical(a.grid, b.grid) and every place: Place {
+    every cell: Cell {
+      if belongs_to(scene, a.grid, plan, place, cell) { identical(a.at(cell), b.at(cell)) }
     }
   }
 }
@@ -51,41 +53,36 @@ pub spec fn have_the_same_leaves(scene: Scene, a: [F32], b: [F32]) -> Bool {
 pub proof fn measures_the_same(
   a: Scene,
   b: Scene,
-  thermal_a: [F32],
-  thermal_b: [F32],
+  thermal_a: Thermal,
+  thermal_b: Thermal,
   plan: Plan,
   place: Place,
   min_pixels: MinPixels,
 ) {
-  require show_the_same_block(a, b), have_the_same_leaves(a, thermal_a, thermal_b)
+  require show_the_same_block(a, b), have_the_same_leaves(a, plan, thermal_a, thermal_b)
 
   claim if measure(a, thermal_a, plan, place, min_pixels) returns from_a {
     if measure(b, thermal_b, plan, place, min_pixels) returns from_b { from_a == from_b }
   }
 
-  leaves_are_the_same(a, b, plan, place)
+  grid = thermal_a.grid
+  cells_are_the_same(a, b, grid, plan, place)
   middles_are_the_same(a, b, plan, place)
-  if leaf_pixels(a, plan, place) returns pixels {
-    prove every pixel in pixels {
-      identical(thermal_a[a.index(pixel)], thermal_b[b.index(pixel)])
-    }
+  if own_cells(a, grid, plan, place) returns cells {
+    prove every cell in cells { identical(thermal_a.at(cell), thermal_b.at(cell)) }
+    prove readings_at(thermal_a, cells) == readings_at(thermal_b, cells)
 
-    prove readings_at(a, thermal_a, pixels) == readings_at(b, thermal_b, pixels)
-
-    inner = pixels.filter(pixel => is_in_middle(plan, plan.center(place), a.center(pixel)))
-    prove every pixel in inner {
-      identical(thermal_a[a.index(pixel)], thermal_b[b.index(pixel)])
-    }
-
-    prove readings_at(a, thermal_a, inner) == readings_at(b, thermal_b, inner)
+    inner = cells.filter(cell => is_in_middle(plan, plan.center(place), grid.center(cell)))
+    prove every cell in inner { identical(thermal_a.at(cell), thermal_b.at(cell)) }
+    prove readings_at(thermal_a, inner) == readings_at(thermal_b, inner)
   }
 }
 
-proof fn leaves_are_the_same(a: Scene, b: Scene, plan: Plan, place: Place) {
+proof fn cells_are_the_same(a: Scene, b: Scene, grid: ThermalGrid, plan: Plan, place: Place) {
   require show_the_same_block(a, b)
 
-  claim if leaf_pixels(a, plan, place) returns from_a {
-    if leaf_pixels(b, plan, place) returns from_b { from_a == from_b }
+  claim if own_cells(a, grid, plan, place) returns from_a {
+    if own_cells(b, grid, plan, place) returns from_b { from_a == from_b }
   }
 
   prove every pixel: Pixel {
@@ -94,8 +91,10 @@ proof fn leaves_are_the_same(a: Scene, b: Scene, plan: Plan, place: Place) {
     pixel_looks_the_same(a, b, pixel)
   }
 
-  if leaf_pixels(a, plan, place) returns from_a {
-    if leaf_pixels(b, plan, place) returns from_b { same_members_sorted(from_a, from_b, is_before) }
+  if own_cells(a, grid, plan, place) returns from_a {
+    if own_cells(b, grid, plan, place) returns from_b {
+      same_members_sorted(from_a, from_b, is_before)
+    }
   }
 }
 
@@ -106,10 +105,7 @@ proof fn middles_are_the_same(a: Scene, b: Scene, plan: Plan, place: Place) {
     if survey_middle(b, plan, place) returns from_b { from_a == from_b }
   }
 
-  prove every pixel: Pixel {
-    a.cover(pixel) == b.cover(pixel)
-      and (a.cover(pixel) == :unseen or a.is_clear_of_soil(pixel) == b.is_clear_of_soil(pixel))
-  } by {
+  prove every pixel: Pixel { a.cover(pixel) == b.cover(pixel) } by {
     pixel_looks_the_same(a, b, pixel)
   }
 

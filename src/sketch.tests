@@ -1,6 +1,7 @@
 // Small images for tests, drawn with a character for each pixel. A pixel is a meter wide.
 
 import ./scene { Scene, Thresholds }
+import ./thermal { Thermal, ThermalGrid }
 
 pub data Sketch {
   width: u32,
@@ -36,6 +37,10 @@ fn bands(mark: u8) -> (F32, F32, F32) {
     '.' | '_' => (0.2, 0.26, 50.0)
     else => (F32.nan(), F32.nan(), F32.nan())
   }
+}
+
+pub fn Sketch.temperatures(self) -> Thermal {
+  Thermal { grid: ThermalGrid.aligned(@width, @height, @pixel_size), degrees: @thermal }
 }
 
 pub fn Sketch.scene(self, thresholds: Thresholds = Thresholds {}) -> Scene {

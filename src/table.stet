@@ -8,6 +8,7 @@ import ./measure {
 }
 import ./scene { Scene, show_the_same_block }
 import ./stress { Scale, Spread, Stress, scale_of }
+import ./thermal { Thermal }
 
 // What it takes to get a score.
 pub data Scoring {
@@ -37,8 +38,8 @@ pub data Vine {
   plant: Int,
   // Where the plant is or should be, in meters from the image's top left corner.
   center: Point,
-  // How many of its pixels are wholly leaf and have a temperature. It's 0 where there's no vine, or
-  // where a hole hides it.
+  // How many thermal pixels cover only its wholly leaf pixels, and have a temperature. It's 0 where
+  // there's no vine, where none of them is in its middle, or where a hole hides it.
   clean_pixels: Size,
   condition: Condition,
 }
@@ -48,9 +49,7 @@ pub data Reference { cool: F64, hot: F64 }
 
 pub data Table { vines: List<Vine>, reference: Reference? }
 
-pub fn fill_table(scene: Scene, thermal: [F32], plan: Plan, scoring: Scoring) -> Table {
-  require thermal.size == scene.red.size
-
+pub fn fill_table(scene: Scene, thermal: Thermal, plan: Plan, scoring: Scoring) -> Table {
   spec places = plan.places(scene)
 
   // Every place has its line and keeps its numbers, whatever was found there or before it.
@@ -106,12 +105,12 @@ pub fn fill_table(scene: Scene, thermal: [F32], plan: Plan, scoring: Scoring) ->
 pub proof fn other_blocks_are_ignored(
   a: Scene,
   b: Scene,
-  thermal_a: [F32],
-  thermal_b: [F32],
+  thermal_a: Thermal,
+  thermal_b: Thermal,
   plan: Plan,
   scoring: Scoring,
 ) {
-  require show_the_same_block(a, b), have_the_same_leaves(a, thermal_a, thermal_b)
+  require show_the_same_block(a, b), have_the_same_leaves(a, plan, thermal_a, thermal_b)
 
   claim if fill_table(a, thermal_a, plan, scoring) returns from_a {
     if fill_table(b, thermal_b, plan, scoring) returns from_b { identical(from_a, from_b) }

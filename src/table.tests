@@ -5,7 +5,7 @@ fn table_of(line: Str) -> Table {
   sketch = Sketch(List.filled(5, line))
   row = Row { across: 2.5, first_plant: 4.0, plants: sketch.width / 8 }
   layout = Layout { direction: 0.0, plant_spacing: 8.0, reach: 2.5, rows: [row] }
-  fill_table(sketch.scene(), sketch.thermal, Plan(layout), Scoring {})
+  fill_table(sketch.scene(), sketch.temperatures(), Plan(layout), Scoring {})
 }
 
 test "only the vines with enough clean pixels set the scale" {

@@ -14,6 +14,10 @@ pub data ThermalGrid {
   corner: Point,
 }
 
+// A thermal grid with its values, line by line from the top left.
+pub data Thermal { grid: ThermalGrid, degrees: [F32] }
+  where degrees.size == Int(grid.width) * grid.height
+
 // A thermal pixel, by its column and line. It may be past the grid's edges.
 pub data Cell { x: Int, y: Int }
 
@@ -25,9 +29,36 @@ const same_edge = 0.001
 // past the edge of every grid, so it needn't be told from one that's further.
 const far = 1 << 40
 
+// The grid whose pixels are the colors' own.
+pub fn ThermalGrid.aligned(width: u32, height: u32, pixel_size: F64) -> ThermalGrid {
+  ThermalGrid { width, height, pixel_size, corner: Point { x: 0.0, y: 0.0 } }
+}
+
+pub fn ThermalGrid.is_aligned_with(self, scene: Scene) -> Bool {
+  @pixel_size == scene.pixel_size and @corner.x == 0.0 and @corner.y == 0.0
+}
+
+// Past the grid's edges its pixels go on, with no temperature.
+pub fn Thermal.at(self, cell: Cell) -> F32 {
+  claim never panics
+  claim if 0 <= cell.x < @grid.width and 0 <= cell.y < @grid.height {
+    identical(result, @degrees[cell.y * @grid.width + cell.x])
+  } else {
+    result.is_nan()
+  }
+
+  if not (0 <= cell.x < @grid.width and 0 <= cell.y < @grid.height) { return F32.nan() }
+  @degrees[cell.y * @grid.width + cell.x]
+}
+
 // The color pixels that a thermal pixel overlaps, however little, are the box between these two.
 pub fn ThermalGrid.footprint(self, scene: Scene, cell: Cell) -> (Pixel, Pixel) {
   claim result.0.x <= result.1.x and result.0.y <= result.1.y
+
+  // This only saves time, where there are as many thermal pixels as color ones.
+  if @is_aligned_with(scene) {
+    return (Pixel { x: cell.x, y: cell.y }, Pixel { x: cell.x, y: cell.y })
+  }
 
   (left, right) = overlap(@corner.x, @pixel_size, scene.pixel_size, cell.x)
   (top, bottom) = overlap(@corner.y, @pixel_size, scene.pixel_size, cell.y)
