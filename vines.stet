@@ -1,11 +1,12 @@
 // Finds the vines in aerial images of a vineyard, and scores each one for water stress.
 
 import ./src/finder { find_layout }
-import ./src/geometry { Meters }
+import ./src/geometry { Meters, Point }
 import ./src/layout { Layout, Plan }
-import ./src/measure { have_the_same_leaves }
+import ./src/measure { MinPixels, have_the_same_leaves }
 import ./src/outline { Outline, outlines_of }
 import ./src/scene { Scene, Thresholds, show_the_same_block }
+import ./src/stress { Spread }
 import ./src/table {
   Reference, Scoring, Vine, fill_table, has_earned_its_score, other_blocks_are_ignored,
   ranks_by_temperature,
@@ -22,7 +23,8 @@ pub data Flight {
   // Reflectance, on any scale that the two bands share.
   red: [F32],
   near_infrared: [F32],
-  // Degrees Celsius. Exactly 0 means no temperature, as NaN does.
+  // Degrees Celsius. Exactly 0 means no temperature, as NaN does. For `survey_with_thermal_grid`,
+  // these are that grid's values, and have its width and height.
   thermal: [F32],
   // The block masks, as the id of each pixel's block. Give other ground an id that no block has.
   block_ids: [u16],
@@ -43,6 +45,15 @@ pub data Block { id: u16, planting: Planting }
 
 // The defaults suit most flights.
 pub data Settings { thresholds: Thresholds = Thresholds {}, scoring: Scoring = Scoring {} }
+
+// The settings for a thermal grid with its own pixels. They're larger, so a score takes fewer.
+pub data ThermalSettings {
+  thresholds: Thresholds = Thresholds {},
+  // A vine with fewer clean thermal pixels than this gets no score.
+  min_pixels: MinPixels = 3,
+  // The least difference between the temperatures that score 0 and 100, in hundredths of a degree.
+  min_spread: Spread = 200,
+}
 
 // A block's table of vines, and what it was worked out from.
 pub data Survey {
@@ -82,9 +93,90 @@ pub Problem is Shown {
   }
 }
 
+// Why a thermal grid's pixels can't be placed among the colors.
+pub type GridProblem =
+  // Its pixel size or its corner is infinite or NaN.
+  | not_finite
+  // Its pixels are smaller than the colors'.
+  | too_fine
+
+pub GridProblem is Shown {
+  fn text(self) -> Text {
+    match self {
+      :not_finite => "the thermal grid's pixel size or corner isn't finite"
+      :too_fine => "the thermal grid's pixels are smaller than the color pixels"
+    }
+  }
+}
+
 // Surveys each block on its own, and returns their outcomes in the same order.
 export fn survey(flight: Flight, blocks: [Block], settings: Settings) -> List<Outcome>
     fails Problem {
+  spec grid = aligned_grid(flight)
+
+  claim succeeds == (has_full_grids(flight, grid) and can_be_surveyed(blocks, flight.pixel_size))
+  claim if succeeds {
+    identical(result, survey_blocks(flight, grid, blocks, settings))
+  }
+
+  survey_blocks(flight, aligned_grid(flight), blocks, settings)
+}
+
+// Like `survey`, but `flight.thermal` is as the camera made it, and `grid` says where its pixels
+// are. One counts for a vine only if all the color pixels that it overlaps are that vine's, and are
+// wholly leaf.
+export fn survey_with_thermal_grid(
+  flight: Flight,
+  grid: ThermalGrid,
+  blocks: [Block],
+  settings: ThermalSettings,
+) -> List<Outcome> fails Problem | GridProblem {
+  claim succeeds
+    == (can_be_placed(grid, flight.pixel_size)
+      and has_full_grids(flight, grid)
+      and can_be_surveyed(blocks, flight.pixel_size))
+
+  claim if succeeds {
+    identical(result, survey_blocks(flight, grid, blocks, settings.in_general()))
+  }
+
+  if not (grid.pixel_size.is_finite() and grid.corner.x.is_finite() and grid.corner.y.is_finite()) {
+    fail GridProblem.not_finite
+  }
+
+  if grid.pixel_size < flight.pixel_size { fail GridProblem.too_fine }
+  survey_blocks(flight, grid, blocks, settings.in_general())
+}
+
+spec fn can_be_placed(grid: ThermalGrid, color_size: Meters) -> Bool {
+  color_size <= grid.pixel_size < F64.infinity()
+    and grid.corner.x.abs() < F64.infinity()
+    and grid.corner.y.abs() < F64.infinity()
+}
+
+fn ThermalSettings.in_general(self) -> Settings {
+  claim identical(result.thresholds, @thresholds)
+  claim result.scoring.min_pixels == @min_pixels and result.scoring.min_spread == @min_spread
+
+  Settings {
+    thresholds: @thresholds,
+    scoring: Scoring { min_pixels: @min_pixels, min_spread: @min_spread },
+  }
+}
+
+fn aligned_grid(flight: Flight) -> ThermalGrid {
+  claim result.width == flight.width and result.height == flight.height
+  claim result.pixel_size == flight.pixel_size and result.corner == Point { x: 0.0, y: 0.0 }
+
+  ThermalGrid.aligned(flight.width, flight.height, flight.pixel_size)
+}
+
+fn survey_blocks(
+  flight: Flight,
+  grid: ThermalGrid,
+  blocks: [Block],
+  settings: Settings,
+) -> List<Outcome> fails Problem {
   claim if succeeds {
     result.size == blocks.size and every outcome in result {
       if outcome is :surveyed(found) {
@@ -94,9 +186,7 @@ export fn survey(flight: Flight, blocks: [Block], settings: Settings) -> List<Ou
     }
   }
 
-  claim succeeds == (has_full_grids(flight) and can_be_surveyed(blocks, flight.pixel_size))
-
-  spec grid = ThermalGrid.aligned(flight.width, flight.height, flight.pixel_size)
+  claim succeeds == (has_full_grids(flight, grid) and can_be_surveyed(blocks, flight.pixel_size))
 
   // Each outcome is that of its own block, surveyed alone with the caller's settings.
   claim if succeeds {
@@ -115,34 +205,34 @@ export fn survey(flight: Flight, blocks: [Block], settings: Settings) -> List<Ou
     }
   }
 
-  check_grids(flight)
+  check_grids(flight, grid)
   check_blocks(blocks, flight.pixel_size)
 
-  aligned = ThermalGrid.aligned(flight.width, flight.height, flight.pixel_size)
   outlines = outlines_of(flight.block_ids, flight.width, flight.height)
   blocks.map(block => {
     outline = outlines.get(block.id) else return :not_in_flight
-    survey_block(flight, aligned, block, outline, settings)
+    survey_block(flight, grid, block, outline, settings)
   })
 }
 
-fn check_grids(flight: Flight) fails Problem {
-  claim succeeds == has_full_grids(flight)
+fn check_grids(flight: Flight, thermal: ThermalGrid) fails Problem {
+  claim succeeds == has_full_grids(flight, thermal)
 
-  for (grid, size) in [
-    ("red", flight.red.size),
-    ("near_infrared", flight.near_infrared.size),
-    ("thermal", flight.thermal.size),
-    ("block_ids", flight.block_ids.size),
+  colors = u64(flight.width) * u64(flight.height)
+  for (grid, size, expected) in [
+    ("red", flight.red.size, colors),
+    ("near_infrared", flight.near_infrared.size, colors),
+    ("thermal", flight.thermal.size, u64(thermal.width) * u64(thermal.height)),
+    ("block_ids", flight.block_ids.size, colors),
   ] {
-    if size != u64(flight.width) * u64(flight.height) { fail :wrong_size(grid: grid, size: size) }
+    if size != expected { fail :wrong_size(grid: grid, size: size) }
   }
 }
 
-spec fn has_full_grids(flight: Flight) -> Bool {
+spec fn has_full_grids(flight: Flight, thermal: ThermalGrid) -> Bool {
   flight.red.size == Int(flight.width) * flight.height
     and flight.near_infrared.size == flight.red.size
-    and flight.thermal.size == flight.red.size
+    and flight.thermal.size == Int(thermal.width) * thermal.height
     and flight.block_ids.size == flight.red.size
 }
 

@@ -1,5 +1,5 @@
 import random
-import ./src/geometry { Axes, Point }
+import ./src/geometry { Axes, round_down, round_up }
 import ./src/layout { Place, Row }
 import ./src/scene { Pixel }
 import ./src/sketch { Sketch }
@@ -605,11 +605,13 @@ fn one_hedge() -> Sketch {
   Sketch { ..Sketch(lines), pixel_size: 0.05 }
 }
 
-// Surveys that hedge as five plants, which are 1.2 m apart and begin 1.2 m from the left.
-fn five_plants(sketch: Sketch) -> Survey {
+// Divides that hedge into five plants, which are 1.2 m apart and begin 1.2 m from the left.
+fn five_places() -> Planting {
   row = Row { across: 1.0, first_plant: 1.2, plants: 5 }
-  survey_of(sketch, :known(Layout { direction: 0.0, plant_spacing: 1.2, reach: 0.8, rows: [row] }))
+  :known(Layout { direction: 0.0, plant_spacing: 1.2, reach: 0.8, rows: [row] })
 }
+
+fn five_plants(sketch: Sketch) -> Survey { survey_of(sketch, five_places()) }
 
 // Fills one of that hedge's grids with a value, from this many meters to its right edge.
 fn fill_past(edit grid: [F32], meters: F64, value: F32) {
@@ -833,4 +835,210 @@ test "a row spacing that's from 15% to a factor of three off gives no rows" (see
   factor = [1.15 + 1.85 * rng.float(), 1.5, 2.0, 3.0][rng.below(4)]
   given = if rng.chance(0.5) { drawn.row_spacing * factor } else { drawn.row_spacing / factor }
   expect outcome_given(drawn, given) is :no_rows
+}
+
+fn grid_of(width: u32, height: u32, pixel_size: F64, x: F64, y: F64) -> ThermalGrid {
+  ThermalGrid { width, height, pixel_size, corner: Point { x, y } }
+}
+
+// Replaces a sketch's temperatures with the mean of the ground under each pixel of a thermal grid.
+// Past the sketch's edges is soil at 50 degrees.
+fn seen_through(sketch: Sketch, grid: ThermalGrid) -> Sketch {
+  side = grid.pixel_size / sketch.pixel_size
+  thermal = List.filled_by(Int(grid.width) * grid.height, index => {
+    left = grid.corner.x / sketch.pixel_size + F64(index % grid.width) * side
+    top = grid.corner.y / sketch.pixel_size + F64(index / grid.width) * side
+    var total = 0.0
+    for y in round_down(top)..round_up(top + side) {
+      for x in round_down(left)..round_up(left + side) {
+        is_inside = 0 <= x < sketch.width and 0 <= y < sketch.height
+        degrees = if is_inside { F64(sketch.thermal[y * sketch.width + x]) } else { 50.0 }
+        total += degrees * (min(left + side, F64(x + 1)) - max(left, F64(x)))
+          * (min(top + side, F64(y + 1)) - max(top, F64(y)))
+      }
+    }
+
+    F32(total / (side * side))
+  })
+
+  Sketch { ..sketch, thermal }
+}
+
+fn survey_on(
+  sketch: Sketch,
+  grid: ThermalGrid,
+  planting: Planting = five_places(),
+  settings: ThermalSettings = ThermalSettings {},
+) -> Survey {
+  blocks = [Block { id: 1, planting }]
+  outcomes = survey_with_thermal_grid(flight_of(sketch), grid, blocks, settings)
+  :surveyed(found) = outcomes[0] else panic("the vineyard has rows")
+  found
+}
+
+// The same hedge, but its five plants are at 30, 31, 32, 33 and 34 degrees.
+fn warming_hedge() -> Sketch {
+  soil = ".".repeat(144)
+  leaves = "0".repeat(36) + "1".repeat(24) + "2".repeat(24) + "3".repeat(24) + "4".repeat(36)
+  lines = List.filled_by(40, y => if 12 <= y < 28 { leaves[..] } else { soil[..] })
+  Sketch { ..Sketch(lines), pixel_size: 0.05 }
+}
+
+fn hedge_on(grid: ThermalGrid, settings: ThermalSettings = ThermalSettings {}) -> Survey {
+  survey_on(seen_through(warming_hedge(), grid), grid, settings: settings)
+}
+
+fn expect_true_scores(found: Survey, clean_pixels: [Int]) {
+  expect found.reference == Reference { cool: 30.0, hot: 34.0 }
+  expect findings(found) == List.filled_by(5, index => {
+    (clean_pixels[index], Condition.scored(stress: 25 * index, leaf_temperature: 30.0 + F64(index)))
+  })
+}
+
+test "the default settings for a thermal grid differ only in that a score takes 3 pixels" {
+  expect ThermalSettings {}.in_general() == Settings { scoring: Scoring { min_pixels: 3 } }
+}
+
+test "a vine's clean pixels are the thermal pixels that lie wholly on its leaves" {
+  expect_true_scores(hedge_on(grid_of(36, 10, 0.2, 0.0, 0.0)), [12; 5])
+  expect_true_scores(hedge_on(grid_of(37, 11, 0.2, -0.1, -0.1)), [15; 5])
+  expect_true_scores(hedge_on(grid_of(43, 12, 0.17, -0.03, 0.02)), [18, 18, 18, 18, 21])
+  expect_true_scores(hedge_on(grid_of(48, 14, 0.15, 0.0, 0.0)), [32; 5])
+}
+
+test "the margin is in color pixels" {
+  settings = ThermalSettings { thresholds: Thresholds { leaf_margin: 0 } }
+  expect_true_scores(hedge_on(grid_of(36, 10, 0.2, 0.0, 0.0), settings), [24; 5])
+}
+
+test "thermal pixels on soil or across two vines change nothing, whatever they hold" {
+  grid = grid_of(37, 11, 0.2, -0.1, -0.1)
+  var sketch = seen_through(warming_hedge(), grid), kept = 0
+  mark: F32 = each(900.0, F32.nan(), 0.0)
+  for index, edit degrees in sketch.thermal {
+    (x, y) = (index % 37, index / 37)
+    if 4 <= y <= 6 and 3 < x < 33 and x % 6 != 3 { kept += 1 } else { degrees = mark }
+  }
+
+  expect kept == 75
+  expect survey_on(sketch, grid) == hedge_on(grid)
+}
+
+test "a score takes three thermal pixels, or as many as the caller says" {
+  grid = grid_of(18, 5, 0.4, 0.0, 0.0)
+  expect findings(hedge_on(grid)) == List.filled(5, (2, Condition.too_few_pixels))
+  expect hedge_on(grid).reference is none
+  expect_true_scores(hedge_on(grid, ThermalSettings { min_pixels: each(1, 2) }), [2; 5])
+  expect findings(hedge_on(grid_of(9, 3, 0.8, 0.0, 0.0))) == List.filled(5, hidden_vine)
+}
+
+test "one color pixel of soil or of another block spoils the thermal pixels that it's near" {
+  var sketch = warming_hedge()
+  soil = 20 * 144 + 24
+  sketch.red[soil] = sketch.red[0]
+  sketch.near_infrared[soil] = sketch.near_infrared[0]
+  sketch.thermal[soil] = 50.0
+  sketch.block_ids[20 * 144 + 48] = 2
+
+  grid = grid_of(36, 10, 0.2, 0.0, 0.0)
+  expect_true_scores(survey_on(seen_through(sketch, grid), grid), [8, 11, 12, 12, 12])
+}
+
+test "past a thermal grid's edge, its pixels have no temperature" {
+  first = (15, Condition.scored(0, 30.0))
+  second = (15, Condition.scored(50, 31.0))
+  expect findings(hedge_on(grid_of(19, 11, 0.2, -0.1, -0.1)))
+    == [first, second, (9, :scored(100, 32.0)), hidden_vine, hidden_vine]
+  expect findings(hedge_on(grid_of(18, 11, 0.2, -0.1, -0.1)))
+    == [first, second, hidden_vine, hidden_vine, hidden_vine]
+}
+
+test "a thermal grid that misses the block, or is empty, scores nothing" {
+  grid = each(grid_of(36, 10, 0.2, 100.0, 0.0), grid_of(0, 0, 0.2, 0.0, 0.0))
+  expect findings(hedge_on(grid)) == List.filled(5, hidden_vine)
+}
+
+test "nor does one whose corner or pixels are as large as a number can be" {
+  huge = each(1e9, 1e15, 1e19, 1e300, F64.max_value())
+  corner = each(huge, -huge)
+  grid = each(
+    grid_of(2, 2, 0.2, corner, 0.0),
+    grid_of(2, 2, 0.05, corner, corner),
+    grid_of(2, 2, huge, 0.0, 0.0),
+    grid_of(2, 2, huge, corner, corner),
+  )
+
+  sketch = Sketch { ..warming_hedge(), thermal: List.filled(4, F32(30.0)) }
+  settings = ThermalSettings { thresholds: Thresholds { leaf_margin: 0 }, min_pixels: 1 }
+  expect findings(survey_on(sketch, grid, settings: settings)) == List.filled(5, hidden_vine)
+}
+
+test "a thermal grid with the colors' own pixels gives the same table as the plain call" {
+  // The second grid has a border of two pixels.
+  found = hedge_on(each(grid_of(144, 40, 0.05, 0.0, 0.0), grid_of(148, 44, 0.05, -0.1, -0.1)))
+  expect_true_scores(found, [336; 5])
+  expect found == five_plants(warming_hedge())
+}
+
+test "a thermal grid that can't be placed, or isn't full, is refused with the reason" {
+  too_fine = "the thermal grid's pixels are smaller than the color pixels"
+  expect refusal(grid_of(180, 50, each(0.04, 0.0, -0.2), 0.0, 0.0), 9000) == too_fine
+  expect refusal(grid_of(36, 10, 0.2, 0.0, 0.0), 359)
+    == "the thermal grid has 359 values, and not width times height"
+  expect refusal(grid_of(u32.max_value(), u32.max_value(), 0.2, 0.0, 0.0), 1)
+    == "the thermal grid has 1 values, and not width times height"
+
+  bad = each(F64.nan(), F64.infinity(), -F64.infinity())
+  for (size, x, y) in [(bad, 0.0, 0.0), (0.2, bad, 0.0), (0.2, 0.0, bad)] {
+    expect refusal(grid_of(36, 10, size, x, y), 360)
+      == "the thermal grid's pixel size or corner isn't finite"
+  }
+}
+
+fn refusal(grid: ThermalGrid, values: Size) -> Text {
+  sketch = Sketch { ..warming_hedge(), thermal: List.filled(values, F32(30.0)) }
+  _ = survey_on(sketch, grid) catch problem { return "{problem}" }
+  "accepted"
+}
+
+// A grid from this corner that covers the whole sketch.
+fn grid_over(sketch: Sketch, pixel_size: F64, x: F64, y: F64) -> ThermalGrid {
+  width = round_up((F64(sketch.width) * sketch.pixel_size - x) / pixel_size)
+  height = round_up((F64(sketch.height) * sketch.pixel_size - y) / pixel_size)
+  grid_of(u32(width), u32(height), pixel_size, x, y)
+}
+
+test "rows at an angle get their own temperatures from 17 cm pixels, and none from 60 cm" {
+  vineyard = planted(12, 20).without((3, 7)).without((8, 20))
+  (sketch, planting) = (vineyard.paint(), Planting.spaced_with_rows(1.2, 2.5))
+  fine = grid_over(sketch, 0.17, -0.03, -0.11)
+  expect_true_survey(vineyard, sketch, survey_on(seen_through(sketch, fine), fine, planting))
+
+  coarse = grid_over(sketch, 0.6, -0.03, -0.11)
+  vines = survey_on(seen_through(sketch, coarse), coarse, planting).vines
+  expect vines.filter(vine => vine.condition == :missing).map(vine => (vine.row, vine.plant))
+    == vineyard.missing
+  expect vines.count(vine => vine.condition == :too_few_pixels) == 238
+}
+
+test "no thermal grid changes the places, or gives a vine the soil's heat" (seed: u16) {
+  var rng = random.new(seed)
+  vineyard = any_vineyard(seed, 3, 6).without_any(3)
+  (sketch, layout) = (vineyard.paint(), shifted_layout(vineyard, 0.0))
+  size = sketch.pixel_size * (1.0 + 5.0 * rng.float())
+  grid = grid_over(sketch, size, 4.0 * rng.float() - 2.0, 4.0 * rng.float() - 2.0)
+
+  settings = ThermalSettings { min_pixels: 1 }
+  found = survey_on(seen_through(sketch, grid), grid, :known(layout), settings)
+  plain = survey_of(sketch, :known(layout))
+  expect found.vines.size == plain.vines.size
+  for index, vine in found.vines {
+    same = plain.vines[index]
+    expect (vine.row, vine.plant, vine.center) == (same.row, same.plant, same.center)
+    expect (vine.condition == :missing) == (same.condition == :missing)
+    expect (vine.condition == :unseen) == (same.condition == :unseen)
+
+    // The painter's leaves are from 28 to 33 degrees, and its soil is at 52.
+    if vine.condition is :scored(_, degrees) { expect 28.0 <= degrees <= 33.0 }
+  }
 }

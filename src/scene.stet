@@ -13,7 +13,7 @@ pub data Thresholds {
   // A pixel below this NDVI is soil, or is mixed with soil.
   leaf_ndvi: Ndvi = 0.7,
   // How many pixels of leaf must lie on every side of a pixel for it to be wholly leaf. Raise it if
-  // the thermal grid is blurred, or was scaled up from a coarser one.
+  // the thermal grid is blurred, or may be out of line with the colors by more than a pixel.
   leaf_margin: u8 = 1,
 } where green_ndvi <= leaf_ndvi, "green_ndvi can't be above leaf_ndvi"
 
