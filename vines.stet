@@ -361,6 +361,17 @@ pub proof fn only_its_leaves_warm_a_block(
   }
 }
 
+// A thermal grid with the colors' own size and corner gives the same outcomes as `survey`.
+pub proof fn an_aligned_grid_changes_nothing(
+  flight: Flight,
+  blocks: [Block],
+  settings: ThermalSettings,
+) {
+  claim if survey(flight, blocks, settings.in_general()) returns plain {
+    identical(survey_with_thermal_grid(flight, aligned_grid(flight), blocks, settings), plain)
+  }
+}
+
 fn thermal_of(flight: Flight, grid: ThermalGrid) -> Thermal {
   claim identical(result.grid, grid) and identical(result.degrees, flight.thermal)
 

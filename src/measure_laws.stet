@@ -19,6 +19,31 @@ pub proof fn no_pixel_is_shared(
   claim every cell in own_cells(a, grid, plan_a, place_a) {
     not own_cells(b, grid, plan_b, place_b).has(cell)
   }
+
+  // A thermal pixel covers at least one color pixel, and that can't be both vines'.
+  prove every cell: Cell {
+    not (belongs_to(a, grid, plan_a, place_a, cell) and belongs_to(b, grid, plan_b, place_b, cell))
+  } by {
+    first = grid.footprint(a, cell).0
+    prove grid.footprint(b, cell).0 == first
+    prove if belongs_to(a, grid, plan_a, place_a, cell) { is_leaf_of(a, plan_a, place_a, first) }
+    prove if belongs_to(b, grid, plan_b, place_b, cell) { is_leaf_of(b, plan_b, place_b, first) }
+  }
+}
+
+// Where the thermal grid is aligned with the colors, a vine has just its own wholly leaf pixels.
+pub proof fn aligned_cells_are_pixels(
+  scene: Scene,
+  grid: ThermalGrid,
+  plan: Plan,
+  place: Place,
+  cell: Cell,
+) {
+  require grid.pixel_size == scene.pixel_size, grid.corner == Point { x: 0.0, y: 0.0 }
+
+  claim belongs_to(scene, grid, plan, place, cell)
+    == is_leaf_of(scene, plan, place, Pixel { x: cell.x, y: cell.y })
+  claim grid.center(cell) == scene.center(Pixel { x: cell.x, y: cell.y })
 }
 
 // Two thermal grids measure the same if they differ only at pixels that cover soil, a mixed pixel,

@@ -53,6 +53,7 @@ pub fn Thermal.at(self, cell: Cell) -> F32 {
 
 // The color pixels that a thermal pixel overlaps, however little, are the box between these two.
 pub fn ThermalGrid.footprint(self, scene: Scene, cell: Cell) -> (Pixel, Pixel) {
+  claim never panics
   claim result.0.x <= result.1.x and result.0.y <= result.1.y
 
   // This only saves time, where there are as many thermal pixels as color ones.
@@ -68,7 +69,7 @@ pub fn ThermalGrid.footprint(self, scene: Scene, cell: Cell) -> (Pixel, Pixel) {
 // Returns the first and last color pixels that a thermal one overlaps along one axis.
 fn overlap(corner: F64, size: F64, color_size: F64, index: Int) -> (Int, Int) {
   start = (corner + F64(index) * size) / color_size
-  end = (corner + F64(index + 1) * size) / color_size
+  end = (corner + (F64(index) + 1.0) * size) / color_size
   first = (start + same_edge).floor().to_int_clamped(-far, far)
   (first, ((end - same_edge).ceil() - 1.0).to_int_clamped(first, far))
 }
