@@ -1,9 +1,17 @@
 use std::{env, error::Error, io, io::Write, path::Path, process::ExitCode};
-use stet_vines::{survey, Block, Outcome, Planting, Settings};
+use stet_vines::{survey, survey_with_thermal_grid, Block, Condition, Flight, Outcome, Planting};
+use stet_vines::{Point, Settings, Survey, ThermalGrid, ThermalSettings};
 use vine_map::{read_flight, write_vines, HEADER};
 
 const USAGE: &str =
-    "usage: vine-map FOLDER WIDTH HEIGHT PIXEL_SIZE BLOCK=PLANT_SPACING[xROW_SPACING]...";
+    "usage: vine-map FOLDER WIDTH HEIGHT PIXEL_SIZE BLOCK=PLANT_SPACING[xROW_SPACING]... \
+     [--thermal WIDTH,HEIGHT,PIXEL_SIZE,X,Y] [--min-pixels N]";
+
+#[derive(Default)]
+struct Options {
+    thermal: Option<ThermalGrid>,
+    min_pixels: Option<u32>,
+}
 
 fn main() -> ExitCode {
     run().unwrap_or_else(|error| {
@@ -13,7 +21,7 @@ fn main() -> ExitCode {
 }
 
 fn run() -> Result<ExitCode, Box<dyn Error>> {
-    let args: Vec<String> = env::args().skip(1).collect();
+    let (options, args) = split_options(env::args().skip(1)).ok_or(USAGE)?;
     let [folder, width, height, pixel_size, blocks @ ..] = &args[..] else {
         return Err(USAGE.into());
     };
@@ -28,7 +36,7 @@ fn run() -> Result<ExitCode, Box<dyn Error>> {
     };
 
     let flight = read_flight(Path::new(folder), width, height, pixel_size)?;
-    let outcomes = survey(&flight, &blocks, &Settings::default())?;
+    let outcomes = survey_with(&flight, &blocks, &options)?;
 
     let mut out = io::BufWriter::new(io::stdout().lock());
     let mut code = ExitCode::SUCCESS;
@@ -37,6 +45,9 @@ fn run() -> Result<ExitCode, Box<dyn Error>> {
         let why = match outcome {
             Outcome::Surveyed(found) => {
                 write_vines(&mut out, block.id, found)?;
+                if options.thermal.is_some() {
+                    warn_of_unscored_vines(block.id, found);
+                }
                 continue;
             }
             Outcome::NotInFlight => "isn't in this flight",
@@ -47,6 +58,71 @@ fn run() -> Result<ExitCode, Box<dyn Error>> {
     }
     out.flush()?;
     Ok(code)
+}
+
+fn survey_with(
+    flight: &Flight,
+    blocks: &[Block],
+    options: &Options,
+) -> Result<Vec<Outcome>, Box<dyn Error>> {
+    if let Some(grid) = &options.thermal {
+        let mut settings = ThermalSettings::default();
+        settings.min_pixels = options.min_pixels.unwrap_or(settings.min_pixels);
+        Ok(survey_with_thermal_grid(flight, grid, blocks, &settings)?)
+    } else {
+        let mut settings = Settings::default();
+        settings.scoring.min_pixels = options.min_pixels.unwrap_or(settings.scoring.min_pixels);
+        Ok(survey(flight, blocks, &settings)?)
+    }
+}
+
+/// If most vines have no score, the thermal pixels are likely too large, or the grid is misplaced.
+fn warn_of_unscored_vines(block: u16, survey: &Survey) {
+    let (mut vines, mut unscored) = (0, 0);
+    for vine in &survey.vines {
+        match vine.condition {
+            Condition::Scored { .. } => {}
+            Condition::TooFewPixels => unscored += 1,
+            Condition::Missing | Condition::Unseen => continue,
+        }
+        vines += 1;
+    }
+    if unscored > vines / 2 {
+        eprintln!("block {block}: {unscored} of {vines} vines have too few clean pixels");
+    }
+}
+
+/// Returns the options and the other arguments, or `None` if an option is malformed or repeated.
+fn split_options(mut args: impl Iterator<Item = String>) -> Option<(Options, Vec<String>)> {
+    let (mut options, mut others) = (Options::default(), vec![]);
+    while let Some(arg) = args.next() {
+        match &arg[..] {
+            "--thermal" if options.thermal.is_none() => {
+                options.thermal = Some(parse_grid(&args.next()?)?);
+            }
+            "--min-pixels" if options.min_pixels.is_none() => {
+                options.min_pixels = Some(args.next()?.parse().ok().filter(|&it| it >= 1)?);
+            }
+            "--thermal" | "--min-pixels" => return None,
+            _ => others.push(arg),
+        }
+    }
+    Some((options, others))
+}
+
+fn parse_grid(arg: &str) -> Option<ThermalGrid> {
+    let [width, height, pixel_size, x, y] = arg.split(',').collect::<Vec<_>>()[..] else {
+        return None;
+    };
+    Some(ThermalGrid {
+        width: width.parse().ok()?,
+        height: height.parse().ok()?,
+        pixel_size: pixel_size.parse().ok()?,
+        corner: Point {
+            x: x.parse().ok()?,
+            y: y.parse().ok()?,
+        },
+    })
 }
 
 fn parse_block(arg: &str) -> Option<Block> {

@@ -2,7 +2,7 @@
 //! and stand a little off their marks, its sensors are noisy, and its soil is at 50 degrees.
 
 use std::{fs, io, path::Path};
-use stet_vines::Flight;
+use stet_vines::{Flight, Point, ThermalGrid};
 
 pub const PIXEL_SIZE: f64 = 0.05;
 pub const ROW_SPACING: f64 = 2.5;
@@ -81,6 +81,53 @@ impl Vineyard {
         }
         most
     }
+}
+
+/// Replaces a flight's temperatures with what a coarser camera would see, which is the mean of the
+/// ground under each of its pixels. Returns that camera's grid, which reaches the colors' far edges.
+pub fn coarsen(flight: &mut Flight, pixel_size: f64, corner: Point) -> ThermalGrid {
+    let columns = shares(flight.width, flight.pixel_size, corner.x, pixel_size);
+    let lines = shares(flight.height, flight.pixel_size, corner.y, pixel_size);
+    let mut thermal = vec![];
+    for line in &lines {
+        for column in &columns {
+            let (mut total, mut area) = (0.0, 0.0);
+            for &(y, height) in line {
+                for &(x, width) in column {
+                    let degrees = flight.thermal[y * flight.width as usize + x];
+                    total += width * height * f64::from(degrees);
+                    area += width * height;
+                }
+            }
+            thermal.push((total / area) as f32);
+        }
+    }
+    flight.thermal = thermal;
+    ThermalGrid {
+        width: columns.len() as u32,
+        height: lines.len() as u32,
+        pixel_size,
+        corner,
+    }
+}
+
+/// For each thermal pixel along one axis, lists the color pixels under it and how much of each.
+fn shares(colors: u32, color_size: f64, corner: f64, size: f64) -> Vec<Vec<(usize, f64)>> {
+    let edge = |index: usize| (corner + index as f64 * size) / color_size;
+    let on_the_image = (0..).take_while(|&index| edge(index) < f64::from(colors));
+    let share = |index| {
+        let (start, end) = (edge(index), edge(index + 1).min(colors.into()));
+        (start as usize..end.ceil() as usize)
+            .map(|at| (at, end.min(at as f64 + 1.0) - start.max(at as f64)))
+            .collect()
+    };
+    on_the_image.map(share).collect()
+}
+
+/// Writes a grid as the job's `--thermal` takes it.
+pub fn grid_argument(grid: &ThermalGrid) -> String {
+    let Point { x, y } = grid.corner;
+    format!("{},{},{},{x},{y}", grid.width, grid.height, grid.pixel_size)
 }
 
 pub fn write_flight(folder: &Path, flight: &Flight) -> io::Result<()> {
