@@ -1042,3 +1042,44 @@ test "no thermal grid changes the places, or gives a vine the soil's heat" (seed
     if vine.condition is :scored(_, degrees) { expect 28.0 <= degrees <= 33.0 }
   }
 }
+
+// The next two tests are the limits that README.md gives for a thermal grid.
+test "thermal pixels a quarter as wide as the canopy score 95% of the vines, and half few" {
+  canopy_width = each(0.4, 0.6, 0.8)
+  separate = Vineyard { ..planted(2, 10), canopy_width }
+  vineyard = each(separate, separate.hedge())
+  expect percent_scored(vineyard, canopy_width / 4.0) >= 95
+  expect percent_scored(vineyard, canopy_width / 2.0) <= 20
+}
+
+// Counts over blocks in six directions.
+fn percent_scored(vineyard: Vineyard, pixel_size: F64) -> Int {
+  var rng = random.new(1), scored = 0
+  for turn in 0..6 {
+    turned = Vineyard { ..vineyard, direction: 15.0 * F64(turn) }.uneven(u16(turn))
+    sketch = turned.paint()
+    grid = grid_over(sketch, pixel_size, -rng.float(), -rng.float())
+    found = survey_on(seen_through(sketch, grid), grid, :known(shifted_layout(turned, 0.0)))
+    scored += found.vines.count(vine => vine.condition is :scored(_, _))
+  }
+
+  100 * scored / (6 * vineyard.rows * vineyard.plants)
+}
+
+test "a thermal grid that's out of line by the margin, on both axes, still gives true temperatures" {
+  vineyard = Vineyard { ..planted(2, 10), direction: each(0.0, 20.0, 45.0) }.uneven(1)
+  sketch = vineyard.paint()
+  grid = grid_over(sketch, 0.13, -0.03, -0.11)
+
+  leaf_margin: u8 = each(1, 2)
+  off = 0.05 * F64(leaf_margin)
+  corner = Point { x: grid.corner.x + each(off, -off), y: grid.corner.y + each(off, -off) }
+  found = survey_on(
+    seen_through(sketch, grid),
+    ThermalGrid { ..grid, corner },
+    :known(shifted_layout(vineyard, 0.0)),
+    ThermalSettings { thresholds: Thresholds { leaf_margin } },
+  )
+
+  expect_true_survey(vineyard, sketch, found)
+}

@@ -1,7 +1,7 @@
 use std::{path::Path, process::Command, time::Instant};
+use stet_vines::{borrowed, Point, Settings, Survey, ThermalSettings};
 use stet_vines::{stet, survey, Block, Condition, Flight, Outcome, Planting, Problem};
-use stet_vines::{Settings, Survey};
-use vine_map::sample::{write_flight, Vineyard, PLANT_SPACING, ROW_SPACING};
+use vine_map::sample::{coarsen, write_flight, Vineyard, PLANT_SPACING, ROW_SPACING};
 
 const SMALL: Vineyard = Vineyard {
     rows: 8,
@@ -22,7 +22,10 @@ fn assert_surveyed_truly(vineyard: &Vineyard, planting: Planting) {
     let start = Instant::now();
     let found = try_survey(&flight, planting).unwrap();
     println!("{} pixels in {:?}", flight.red.len(), start.elapsed());
+    assert_true_table(vineyard, &found);
+}
 
+fn assert_true_table(vineyard: &Vineyard, found: &Survey) {
     assert_eq!(found.vines.len() as i64, vineyard.rows * vineyard.plants);
     for vine in &found.vines {
         let degrees = vineyard.leaf_temperature(vine.row, vine.plant);
@@ -71,6 +74,39 @@ fn a_ten_hectare_block_is_numbered_to_its_far_corner() {
             row_spacing: 1.05 * ROW_SPACING,
         };
         assert_surveyed_truly(&vineyard, planting);
+    }
+}
+
+#[test]
+fn a_ten_hectare_thermal_grid_is_read_where_it_lies() {
+    let vineyard = Vineyard {
+        rows: 125,
+        plants: 270,
+        direction: 7.3,
+        half_length: 0.7,
+    };
+    let mut flight = vineyard.fly();
+    let grid = coarsen(&mut flight, 0.13, Point { x: -0.03, y: -0.11 });
+    let slices = borrowed::FlightRef {
+        width: flight.width,
+        height: flight.height,
+        pixel_size: flight.pixel_size,
+        red: &flight.red,
+        near_infrared: &flight.near_infrared,
+        thermal: &flight.thermal,
+        block_ids: &flight.block_ids,
+    };
+    let planting = borrowed::PlantingRef::Spaced(PLANT_SPACING);
+    let blocks = [borrowed::BlockRef { id: 1, planting }];
+
+    // A copy of the thermal grid wouldn't fit in this.
+    let limits = stet::Limits::new().memory(size_of_val(slices.thermal).try_into().unwrap());
+    let settings = ThermalSettings::default();
+    let outcomes =
+        limits.run(|| borrowed::survey_with_thermal_grid(&slices, &grid, &blocks, &settings));
+    match outcomes.unwrap().pop() {
+        Some(Outcome::Surveyed(found)) => assert_true_table(&vineyard, &found),
+        other => panic!("block 1 wasn't surveyed: {other:?}"),
     }
 }
 
