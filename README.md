@@ -13,7 +13,7 @@ cargo run --release -- /tmp/flight 728 603 0.05 1=1.2
 
 The first run writes a made-up flight whose row 3 has a blocked drip line. The second surveys it, given the grids' width and height, the pixel size, and each block's plant spacing in meters. To give the row spacing too, write `1=1.2x2.5`, plants first. These are some of its lines:
 
-```
+```csv
 block,row,plant,x,y,clean_pixels,condition,leaf_temperature,stress
 1,1,1,7.69,1.95,234,scored,29.47,19
 1,1,2,8.82,2.36,0,missing,,
@@ -44,7 +44,7 @@ fn thirsty(flight: &Flight, saved: Option<Layout>) -> Result<Layout, Box<dyn std
 }
 ```
 
-- **A flight** is four aligned grids: red, near-infrared, degrees Celsius, and the masks as a block id for each pixel. `borrowed::survey` takes them as slices. Use NaN where there's no data. A thermal value of exactly 0 means no temperature too, so a mosaic can be padded with zeros.
+- **A flight** is four aligned grids: red, near-infrared, degrees Celsius, and the masks as a block id for each pixel. If the thermal camera's pixels are larger, don't scale them up, but see the next section. `borrowed::survey` takes them as slices. Use NaN where there's no data. A thermal value of exactly 0 means no temperature too, so a mosaic can be padded with zeros.
 - **Give the row spacing if you know it.** `Planting::Spaced(1.2)` works without one, but not with a cover crop or many dead rows.
 - **Draw each mask** about half a plant spacing past the end trunks, measured along the row, and half a row spacing outside the outer rows. Rows and plants are numbered from its edge, so a headland inside it is listed as missing vines. An edge that meets the rows at under 45 degrees can add a place to them.
 - **Save the layout, and pass it with later flights** whose grids have the same top left corner. A layout that's found afresh can differ by a few centimeters, which is enough to renumber a row whose first vine is right at the mask's limit.
@@ -53,6 +53,60 @@ fn thirsty(flight: &Flight, saved: Option<Layout>) -> Result<Layout, Box<dyn std
 - **Wholly leaf** means an NDVI of at least 0.7 in a pixel and the eight around it, and a score takes 10 such pixels. `Settings` changes these and the 2 degrees. A canopy that's evenly thin can reach 0.7 with a little soil showing, so set the threshold just under your camera's NDVI for dense leaves.
 
 Rows must be straight, parallel and evenly spaced within a block, with mostly bare soil between them unless you give the row spacing. Paired rows aren't supported, and nor are tracks, so make each side of one its own block. Finding the rows takes canopies of about 40 cm, and scores need pixels of about 10 cm or finer. On four cores, 10 hectares at 5 cm take under a second, and 100 hectares take 5 seconds and little memory beyond the grids.
+
+## A thermal grid with its own pixels
+
+Scaling a thermal grid up spreads the soil's heat over pixels that look wholly leaf. So pass it as the camera made it, with its width, height, pixel size and top left corner. The corner is in meters from the color grids' corner, and may be negative. The axes are the same, and the grid may cover more or less ground than the colors do. From hosts/rust:
+
+```sh
+cargo run --release --example sample_flight /tmp/coarse 0.17
+cargo run --release -- /tmp/coarse 728 603 0.05 1=1.2 --thermal 215,178,0.17,-0.03,-0.11
+```
+
+That's the same made-up flight with 17 cm thermal pixels, and these are the same lines:
+
+```csv
+1,1,1,7.69,1.95,11,scored,29.45,19
+1,1,2,8.82,2.36,0,missing,,
+1,3,1,5.97,6.65,8,scored,32.99,97
+```
+
+`--min-pixels N` sets how many clean pixels a score takes, with `--thermal` or without, and both may go anywhere among the arguments. With `--thermal`, if over half of a block's vines are `TooFewPixels`, the job prints a line such as `block 1: 40 of 60 vines have too few clean pixels` on standard error, and still succeeds. Missing and unseen places aren't counted.
+
+In Rust, put the camera's values in `flight.thermal`, and say where they lie. `borrowed::survey_with_thermal_grid` takes the grids as slices.
+
+```rust
+use stet_vines::{survey_with_thermal_grid, Block, Outcome, Planting, Point};
+use stet_vines::{ThermalGrid, ThermalSettings};
+
+// A made-up flight, whose thermal grid has 215 by 178 values.
+use vine_map::sample::{coarsen, Vineyard};
+let mut flight = Vineyard { rows: 8, plants: 25, direction: 20.0, half_length: 0.5 }.fly();
+let corner = Point { x: -0.03, y: -0.11 };
+coarsen(&mut flight, 0.17, corner);
+
+let grid = ThermalGrid { width: 215, height: 178, pixel_size: 0.17, corner };
+let blocks = [Block { id: 1, planting: Planting::Spaced(1.2) }];
+let outcomes = survey_with_thermal_grid(&flight, &grid, &blocks, &ThermalSettings::default());
+assert!(matches!(&outcomes.unwrap()[0], Outcome::Surveyed(found) if found.reference.is_some()));
+```
+
+- **A thermal pixel belongs to a vine** only if every color pixel that it overlaps, however little, is wholly leaf, in the block's mask and in that vine's place. Edges within a thousandth of a color pixel are the same edge.
+- **A vine's clean pixels** are those that belong to it and have a temperature. A score takes 3, or `ThermalSettings::min_pixels`. A vine is `TooFewPixels`, with 0 clean pixels, if none that belong to it have their centers in its middle, or if over half of those have no temperature. Pixels past the grid's edges have none, so a grid that misses a block scores nothing there.
+- **The colors alone** give the layout, the numbers, and which places are `Missing` or `Unseen`.
+- **The call is refused** if the grid doesn't have width times height values, its pixel is smaller than a color pixel, or its size or corner isn't finite.
+
+**Thermal pixels should be at most a quarter of the canopy's width,** or of a vine's length if that's less. With 5 cm colors and the default settings, that scored about 95% or more of made-up vines, in rows of any direction. Coarser pixels lose scores, and don't make them wrong. At half the width, a fifth or fewer are scored.
+
+| Canopy's width | Thermal pixels, at most |
+|-|-|
+| 0.4 m | 10 cm |
+| 0.6 m | 15 cm |
+| 0.8 m | 20 cm |
+
+**The margin allows for a misalignment of `leaf_margin` color pixels along each axis,** which is 5 cm for 5 cm colors and the default of 1. It doesn't grow with the thermal pixels. Within it, a clean pixel stays on ground that looks like leaves, though in a hedge a sliver of it can be a neighbor's. Past it, vines are scored too warm, with no warning: at 10 cm a few made-up vines were over 0.2 degrees off, and at 15 cm one in nine. A camera's blur uses up the same allowance. Each pixel that you add to the margin takes two from the canopy's usable width, so it needs finer thermal pixels.
+
+On four cores, 100 hectares take about 5 seconds with 17 cm thermal pixels, and up to 10 with ones as fine as the colors.
 
 ## How exact the plant spacing must be
 
@@ -113,26 +167,28 @@ Past those limits, or in a small block that has lost half its vines, rows can be
 
 ## What's proved
 
-These are about calls that return. A bug could still stop a call with an error, since indexes and arithmetic are checked as it runs.
+These are about calls that return. A bug could still stop a call with an error, since indexes and arithmetic are checked as it runs. They hold for both calls. In `survey`, a thermal pixel belongs to a vine just when it's one of that vine's wholly leaf pixels.
 
-- **The call.** `survey` refuses a call just when a grid has the wrong size, a block is listed twice, or its plants or its given rows are under two pixels apart. Otherwise each block gets the table of its returned layout, filled from the caller's grids with the caller's settings, so all that follows is true of what it returns. A saved layout is returned unchanged, and a block is `NotInFlight` just when no pixel has its id.
-- **Pixels.** No place is listed twice. No pixel is among the leaf pixels of two places or two blocks, or is listed twice for one.
-- **Leaf temperatures.** Each is the median of that vine's own pixels that are wholly leaf, as defined above, and have a temperature. A thermal 0 or NaN is never read as one. Changing or removing the temperatures of soil, mixed pixels or other blocks changes nothing in a block's outcome.
-- **Who gets a score.** A vine with too few clean pixels gets none. Nor does one whose middle is mostly hidden by a hole in the temperatures or the colors, as defined above. Any other gets one just when 5% of the middle of its place is green and a pixel there is wholly leaf.
+- **The call.** `survey` refuses a call just when a grid has the wrong size, a block is listed twice, or its plants or its given rows are under two pixels apart. `survey_with_thermal_grid` also refuses one just when the thermal pixels are smaller than the colors', or their size or corner isn't finite. Otherwise each block gets the table of its returned layout, filled from the caller's grids with the caller's settings, so all that follows is true of what it returns. A saved layout is returned unchanged, and a block is `NotInFlight` just when no pixel has its id.
+- **Pixels.** No place is listed twice. No thermal pixel belongs to two places or two blocks, or is counted twice for one.
+- **Leaf temperatures.** Each is the median of that vine's clean pixels, as defined above. A thermal 0 or NaN, or a pixel past the grid's edge, is never read as a temperature. Changing or removing the temperatures of pixels that cover soil, a mixed pixel, another block or parts of two vines changes nothing in a block's outcome.
+- **The two calls agree.** A thermal grid with the colors' own size and corner gives the same outcomes as `survey` does with the same settings.
+- **Who gets a score.** A vine with too few clean pixels gets none. Nor does one whose middle is mostly hidden by a hole in the temperatures or the colors, as defined above. Any other gets one just when 5% of the middle of its place is green and a thermal pixel that belongs to it is centered there.
 - **Scores.** The returned `reference` is the percentiles of the block's own scored vines, as given above, and each score is its vine's position between them. A hotter vine never scores lower, and two that are equally hot score the same.
 - **Other blocks.** For a given layout, nothing outside a block changes its table, except the colors within the leaf margin of its mask. Those say whether a leaf at its edge is mixed with soil.
 - **Numbers.** For a given layout and mask, the table has the same numbered places in the same order, whichever vines are missing.
 - **Missing vines.** A place is called missing just when under 5% of its middle is green, and its center and 75% of its middle have data and are in the mask.
 
-The proofs stop at the geometry. They take from the code where a place's center is, which place a point is in, and which boxes of pixels hold a place and its middle. They also say nothing of whether a layout is found, or whether it's the true one.
+The proofs stop at the geometry. They take from the code where a place's center is, which place a point is in, which boxes of pixels hold a place and its middle, and, unless the grids are aligned, where a thermal pixel's center is and which color pixels it covers. They also say nothing of whether a layout is found, or whether it's the true one.
 
 ## What's only tested
 
-- That geometry, and which places the mask includes. A place's measurement is compared with a plain scan of drawn images, including at their edges.
+- That geometry, and which places the mask includes. A place's measurement is compared with a plain scan of drawn images and thermal grids, including at their edges.
+- How fine and how well aligned a thermal grid must be.
 - Finding a layout: the direction, the rows, the plants and their spacing, both limits on that spacing, those on cover crops, weeds and dead vines with a row spacing and without, nearly square grids, and stunted rows.
 - That a loss renumbers nothing when the layout is found afresh. Drawn blocks of 1 to 12 rows, with hedges or separate vines 0.9 to 2.4 m apart, are surveyed before and after a loss. Every number and temperature has to be true, and every gap missing unless a neighbor's painted leaves make 5% of its middle green.
 - That the colors and masks of other blocks don't change a found layout.
-- The default settings, and which `Problem` a refused call reports.
-- The Rust caller. Its tests are run by `test/hosts.sh`.
+- The default settings, and which `Problem` or `GridProblem` a refused call reports.
+- The Rust caller, with its options and its warning, and the Rust on this page. Those tests are run by `test/hosts.sh`.
 
 All the test images are made up. The library hasn't seen a real flight.

@@ -49,3 +49,8 @@ pub fn write_vines(out: &mut impl io::Write, block: u16, survey: &Survey) -> io:
     }
     Ok(())
 }
+
+/// Has `cargo test` build and run the examples in README.md.
+#[cfg(doctest)]
+#[doc = include_str!("../../../README.md")]
+struct Readme;
