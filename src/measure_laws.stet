@@ -23,11 +23,6 @@ pub proof fn no_pixel_is_shared(
   // A thermal pixel covers at least one color pixel, and that can't be both vines'.
   prove every cell: Cell {
     not (belongs_to(a, grid, plan_a, place_a, cell) and belongs_to(b, grid, plan_b, place_b, cell))
-  } by {
-    first = grid.footprint(a, cell).0
-    prove grid.footprint(b, cell).0 == first
-    prove if belongs_to(a, grid, plan_a, place_a, cell) { is_leaf_of(a, plan_a, place_a, first) }
-    prove if belongs_to(b, grid, plan_b, place_b, cell) { is_leaf_of(b, plan_b, place_b, first) }
   }
 }
 

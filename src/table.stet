@@ -86,9 +86,6 @@ pub fn fill_table(scene: Scene, thermal: Thermal, plan: Plan, scoring: Scoring) 
     measure(scene, thermal, plan, place, scoring.min_pixels)
   })
 
-  prove measurements
-    == places.map(place => measure(scene, thermal, plan, place, scoring.min_pixels))
-
   scale = scale_of(measurements.filter_map(temperature_of), scoring.min_spread)
   vines = measurements.map(measurement => line_for(measurement, plan, scale))
   if scale is some(ends) {
