@@ -96,7 +96,7 @@ assert!(matches!(&outcomes.unwrap()[0], Outcome::Surveyed(found) if found.refere
 - **The colors alone** give the layout, the numbers, and which places are `Missing` or `Unseen`.
 - **The call is refused** if the grid doesn't have width times height values, its pixel is smaller than a color pixel, or its size or corner isn't finite.
 
-**Thermal pixels should be at most a quarter of the canopy's width,** or of a vine's length if that's less. With 5 cm colors and the default settings, that scored about 95% or more of made-up vines, in rows of any direction. Coarser pixels lose scores, and don't make them wrong. At half the width, a fifth or fewer are scored.
+**Thermal pixels should be at most a quarter of the canopy's width,** or of a vine's length if that's less. With 5 cm colors and the default settings, that scored about 95% or more of made-up vines, in rows of any direction. Coarser pixels lose scores, and at half the width a fifth or fewer are left. If you lower `min_pixels` to get some back, the median no longer hides a stray pixel. A thin seam of soil between two vines can pass for leaf, and it made one made-up vine 0.17 degrees too warm.
 
 | Canopy's width | Thermal pixels, at most |
 |-|-|

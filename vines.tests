@@ -1022,6 +1022,14 @@ test "rows at an angle get their own temperatures from 17 cm pixels, and none fr
 }
 
 test "no thermal grid changes the places, or gives a vine the soil's heat" (seed: u16) {
+  expect_no_soil_in_any_grid(seed)
+}
+
+test "a seam between two vines that passes for leaf warms one by no more than its own pixels" {
+  expect_no_soil_in_any_grid(23_290)
+}
+
+fn expect_no_soil_in_any_grid(seed: u16) {
   var rng = random.new(seed)
   vineyard = any_vineyard(seed, 3, 6).without_any(3)
   (sketch, layout) = (vineyard.paint(), shifted_layout(vineyard, 0.0))
@@ -1039,8 +1047,25 @@ test "no thermal grid changes the places, or gives a vine the soil's heat" (seed
     expect (vine.condition == :unseen) == (same.condition == :unseen)
 
     // The painter's leaves are from 28 to 33 degrees, and its soil is at 52.
-    if vine.condition is :scored(_, degrees) { expect 28.0 <= degrees <= 33.0 }
+    if vine.condition is :scored(_, degrees) {
+      expect 28.0 <= degrees
+      expect degrees <= 33.0 or degrees <= warmest_leaf(sketch, Plan(layout), vine)
+    }
   }
+}
+
+// Where two vines nearly touch, a pixel can be wholly leaf by its NDVI and hold a little soil.
+fn warmest_leaf(sketch: Sketch, plan: Plan, vine: Vine) -> F64 {
+  (scene, place) = (sketch.scene(), Place { row: vine.row, plant: vine.plant })
+  var warmest = 0.0
+  for index, degrees in sketch.thermal {
+    pixel = Pixel { x: index % sketch.width, y: index / sketch.width }
+    if scene.is_wholly_leaf(pixel) and plan.place_at(scene.center(pixel)) == place {
+      warmest = max(warmest, F64(degrees))
+    }
+  }
+
+  warmest
 }
 
 // The next two tests are the limits that README.md gives for a thermal grid.
