@@ -11,7 +11,7 @@ import ./src/table {
   Reference, Scoring, Vine, fill_table, has_earned_its_score, other_blocks_are_ignored,
   ranks_by_temperature,
 }
-import ./src/thermal { Thermal, ThermalGrid }
+import ./src/thermal { Thermal, ThermalGrid, ThermalUnits }
 
 // Aligned grids of square pixels. Each has `width * height` values, line by line from the top left.
 // Use NaN where there's no data.
@@ -23,8 +23,9 @@ pub data Flight {
   // Reflectance, on any scale that the two bands share.
   red: [F32],
   near_infrared: [F32],
-  // Degrees Celsius. Exactly 0 means no temperature, as NaN does. For `survey_with_thermal_grid`,
-  // these are that grid's values, and have its width and height.
+  // In the settings' `thermal_units`, which are degrees Celsius by default. Exactly 0 means no
+  // temperature in any units, as NaN does. For `survey_with_thermal_grid`, these are that grid's
+  // values, and have its width and height.
   thermal: [F32],
   // The block masks, as the id of each pixel's block. Give other ground an id that no block has.
   block_ids: [u16],
@@ -44,7 +45,11 @@ pub type Planting =
 pub data Block { id: u16, planting: Planting }
 
 // The defaults suit most flights.
-pub data Settings { thresholds: Thresholds = Thresholds {}, scoring: Scoring = Scoring {} }
+pub data Settings {
+  thresholds: Thresholds = Thresholds {},
+  scoring: Scoring = Scoring {},
+  thermal_units: ThermalUnits = ThermalUnits {},
+}
 
 // The settings for a thermal grid with its own pixels. They're larger, so a score takes fewer.
 pub data ThermalSettings {
@@ -53,6 +58,7 @@ pub data ThermalSettings {
   min_pixels: MinPixels = 3,
   // The least difference between the temperatures that score 0 and 100, in hundredths of a degree.
   min_spread: Spread = 200,
+  thermal_units: ThermalUnits = ThermalUnits {},
 }
 
 // A block's table of vines, and what it was worked out from.
@@ -156,11 +162,13 @@ spec fn can_be_placed(grid: ThermalGrid, color_size: Meters) -> Bool {
 
 fn ThermalSettings.in_general(self) -> Settings {
   claim identical(result.thresholds, @thresholds)
+    and identical(result.thermal_units, @thermal_units)
   claim result.scoring.min_pixels == @min_pixels and result.scoring.min_spread == @min_spread
 
   Settings {
     thresholds: @thresholds,
     scoring: Scoring { min_pixels: @min_pixels, min_spread: @min_spread },
+    thermal_units: @thermal_units,
   }
 }
 
@@ -282,10 +290,11 @@ fn survey_block(
   settings: Settings,
 ) -> Outcome {
   spec own = scene_of(flight, block.id, settings.thresholds)
+  spec heat = thermal_of(flight, grid, settings.thermal_units)
 
-  // The table is that of the returned layout, with the caller's thresholds and scoring.
+  // The table is that of the returned layout, with the caller's thresholds, units and scoring.
   claim if result is :surveyed(found) {
-    filled = fill_table(own, thermal_of(flight, grid), Plan(found.layout), settings.scoring)
+    filled = fill_table(own, heat, Plan(found.layout), settings.scoring)
     identical(found.vines, filled.vines) and identical(found.reference, filled.reference)
   }
 
@@ -320,7 +329,8 @@ fn survey_block(
       find_layout(scene, outline, plants, rows) else return :no_rows
   }
 
-  table = fill_table(scene, thermal_of(flight, grid), Plan(layout), settings.scoring)
+  thermal = thermal_of(flight, grid, settings.thermal_units)
+  table = fill_table(scene, thermal, Plan(layout), settings.scoring)
   :surveyed(Survey { layout, reference: table.reference, vines: table.vines })
 }
 
@@ -337,7 +347,8 @@ pub proof fn only_its_leaves_warm_a_block(
   require flight.thermal.size == Int(grid.width) * grid.height, thermal.size == flight.thermal.size
 
   spec other = Flight { ..flight, thermal }
-  spec (a, b) = (thermal_of(flight, grid), thermal_of(other, grid))
+  spec a = thermal_of(flight, grid, settings.thermal_units)
+  spec b = thermal_of(other, grid, settings.thermal_units)
 
   claim if survey_block(flight, grid, block, outline, settings) returns before {
     if survey_block(other, grid, block, outline, settings) returns after {
@@ -372,10 +383,11 @@ pub proof fn an_aligned_grid_changes_nothing(
   }
 }
 
-fn thermal_of(flight: Flight, grid: ThermalGrid) -> Thermal {
-  claim identical(result.grid, grid) and identical(result.degrees, flight.thermal)
+fn thermal_of(flight: Flight, grid: ThermalGrid, units: ThermalUnits) -> Thermal {
+  claim identical(result.grid, grid) and identical(result.values, flight.thermal)
+  claim identical(result.units, units)
 
-  Thermal { grid, degrees: flight.thermal }
+  Thermal { grid, values: flight.thermal, units }
 }
 
 fn scene_of(flight: Flight, block: u16, thresholds: Thresholds) -> Scene {

@@ -75,6 +75,7 @@ test "the default settings are those that README.md gives" {
   expect Settings {} == Settings {
     thresholds: Thresholds { green_ndvi: 0.4, leaf_ndvi: 0.7, leaf_margin: 1 },
     scoring: Scoring { min_pixels: 10, min_spread: 200 },
+    thermal_units: ThermalUnits { scale: 1.0, offset: 0.0 },
   }
 }
 
@@ -1107,4 +1108,72 @@ test "a thermal grid that's out of line by the margin, on both axes, still gives
   )
 
   expect_true_survey(vineyard, sketch, found)
+}
+
+const centikelvin = ThermalUnits { scale: 0.01, offset: -273.15 }
+
+// The warming hedge, with these values for its five plants' leaves and for the soil.
+fn hedge_of(leaves: [F32], soil: F32) -> Sketch {
+  sketch = warming_hedge()
+  thermal = sketch.thermal.map(degrees => {
+    if [F32(30.0), 31.0, 32.0, 33.0, 34.0].find(degrees) is some(at) { leaves[at] } else { soil }
+  })
+
+  Sketch { ..sketch, thermal }
+}
+
+fn centikelvin_hedge() -> Sketch {
+  hedge_of([30315.0, 30415.0, 30515.0, 30615.0, 30715.0], 32315.0)
+}
+
+// Both calls have to agree, since the thermal grid is aligned.
+fn read_in(sketch: Sketch, thermal_units: ThermalUnits) -> Survey {
+  found = survey_of(sketch, five_places(), Settings { thermal_units })
+  settings = ThermalSettings { thermal_units }
+  expect survey_on(sketch, grid_of(144, 40, 0.05, 0.0, 0.0), settings: settings) == found
+  found
+}
+
+fn scored_at(degrees: [F64], scores: [Int]) -> List<(Int, Condition)> {
+  List.filled_by(degrees.size, index => (336, Condition.scored(scores[index], degrees[index])))
+}
+
+test "hundredths of a kelvin are scored given their units, and are too hot without" {
+  expect_true_scores(read_in(centikelvin_hedge(), centikelvin), [336; 5])
+  expect findings(five_plants(centikelvin_hedge())) == List.filled(5, hidden_vine)
+}
+
+test "a thermal grid with its own pixels can have units too" {
+  grid = grid_of(36, 10, 0.2, 0.0, 0.0)
+  settings = ThermalSettings { thermal_units: centikelvin }
+  found = survey_on(seen_through(centikelvin_hedge(), grid), grid, settings: settings)
+  expect_true_scores(found, [12; 5])
+}
+
+test "the least spread is 2 degrees Celsius, even for a grid in Fahrenheit" {
+  sketch = hedge_of([86.0, 86.45, 86.9, 87.35, 87.8], 122.0)
+  found = read_in(sketch, ThermalUnits { scale: 0.555556, offset: -17.7778 })
+  expect findings(found) == scored_at([30.0, 30.25, 30.5, 30.75, 31.0], [0, 12, 25, 37, 50])
+  expect found.reference == Reference { cool: 30.0, hot: 32.0 }
+}
+
+test "an offset corrects a camera that reads warm" {
+  found = read_in(warming_hedge(), ThermalUnits { scale: 1.0, offset: -1.5 })
+  expect findings(found) == scored_at([28.5, 29.5, 30.5, 31.5, 32.5], [0, 25, 50, 75, 100])
+  expect found.reference == Reference { cool: 28.5, hot: 32.5 }
+  expect_true_scores(read_in(warming_hedge(), ThermalUnits { scale: 1.0, offset: 0.0 }), [336; 5])
+}
+
+test "a value that converts to over 1,000 degrees is no temperature" {
+  sketch = hedge_of([7579.0, 7604.0, 7629.0, 7654.0, 40000.0], 8079.0)
+  expect findings(read_in(sketch, ThermalUnits { scale: 0.04, offset: -273.15 }))
+    == scored_at([30.01, 31.01, 32.01, 33.01], [0, 33, 66, 100]) + [hidden_vine]
+}
+
+test "zeros that pad a grid in kelvin aren't leaves at absolute zero" {
+  var sketch = centikelvin_hedge()
+  fill_past(edit sketch.thermal, 5.4, each(0.0, -0.0, F32.nan()))
+  found = read_in(sketch, centikelvin)
+  expect findings(found) == scored_at([30.0, 31.0, 32.0, 33.0], [0, 33, 66, 100]) + [hidden_vine]
+  expect found.reference == Reference { cool: 30.0, hot: 33.0 }
 }

@@ -5,7 +5,7 @@ part measure_laws
 import ./geometry { Point }
 import ./layout { Place, Plan }
 import ./scene { Pixel, Scene, pixel_looks_the_same, show_the_same_block }
-import ./thermal { Cell, Thermal, ThermalGrid }
+import ./thermal { Cell, Thermal, ThermalGrid, ThermalUnits }
 
 // A temperature in hundredths of a degree, which is finer than a thermal camera can tell.
 pub type Hundredths = Int where -27_315 <= it <= 100_000
@@ -196,19 +196,25 @@ spec fn is_before(a: Cell, b: Cell) -> Bool { a.y < b.y or (a.y == b.y and a.x <
 
 fn readings_at(thermal: Thermal, cells: [Cell]) -> List<Hundredths> {
   claim never panics
-  claim result == cells.map(cell => thermal.at(cell)).filter_map(reading)
+  claim result == cells.map(cell => thermal.at(cell)).filter_map(it => reading(it, thermal.units))
 
-  cells.map(cell => thermal.at(cell)).filter_map(reading)
+  cells.map(cell => thermal.at(cell)).filter_map(it => reading(it, thermal.units))
 }
 
-// Returns none for what can't be a temperature, or marks no data, as NaN, 0 and -9999 do.
-fn reading(degrees: F32) -> Hundredths? {
-  claim if -273.15 <= F64(degrees) <= 1000.0 and degrees != 0.0 { result is not none }
-  claim if degrees == 0.0 or not degrees.is_finite() { result is none }
-  claim if result is some(hundredths) { (F64(hundredths) / 100.0 - F64(degrees)).abs() <= 0.00501 }
+// Returns none for what can't be a temperature, or marks no data, as NaN and 0 do.
+fn reading(value: F32, units: ThermalUnits) -> Hundredths? {
+  spec celsius = units.scale * F64(value) + units.offset
 
+  claim if -273.15 <= celsius <= 1000.0 and celsius != 0.0 and value != 0.0 { result is not none }
+  claim if value == 0.0 or celsius == 0.0 or not value.is_finite() { result is none }
+  claim if result is some(hundredths) { (F64(hundredths) / 100.0 - celsius).abs() <= 0.00501 }
+
+  // Padding is 0 in any units. In kelvin it would otherwise pass for leaves at -273.15 degrees.
+  if value == 0.0 { return none }
+
+  degrees = units.scale * F64(value) + units.offset
   if degrees == 0.0 { return none }
-  Hundredths.of(try (F64(degrees) * 100.0).round().to_int())
+  Hundredths.of(try (degrees * 100.0).round().to_int())
 }
 
 // Unlike a mean, this isn't moved by a few pixels where the thermal grid is out of line.

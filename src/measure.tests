@@ -34,7 +34,9 @@ test "of two middle readings, the lower is the median" {
   expect measure_row(sketch) == [(:measured(3200), 4)]
 }
 
-test reading {
+fn in_celsius(value: F32) -> Hundredths? { reading(value, ThermalUnits {}) }
+
+test in_celsius {
   30.004  => 3000
   30.006  => 3001
   -273.15 => -27_315
@@ -45,6 +47,32 @@ test reading {
   -0.0    => none
   0.001   => 0
   -0.01   => -1
+}
+
+fn in_units(value: F32, scale: F64, offset: F64) -> Hundredths? {
+  reading(value, ThermalUnits { scale, offset })
+}
+
+test "the limits and the rounding apply after converting" {
+  expect in_units(303.154, 1.0, -273.15) == 3000
+  expect in_units(303.156, 1.0, -273.15) == 3001
+  expect in_units(0.30004, 100.0, 0.0) == 3000
+  expect in_units(0.30006, 100.0, 0.0) == 3001
+  expect in_units(127_315.0, 0.01, -273.15) == 100_000
+  expect in_units(127_316.0, 0.01, -273.15) is none
+  expect in_units(-27_315.0, 0.01, 0.0) == -27_315
+  expect in_units(-27_316.0, 0.01, 0.0) is none
+}
+
+test "0 is no temperature, before converting or after" {
+  expect in_units(each(0.0, -0.0), 0.01, each(-273.15, 30.0)) is none
+  expect in_units(1.5, 1.0, -1.5) is none
+  expect in_units(1.501, 1.0, -1.5) == 0
+}
+
+test "units that overflow give no temperature" {
+  huge = each(F64.max_value(), -F64.max_value())
+  expect in_units(each(30.0, F32.max_value(), F32.min_value()), F64.max_value(), huge) is none
 }
 
 test "a vine that's one pixel short isn't measured" {
@@ -232,7 +260,7 @@ fn plain_readings(
       if not belongs { continue }
 
       is_in_grid = 0 <= x < grid.width and 0 <= y < grid.height
-      degrees = if is_in_grid { thermal.degrees[y * grid.width + x] } else { 0.0 }
+      degrees = if is_in_grid { thermal.values[y * grid.width + x] } else { 0.0 }
       if degrees > 0.0 { clean.push(degrees) }
 
       half = grid.pixel_size / 2.0
@@ -313,7 +341,8 @@ fn compare_a_drawn_grid(edit rng: random.Rng) {
     if rng.chance(holes) { [F32.nan(), 0.0][rng.below(2)] } else { F32(20 + rng.below(30)) }
   })
 
-  (thermal, margin, min_pixels) = (Thermal { grid, degrees }, rng.below(2), 1 + rng.below(5))
+  (thermal, margin, min_pixels) =
+    (Thermal { grid, values: degrees }, rng.below(2), 1 + rng.below(5))
   sketch = Sketch(lines.map(line => line[..]))
   scene = sketch.scene(Thresholds { leaf_margin: u8(margin) })
   found = measure(scene, thermal, Plan(layout), Place { row: 1, plant: 1 }, MinPixels(min_pixels))

@@ -60,9 +60,10 @@ pub proof fn soil_is_ignored(
   measures_the_same(scene, scene, a, b, plan, place, min_pixels)
 }
 
-// Says that two thermal grids have the same pixels, and agree at those that belong to a vine.
+// Says that two thermal grids have the same pixels and units, and agree wherever a pixel belongs
+// to a vine.
 pub spec fn have_the_same_leaves(scene: Scene, plan: Plan, a: Thermal, b: Thermal) -> Bool {
-  identical(a.grid, b.grid) and every place: Place {
+  identical(a.grid, b.grid) and identical(a.units, b.units) and every place: Place {
     every cell: Cell {
       if belongs_to(scene, a.grid, plan, place, cell) { identical(a.at(cell), b.at(cell)) }
     }

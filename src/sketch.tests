@@ -40,7 +40,7 @@ fn bands(mark: u8) -> (F32, F32, F32) {
 }
 
 pub fn Sketch.temperatures(self) -> Thermal {
-  Thermal { grid: ThermalGrid.aligned(@width, @height, @pixel_size), degrees: @thermal }
+  Thermal { grid: ThermalGrid.aligned(@width, @height, @pixel_size), values: @thermal }
 }
 
 pub fn Sketch.scene(self, thresholds: Thresholds = Thresholds {}) -> Scene {

@@ -1,4 +1,5 @@
-// Where a thermal grid's pixels lie among the color pixels. Only the colors say what's leaf.
+// Where a thermal grid's pixels lie among the color pixels, and what units its values are in. Only
+// the colors say what's leaf.
 
 import ./geometry { Point }
 import ./scene { Pixel, Scene }
@@ -14,9 +15,18 @@ pub data ThermalGrid {
   corner: Point,
 }
 
+// A thermal value is read as `scale * value + offset` degrees Celsius. The defaults are for a grid
+// that's in those already.
+pub data ThermalUnits { scale: ThermalScale = 1.0, offset: ThermalOffset = 0.0 }
+
+pub type ThermalScale = F64
+  where it.is_finite() and it > 0.0, "the thermal scale must be finite and above zero"
+
+pub type ThermalOffset = F64 where it.is_finite(), "the thermal offset must be finite"
+
 // A thermal grid with its values, line by line from the top left.
-pub data Thermal { grid: ThermalGrid, degrees: [F32] }
-  where degrees.size == Int(grid.width) * grid.height
+pub data Thermal { grid: ThermalGrid, values: [F32], units: ThermalUnits = ThermalUnits {} }
+  where values.size == Int(grid.width) * grid.height
 
 // A thermal pixel, by its column and line. It may be past the grid's edges.
 pub data Cell { x: Int, y: Int }
@@ -42,13 +52,13 @@ pub fn ThermalGrid.is_aligned_with(self, scene: Scene) -> Bool {
 pub fn Thermal.at(self, cell: Cell) -> F32 {
   claim never panics
   claim if 0 <= cell.x < @grid.width and 0 <= cell.y < @grid.height {
-    identical(result, @degrees[cell.y * @grid.width + cell.x])
+    identical(result, @values[cell.y * @grid.width + cell.x])
   } else {
     result.is_nan()
   }
 
   if not (0 <= cell.x < @grid.width and 0 <= cell.y < @grid.height) { return F32.nan() }
-  @degrees[cell.y * @grid.width + cell.x]
+  @values[cell.y * @grid.width + cell.x]
 }
 
 // The color pixels that a thermal pixel overlaps, however little, are the box between these two.

@@ -1,6 +1,7 @@
 use std::{path::Path, process::Command, time::Instant};
 use stet_vines::{borrowed, Point, Settings, Survey, ThermalSettings};
 use stet_vines::{stet, survey, Block, Condition, Flight, Outcome, Planting, Problem};
+use stet_vines::{survey_with_thermal_grid, ThermalUnits};
 use vine_map::sample::{coarsen, write_flight, Vineyard, PLANT_SPACING, ROW_SPACING};
 
 const SMALL: Vineyard = Vineyard {
@@ -154,6 +155,35 @@ fn a_bad_spacing_or_layout_is_rejected() {
     ] {
         let result = try_survey(&flight, planting);
         assert!(matches!(result, Err(stet::Error::Call(_))), "{result:?}");
+    }
+}
+
+#[test]
+fn bad_thermal_units_are_rejected_with_the_reason() {
+    let bad_scale = "the thermal scale must be finite and above zero";
+    let bad_offset = "the thermal offset must be finite";
+    let mut flight = SMALL.fly();
+    let grid = coarsen(&mut flight, 0.05, Point { x: 0.0, y: 0.0 });
+    for (scale, offset, why) in [
+        (0.0, 0.0, bad_scale),
+        (-0.01, 0.0, bad_scale),
+        (f64::NAN, 0.0, bad_scale),
+        (f64::INFINITY, 0.0, bad_scale),
+        (1.0, f64::INFINITY, bad_offset),
+        (1.0, f64::NEG_INFINITY, bad_offset),
+        (1.0, f64::NAN, bad_offset),
+    ] {
+        let (mut plain, mut own) = (Settings::default(), ThermalSettings::default());
+        plain.thermal_units = ThermalUnits { scale, offset };
+        own.thermal_units = plain.thermal_units;
+        for message in [
+            survey(&flight, &[], &plain).unwrap_err().to_string(),
+            survey_with_thermal_grid(&flight, &grid, &[], &own)
+                .unwrap_err()
+                .to_string(),
+        ] {
+            assert!(message.ends_with(why), "{scale},{offset}: {message}");
+        }
     }
 }
 
