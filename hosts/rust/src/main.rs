@@ -1,15 +1,16 @@
 use std::{env, error::Error, io, io::Write, path::Path, process::ExitCode};
 use stet_vines::{survey, survey_with_thermal_grid, Block, Condition, Flight, Outcome, Planting};
-use stet_vines::{Point, Settings, Survey, ThermalGrid, ThermalSettings};
+use stet_vines::{Point, Settings, Survey, ThermalGrid, ThermalSettings, ThermalUnits};
 use vine_map::{read_flight, write_vines, HEADER};
 
 const USAGE: &str =
     "usage: vine-map FOLDER WIDTH HEIGHT PIXEL_SIZE BLOCK=PLANT_SPACING[xROW_SPACING]... \
-     [--thermal WIDTH,HEIGHT,PIXEL_SIZE,X,Y] [--min-pixels N]";
+     [--thermal WIDTH,HEIGHT,PIXEL_SIZE,X,Y] [--thermal-units SCALE,OFFSET] [--min-pixels N]";
 
 #[derive(Default)]
 struct Options {
     thermal: Option<ThermalGrid>,
+    thermal_units: Option<ThermalUnits>,
     min_pixels: Option<u32>,
 }
 
@@ -68,10 +69,12 @@ fn survey_with(
     if let Some(grid) = &options.thermal {
         let mut settings = ThermalSettings::default();
         settings.min_pixels = options.min_pixels.unwrap_or(settings.min_pixels);
+        settings.thermal_units = options.thermal_units.unwrap_or_default();
         Ok(survey_with_thermal_grid(flight, grid, blocks, &settings)?)
     } else {
         let mut settings = Settings::default();
         settings.scoring.min_pixels = options.min_pixels.unwrap_or(settings.scoring.min_pixels);
+        settings.thermal_units = options.thermal_units.unwrap_or_default();
         Ok(survey(flight, blocks, &settings)?)
     }
 }
@@ -100,10 +103,13 @@ fn split_options(mut args: impl Iterator<Item = String>) -> Option<(Options, Vec
             "--thermal" if options.thermal.is_none() => {
                 options.thermal = Some(parse_grid(&args.next()?)?);
             }
+            "--thermal-units" if options.thermal_units.is_none() => {
+                options.thermal_units = Some(parse_units(&args.next()?)?);
+            }
             "--min-pixels" if options.min_pixels.is_none() => {
                 options.min_pixels = Some(args.next()?.parse().ok().filter(|&it| it >= 1)?);
             }
-            "--thermal" | "--min-pixels" => return None,
+            "--thermal" | "--thermal-units" | "--min-pixels" => return None,
             _ => others.push(arg),
         }
     }
@@ -122,6 +128,14 @@ fn parse_grid(arg: &str) -> Option<ThermalGrid> {
             x: x.parse().ok()?,
             y: y.parse().ok()?,
         },
+    })
+}
+
+fn parse_units(arg: &str) -> Option<ThermalUnits> {
+    let (scale, offset) = arg.split_once(',')?;
+    Some(ThermalUnits {
+        scale: scale.parse().ok()?,
+        offset: offset.parse().ok()?,
     })
 }
 

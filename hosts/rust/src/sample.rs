@@ -124,6 +124,13 @@ fn shares(colors: u32, color_size: f64, corner: f64, size: f64) -> Vec<Vec<(usiz
     on_the_image.map(share).collect()
 }
 
+/// Replaces a flight's temperatures with the nearest whole numbers of hundredths of a kelvin.
+pub fn store_in_centikelvin(flight: &mut Flight) {
+    for value in &mut flight.thermal {
+        *value = ((f64::from(*value) + 273.15) * 100.0).round() as f32;
+    }
+}
+
 /// Writes a grid as the job's `--thermal` takes it.
 pub fn grid_argument(grid: &ThermalGrid) -> String {
     let Point { x, y } = grid.corner;

@@ -1,8 +1,8 @@
-//! The mapping job's `--thermal` and `--min-pixels`.
+//! The mapping job's `--thermal`, `--thermal-units` and `--min-pixels`.
 
 use std::{path::Path, process::Command};
 use stet_vines::{Flight, Point};
-use vine_map::sample::{coarsen, grid_argument, write_flight};
+use vine_map::sample::{coarsen, grid_argument, store_in_centikelvin, write_flight, Vineyard};
 
 /// The exit code, the table and what was printed on standard error.
 type Output = (Option<i32>, String, String);
@@ -206,6 +206,15 @@ fn a_malformed_or_repeated_option_prints_the_usage() {
         "--thermal=36,10,0.2,0,0",
         "--thermal 36,10,0.2,0,0 --thermal 36,10,0.2,0,0",
         "--thermal --min-pixels 3",
+        "--thermal-units",
+        "--thermal-units 0.01",
+        "--thermal-units 0.01,",
+        "--thermal-units ,0",
+        "--thermal-units a,b",
+        "--thermal-units 0.01,-273.15,0",
+        "--thermal-units=1,0",
+        "--thermal-units 1,0 --thermal-units 1,0",
+        "--thermal-units --min-pixels 3",
         "--min-pixels",
         "--min-pixels 0",
         "--min-pixels -1",
@@ -237,5 +246,74 @@ fn a_refused_grid_says_why() {
     ] {
         let output = run_on("refused", &["--thermal", grid]);
         assert_eq!(output, (Some(1), String::new(), why.into()));
+    }
+}
+
+const CENTIKELVIN: [&str; 2] = ["--thermal-units", "0.01,-273.15"];
+
+#[test]
+fn the_sample_flight_gives_the_same_vines_in_hundredths_of_a_kelvin() {
+    let vineyard = Vineyard {
+        rows: 8,
+        plants: 25,
+        direction: 20.0,
+        half_length: 0.5,
+    };
+    let (plain, mut coarse) = (vineyard.fly(), vineyard.fly());
+    coarsen(&mut coarse, 0.17, Point { x: -0.03, y: -0.11 });
+    let own_pixels = ["--thermal", "215,178,0.17,-0.03,-0.11"];
+    for (mut flight, options) in [(plain, &[][..]), (coarse, &own_pixels)] {
+        let args = [&["sample", "728", "603", "0.05", "1=1.2"], options].concat();
+        save("sample", &flight);
+        let before = run(&args);
+        let in_celsius = run(&[&args[..], &["--thermal-units", "1,0"]].concat());
+        assert_eq!(in_celsius, before);
+
+        store_in_centikelvin(&mut flight);
+        save("sample", &flight);
+        let (code, table, errors) = run(&[&args[..], &CENTIKELVIN].concat());
+        assert_eq!((code, &errors[..]), (Some(0), ""));
+        assert_eq!(places(&table).len(), 200);
+        let counts = (count(&table, "scored"), count(&table, "missing"));
+        assert_eq!(counts, (193, 7));
+        for (new, old) in places(&table).iter().zip(places(&before.1)) {
+            assert_eq!((new.0, new.1, &new.2[..2]), (old.0, old.1, &old.2[..2]));
+            if new.2[1] == "scored" {
+                let hundredths = |cell: &str| cell.replace('.', "").parse::<i64>().unwrap();
+                assert!(hundredths(new.2[2]).abs_diff(hundredths(old.2[2])) <= 1);
+            }
+        }
+    }
+}
+
+#[test]
+fn the_units_may_go_anywhere_among_the_other_options() {
+    let mut flight = twelve_rows();
+    store_in_centikelvin(&mut flight);
+    let grid = save_coarse("units", flight, 0.17);
+    let (thermal, least) = (["--thermal", &grid], ["--min-pixels", "2"]);
+    let expected = run_on("units", &[thermal, CENTIKELVIN, least].concat());
+    assert_eq!(count(&expected.1, "scored"), 238);
+    let args = ["units", "720", "760", "0.05", "1=1.2x2.5"];
+    for at in 0..=args.len() {
+        let (before, after) = args.split_at(at);
+        let all = [before, &CENTIKELVIN, after, &least, &thermal].concat();
+        assert_eq!(run(&all), expected);
+    }
+}
+
+#[test]
+fn refused_units_say_why() {
+    save("bad_units", &twelve_rows());
+    let bad_scale = "the thermal scale must be finite and above zero\n";
+    for (units, why) in [
+        ("0,0", bad_scale),
+        ("-0.01,0", bad_scale),
+        ("NaN,0", bad_scale),
+        ("1,inf", "the thermal offset must be finite\n"),
+    ] {
+        let (code, table, errors) = run_on("bad_units", &["--thermal-units", units]);
+        assert_eq!((code, &table[..]), (Some(1), ""), "{units}");
+        assert!(errors.ends_with(why), "{units}: {errors}");
     }
 }

@@ -1,8 +1,9 @@
 use std::{path::Path, process::Command, time::Instant};
 use stet_vines::{borrowed, Point, Settings, Survey, ThermalSettings};
 use stet_vines::{stet, survey, Block, Condition, Flight, Outcome, Planting, Problem};
-use stet_vines::{survey_with_thermal_grid, ThermalUnits};
-use vine_map::sample::{coarsen, write_flight, Vineyard, PLANT_SPACING, ROW_SPACING};
+use stet_vines::{survey_with_thermal_grid, ThermalGrid, ThermalUnits};
+use vine_map::sample::{coarsen, store_in_centikelvin, write_flight};
+use vine_map::sample::{Vineyard, PLANT_SPACING, ROW_SPACING};
 
 const SMALL: Vineyard = Vineyard {
     rows: 8,
@@ -79,7 +80,7 @@ fn a_ten_hectare_block_is_numbered_to_its_far_corner() {
 }
 
 #[test]
-fn a_ten_hectare_thermal_grid_is_read_where_it_lies() {
+fn a_ten_hectare_thermal_grid_is_read_where_it_lies_in_any_units() {
     let vineyard = Vineyard {
         rows: 125,
         plants: 270,
@@ -88,6 +89,18 @@ fn a_ten_hectare_thermal_grid_is_read_where_it_lies() {
     };
     let mut flight = vineyard.fly();
     let grid = coarsen(&mut flight, 0.13, Point { x: -0.03, y: -0.11 });
+    let mut settings = ThermalSettings::default();
+    assert_true_table(&vineyard, &survey_in_place(&flight, &grid, &settings));
+
+    store_in_centikelvin(&mut flight);
+    settings.thermal_units = ThermalUnits {
+        scale: 0.01,
+        offset: -273.15,
+    };
+    assert_true_table(&vineyard, &survey_in_place(&flight, &grid, &settings));
+}
+
+fn survey_in_place(flight: &Flight, grid: &ThermalGrid, settings: &ThermalSettings) -> Survey {
     let slices = borrowed::FlightRef {
         width: flight.width,
         height: flight.height,
@@ -102,11 +115,10 @@ fn a_ten_hectare_thermal_grid_is_read_where_it_lies() {
 
     // A copy of the thermal grid wouldn't fit in this.
     let limits = stet::Limits::new().memory(size_of_val(slices.thermal).try_into().unwrap());
-    let settings = ThermalSettings::default();
     let outcomes =
-        limits.run(|| borrowed::survey_with_thermal_grid(&slices, &grid, &blocks, &settings));
+        limits.run(|| borrowed::survey_with_thermal_grid(&slices, grid, &blocks, settings));
     match outcomes.unwrap().pop() {
-        Some(Outcome::Surveyed(found)) => assert_true_table(&vineyard, &found),
+        Some(Outcome::Surveyed(found)) => found,
         other => panic!("block 1 wasn't surveyed: {other:?}"),
     }
 }
