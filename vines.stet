@@ -372,6 +372,38 @@ pub proof fn only_its_leaves_warm_a_block(
   }
 }
 
+// The thermal units change no layout, no number, and no place that's missing or unseen.
+pub proof fn units_change_no_place(
+  flight: Flight,
+  grid: ThermalGrid,
+  block: Block,
+  outline: Outline,
+  settings: Settings,
+  thermal_units: ThermalUnits,
+) {
+  spec other = Settings { ..settings, thermal_units }
+
+  claim if survey_block(flight, grid, block, outline, settings) returns before {
+    if survey_block(flight, grid, block, outline, other) returns after {
+      if before is :surveyed(a) and after is :surveyed(b) {
+        identical(a.layout, b.layout) and list_the_same_places(a.vines, b.vines)
+      } else {
+        identical(before, after)
+      }
+    }
+  }
+}
+
+spec fn list_the_same_places(a: [Vine], b: [Vine]) -> Bool {
+  a.size == b.size and every index, vine in a {
+    vine.row == b[index].row
+      and vine.plant == b[index].plant
+      and identical(vine.center, b[index].center)
+      and (vine.condition is :missing) == (b[index].condition is :missing)
+      and (vine.condition is :unseen) == (b[index].condition is :unseen)
+  }
+}
+
 // A thermal grid with the colors' own size and corner gives the same outcomes as `survey`.
 pub proof fn an_aligned_grid_changes_nothing(
   flight: Flight,

@@ -1177,3 +1177,28 @@ test "zeros that pad a grid in kelvin aren't leaves at absolute zero" {
   expect findings(found) == scored_at([30.0, 31.0, 32.0, 33.0], [0, 33, 66, 100]) + [hidden_vine]
   expect found.reference == Reference { cool: 30.0, hot: 33.0 }
 }
+
+test "no units change a layout that's found, or its gaps and unseen places" {
+  vineyard = planted(3, 8).without((2, 4))
+  var sketch = vineyard.paint()
+  hidden = vineyard.center_of(1, 6)
+  for index in 0..sketch.red.size {
+    at = sketch.scene().center(Pixel { x: index % sketch.width, y: index / sketch.width })
+    if (at.x - hidden.x).abs() < 0.5 and (at.y - hidden.y).abs() < 0.5 {
+      sketch.red[index] = F32.nan()
+    }
+  }
+
+  huge = F64.max_value()
+  thermal_units = ThermalUnits { scale: each(1e-300, 2.0, huge), offset: each(-huge, 30.0, huge) }
+  (plain, found) = (survey_of(sketch), survey_of(sketch, settings: Settings { thermal_units }))
+  expect found.layout == plain.layout
+  expect found.vines.map(vine => (vine.row, vine.plant, vine.center))
+    == plain.vines.map(vine => (vine.row, vine.plant, vine.center))
+  expect places_that_are(found, :missing) == [(2, 4)]
+  expect places_that_are(found, :unseen) == [(1, 6)]
+}
+
+fn places_that_are(found: Survey, condition: Condition) -> List<(Int, Int)> {
+  found.vines.filter(vine => vine.condition == condition).map(vine => (vine.row, vine.plant))
+}

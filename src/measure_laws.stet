@@ -41,6 +41,16 @@ pub proof fn aligned_cells_are_pixels(
   claim grid.center(cell) == scene.center(Pixel { x: cell.x, y: cell.y })
 }
 
+// With a scale of 1 and an offset of 0, converting changes no reading, not even by rounding.
+pub proof fn celsius_is_read_as_it_is(value: F32) {
+  claim reading(value, ThermalUnits { scale: 1.0, offset: 0.0 }) == unconverted_reading(value)
+}
+
+spec fn unconverted_reading(degrees: F32) -> Hundredths? {
+  if degrees == 0.0 { return none }
+  Hundredths.of(try (F64(degrees) * 100.0).round().to_int())
+}
+
 // Two thermal grids measure the same if they differ only at pixels that cover soil, a mixed pixel,
 // another block or parts of two vines.
 pub proof fn soil_is_ignored(
