@@ -44,7 +44,7 @@ fn thirsty(flight: &Flight, saved: Option<Layout>) -> Result<Layout, Box<dyn std
 }
 ```
 
-- **A flight** is four aligned grids: red, near-infrared, degrees Celsius, and the masks as a block id for each pixel. If the thermal camera's pixels are larger, don't scale them up, but see the next section. `borrowed::survey` takes them as slices. Use NaN where there's no data. A thermal value of exactly 0 means no temperature too, so a mosaic can be padded with zeros.
+- **A flight** is four aligned grids: red, near-infrared, thermal, and the masks as a block id for each pixel. If the thermal camera's pixels are larger, don't scale them up, but see the next section. Its values are degrees Celsius, unless you [give its units](#a-thermal-grid-in-the-cameras-own-units). `borrowed::survey` takes the grids as slices. Use NaN where there's no data. A thermal value of exactly 0 means no temperature too, so a mosaic can be padded with zeros.
 - **Give the row spacing if you know it.** `Planting::Spaced(1.2)` works without one, but not with a cover crop or many dead rows.
 - **Draw each mask** about half a plant spacing past the end trunks, measured along the row, and half a row spacing outside the outer rows. Rows and plants are numbered from its edge, so a headland inside it is listed as missing vines. An edge that meets the rows at under 45 degrees can add a place to them.
 - **Save the layout, and pass it with later flights** whose grids have the same top left corner. A layout that's found afresh can differ by a few centimeters, which is enough to renumber a row whose first vine is right at the mask's limit.
@@ -108,6 +108,31 @@ assert!(matches!(&outcomes.unwrap()[0], Outcome::Surveyed(found) if found.refere
 
 On four cores, 100 hectares take about 5 seconds with 17 cm thermal pixels, and up to 10 with ones as fine as the colors.
 
+## A thermal grid in the camera's own units
+
+Give a scale and an offset, and each thermal value is read as scale times value, plus offset, in degrees Celsius. The grid isn't copied, and the survey takes no longer.
+
+| The grid is in | Scale | Offset |
+|-|-|-|
+| Degrees Celsius, the default | 1 | 0 |
+| Kelvin | 1 | -273.15 |
+| Hundredths of a kelvin | 0.01 | -273.15 |
+| Degrees Fahrenheit | 0.555556 | -17.7778 |
+
+The job takes them as `--thermal-units 0.01,-273.15`, anywhere among its arguments, with or without its other options. In Rust, `Settings` and `ThermalSettings` both have `thermal_units`:
+
+```rust
+use stet_vines::{Settings, ThermalUnits};
+
+let mut settings = Settings::default();
+settings.thermal_units = ThermalUnits { scale: 0.01, offset: -273.15 };
+```
+
+- **All else is in Celsius:** the limits of -273.15 and 1,000 degrees, the rounding to a hundredth, the least spread, the leaf temperatures and the reference.
+- **NaN and 0 mean no temperature in any units,** so a mosaic in kelvin can be padded with zeros too. So does a value that converts to exactly 0 degrees.
+- **Replace any other mark for no data with NaN.** It's read as a temperature if it converts to one within the limits, as 65535 does in hundredths of a kelvin, at 382.2 degrees.
+- **The call is refused** if the scale isn't above zero, or either number isn't finite. As for any other bad setting, the error is a `stet::Error::Call` that says why.
+
 ## How exact the plant spacing must be
 
 A saved layout is used as it is. Otherwise the plant spacing is measured from the distances between the gaps and visible ends of each row, and the returned layout has the one that was used.
@@ -169,9 +194,10 @@ Past those limits, or in a small block that has lost half its vines, rows can be
 
 These are about calls that return. A bug could still stop a call with an error, since indexes and arithmetic are checked as it runs. They hold for both calls. In `survey`, a thermal pixel belongs to a vine just when it's one of that vine's wholly leaf pixels.
 
-- **The call.** `survey` refuses a call just when a grid has the wrong size, a block is listed twice, or its plants or its given rows are under two pixels apart. `survey_with_thermal_grid` also refuses one just when the thermal pixels are smaller than the colors', or their size or corner isn't finite. Otherwise each block gets the table of its returned layout, filled from the caller's grids with the caller's settings, so all that follows is true of what it returns. A saved layout is returned unchanged, and a block is `NotInFlight` just when no pixel has its id.
+- **The call.** Once its arguments are within their types' limits, `survey` refuses a call just when a grid has the wrong size, a block is listed twice, or its plants or its given rows are under two pixels apart. `survey_with_thermal_grid` also refuses one just when the thermal pixels are smaller than the colors', or their size or corner isn't finite. Otherwise each block gets the table of its returned layout, filled from the caller's grids with the caller's settings, so all that follows is true of what it returns. A saved layout is returned unchanged, and a block is `NotInFlight` just when no pixel has its id.
 - **Pixels.** No place is listed twice. No thermal pixel belongs to two places or two blocks, or is counted twice for one.
-- **Leaf temperatures.** Each is the median of that vine's clean pixels, as defined above. A thermal 0 or NaN, or a pixel past the grid's edge, is never read as a temperature. Changing or removing the temperatures of pixels that cover soil, a mixed pixel, another block or parts of two vines changes nothing in a block's outcome.
+- **Leaf temperatures.** Each is the median of that vine's clean pixels, as defined above. A thermal 0 or NaN, a value that converts to exactly 0, or a pixel past the grid's edge, is never read as a temperature. Changing or removing the temperatures of pixels that cover soil, a mixed pixel, another block or parts of two vines changes nothing in a block's outcome.
+- **Units.** Any other value that converts to between the limits is read as the caller's scale times it, plus the offset, to a hundredth of a degree. A scale of 1 and an offset of 0 read every value exactly as if it weren't converted. No scale or offset changes a block's layout, its numbers, or which places are `Missing` or `Unseen`.
 - **The two calls agree.** A thermal grid with the colors' own size and corner gives the same outcomes as `survey` does with the same settings.
 - **Who gets a score.** A vine with too few clean pixels gets none. Nor does one whose middle is mostly hidden by a hole in the temperatures or the colors, as defined above. Any other gets one just when 5% of the middle of its place is green and a thermal pixel that belongs to it is centered there.
 - **Scores.** The returned `reference` is the percentiles of the block's own scored vines, as given above, and each score is its vine's position between them. A hotter vine never scores lower, and two that are equally hot score the same.
@@ -188,7 +214,7 @@ The proofs stop at the geometry. They take from the code where a place's center 
 - Finding a layout: the direction, the rows, the plants and their spacing, both limits on that spacing, those on cover crops, weeds and dead vines with a row spacing and without, nearly square grids, and stunted rows.
 - That a loss renumbers nothing when the layout is found afresh. Drawn blocks of 1 to 12 rows, with hedges or separate vines 0.9 to 2.4 m apart, are surveyed before and after a loss. Every number and temperature has to be true, and every gap missing unless a neighbor's painted leaves make 5% of its middle green.
 - That the colors and masks of other blocks don't change a found layout.
-- The default settings, and which `Problem` or `GridProblem` a refused call reports.
+- The default settings, that a bad scale or offset is refused with its reason, and which `Problem` or `GridProblem` a refused call reports.
 - The Rust caller, with its options and its warning, and the Rust on this page. Those tests are run by `test/hosts.sh`.
 
 All the test images are made up. The library hasn't seen a real flight.
