@@ -192,20 +192,26 @@ Past those limits, or in a small block that has lost half its vines, rows can be
 
 ## What's proved
 
-These are about calls that return. A bug could still stop a call with an error, since indexes and arithmetic are checked as it runs. They hold for both calls. In `survey`, a thermal pixel belongs to a vine just when it's one of that vine's wholly leaf pixels.
+These rules hold for both calls, whenever they return. A bug could still stop a call with an error, since indexes and arithmetic are checked as it runs. In `survey`, the thermal pixels that belong to a vine are just its wholly leaf pixels.
 
-- **The call.** Once its arguments are within their types' limits, `survey` refuses a call just when a grid has the wrong size, a block is listed twice, or its plants or its given rows are under two pixels apart. `survey_with_thermal_grid` also refuses one just when the thermal pixels are smaller than the colors', or their size or corner isn't finite. Otherwise each block gets the table of its returned layout, filled from the caller's grids with the caller's settings, so all that follows is true of what it returns. A saved layout is returned unchanged, and a block is `NotInFlight` just when no pixel has its id.
+- **Refusals.** An argument that's out of range, such as a spacing or a scale of 0, is refused before the proved code runs. Otherwise a call is refused just when a grid has the wrong size, a block is listed twice, or its plants or its given rows are under two pixels apart. `survey_with_thermal_grid` also refuses thermal pixels that are smaller than the colors', or whose size or corner isn't finite.
+- **Outcomes.** A block is `NotInFlight` just when no pixel has its id. A saved layout is returned unchanged. A surveyed block's table comes from its returned layout, and your grids and settings.
 - **Pixels.** No place is listed twice. No thermal pixel belongs to two places or two blocks, or is counted twice for one.
-- **Leaf temperatures.** Each is the median of that vine's clean pixels, as defined above. A thermal 0 or NaN, a value that converts to exactly 0, or a pixel past the grid's edge, is never read as a temperature. Changing or removing the temperatures of pixels that cover soil, a mixed pixel, another block or parts of two vines changes nothing in a block's outcome.
-- **Units.** Any other value that converts to between the limits is read as the caller's scale times it, plus the offset, to a hundredth of a degree. A scale of 1 and an offset of 0 read every value exactly as if it weren't converted. No scale or offset changes a block's layout, its numbers, or which places are `Missing` or `Unseen`.
-- **The two calls agree.** A thermal grid with the colors' own size and corner gives the same outcomes as `survey` does with the same settings.
-- **Who gets a score.** A vine with too few clean pixels gets none. Nor does one whose middle is mostly hidden by a hole in the temperatures or the colors, as defined above. Any other gets one just when 5% of the middle of its place is green and a thermal pixel that belongs to it is centered there.
-- **Scores.** The returned `reference` is the percentiles of the block's own scored vines, as given above, and each score is its vine's position between them. A hotter vine never scores lower, and two that are equally hot score the same.
-- **Other blocks.** For a given layout, nothing outside a block changes its table, except the colors within the leaf margin of its mask. Those say whether a leaf at its edge is mixed with soil.
-- **Numbers.** For a given layout and mask, the table has the same numbered places in the same order, whichever vines are missing.
-- **Missing vines.** A place is called missing just when under 5% of its middle is green, and its center and 75% of its middle have data and are in the mask.
+- **Leaf temperatures.** Each is the median of that vine's clean pixels. Changing or removing the temperatures of pixels that cover soil, a mixed pixel, another block or parts of two vines changes nothing in a block's outcome.
+- **Thermal values.** A 0, a NaN, a value that converts to exactly 0 degrees and a pixel past the grid's edge all have no temperature. Any other value is read as the scale times it, plus the offset, to a hundredth of a degree, if that's from -273.15 to 1,000.
+- **Units.** A scale of 1 and an offset of 0 change no reading. No scale or offset changes a block's layout, its numbers, or which places are `Missing` or `Unseen`.
+- **The two calls agree** on a thermal grid with the colors' own size and corner, if their settings are the same. Their defaults aren't: a score takes 10 clean pixels in `survey`, and 3 in the other.
+- **Who gets a score.** A vine with too few clean pixels gets none. Nor does one whose middle is mostly hidden by a hole in the temperatures or the colors. Any other gets one just when at least 5% of its middle is green, and one of its thermal pixels is centered there.
+- **Scores.** The `reference` comes from the block's own scored vines, as **Stress** says above, and each score is its vine's position between those two temperatures. Within a block, a hotter vine never scores lower, and two that are equally hot score the same.
+- **Other blocks.** With a saved layout, nothing outside a block changes its table, except the colors within the leaf margin of its mask. Those say whether a leaf at its edge is mixed with soil.
+- **Numbers.** With a saved layout and the same mask, the table has the same numbered places in the same order, whichever vines are missing.
+- **Missing vines.** A place is `Missing` just when under 5% of its middle is green, and its center and at least 75% of its middle have colors and are in the mask.
 
-The proofs stop at the geometry. They take from the code where a place's center is, which place a point is in, which boxes of pixels hold a place and its middle, and, unless the grids are aligned, where a thermal pixel's center is and which color pixels it covers. They also say nothing of whether a layout is found, or whether it's the true one.
+The proofs leave out three things:
+
+- **Finding a layout.** They don't say that one is found, or that it's the true one. If its places lie between the vines, living vines can be `Missing` with every rule above still true.
+- **What's really on the ground.** "Soil", "mixed" and "green" mean what the NDVI thresholds say. Weeds or thinly covered soil can pass for leaf, and a thermal grid that's out of line can give a leaf the soil's heat.
+- **The geometry.** They trust the code for where a place and its middle are, and which pixels lie in them. For a thermal grid with its own pixels, they also trust it for where each one is, and which color pixels it covers.
 
 ## What's only tested
 
