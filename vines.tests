@@ -1202,3 +1202,35 @@ test "no units change a layout that's found, or its gaps and unseen places" {
 fn places_that_are(found: Survey, condition: Condition) -> List<(Int, Int)> {
   found.vines.filter(vine => vine.condition == condition).map(vine => (vine.row, vine.plant))
 }
+
+// The warming hedge in hundredths of a kelvin, or of a degree, with the units that read it.
+fn hedge_in_hundredths(is_kelvin: Bool) -> (Sketch, ThermalUnits) {
+  if is_kelvin { return (centikelvin_hedge(), centikelvin) }
+  (hedge_of([3000.0, 3100.0, 3200.0, 3300.0, 3400.0], 5000.0), ThermalUnits { scale: 0.01 })
+}
+
+test "65535 and -9999 that pad a thermal grid aren't leaves, though they convert to temperatures" {
+  (is_kelvin, mark) = each<(Bool, F32)>((true, 65535.0), (false, -9999.0))
+  (hedge, thermal_units) = hedge_in_hundredths(is_kelvin)
+  var sketch = copy hedge
+  fill_past(edit sketch.thermal, 5.4, mark)
+
+  scored = scored_at([30.0, 31.0, 32.0, 33.0], [0, 33, 66, 100])
+  found = read_in(sketch, thermal_units)
+  expect findings(found) == scored + [hidden_vine]
+  expect found.reference == Reference { cool: 30.0, hot: 33.0 }
+
+  grid = grid_of(36, 10, 0.2, 0.0, 0.0)
+  coarse = survey_on(seen_through(sketch, grid), grid, settings: ThermalSettings { thermal_units })
+  expect findings(coarse) == scored.map(vine => (12, vine.1)) + [hidden_vine]
+  expect coarse.reference == found.reference
+}
+
+test "a value that's next to one of those marks is still a temperature" {
+  (is_kelvin, value, degrees) =
+    each<(Bool, F32, F64)>((true, 65534.0, 382.19), (false, -9998.0, -99.98))
+  (hedge, thermal_units) = hedge_in_hundredths(is_kelvin)
+  var sketch = copy hedge
+  fill_past(edit sketch.thermal, 5.4, value)
+  expect read_in(sketch, thermal_units).vines[4].condition is :scored(_, it) and it == degrees
+}
