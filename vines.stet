@@ -3,7 +3,7 @@
 import ./src/finder { find_layout }
 import ./src/geometry { Meters, Point }
 import ./src/layout { Layout, Plan }
-import ./src/measure { MinPixels, have_the_same_leaves }
+import ./src/measure { MinPixels, have_the_same_leaves, mean_the_same }
 import ./src/outline { Outline, outlines_of }
 import ./src/scene { Scene, Thresholds, show_the_same_block }
 import ./src/stress { Spread }
@@ -370,6 +370,27 @@ pub proof fn only_its_leaves_warm_a_block(
       other_blocks_are_ignored(scene, scene, a, b, Plan(found.layout), settings.scoring)
     }
   }
+}
+
+// In any units, and on any thermal grid, each mark for no data gives the outcome that NaN does.
+pub proof fn thermal_marks_are_like_nan(
+  flight: Flight,
+  grid: ThermalGrid,
+  thermal: [F32],
+  block: Block,
+  outline: Outline,
+  settings: Settings,
+) {
+  require flight.thermal.size == Int(grid.width) * grid.height, thermal.size == flight.thermal.size
+  require every index, value in thermal { mean_the_same(flight.thermal[index], value) }
+
+  claim if survey_block(flight, grid, block, outline, settings) returns before {
+    if survey_block(Flight { ..flight, thermal }, grid, block, outline, settings) returns after {
+      identical(before, after)
+    }
+  }
+
+  only_its_leaves_warm_a_block(flight, grid, thermal, block, outline, settings)
 }
 
 // The thermal units change no layout, no number, and no place that's missing or unseen.

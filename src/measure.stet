@@ -205,8 +205,11 @@ fn readings_at(thermal: Thermal, cells: [Cell]) -> List<Hundredths> {
 fn reading(value: F32, units: ThermalUnits) -> Hundredths? {
   spec celsius = units.scale * F64(value) + units.offset
 
-  claim if -273.15 <= celsius <= 1000.0 and celsius != 0.0 and value != 0.0 { result is not none }
-  claim if value == 0.0 or celsius == 0.0 or not value.is_finite() { result is none }
+  claim if -273.15 <= celsius <= 1000.0 and celsius != 0.0 and not marks_no_data(value) {
+    result is not none
+  }
+
+  claim if marks_no_data(value) or celsius == 0.0 or not value.is_finite() { result is none }
   claim if result is some(hundredths) { (F64(hundredths) / 100.0 - celsius).abs() <= 0.00501 }
 
   // Padding is 0 in any units. In kelvin it would otherwise pass for leaves at -273.15 degrees.
@@ -215,6 +218,11 @@ fn reading(value: F32, units: ThermalUnits) -> Hundredths? {
   degrees = units.scale * F64(value) + units.offset
   if degrees == 0.0 { return none }
   Hundredths.of(try (degrees * 100.0).round().to_int())
+}
+
+// These are the marks that README.md lists for a thermal grid.
+pub spec fn marks_no_data(value: F32) -> Bool {
+  value.is_nan() or value == 0.0 or value == 65535.0 or value == -9999.0
 }
 
 // Unlike a mean, this isn't moved by a few pixels where the thermal grid is out of line.

@@ -75,9 +75,14 @@ pub proof fn soil_is_ignored(
 pub spec fn have_the_same_leaves(scene: Scene, plan: Plan, a: Thermal, b: Thermal) -> Bool {
   identical(a.grid, b.grid) and identical(a.units, b.units) and every place: Place {
     every cell: Cell {
-      if belongs_to(scene, a.grid, plan, place, cell) { identical(a.at(cell), b.at(cell)) }
+      if belongs_to(scene, a.grid, plan, place, cell) { mean_the_same(a.at(cell), b.at(cell)) }
     }
   }
+}
+
+// One mark for no data is as good as another.
+pub spec fn mean_the_same(a: F32, b: F32) -> Bool {
+  identical(a, b) or (marks_no_data(a) and marks_no_data(b))
 }
 
 // Nor do the colors and ids of other blocks matter, past the leaf margin.
@@ -100,11 +105,11 @@ pub proof fn measures_the_same(
   cells_are_the_same(a, b, grid, plan, place)
   middles_are_the_same(a, b, plan, place)
   if own_cells(a, grid, plan, place) returns cells {
-    prove every cell in cells { identical(thermal_a.at(cell), thermal_b.at(cell)) }
+    prove every cell in cells { mean_the_same(thermal_a.at(cell), thermal_b.at(cell)) }
     prove readings_at(thermal_a, cells) == readings_at(thermal_b, cells)
 
     inner = cells.filter(cell => is_in_middle(plan, plan.center(place), grid.center(cell)))
-    prove every cell in inner { identical(thermal_a.at(cell), thermal_b.at(cell)) }
+    prove every cell in inner { mean_the_same(thermal_a.at(cell), thermal_b.at(cell)) }
     prove readings_at(thermal_a, inner) == readings_at(thermal_b, inner)
   }
 }
