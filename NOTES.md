@@ -1,7 +1,7 @@
 # Notes
 
 ## Open questions
-- With a scale and an offset, which 0 means no temperature: the grid's own, or 0 degrees? The ticket on thermal units doesn't say, so for now both do. The grid's 0 has to, or in kelvin a mosaic's padding would be scored as leaves at -273.15 degrees, against rule 3. Exactly 0 degrees does because the survey goes on from the degrees as it did before there were units. That loses a true reading of exactly 0, as it does in Celsius.
+None.
 
 ## Rules that must always hold
 1. No pixel, color or thermal, counts for two vines, or for a vine of another block.
@@ -15,6 +15,7 @@
 9. A thermal grid with the colors' own size and corner gives exactly the table that `survey` does, when a score takes the same number of pixels.
 10. A thermal scale of 1 and an offset of 0 give exactly the table of the grid's values, read as degrees Celsius.
 11. The thermal scale and offset never change the layout, a vine's number, or which places are `Missing` or `Unseen`.
+12. The marks for no data that README.md lists give exactly the table that NaN gives in their place.
 
 ## Other rules
 - A direction is from -52.5 up to 127.5 degrees, clockwise from the image's x axis. Plants are numbered that way, and row 1 is on the left of someone who walks that way.
@@ -34,6 +35,6 @@
 - Holes in the colors and in the temperatures are each judged alone. So a vine is scored if 40% of its middle has no colors, and 40% of the leaves that are left have no temperature.
 - The pixels around a wholly leaf one have to look like leaves whichever block they're in, as rule 2 needs. So the colors within `leaf_margin` of a block's mask are the one thing outside it that can change its scores.
 - A leaf temperature is the median of the clean pixels, or the lower of two, to a hundredth of a degree.
-- A pixel has no data if a band is negative or not finite, or both are 0. Its temperature is the scale times its thermal value, plus the offset. It has none unless that's from -273.15 to 1,000 degrees, and neither that nor the value itself is exactly 0.
+- A pixel has no data if a band is negative or not finite, or both are 0. Its temperature is the scale times its thermal value, plus the offset. It has none if that's exactly 0 or outside -273.15 to 1,000 degrees, or if the value itself is exactly 0, 65535 or -9999.
 - The whole call is refused if a grid has the wrong size, a block is listed twice, or its plants or its given rows are under two color pixels apart. So it is if a thermal pixel is smaller than a color pixel, by however little, or its size or its grid's corner isn't finite, and if the thermal scale isn't above zero, or it or the offset isn't finite. A block that's absent or shows no rows doesn't stop the others.
 - The mapping job prints its usage for an option that it can't read, or a `--min-pixels` of 0. A `--thermal` or `--thermal-units` whose numbers can be read, even as NaN, is left for the library to refuse.

@@ -44,7 +44,7 @@ fn thirsty(flight: &Flight, saved: Option<Layout>) -> Result<Layout, Box<dyn std
 }
 ```
 
-- **A flight** is four aligned grids: red, near-infrared, thermal, and the masks as a block id for each pixel. If the thermal camera's pixels are larger, don't scale them up, but see the next section. Its values are degrees Celsius, unless you [give its units](#a-thermal-grid-in-the-cameras-own-units). `borrowed::survey` takes the grids as slices. Use NaN where there's no data. A thermal value of exactly 0 means no temperature too, so a mosaic can be padded with zeros.
+- **A flight** is four aligned grids: red, near-infrared, thermal, and the masks as a block id for each pixel. If the thermal camera's pixels are larger, don't scale them up, but see the next section. Its values are degrees Celsius, unless you [give its units](#a-thermal-grid-in-the-cameras-own-units). `borrowed::survey` takes the grids as slices. Where there's no data, use NaN or [another of these marks](#marks-for-no-data).
 - **Give the row spacing if you know it.** `Planting::Spaced(1.2)` works without one, but not with a cover crop or many dead rows.
 - **Draw each mask** about half a plant spacing past the end trunks, measured along the row, and half a row spacing outside the outer rows. Rows and plants are numbered from its edge, so a headland inside it is listed as missing vines. An edge that meets the rows at under 45 degrees can add a place to them.
 - **Save the layout, and pass it with later flights** whose grids have the same top left corner. A layout that's found afresh can differ by a few centimeters, which is enough to renumber a row whose first vine is right at the mask's limit.
@@ -53,6 +53,18 @@ fn thirsty(flight: &Flight, saved: Option<Layout>) -> Result<Layout, Box<dyn std
 - **Wholly leaf** means an NDVI of at least 0.7 in a pixel and the eight around it, and a score takes 10 such pixels. `Settings` changes these and the 2 degrees. A canopy that's evenly thin can reach 0.7 with a little soil showing, so set the threshold just under your camera's NDVI for dense leaves.
 
 Rows must be straight, parallel and evenly spaced within a block, with mostly bare soil between them unless you give the row spacing. Paired rows aren't supported, and nor are tracks, so make each side of one its own block. Finding the rows takes canopies of about 40 cm, and scores need pixels of about 10 cm or finer. On four cores, 10 hectares at 5 cm take under a second, and 100 hectares take 5 seconds and little memory beyond the grids.
+
+## Marks for no data
+
+Each of these gives exactly the table that NaN would, so a mosaic can be padded with it.
+
+| In | No data is |
+|-|-|
+| The colors | NaN, an infinity or a negative number in either band. Or both bands exactly 0 |
+| The thermal grid, in any units | NaN, or a stored value of exactly 0, 65535 or -9999 |
+
+- **Replace any other mark with NaN.** In the colors it's read as ground, so living vines can be `Missing`. In the thermal grid it's read as a temperature if it converts to one from -273.15 to 1,000 degrees, as 65534 does in hundredths of a kelvin, and that spoils the whole block's scores.
+- **An 8-bit thermal grid loses its coolest leaves if they're stored as 0.** Their vines can go unscored, and the others are then scored against a warmer reference. So store temperatures from 1 up.
 
 ## A thermal grid with its own pixels
 
@@ -129,8 +141,7 @@ settings.thermal_units = ThermalUnits { scale: 0.01, offset: -273.15 };
 ```
 
 - **All else is in Celsius:** the limits of -273.15 and 1,000 degrees, the rounding to a hundredth, the least spread, the leaf temperatures and the reference.
-- **NaN and 0 mean no temperature in any units,** so a mosaic in kelvin can be padded with zeros too. So does a value that converts to exactly 0 degrees.
-- **Replace any other mark for no data with NaN.** It's read as a temperature if it converts to one within the limits, as 65535 does in hundredths of a kelvin, at 382.2 degrees.
+- **The [marks for no data](#marks-for-no-data) are the stored values,** so they're the same in any units. A value that converts to exactly 0 degrees has no temperature either.
 - **The call is refused** if the scale isn't above zero, or either number isn't finite. As for any other bad setting, the error is a `stet::Error::Call` that says why.
 
 ## How exact the plant spacing must be
@@ -198,7 +209,7 @@ These rules hold for both calls, whenever they return. A bug could still stop a 
 - **Outcomes.** A block is `NotInFlight` just when no pixel has its id. A saved layout is returned unchanged. A surveyed block's table comes from its returned layout, and your grids and settings.
 - **Pixels.** No place is listed twice. No thermal pixel belongs to two places or two blocks, or is counted twice for one.
 - **Leaf temperatures.** Each is the median of that vine's clean pixels. Changing or removing the temperatures of pixels that cover soil, a mixed pixel, another block or parts of two vines changes nothing in a block's outcome.
-- **Thermal values.** A 0, a NaN, a value that converts to exactly 0 degrees and a pixel past the grid's edge all have no temperature. Any other value is read as the scale times it, plus the offset, to a hundredth of a degree, if that's from -273.15 to 1,000.
+- **Thermal values.** A NaN, a stored 0, 65535 or -9999, a value that converts to exactly 0 degrees and a pixel past the grid's edge all have no temperature. Any other value is read as the scale times it, plus the offset, to a hundredth of a degree, if that's from -273.15 to 1,000. Putting NaN in place of any of those three marks changes nothing in a block's outcome.
 - **Units.** A scale of 1 and an offset of 0 change no reading. No scale or offset changes a block's layout, its numbers, or which places are `Missing` or `Unseen`.
 - **The two calls agree** on a thermal grid with the colors' own size and corner, if their settings are the same. Their defaults aren't: a score takes 10 clean pixels in `survey`, and 3 in the other.
 - **Who gets a score.** A vine with too few clean pixels gets none. Nor does one whose middle is mostly hidden by a hole in the temperatures or the colors. Any other gets one just when at least 5% of its middle is green, and one of its thermal pixels is centered there.

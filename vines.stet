@@ -23,9 +23,9 @@ pub data Flight {
   // Reflectance, on any scale that the two bands share.
   red: [F32],
   near_infrared: [F32],
-  // In the settings' `thermal_units`, which are degrees Celsius by default. Exactly 0 means no
-  // temperature in any units, as NaN does. For `survey_with_thermal_grid`, these are that grid's
-  // values, and have its width and height.
+  // In the settings' `thermal_units`, which are degrees Celsius by default. Exactly 0, 65535 and
+  // -9999 mean no temperature in any units, as NaN does. For `survey_with_thermal_grid`, these are
+  // that grid's values, and have its width and height.
   thermal: [F32],
   // The block masks, as the id of each pixel's block. Give other ground an id that no block has.
   block_ids: [u16],

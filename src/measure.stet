@@ -201,7 +201,7 @@ fn readings_at(thermal: Thermal, cells: [Cell]) -> List<Hundredths> {
   cells.map(cell => thermal.at(cell)).filter_map(it => reading(it, thermal.units))
 }
 
-// Returns none for what can't be a temperature, or marks no data, as NaN and 0 do.
+// Returns none for what can't be a temperature, or marks no data.
 fn reading(value: F32, units: ThermalUnits) -> Hundredths? {
   spec celsius = units.scale * F64(value) + units.offset
 
@@ -212,8 +212,8 @@ fn reading(value: F32, units: ThermalUnits) -> Hundredths? {
   claim if marks_no_data(value) or celsius == 0.0 or not value.is_finite() { result is none }
   claim if result is some(hundredths) { (F64(hundredths) / 100.0 - celsius).abs() <= 0.00501 }
 
-  // Padding is 0 in any units. In kelvin it would otherwise pass for leaves at -273.15 degrees.
-  if value == 0.0 { return none }
+  // Padding is stored as it is, whatever the units. Converted, it could pass for leaves.
+  if value == 0.0 or value == 65535.0 or value == -9999.0 { return none }
 
   degrees = units.scale * F64(value) + units.offset
   if degrees == 0.0 { return none }
