@@ -1234,3 +1234,46 @@ test "a value that's next to one of those marks is still a temperature" {
   fill_past(edit sketch.thermal, 5.4, value)
   expect read_in(sketch, thermal_units).vines[4].condition is :scored(_, it) and it == degrees
 }
+
+test "white that pads the colors isn't bare soil, though a pair that's nearly white is" {
+  (red, near_infrared, past_the_edge) = each<(F32, F32, Condition)>(
+    (1.0, 1.0, :unseen),
+    (255.0, 255.0, :unseen),
+    (65535.0, 65535.0, :unseen),
+    (254.0, 255.0, :missing),
+    (254.0, 254.0, :missing),
+    (255.0, 1.0, :missing),
+  )
+
+  var sketch = warming_hedge()
+  fill_past(edit sketch.red, 4.2, red)
+  fill_past(edit sketch.near_infrared, 4.2, near_infrared)
+  found = five_plants(sketch)
+  expect findings(found)[..3] == scored_at([30.0, 31.0], [0, 50]) + [(322, :scored(100, 32.0))]
+  expect findings(found)[3..] == List.filled(2, (0, past_the_edge))
+  expect found.reference == Reference { cool: 30.0, hot: 32.0 }
+}
+
+test "vines past the end of a mosaic that's padded with white are unseen" {
+  vineyard = Vineyard { ..planted(8, 20), direction: 0.0, canopy_length: 0.96 }
+  var sketch = vineyard.paint()
+  edge = vineyard.center_of(1, 15).x + 0.6
+  for index in 0..sketch.red.size {
+    if (F64(index % sketch.width) + 0.5) * sketch.pixel_size < edge { continue }
+    sketch.red[index] = 255.0
+    sketch.near_infrared[index] = 255.0
+    sketch.thermal[index] = F32.nan()
+  }
+
+  found = survey_of(sketch, each<Planting>(:spaced(1.2), :spaced_with_rows(1.2, 2.5)))
+  expect found.layout.rows.map(row => Int(row.plants)) == List.filled(8, 20)
+  expect found.vines.size == 160
+  for vine in found.vines {
+    if vine.plant > 15 {
+      expect vine.condition == :unseen
+    } else {
+      expect vine.condition is :scored(_, degrees)
+        and degrees == leaf_temperature(vine.row, vine.plant)
+    }
+  }
+}
