@@ -1277,3 +1277,33 @@ test "vines past the end of a mosaic that's padded with white are unseen" {
     }
   }
 }
+
+test "any marks for no data, anywhere, give the survey that NaN does" (seed: u16) {
+  var rng = random.new(seed)
+  vineyard = any_block(seed, 3, 6).without_any(2)
+  var marked = vineyard.paint()
+  for edit degrees in marked.thermal { degrees *= 100.0 }
+
+  // Each grid has its own speckles, and is padded past its own line across the image.
+  var with_nan = copy marked
+  (colors_end, thermal_end) = (rng.between(10, marked.width), rng.between(10, marked.height))
+  for index in 0..marked.red.size {
+    if index % marked.width >= colors_end or rng.chance(0.02) {
+      mark = [F32(0.0), 1.0, 255.0, 65535.0][rng.below(4)]
+      marked.red[index] = mark
+      marked.near_infrared[index] = mark
+      with_nan.red[index] = F32.nan()
+      with_nan.near_infrared[index] = F32.nan()
+    }
+
+    if index / marked.width >= thermal_end or rng.chance(0.02) {
+      marked.thermal[index] = [F32(0.0), 65535.0, -9999.0][rng.below(3)]
+      with_nan.thermal[index] = F32.nan()
+    }
+  }
+
+  blocks = [Block { id: 1, planting: :spaced(vineyard.plant_spacing) }]
+  settings = Settings { thermal_units: ThermalUnits { scale: 0.01 } }
+  expect survey(flight_of(marked), blocks, settings)
+    == survey(flight_of(with_nan), blocks, settings)
+}

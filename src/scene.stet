@@ -115,7 +115,8 @@ spec fn Scene.has_data(self, x: Int, y: Int) -> Bool {
   if not (0 <= x < @width and 0 <= y < @height) { return false }
 
   (red, infrared) = (@red[y * @width + x], @near_infrared[y * @width + x])
-  red >= 0.0 and infrared >= 0.0 and infrared + red > 0.0 and (infrared + red).is_finite()
+  if [F32(0.0), 1.0, 255.0, 65535.0].any(mark => red == mark and infrared == mark) { return false }
+  red >= 0.0 and infrared >= 0.0 and (infrared + red).is_finite()
 }
 
 fn Scene.looks_like_leaf(self, pixel: Pixel) -> Bool {
@@ -136,7 +137,8 @@ fn Scene.ndvi(self, pixel: Pixel) -> F32? {
 }
 
 // Two scenes show the same block if it has the same pixels in both, with the same colors in them
-// and within the leaf margin of them. Everything else may differ.
+// and within the leaf margin of them. Everything else may differ, and so may which mark is used
+// where there's no data.
 pub spec fn show_the_same_block(a: Scene, b: Scene) -> Bool {
   a.width == b.width
     and a.height == b.height
@@ -156,7 +158,7 @@ spec fn have_the_same_colors_around(a: Scene, b: Scene, pixel: Pixel) -> Bool {
 }
 
 spec fn have_the_same_color(a: Scene, b: Scene, x: Int, y: Int) -> Bool {
-  if not (0 <= x < a.width and 0 <= y < a.height) { return true }
+  if not a.has_data(x, y) and not b.has_data(x, y) { return true }
 
   at = y * a.width + x
   identical(a.red.get(at), b.red.get(at))
