@@ -35,6 +35,6 @@ None.
 - Holes in the colors and in the temperatures are each judged alone. So a vine is scored if 40% of its middle has no colors, and 40% of the leaves that are left have no temperature.
 - The pixels around a wholly leaf one have to look like leaves whichever block they're in, as rule 2 needs. So the colors within `leaf_margin` of a block's mask are the one thing outside it that can change its scores.
 - A leaf temperature is the median of the clean pixels, or the lower of two, to a hundredth of a degree.
-- A pixel has no data if a band is negative or not finite, or both are 0. Its temperature is the scale times its thermal value, plus the offset. It has none if that's exactly 0 or outside -273.15 to 1,000 degrees, or if the value itself is exactly 0, 65535 or -9999.
+- A pixel's temperature is the scale times its thermal value, plus the offset. It has none if that's exactly 0 or outside -273.15 to 1,000 degrees, or if the value itself is exactly 0, 65535 or -9999.
 - The whole call is refused if a grid has the wrong size, a block is listed twice, or its plants or its given rows are under two color pixels apart. So it is if a thermal pixel is smaller than a color pixel, by however little, or its size or its grid's corner isn't finite, and if the thermal scale isn't above zero, or it or the offset isn't finite. A block that's absent or shows no rows doesn't stop the others.
 - The mapping job prints its usage for an option that it can't read, or a `--min-pixels` of 0. A `--thermal` or `--thermal-units` whose numbers can be read, even as NaN, is left for the library to refuse.

@@ -60,7 +60,7 @@ Each of these gives exactly the table that NaN would, so a mosaic can be padded 
 
 | In | No data is |
 |-|-|
-| The colors | NaN, an infinity or a negative number in either band. Or both bands exactly 0 |
+| The colors | NaN, an infinity or a negative number in either band. Or both bands exactly 0, both 1, both 255 or both 65535 |
 | The thermal grid, in any units | NaN, or a stored value of exactly 0, 65535 or -9999 |
 
 - **Replace any other mark with NaN.** In the colors it's read as ground, so living vines can be `Missing`. In the thermal grid it's read as a temperature if it converts to one from -273.15 to 1,000 degrees, as 65534 does in hundredths of a kelvin, and that spoils the whole block's scores.
@@ -210,6 +210,7 @@ These rules hold for both calls, whenever they return. A bug could still stop a 
 - **Pixels.** No place is listed twice. No thermal pixel belongs to two places or two blocks, or is counted twice for one.
 - **Leaf temperatures.** Each is the median of that vine's clean pixels. Changing or removing the temperatures of pixels that cover soil, a mixed pixel, another block or parts of two vines changes nothing in a block's outcome.
 - **Thermal values.** A NaN, a stored 0, 65535 or -9999, a value that converts to exactly 0 degrees and a pixel past the grid's edge all have no temperature. Any other value is read as the scale times it, plus the offset, to a hundredth of a degree, if that's from -273.15 to 1,000. Putting NaN in place of any of those three marks changes nothing in a block's outcome.
+- **Colors.** A pixel has none just when it has one of the marks above, or its bands are too large to add up. With a saved layout, which mark it has changes nothing in the table.
 - **Units.** A scale of 1 and an offset of 0 change no reading. No scale or offset changes a block's layout, its numbers, or which places are `Missing` or `Unseen`.
 - **The two calls agree** on a thermal grid with the colors' own size and corner, if their settings are the same. Their defaults aren't: a score takes 10 clean pixels in `survey`, and 3 in the other.
 - **Who gets a score.** A vine with too few clean pixels gets none. Nor does one whose middle is mostly hidden by a hole in the temperatures or the colors. Any other gets one just when at least 5% of its middle is green, and one of its thermal pixels is centered there.
@@ -230,7 +231,7 @@ The proofs leave out three things:
 - How fine and how well aligned a thermal grid must be.
 - Finding a layout: the direction, the rows, the plants and their spacing, both limits on that spacing, those on cover crops, weeds and dead vines with a row spacing and without, nearly square grids, and stunted rows.
 - That a loss renumbers nothing when the layout is found afresh. Drawn blocks of 1 to 12 rows, with hedges or separate vines 0.9 to 2.4 m apart, are surveyed before and after a loss. Every number and temperature has to be true, and every gap missing unless a neighbor's painted leaves make 5% of its middle green.
-- That the colors and masks of other blocks don't change a found layout.
+- That the colors and masks of other blocks don't change a found layout, and nor does which mark for no data is used.
 - The default settings, that a bad scale or offset is refused with its reason, and which `Problem` or `GridProblem` a refused call reports.
 - The Rust caller, with its options and its warning, and the Rust on this page. Those tests are run by `test/hosts.sh`.
 

@@ -20,7 +20,8 @@ pub data Flight {
   height: u32,
   // The side of a pixel on the ground, in meters.
   pixel_size: Meters,
-  // Reflectance, on any scale that the two bands share.
+  // Reflectance, on any scale that the two bands share. A pixel whose bands are both 0, both 1,
+  // both 255 or both 65535 has no colors, as if they were NaN.
   red: [F32],
   near_infrared: [F32],
   // In the settings' `thermal_units`, which are degrees Celsius by default. Exactly 0, 65535 and

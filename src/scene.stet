@@ -125,7 +125,8 @@ fn Scene.looks_like_leaf(self, pixel: Pixel) -> Bool {
   @ndvi(pixel) is some(ndvi) and ndvi >= @thresholds.leaf_ndvi
 }
 
-// Returns none where there's no data, which mosaics mark with NaN, zeros or a negative number.
+// Returns none where there's no data, which mosaics mark with NaN, a negative number, black or
+// white.
 fn Scene.ndvi(self, pixel: Pixel) -> F32? {
   if not @has(pixel) { return none }
 
@@ -133,6 +134,7 @@ fn Scene.ndvi(self, pixel: Pixel) -> F32? {
   near_infrared = @near_infrared[@index(pixel)]
   total = near_infrared + red
   if not (red >= 0.0 and near_infrared >= 0.0 and total > 0.0 and total.is_finite()) { return none }
+  if red == near_infrared and (red == 1.0 or red == 255.0 or red == 65535.0) { return none }
   (near_infrared - red) / total
 }
 
