@@ -4,7 +4,7 @@ import ./src/layout { Place, Row }
 import ./src/scene { Pixel }
 import ./src/sketch { Sketch }
 import ./src/table { Condition }
-import ./src/vineyard { Vineyard, Weeds, any_vineyard, leaf_temperature, shows_its_spacing }
+import ./src/vineyard { Break, Vineyard, Weeds, any_vineyard, leaf_temperature, shows_its_spacing }
 
 fn flight_of(sketch: Sketch) -> Flight {
   Flight {
@@ -1306,4 +1306,33 @@ test "any marks for no data, anywhere, give the survey that NaN does" (seed: u16
   settings = Settings { thermal_units: ThermalUnits { scale: 0.01 } }
   expect survey(flight_of(marked), blocks, settings)
     == survey(flight_of(with_nan), blocks, settings)
+}
+
+// Expects the same true table with the row spacing and without, for rows at 0 degrees and at 20.
+fn expect_true_every_way(block: Vineyard) {
+  vineyard = Vineyard { ..block, direction: each(0.0, 20.0) }
+  sketch = vineyard.paint()
+  for planting in [Planting.spaced(1.2), :spaced_with_rows(1.2, 2.5)] {
+    found = survey_of(sketch, planting)
+    expect_true_survey(vineyard, sketch, found)
+    expect places_that_are(found, :missing) == vineyard.missing
+    for vine in found.vines {
+      trunk = vineyard.center_of(vine.row, vine.plant)
+      expect (vine.center.x - trunk.x).hypot(vine.center.y - trunk.y) < 0.3
+    }
+  }
+}
+
+// Row 4 has 20 cm of bare soil just before the trunk of plant 10.
+fn broken_hedges() -> Vineyard {
+  breaks = [Break { row: 4, start: 9.0 * 1.2 - 0.2, length: 0.2 }]
+  Vineyard { ..planted(8, 20).hedge(), canopy_width: 0.9, breaks }
+}
+
+test "a short break in a hedge changes no number" { expect_true_every_way(broken_hedges()) }
+
+test "one break in a hedge doesn't hide a missing vine, and nor do three" {
+  one = broken_hedges().without((4, 16))
+  more = [2.0, 5.0].map(before => Break { row: 4, start: before * 1.2 + 0.3, length: 0.2 })
+  expect_true_every_way(each(one, Vineyard { ..one, breaks: one.breaks + more }))
 }

@@ -22,6 +22,7 @@ pub data Vineyard {
   // The row and plant numbers of the vines that are gone.
   missing: List<(Int, Int)> = [],
   weeds: List<Weeds> = [],
+  breaks: List<Break> = [],
   pixel_size: F64 = 0.1,
   // Each canopy is larger or smaller by up to this fraction.
   size_variation: F64 = 0.0,
@@ -35,6 +36,9 @@ pub data Vineyard {
 
 // A green strip down the middle of the alley that follows a row. Row 0's is before the first.
 pub data Weeds { after_row: Int, width: F64 }
+
+// Bare soil across a row's whole width. It starts this far along from the mark of plant 1.
+pub data Break { row: Int, start: F64, length: F64 }
 
 pub fn Vineyard.hedge(self) -> Vineyard {
   Vineyard { ..self, canopy_length: 1.25 * @plant_spacing }
@@ -210,6 +214,9 @@ fn Vineyard.foliage_at(self, along: F64, across: F64, growths: [Growth?]) -> (F6
   (row, nearest) = (whole(row_position), whole(plant_position))
   var most = (@weeds_at(row_position), weed_temperature)
   if not 1 <= row <= @rows { return most }
+
+  at = (plant_position - 1.0) * @plant_spacing
+  if @breaks.any(it => it.row == row and it.start <= at < it.start + it.length) { return most }
 
   for plant in [nearest, nearest - 1, nearest + 1] {
     if not 1 <= plant <= @plants { continue }
