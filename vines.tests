@@ -1336,3 +1336,72 @@ test "one break in a hedge doesn't hide a missing vine, and nor do three" {
   more = [2.0, 5.0].map(before => Break { row: 4, start: before * 1.2 + 0.3, length: 0.2 })
   expect_true_every_way(each(one, Vineyard { ..one, breaks: one.breaks + more }))
 }
+
+// Draws a block that has lost a few vines, with its mask just where README.md says.
+fn any_true_block(seed: u16, edit rng: random.Rng) -> Vineyard {
+  drawn = any_block(seed, 2 + rng.below(4), 12 + rng.below(10)).without_any(rng.below(6))
+  Vineyard { ..drawn, end_margin: drawn.plant_spacing / 2.0 }
+}
+
+// Expects true numbers and temperatures, with the row spacing or without. Wherever the places are
+// put, a gap has to be missing unless a neighbor comes within 0.35 spacings of its mark.
+fn expect_true_either_way(vineyard: Vineyard, given: Meters, edit rng: random.Rng) {
+  sketch = vineyard.paint()
+  found = survey_of(sketch, either_planting(vineyard, given, edit rng))
+  expect_true_survey(vineyard, sketch, found)
+  for (row, plant) in vineyard.missing {
+    expect places_that_are(found, :missing).has((row, plant))
+      or vineyard.room_at(row, plant) < 0.35 * vineyard.plant_spacing
+  }
+}
+
+fn either_planting(vineyard: Vineyard, given: Meters, edit rng: random.Rng) -> Planting {
+  if rng.chance(0.5) { :spaced(given) } else { :spaced_with_rows(given, vineyard.row_spacing) }
+}
+
+// Breaks a row in some places, out to its ends. They're often a whole quarter of a spacing long,
+// and are at least that far apart.
+fn with_any_breaks(vineyard: Vineyard, row: Int, count: Int, edit rng: random.Rng) -> Vineyard {
+  spacing = vineyard.plant_spacing
+  var breaks = List<Break>()
+  while breaks.size < count {
+    start = spacing * ((F64(vineyard.plants) + 0.25) * rng.float() - 0.75)
+    if breaks.all(other => (other.start - start).abs() > spacing / 2.0) {
+      breaks.push(Break { row, start, length: spacing * min(0.05 + 0.3 * rng.float(), 0.25) })
+    }
+  }
+
+  Vineyard { ..vineyard, breaks: vineyard.breaks + breaks }
+}
+
+test "breaks of up to a quarter of a spacing, anywhere in any hedge, change nothing" (seed: u16) {
+  var rng = random.new(seed)
+  var vineyard = any_true_block(seed, edit rng).hedge()
+  for row in 1..=vineyard.rows {
+    vineyard = with_any_breaks(vineyard, row, rng.below(vineyard.plants / 4 + 1), edit rng)
+  }
+
+  expect_true_either_way(vineyard, vineyard.plant_spacing, edit rng)
+}
+
+test "nor do they stop the gaps from correcting the spacing" (seed: u16) {
+  var rng = random.new(seed)
+  drawn = any_block(seed, 2, 40 + rng.below(10)).hedge().without_any(16)
+  var vineyard = Vineyard { ..drawn, end_margin: drawn.plant_spacing / 2.0 }
+  for row in 1..=2 { vineyard = with_any_breaks(vineyard, row, 5, edit rng) }
+  expect_true_either_way(vineyard, drawn.plant_spacing * (0.98 + 0.04 * rng.float()), edit rng)
+}
+
+test "a break at the mask's edge isn't where its hedge ends" {
+  breaks = [Break { row: 2, start: each(-0.6, 11.1), length: 0.3 }]
+  expect_true_every_way(Vineyard { ..planted(3, 10).hedge(), breaks })
+}
+
+test "posts that break every hedge at every few vines aren't the seams between them" {
+  (apart, offset) = (each(2.4, 3.6, 5.0), each(-0.1, 0.2))
+  breaks = List.filled_by(4 * 7, index => {
+    Break { row: index / 7 + 1, start: F64(index % 7) * apart + offset, length: 0.2 }
+  })
+
+  expect_true_every_way(Vineyard { ..planted(4, 16).hedge(), breaks })
+}

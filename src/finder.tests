@@ -288,3 +288,13 @@ test "vines about a meter apart that nearly fill their places keep their numbers
 
   expect_own_places(vineyard, plant_spacing)
 }
+
+test "the seams between vines that mostly touch still correct the spacing" {
+  vineyard = Vineyard { direction: 20.0, rows: 4, plants: 50, canopy_length: 1.2 }
+  expect_own_places(vineyard.uneven(each(1, 2, 3)), each(1.18, 1.22))
+}
+
+test "so do gaps that large neighbors leave no longer than breaks" {
+  vineyard = Vineyard { direction: 20.0, rows: 3, plants: 60, canopy_length: 2.0 }
+  expect_own_places(vineyard.uneven(each(1, 2, 3)).without_any(18), each(1.18, 1.22))
+}
