@@ -1346,17 +1346,26 @@ fn any_true_block(seed: u16, edit rng: random.Rng) -> Vineyard {
 // Expects true numbers and temperatures, with the row spacing or without. Wherever the places are
 // put, a gap has to be missing unless a neighbor comes within 0.35 spacings of its mark.
 fn expect_true_either_way(vineyard: Vineyard, given: Meters, edit rng: random.Rng) {
-  sketch = vineyard.paint()
-  found = survey_of(sketch, either_planting(vineyard, given, edit rng))
-  expect_true_survey(vineyard, sketch, found)
-  for (row, plant) in vineyard.missing {
-    expect places_that_are(found, :missing).has((row, plant))
-      or vineyard.room_at(row, plant) < 0.35 * vineyard.plant_spacing
-  }
-}
+  with_rows = Planting.spaced_with_rows(given, vineyard.row_spacing)
+  found = survey_of(vineyard.paint(), if rng.chance(0.5) { :spaced(given) } else { with_rows })
+  expect found.layout.rows.map(row => Int(row.plants))
+    == List.filled(vineyard.rows, vineyard.plants)
+  expect found.vines.size == vineyard.rows * vineyard.plants
 
-fn either_planting(vineyard: Vineyard, given: Meters, edit rng: random.Rng) -> Planting {
-  if rng.chance(0.5) { :spaced(given) } else { :spaced_with_rows(given, vineyard.row_spacing) }
+  for vine in found.vines {
+    (row, plant) = (vine.row, vine.plant)
+    expect Plan(found.layout).place_at(vineyard.center_of(row, plant)) == Place { row, plant }
+
+    if vineyard.missing.has((row, plant)) {
+      expect vine.condition == :missing
+        or vineyard.room_at(row, plant) < 0.35 * vineyard.plant_spacing
+    } else if vine.condition is :scored(_, degrees) {
+      expect degrees == leaf_temperature(row, plant)
+    } else {
+      // A break and the margin beside it can leave no wholly leaf pixel in a vine's middle.
+      expect vine.condition == :too_few_pixels and vineyard.has_break_at(row, plant)
+    }
+  }
 }
 
 // Breaks a row in some places, out to its ends. They're often a whole quarter of a spacing long,

@@ -2,19 +2,15 @@
 // which of them is plant 1, since the first vine that's seen may not be the first that was planted.
 
 import math { tau }
-import parallel
+import ./canopy { find_canopies, is_one_vine, max_vine_length }
 import ./geometry { Axes, round_down, round_up }
 import ./layout { Row, is_planted, mask_slack }
 import ./outline { Extent, Range }
-import ./profile { Profile, Run, green_share }
+import ./profile { Run }
 import ./rows { Lines }
 import ./scene { Scene }
-import ./spacing { measured_spacing }
 
 pub data Division { plant_spacing: F64, rows: List<Row> }
-
-// A step along a row is unseen unless this much of the row's width was seen there.
-const min_seen_share = 0.4
 
 // With no gap to measure, a hedge is taken to overhang by this many spacings. That's halfway
 // between vines that barely touch, and vines that would hide a gap.
@@ -27,12 +23,8 @@ pub fn divide(
   lines: Lines,
   given_spacing: F64,
 ) -> Division {
-  canopies = parallel.map(lines.across, across => {
-    band = Range { low: across - lines.reach, high: across + lines.reach }
-    canopy_of(scene, axes, Extent { along: extent.along, across: band })
-  })
-
-  plant_spacing = measured_spacing(canopies, given_spacing, scene.pixel_size) else given_spacing
+  found = find_canopies(scene, axes, extent, lines, given_spacing)
+  (canopies, plant_spacing) = (found.rows, found.spacing else given_spacing)
   block_overhang = overhang_of(canopies, plant_spacing)
   rows = List.filled_by(canopies.size, index => {
     line = Line { axes, across: lines.across[index], along: extent.along, plant_spacing }
@@ -48,48 +40,38 @@ pub fn divide(
   Division { plant_spacing, rows: rows[first..last + 1] }
 }
 
-fn canopy_of(scene: Scene, axes: Axes, band: Extent) -> List<Run> {
-  steps = band.across.split(scene.pixel_size)
-  shares = band.along.split(scene.pixel_size).map(slice => {
-    // If the mask's edge hid the line but not the soil beside it, the canopy would seem to end.
-    on_line = scene.pixel_at(axes.point(slice.at(0.5), band.across.at(0.5)))
-    if scene.cover(on_line) == :unseen { return none }
-    green_share(scene, steps, min_seen_share, across => axes.point(slice.at(0.5), across))
-  })
-
-  Profile { range: band.along, shares }.runs(0.0)
-}
-
-// A run that's this many spacings long is more than one vine.
-const max_vine_length = 1.25
-
-fn is_one_vine(run: Run, plant_spacing: F64) -> Bool {
-  run.is_whole() and run.range.length() < max_vine_length * plant_spacing
-}
-
 // Returns how far a hedge grows past its last plant's place. That makes every gap look shorter than
 // a whole number of spacings, by twice as much.
 fn overhang_of(canopies: [List<Run>], plant_spacing: F64) -> F64 {
-  var lengths = List<F64>()
+  // A hedge's vines can't stop far short of their places' ends. But where vines stand apart,
+  // those that happen to touch are no longer than the rest.
+  least = if stand_apart(canopies, plant_spacing) { -0.5 } else { -0.25 }
+
+  var excesses = List<F64>()
   for runs in canopies {
+    // A row with no gap shows only its ends, which breaks may have cut back.
+    least_of_run = if runs.size == 1 { min(least, -0.375) } else { least }
     for index, run in runs {
       if is_one_vine(run, plant_spacing) { continue }
-      if run.is_whole() { lengths.push(run.range.length()) }
+      if run.is_whole() {
+        excesses.push(excess(run.range.length(), plant_spacing, least_of_run))
+      }
+
       if runs.get(index + 1) is some(next) and run.is_end_seen and next.is_start_seen {
-        lengths.push(run.range.high - next.range.low)
+        excesses.push(excess(run.range.high - next.range.low, plant_spacing, least))
       }
     }
   }
 
-  if lengths.is_empty() { return usual_overhang * plant_spacing }
-
-  // A hedge's vines can't stop far short of their places' ends. But where vines stand apart,
-  // those that happen to touch are no longer than the rest.
-  least = plant_spacing * if stand_apart(canopies, plant_spacing) { -0.5 } else { -0.25 }
+  if excesses.is_empty() { return usual_overhang * plant_spacing }
 
   // A mean of vigorous and stunted vines would suit neither, so this is the median.
-  excesses = lengths.map(length => least + (length - least).floor_mod(plant_spacing))
   excesses.sorted_by(it => it)[excesses.size / 2] / 2.0
+}
+
+// Returns how far a length is over a whole number of spacings, by `least` of one or more.
+fn excess(length: F64, plant_spacing: F64, least: F64) -> F64 {
+  least * plant_spacing + (length - least * plant_spacing).floor_mod(plant_spacing)
 }
 
 // Even a fifth of the runs being lone vines shows that the others can't overhang by much.
@@ -129,10 +111,16 @@ fn overhang_in(runs: [Run], plant_spacing: F64, block_overhang: F64) -> F64 {
     if is_notch { return min(block_overhang, 0.0) }
   }
 
-  // A row that's mostly hedge overhangs a little, however stunted the others are.
   lengths = runs.map(run => run.range.length())
   in_hedges = lengths.filter(it => it >= min_hedge_length * plant_spacing).sum()
   if in_hedges <= lengths.sum() / 2.0 { return block_overhang }
+
+  // A row that's mostly hedge overhangs a little, however stunted or vigorous the others are. One
+  // gap shows how much, unless the vines are so large that a gap of two could pass for one.
+  if runs.size > 1 and block_overhang < 2.0 * usual_overhang * plant_spacing {
+    return overhang_of([runs], plant_spacing)
+  }
+
   max(block_overhang, usual_overhang * plant_spacing / 2.0)
 }
 

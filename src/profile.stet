@@ -81,11 +81,23 @@ pub fn Profile.low_share(self, one_in: Int) -> F64? {
 
 // Adds up how far a run is above the background, times its length.
 pub fn Profile.area(self, run: Range, background: F64) -> F64 {
-  step = @range.length() / F64(@shares.size)
-  (start, end) =
-    (round_nearest((run.low - @range.low) / step), round_nearest((run.high - @range.low) / step))
+  (start, end) = @steps_in(run)
+  @step() * @shares[start..end].filter_map(it => it).sum(share => share - background)
+}
 
-  step * @shares[start..end].filter_map(it => it).sum(share => share - background)
+// Says whether all of a stretch was seen. It may be past the profile's ends.
+pub fn Profile.is_seen(self, stretch: Range) -> Bool {
+  (start, end) = @steps_in(stretch)
+  start >= 0 and end <= @shares.size and @shares[start..end].all(it => it is not none)
+}
+
+fn Profile.step(self) -> F64 { @range.length() / F64(@shares.size) }
+
+fn Profile.steps_in(self, stretch: Range) -> (Int, Int) {
+  (
+    round_nearest((stretch.low - @range.low) / @step()),
+    round_nearest((stretch.high - @range.low) / @step()),
+  )
 }
 
 // Returns how far above the background the profile is where the median leaf lies. Unlike the

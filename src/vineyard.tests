@@ -125,6 +125,15 @@ pub fn Vineyard.room_at(self, row: Int, plant: Int) -> F64 {
   room
 }
 
+// Says whether a break is within a quarter of a spacing of a vine's mark.
+pub fn Vineyard.has_break_at(self, row: Int, plant: Int) -> Bool {
+  mark = F64(plant - 1) * @plant_spacing
+  @breaks.any(it => {
+    it.row == row
+      and (it.start + it.length / 2.0 - mark).abs() < it.length / 2.0 + @plant_spacing / 4.0
+  })
+}
+
 // README.md's limit on dead rows when no row spacing is given: two neighbors are alive, and no
 // longer step from one living row to the next divides three quarters of those steps.
 pub fn shows_its_spacing(rows: Int, dead: [Int]) -> Bool {

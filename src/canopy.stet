@@ -1,0 +1,159 @@
+// Finds the stretches of canopy along each row. Their edges say where the plants are, so a gap has
+// to be told from a break, such as a broken cane leaves, which can be anywhere.
+
+import math { tau }
+import parallel
+import ./geometry { Axes }
+import ./outline { Extent, Range }
+import ./profile { Profile, Run, green_share }
+import ./rows { Lines, gaps_between }
+import ./scene { Scene }
+import ./spacing { measured_spacing }
+
+// The runs of each row, and the plant spacing if they settle it.
+pub data Canopies { rows: List<List<Run>>, spacing: F64? }
+
+// A step along a row is unseen unless this much of the row's width was seen there.
+const min_seen_share = 0.4
+
+// A break is up to this many spacings long, and the pixels can make it look longer by this many.
+const max_break = 0.25
+const max_break_rounding = 1.5
+
+// In a hedge, one missing vine leaves less than this many spacings.
+const max_single_gap = 1.0
+
+// A run that's this many spacings long is more than one vine.
+pub const max_vine_length = 1.25
+
+pub fn is_one_vine(run: Run, plant_spacing: F64) -> Bool {
+  run.is_whole() and run.range.length() < max_vine_length * plant_spacing
+}
+
+pub fn find_canopies(
+  scene: Scene,
+  axes: Axes,
+  extent: Extent,
+  lines: Lines,
+  given: F64,
+) -> Canopies {
+  profiles = parallel.map(lines.across, across => {
+    band = Range { low: across - lines.reach, high: across + lines.reach }
+    profile_along(scene, axes, Extent { along: extent.along, across: band })
+  })
+
+  all = profiles.map(it => it.runs(0.0))
+  longest = max_break * given + max_break_rounding * scene.pixel_size
+  by_seams = spacing_of_breaks(all, longest, given, scene.pixel_size)
+  are_vines_apart = by_seams is not none or are_mostly_lone(all.flat_map(it => copy it), given)
+  rows = List.filled_by(profiles.size, index => {
+    if by_seams is some(spacing) and has_seams(all[index], longest, spacing) { return all[index] }
+    if are_vines_apart and are_mostly_lone(all[index], given) { return all[index] }
+    with_sure_edges(without_breaks(all[index], longest), profiles[index], longest, given)
+  })
+
+  // Large neighbors can leave gaps as short as breaks, but those are in step with the other gaps.
+  spacing = by_seams
+    else measured_spacing(rows, given, scene.pixel_size)
+    else spacing_of_breaks(all, max_single_gap * given, given, scene.pixel_size)
+
+  Canopies { rows, spacing }
+}
+
+fn profile_along(scene: Scene, axes: Axes, band: Extent) -> Profile {
+  steps = band.across.split(scene.pixel_size)
+  shares = band.along.split(scene.pixel_size).map(slice => {
+    // If the mask's edge hid the line but not the soil beside it, the canopy would seem to end.
+    on_line = scene.pixel_at(axes.point(slice.at(0.5), band.across.at(0.5)))
+    if scene.cover(on_line) == :unseen { return none }
+    green_share(scene, steps, min_seen_share, across => axes.point(slice.at(0.5), across))
+  })
+
+  Profile { range: band.along, shares }
+}
+
+fn are_mostly_lone(runs: [Run], plant_spacing: F64) -> Bool {
+  lengths = runs.map(run => run.range.length() / plant_spacing)
+  F64(lengths.count(it => it < max_vine_length))
+    >= lengths.filter(it => it >= max_vine_length).sum()
+}
+
+// Joins the runs that are less than `longest` apart.
+fn without_breaks(runs: [Run], longest: F64) -> List<Run> {
+  var joined = List<Run>()
+  for run in runs {
+    if edit joined.last() is some(last) and run.range.low - last.range.high < longest {
+      last.range.high = run.range.high
+      last.is_end_seen = run.is_end_seen
+    } else {
+      joined.push(run)
+    }
+  }
+
+  joined
+}
+
+// A little soil before the mask's edge may be a break too, so it doesn't show where a hedge ends.
+// But if both ends of a row have a little, the mask was just drawn wide.
+fn with_sure_edges(runs: [Run], profile: Profile, longest: F64, plant_spacing: F64) -> List<Run> {
+  if runs.is_empty() { return [] }
+
+  sure = runs.map(run => {
+    if is_one_vine(run, plant_spacing) { return run }
+    Range { low, high } = run.range
+    Run {
+      range: run.range,
+      is_start_seen: profile.is_seen(Range { low: low - longest, high: low }),
+      is_end_seen: profile.is_seen(Range { low: high, high: high + longest }),
+    }
+  })
+
+  last = runs.size - 1
+  is_mask_wide = runs[0].is_start_seen != sure[0].is_start_seen
+    and runs[last].is_end_seen != sure[last].is_end_seen
+  if is_mask_wide { runs } else { sure }
+}
+
+// Breaks have to be in step by this many standard deviations of what chance would give. That takes
+// at least six steps between them.
+const min_significance = 3.3
+
+// Returns the spacing that all the edges give, if the breaks under `longest` are in step with it.
+// Such breaks are the seams between vines that nearly touch.
+fn spacing_of_breaks(rows: [List<Run>], longest: F64, given: F64, pixel_size: F64) -> F64? {
+  distances = rows.flat_map(runs => between_breaks(runs, longest))
+  least_fit = min_significance * (F64(distances.size) / 2.0).sqrt()
+  if F64(distances.size) <= least_fit { return none }
+
+  spacing = measured_spacing(rows, given, pixel_size) else given
+  if fit(distances, spacing) <= least_fit { return none }
+
+  // Posts can be in step too, but they're all the same few vines apart.
+  steps = distances.map(it => (it / spacing).round()).sorted_by(it => it)
+  median = steps[steps.size / 2]
+  if median > 1.0 and 2 * steps.count(it => it == median) > steps.size { none } else { spacing }
+}
+
+// In a block that has seams, a row's breaks are seams if they fit this well on average.
+const min_row_fit = 0.55
+
+fn has_seams(runs: [Run], longest: F64, spacing: F64) -> Bool {
+  distances = between_breaks(runs, longest)
+  distances.size >= 2 and fit(distances, spacing) > min_row_fit * F64(distances.size)
+}
+
+// Lists the distances from the middle of each break to that of the next.
+fn between_breaks(runs: [Run], longest: F64) -> List<F64> {
+  var middles = List<F64>()
+  for index in 1..runs.size {
+    bare = Range { low: runs[index - 1].range.high, high: runs[index].range.low }
+    if bare.length() < longest { middles.push(bare.at(0.5)) }
+  }
+
+  if middles.is_empty() { [] } else { gaps_between(middles) }
+}
+
+// Each distance adds 1 if it's one or more whole spacings, and takes 1 away if it's far from that.
+fn fit(distances: [F64], spacing: F64) -> F64 {
+  distances.sum(it => (tau * max(it / spacing, 0.5)).cos())
+}
