@@ -4,7 +4,9 @@ import ./src/layout { Place, Row }
 import ./src/scene { Pixel }
 import ./src/sketch { Sketch }
 import ./src/table { Condition }
-import ./src/vineyard { Break, Vineyard, Weeds, any_vineyard, leaf_temperature, shows_its_spacing }
+import ./src/vineyard {
+  Break, Narrowing, Vineyard, Weeds, any_vineyard, leaf_temperature, shows_its_spacing,
+}
 
 fn flight_of(sketch: Sketch) -> Flight {
   Flight {
@@ -1413,4 +1415,11 @@ test "posts that break every hedge at every few vines aren't the seams between t
   })
 
   expect_true_every_way(Vineyard { ..planted(4, 16).hedge(), breaks })
+}
+
+test "a hedge that's 45 cm wide for half its length keeps its places, and shows a gap there" {
+  from = 9.0 * 1.2 + 0.15
+  narrowings = [Narrowing { row: 4, from, to: from + 0.001, width: 0.45 }]
+  vineyard = Vineyard { ..planted(8, 20).hedge(), canopy_width: 1.2, narrowings }
+  expect_true_every_way(each(vineyard, vineyard.without((4, 16))))
 }

@@ -23,6 +23,7 @@ pub data Vineyard {
   missing: List<(Int, Int)> = [],
   weeds: List<Weeds> = [],
   breaks: List<Break> = [],
+  narrowings: List<Narrowing> = [],
   pixel_size: F64 = 0.1,
   // Each canopy is larger or smaller by up to this fraction.
   size_variation: F64 = 0.0,
@@ -39,6 +40,10 @@ pub data Weeds { after_row: Int, width: F64 }
 
 // Bare soil across a row's whole width. It starts this far along from the mark of plant 1.
 pub data Break { row: Int, start: F64, length: F64 }
+
+// A row narrows evenly to this width between two distances from the mark of plant 1, and stays so
+// beyond the second. That may be the lesser.
+pub data Narrowing { row: Int, from: F64, to: F64, width: F64 }
 
 pub fn Vineyard.hedge(self) -> Vineyard {
   Vineyard { ..self, canopy_length: 1.25 * @plant_spacing }
@@ -231,7 +236,8 @@ fn Vineyard.foliage_at(self, along: F64, across: F64, growths: [Growth?]) -> (F6
     if not 1 <= plant <= @plants { continue }
     growth = growths[(row - 1) * @plants + plant - 1] else continue
 
-    (length, width) = (growth.scale * @canopy_length, growth.scale * @canopy_width)
+    length = growth.scale * @canopy_length
+    width = @narrowed(row, at, growth.scale * @canopy_width)
     rounding = min(length, width) / 3.0
     past_end = ((plant_position - F64(plant)) * @plant_spacing - growth.along).abs() - length / 2.0
     past_side = ((row_position - F64(row)) * @row_spacing - growth.across).abs() - width / 2.0
@@ -241,6 +247,12 @@ fn Vineyard.foliage_at(self, along: F64, across: F64, growths: [Growth?]) -> (F6
   }
 
   most
+}
+
+fn Vineyard.narrowed(self, row: Int, at: F64, width: F64) -> F64 {
+  narrowing = @narrowings.first_where(it => it.row == row) else return width
+  progress = ((at - narrowing.from) / (narrowing.to - narrowing.from)).clamp(0.0, 1.0)
+  width + progress * (narrowing.width - width)
 }
 
 const weed_temperature = 36.0
