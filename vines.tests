@@ -1423,3 +1423,20 @@ test "a hedge that's 45 cm wide for half its length keeps its places, and shows 
   vineyard = Vineyard { ..planted(8, 20).hedge(), canopy_width: 1.2, narrowings }
   expect_true_every_way(each(vineyard, vineyard.without((4, 16))))
 }
+
+test "any hedge may narrow to a third of its width, suddenly or gradually, down to 40 cm" (
+  seed: u16,
+) {
+  var rng = random.new(seed)
+  drawn = any_true_block(seed, edit rng).hedge()
+  canopy_width = min(0.9 + 0.9 * rng.float(), 0.55 * drawn.row_spacing)
+  length = F64(drawn.plants) * drawn.plant_spacing
+  narrowings = List.filled_by(drawn.rows, index => {
+    from = length * rng.float()
+    stretch = [0.001, length * rng.float()][rng.below(2)] * [-1.0, 1.0][rng.below(2)]
+    Narrowing { row: index + 1, from, to: from + stretch, width: max(canopy_width / 3.0, 0.4) }
+  })
+
+  vineyard = Vineyard { ..drawn, canopy_width, narrowings: narrowings.filter(_ => rng.chance(0.6)) }
+  expect_true_either_way(vineyard, vineyard.plant_spacing, edit rng)
+}
