@@ -5,7 +5,7 @@ import ./src/scene { Pixel }
 import ./src/sketch { Sketch }
 import ./src/table { Condition }
 import ./src/vineyard {
-  Break, Narrowing, Vineyard, Weeds, any_vineyard, leaf_temperature, shows_its_spacing,
+  Break, Narrowing, Patch, Vineyard, Weeds, any_vineyard, leaf_temperature, shows_its_spacing,
 }
 
 fn flight_of(sketch: Sketch) -> Flight {
@@ -1310,14 +1310,41 @@ test "any marks for no data, anywhere, give the survey that NaN does" (seed: u16
     == survey(flight_of(with_nan), blocks, settings)
 }
 
+// Expects true numbers and temperatures. Wherever the places are put, a gap has to be missing
+// unless a neighbor comes within 0.35 spacings of its mark.
+fn expect_true_despite_flaws(vineyard: Vineyard, found: Survey) {
+  expect found.layout.rows.map(row => Int(row.plants))
+    == List.filled(vineyard.rows, vineyard.plants)
+  expect found.vines.size == vineyard.rows * vineyard.plants
+
+  for vine in found.vines {
+    (row, plant) = (vine.row, vine.plant)
+    expect Plan(found.layout).place_at(vineyard.center_of(row, plant)) == Place { row, plant }
+
+    if vineyard.has_weeds_at(row, plant) {
+      // Weeds can be measured as leaves, and can hide a gap.
+      expect vine.condition is :scored(_, _) or vineyard.missing.has((row, plant))
+    } else if vineyard.missing.has((row, plant)) {
+      expect vine.condition == :missing
+        or vineyard.room_at(row, plant) < 0.35 * vineyard.plant_spacing
+    } else if vine.condition is :scored(_, degrees) {
+      expect degrees == leaf_temperature(row, plant)
+    } else {
+      // A break and the margin beside it can leave no wholly leaf pixel in a vine's middle.
+      expect vine.condition == :too_few_pixels and vineyard.has_break_at(row, plant)
+    }
+  }
+}
+
 // Expects the same true table with the row spacing and without, for rows at 0 degrees and at 20.
 fn expect_true_every_way(block: Vineyard) {
   vineyard = Vineyard { ..block, direction: each(0.0, 20.0) }
   sketch = vineyard.paint()
   for planting in [Planting.spaced(1.2), :spaced_with_rows(1.2, 2.5)] {
     found = survey_of(sketch, planting)
-    expect_true_survey(vineyard, sketch, found)
+    expect_true_despite_flaws(vineyard, found)
     expect places_that_are(found, :missing) == vineyard.missing
+    expect places_that_are(found, :too_few_pixels).is_empty()
     for vine in found.vines {
       trunk = vineyard.center_of(vine.row, vine.plant)
       expect (vine.center.x - trunk.x).hypot(vine.center.y - trunk.y) < 0.3
@@ -1345,29 +1372,10 @@ fn any_true_block(seed: u16, edit rng: random.Rng) -> Vineyard {
   Vineyard { ..drawn, end_margin: drawn.plant_spacing / 2.0 }
 }
 
-// Expects true numbers and temperatures, with the row spacing or without. Wherever the places are
-// put, a gap has to be missing unless a neighbor comes within 0.35 spacings of its mark.
 fn expect_true_either_way(vineyard: Vineyard, given: Meters, edit rng: random.Rng) {
   with_rows = Planting.spaced_with_rows(given, vineyard.row_spacing)
-  found = survey_of(vineyard.paint(), if rng.chance(0.5) { :spaced(given) } else { with_rows })
-  expect found.layout.rows.map(row => Int(row.plants))
-    == List.filled(vineyard.rows, vineyard.plants)
-  expect found.vines.size == vineyard.rows * vineyard.plants
-
-  for vine in found.vines {
-    (row, plant) = (vine.row, vine.plant)
-    expect Plan(found.layout).place_at(vineyard.center_of(row, plant)) == Place { row, plant }
-
-    if vineyard.missing.has((row, plant)) {
-      expect vine.condition == :missing
-        or vineyard.room_at(row, plant) < 0.35 * vineyard.plant_spacing
-    } else if vine.condition is :scored(_, degrees) {
-      expect degrees == leaf_temperature(row, plant)
-    } else {
-      // A break and the margin beside it can leave no wholly leaf pixel in a vine's middle.
-      expect vine.condition == :too_few_pixels and vineyard.has_break_at(row, plant)
-    }
-  }
+  planting: Planting = if rng.chance(0.5) { :spaced(given) } else { with_rows }
+  expect_true_despite_flaws(vineyard, survey_of(vineyard.paint(), planting))
 }
 
 // Breaks a row in some places, out to its ends. They're often a whole quarter of a spacing long,
@@ -1439,4 +1447,13 @@ test "any hedge may narrow to a third of its width, suddenly or gradually, down 
 
   vineyard = Vineyard { ..drawn, canopy_width, narrowings: narrowings.filter(_ => rng.chance(0.6)) }
   expect_true_either_way(vineyard, vineyard.plant_spacing, edit rng)
+}
+
+test "a patch of weeds on three small vines of twenty leaves the others as they were" {
+  patch = Patch { along: 9.0 * 1.2, across: 3.0 * 2.5, length: 3.0, width: 3.0 }
+  vineyard = Vineyard { ..planted(8, 20), canopy_length: 0.5, canopy_width: 0.5, patch }
+  places = List.filled_by(160, index => (index / 20 + 1, index % 20 + 1))
+  expect places.filter(((row, plant)) => vineyard.has_weeds_at(row, plant))
+    == [(4, 9), (4, 10), (4, 11)]
+  expect_true_every_way(each(vineyard, vineyard.without((4, 16))))
 }

@@ -24,6 +24,7 @@ pub data Vineyard {
   weeds: List<Weeds> = [],
   breaks: List<Break> = [],
   narrowings: List<Narrowing> = [],
+  patch: Patch? = none,
   pixel_size: F64 = 0.1,
   // Each canopy is larger or smaller by up to this fraction.
   size_variation: F64 = 0.0,
@@ -44,6 +45,10 @@ pub data Break { row: Int, start: F64, length: F64 }
 // A row narrows evenly to this width between two distances from the mark of plant 1, and stays so
 // beyond the second. That may be the lesser.
 pub data Narrowing { row: Int, from: F64, to: F64, width: F64 }
+
+// An oval of weeds, which hides whatever is under it. Its center is this far along the rows and
+// across them from the mark of row 1's plant 1.
+pub data Patch { along: F64, across: F64, length: F64, width: F64 }
 
 pub fn Vineyard.hedge(self) -> Vineyard {
   Vineyard { ..self, canopy_length: 1.25 * @plant_spacing }
@@ -139,6 +144,20 @@ pub fn Vineyard.has_break_at(self, row: Int, plant: Int) -> Bool {
   })
 }
 
+// Says whether the patch grows into a place, as NOTES.md lays one out.
+pub fn Vineyard.has_weeds_at(self, row: Int, plant: Int) -> Bool {
+  (along, across) = (F64(plant - 1) * @plant_spacing, F64(row - 1) * @row_spacing)
+  @patch_reaches(along, across, @plant_spacing, 2.0 / 3.0 * @row_spacing)
+}
+
+// Says whether the patch overlaps a box, whose center is measured as its own is.
+fn Vineyard.patch_reaches(self, along: F64, across: F64, length: F64, width: F64) -> Bool {
+  patch = @patch else return false
+  past_end = max(2.0 * (along - patch.along).abs() - length, 0.0)
+  past_side = max(2.0 * (across - patch.across).abs() - width, 0.0)
+  (past_end / patch.length).hypot(past_side / patch.width) < 1.0
+}
+
 // README.md's limit on dead rows when no row spacing is given: two neighbors are alive, and no
 // longer step from one living row to the next divides three quarters of those steps.
 pub fn shows_its_spacing(rows: Int, dead: [Int]) -> Bool {
@@ -226,10 +245,14 @@ fn Vineyard.foliage_at(self, along: F64, across: F64, growths: [Growth?]) -> (F6
   row_position = across / @row_spacing + F64(@rows + 1) / 2.0
   plant_position = along / @plant_spacing + F64(@plants + 1) / 2.0
   (row, nearest) = (whole(row_position), whole(plant_position))
+  at = (plant_position - 1.0) * @plant_spacing
+  if @patch_reaches(at, (row_position - 1.0) * @row_spacing, 0.0, 0.0) {
+    return (1.0, weed_temperature)
+  }
+
   var most = (@weeds_at(row_position), weed_temperature)
   if not 1 <= row <= @rows { return most }
 
-  at = (plant_position - 1.0) * @plant_spacing
   if @breaks.any(it => it.row == row and it.start <= at < it.start + it.length) { return most }
 
   for plant in [nearest, nearest - 1, nearest + 1] {
