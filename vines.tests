@@ -1372,10 +1372,15 @@ fn any_true_block(seed: u16, edit rng: random.Rng) -> Vineyard {
   Vineyard { ..drawn, end_margin: drawn.plant_spacing / 2.0 }
 }
 
-fn expect_true_either_way(vineyard: Vineyard, given: Meters, edit rng: random.Rng) {
+fn expect_true_either_way(
+  vineyard: Vineyard,
+  given: Meters,
+  edit rng: random.Rng,
+  settings: Settings = Settings {},
+) {
   with_rows = Planting.spaced_with_rows(given, vineyard.row_spacing)
   planting: Planting = if rng.chance(0.5) { :spaced(given) } else { with_rows }
-  expect_true_despite_flaws(vineyard, survey_of(vineyard.paint(), planting))
+  expect_true_despite_flaws(vineyard, survey_of(vineyard.paint(), planting, settings))
 }
 
 // Breaks a row in some places, out to its ends. They're often a whole quarter of a spacing long,
@@ -1456,4 +1461,38 @@ test "a patch of weeds on three small vines of twenty leaves the others as they 
   expect places.filter(((row, plant)) => vineyard.has_weeds_at(row, plant))
     == [(4, 9), (4, 10), (4, 11)]
   expect_true_every_way(each(vineyard, vineyard.without((4, 16))))
+}
+
+test "any patch of weeds on up to a quarter of a row's separate vines changes no number" (
+  seed: u16,
+) {
+  var rng = random.new(seed)
+  drawn = any_block(seed, 3 + rng.below(3), 12 + rng.below(13)).without_any(rng.below(4))
+  (spacing, size) = (drawn.plant_spacing, 0.55 + 0.2 * rng.float())
+
+  // It's often as long as it can be, and round, so that it covers other rows too.
+  longest = F64(drawn.plants / 4) * spacing - 1.1 * size
+  length = longest * min(0.3 + rng.float(), 1.0)
+  patch = Patch {
+    along: F64(drawn.plants - 1) * spacing * rng.float(),
+    across: F64(rng.below(drawn.rows)) * drawn.row_spacing + length * (rng.float() - 0.5) / 3.0,
+    length,
+    width: length * min(0.5 + rng.float(), 1.0),
+  }
+
+  // The smallest vines have only a few clean pixels.
+  settings = Settings { scoring: Scoring { min_pixels: 1 } }
+  vineyard = Vineyard { ..drawn, canopy_length: size, canopy_width: size, patch }
+  expect_true_either_way(vineyard, spacing, edit rng, settings)
+}
+
+test "nor does one that's as wide as three rows, or that fills the mask of a lone row" {
+  (rows, across) = each((4, 2.5), (1, 0.0))
+  patch = Patch { along: 9.0 * 1.2, across, length: 6.4, width: 6.4 }
+  expect_true_every_way(Vineyard {
+    ..planted(rows, 20),
+    canopy_length: 0.5,
+    canopy_width: 0.5,
+    patch,
+  })
 }
