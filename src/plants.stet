@@ -25,7 +25,7 @@ pub fn divide(
 ) -> Division {
   found = find_canopies(scene, axes, extent, lines, given_spacing)
   (canopies, plant_spacing) = (found.rows, found.spacing else given_spacing)
-  block_overhang = overhang_of(canopies, plant_spacing)
+  block_overhang = overhang_of(canopies, plant_spacing, stand_apart(canopies, plant_spacing))
   rows = List.filled_by(canopies.size, index => {
     line = Line { axes, across: lines.across[index], along: extent.along, plant_spacing }
     overhang = overhang_in(canopies[index], plant_spacing, block_overhang)
@@ -42,10 +42,10 @@ pub fn divide(
 
 // Returns how far a hedge grows past its last plant's place. That makes every gap look shorter than
 // a whole number of spacings, by twice as much.
-fn overhang_of(canopies: [List<Run>], plant_spacing: F64) -> F64 {
+fn overhang_of(canopies: [List<Run>], plant_spacing: F64, are_apart: Bool) -> F64 {
   // A hedge's vines can't stop far short of their places' ends. But where vines stand apart,
   // those that happen to touch are no longer than the rest.
-  least = if stand_apart(canopies, plant_spacing) { -0.5 } else { -0.25 }
+  least = if are_apart { -0.5 } else { -0.25 }
 
   var excesses = List<F64>()
   for runs in canopies {
@@ -95,7 +95,7 @@ const max_overhang_among_small = 0.28
 // out, the two sides of each gap would agree on centers that are halfway between the true ones.
 fn overhang_in(runs: [Run], plant_spacing: F64, block_overhang: F64) -> F64 {
   if runs.count(run => not is_one_vine(run, plant_spacing)) >= min_own_runs {
-    own = overhang_of([runs], plant_spacing)
+    own = overhang_of([runs], plant_spacing, stand_apart([runs], plant_spacing))
 
     // The wider breaks between vines that only touch here and there look like overgrown gaps.
     is_misread = own > max_overhang_among_small * plant_spacing
@@ -118,7 +118,7 @@ fn overhang_in(runs: [Run], plant_spacing: F64, block_overhang: F64) -> F64 {
   // A row that's mostly hedge overhangs a little, however stunted or vigorous the others are. One
   // gap shows how much, unless the vines are so large that a gap of two could pass for one.
   if runs.size > 1 and block_overhang < 2.0 * usual_overhang * plant_spacing {
-    return overhang_of([runs], plant_spacing)
+    return overhang_of([runs], plant_spacing, are_apart: false)
   }
 
   max(block_overhang, usual_overhang * plant_spacing / 2.0)
