@@ -20,9 +20,6 @@ const min_seen_share = 0.4
 const max_break = 0.25
 const max_break_rounding = 1.5
 
-// In a hedge, one missing vine leaves less than this many spacings.
-const max_single_gap = 1.0
-
 // A run that's this many spacings long is more than one vine.
 pub const max_vine_length = 1.25
 
@@ -52,10 +49,9 @@ pub fn find_canopies(
     with_sure_edges(without_breaks(all[index], longest), profiles[index], longest, given)
   })
 
-  // Large neighbors can leave gaps as short as breaks, but those are in step with the other gaps.
   spacing = by_seams
     else measured_spacing(rows, given, scene.pixel_size)
-    else spacing_of_breaks(all, max_single_gap * given, given, scene.pixel_size)
+    else spacing_of_short_gaps(all, given, scene.pixel_size)
 
   Canopies { rows, spacing }
 }
@@ -134,6 +130,16 @@ fn spacing_of_breaks(rows: [List<Run>], longest: F64, given: F64, pixel_size: F6
   if median > 1.0 and 2 * steps.count(it => it == median) > steps.size { none } else { spacing }
 }
 
+// Large neighbors leave a gap that's under this many spacings.
+const max_short_gap = 0.6
+
+// Where most gaps are short, some are as short as breaks. But they're in step with the others.
+fn spacing_of_short_gaps(rows: [List<Run>], given: F64, pixel_size: F64) -> F64? {
+  gaps = rows.flat_map(runs => bare_stretches(runs))
+  if 2 * gaps.count(it => it.length() < max_short_gap * given) < gaps.size { return none }
+  spacing_of_breaks(rows, F64.infinity(), given, pixel_size)
+}
+
 // In a block that has seams, a row's breaks are seams if they fit this well on average.
 const min_row_fit = 0.55
 
@@ -142,15 +148,17 @@ fn has_seams(runs: [Run], longest: F64, spacing: F64) -> Bool {
   distances.size >= 2 and fit(distances, spacing) > min_row_fit * F64(distances.size)
 }
 
-// Lists the distances from the middle of each break to that of the next.
+// Lists the distances from the end of each break to that of the next.
 fn between_breaks(runs: [Run], longest: F64) -> List<F64> {
-  var middles = List<F64>()
-  for index in 1..runs.size {
-    bare = Range { low: runs[index - 1].range.high, high: runs[index].range.low }
-    if bare.length() < longest { middles.push(bare.at(0.5)) }
-  }
+  ends = bare_stretches(runs).filter(it => it.length() < longest).map(it => it.high)
+  if ends.is_empty() { [] } else { gaps_between(ends) }
+}
 
-  if middles.is_empty() { [] } else { gaps_between(middles) }
+fn bare_stretches(runs: [Run]) -> List<Range> {
+  List.filled_by(max(runs.size - 1, 0), index => Range {
+    low: runs[index].range.high,
+    high: runs[index + 1].range.low,
+  })
 }
 
 // Each distance adds 1 if it's one or more whole spacings, and takes 1 away if it's far from that.
