@@ -1451,7 +1451,10 @@ test "any hedge may narrow to a third of its width, suddenly or gradually, down 
   })
 
   vineyard = Vineyard { ..drawn, canopy_width, narrowings: narrowings.filter(_ => rng.chance(0.6)) }
-  expect_true_either_way(vineyard, vineyard.plant_spacing, edit rng)
+
+  // The narrowest vines have only a few clean pixels.
+  settings = Settings { scoring: Scoring { min_pixels: 1 } }
+  expect_true_either_way(vineyard, vineyard.plant_spacing, edit rng, settings)
 }
 
 test "a patch of weeds on three small vines of twenty leaves the others as they were" {

@@ -16,6 +16,10 @@ pub data Canopies { rows: List<List<Run>>, spacing: F64? }
 // A step along a row is unseen unless this much of the row's width was seen there.
 const min_seen_share = 0.4
 
+// Foliage is compared with its row's usual width, but never with more than this many meters. So
+// 40 cm is canopy, even beside a far wider hedge or a patch of weeds.
+const max_usual_width = 0.6
+
 // A break is up to this many spacings long, and the pixels can make it look longer by this many.
 const max_break = 0.25
 const max_break_rounding = 1.5
@@ -39,19 +43,22 @@ pub fn find_canopies(
     profile_along(scene, axes, Extent { along: extent.along, across: band })
   })
 
-  all = profiles.map(it => it.runs(0.0))
+  // Where two vines meet, the canopy may only be pinched, so seams are sought in the wide foliage.
+  wide = profiles.map(it => it.runs(0.0))
+  all = profiles.map(it => it.runs(0.0, max_height: max_usual_width / (2.0 * lines.reach)))
+
   longest = max_break * given + max_break_rounding * scene.pixel_size
-  by_seams = spacing_of_breaks(all, longest, given, scene.pixel_size)
+  by_seams = spacing_of_breaks(wide, longest, given, scene.pixel_size)
   are_vines_apart = by_seams is not none or are_mostly_lone(all.flat_map(it => copy it), given)
   rows = List.filled_by(profiles.size, index => {
-    if by_seams is some(spacing) and has_seams(all[index], longest, spacing) { return all[index] }
+    if by_seams is some(spacing) and has_seams(wide[index], longest, spacing) { return wide[index] }
     if are_vines_apart and are_mostly_lone(all[index], given) { return all[index] }
     with_sure_edges(without_breaks(all[index], longest), profiles[index], longest, given)
   })
 
   spacing = by_seams
     else measured_spacing(rows, given, scene.pixel_size)
-    else spacing_of_short_gaps(all, given, scene.pixel_size)
+    else spacing_of_short_gaps(wide, given, scene.pixel_size)
 
   Canopies { rows, spacing }
 }

@@ -39,8 +39,15 @@ pub fn green_share(
 }
 
 // Finds the canopy, above a background of weeds that cover this share of the ground.
-pub fn Profile.runs(self, background: F64, strength: Strength = :full) -> List<Run> {
-  height = @typical_height(background) else return []
+// A typical canopy is taken to be no higher than `max_height`.
+pub fn Profile.runs(
+  self,
+  background: F64,
+  strength: Strength = :full,
+  max_height: F64 = 1.0,
+) -> List<Run> {
+  typical = @typical_height(background) else return []
+  height = min(typical, max_height)
 
   var runs = List<Run>(), at = 0
   while at < @shares.size {
