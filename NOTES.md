@@ -28,6 +28,7 @@ None.
 - If vines form lines both ways, those that are one plant spacing apart cross the rows. If the two fit the given spacing within 2% of each other, the grid is square, and the lower direction is the rows', unless a cover crop runs the other way.
 - A block that's under 5 plant spacings wide and at least 3 times as long, with one line of canopy along it that's under 1.5 spacings wide, is one row, however many vines it has lost. So one clump of weeds can make a bare strip a row.
 - Many gaps, or separate vines, correct a plant spacing that's up to a quarter off. But one that's more than 2% from the given spacing has to fit much better than any within 2%.
+- One patch of weeds is left out of the search for the rows' direction and lines, unless no rows show without it. A patch is unbroken foliage that's at least 1.2 m and 3% of the block's width across every way, is about half again as wide as any elsewhere in the block, and spreads over under a third of the block's diagonal.
 - Along a row, foliage is canopy if it reaches 36 cm in width or three fifths of the row's usual width, whichever is less. It lasts until it falls to two thirds of that.
 - A bare stretch of a row that's under a quarter of a plant spacing, plus a pixel and a half, is a break, and says nothing about where the plants are. So is one between a hedge and the mask's edge or a hole in the data, unless the row has one at each end.
 - Such stretches count as the spaces between vines only if the row and its block are mostly separate vines, or if they're whole spacings apart, both in the row and in the block, more often than chance would give. That takes six distances or more. If most of those are the same few spacings, they're posts.

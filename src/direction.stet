@@ -219,7 +219,7 @@ fn sample(scene: Scene, area: Extent, count: F64) -> List<Sample> {
   for ys in area.across.split(step) {
     for xs in columns {
       point = Point { x: xs.at(rng.float()), y: ys.at(rng.float()) }
-      cover = scene.cover(scene.pixel_at(point))
+      cover = scene.cover_at(point)
       if cover != :unseen { samples.push(Sample { point, is_green: cover == :green }) }
     }
   }

@@ -8,6 +8,7 @@ import ./outline { Outline }
 import ./plants { divide }
 import ./rows { find_lines }
 import ./scene { Scene }
+import ./weeds { find_weeds }
 
 // Returns none if the block shows no rows, or none that fit the row spacing.
 pub fn find_layout(
@@ -15,6 +16,21 @@ pub fn find_layout(
   outline: Outline,
   plant_spacing: Meters,
   row_spacing: Meters? = none,
+) -> Layout? {
+  // What looks like weeds may be all the vines that are left, so the whole block is tried too.
+  var view = Scene { ..scene, weeds: find_weeds(scene, outline) }
+  loop {
+    layout = layout_in(view, outline, plant_spacing, row_spacing)
+    if layout is not none or view.weeds is none { return layout }
+    view.weeds = none
+  }
+}
+
+fn layout_in(
+  scene: Scene,
+  outline: Outline,
+  plant_spacing: Meters,
+  row_spacing: Meters?,
 ) -> Layout? {
   direction = lone_row_direction(scene, outline, plant_spacing) else {
     directions = try find_directions(scene, outline, plant_spacing, row_spacing)
@@ -28,7 +44,8 @@ pub fn find_layout(
     none => find_lines(scene, axes, extent, plant_spacing)
   }
 
-  division = divide(scene, axes, extent, lines, plant_spacing)
+  // Along a row, a patch is just one more run, and the gaps beside it still count.
+  division = divide(Scene { ..scene, weeds: none }, axes, extent, lines, plant_spacing)
   if division.rows.is_empty() { return none }
 
   Layout {

@@ -298,3 +298,8 @@ test "so do gaps that large neighbors leave no longer than breaks" {
   vineyard = Vineyard { direction: 20.0, rows: 3, plants: 60, canopy_length: 2.0 }
   expect_own_places(vineyard.uneven(each(1, 2, 3)).without_any(18), each(1.18, 1.22))
 }
+
+test "one clump of large vines, with nothing else alive, is still found" {
+  vineyard = Vineyard { rows: 1, plants: 30, canopy_width: 1.6, side_margin: 1.5 }.hedge()
+  expect_true_numbers(vineyard.without_plants(1, 12).without_plants(19, 12))
+}

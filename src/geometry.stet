@@ -5,6 +5,12 @@ pub type Meters = F64 where 0.000001 <= it <= 1_000_000.0
 
 pub data Point { x: F64, y: F64 }
 
+pub data Disc { center: Point, radius: F64 }
+
+pub fn Disc.has(self, point: Point) -> Bool {
+  (point.x - @center.x).powi(2) + (point.y - @center.y).powi(2) < @radius * @radius
+}
+
 // A direction of rows, with which a point can be measured along them and across them.
 pub data Axes { cos: F64, sin: F64 }
 

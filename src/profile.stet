@@ -30,7 +30,7 @@ pub fn green_share(
 ) -> F64? {
   var seen = 0, green = 0
   for step in steps {
-    cover = scene.cover(scene.pixel_at(point_at(step.at(0.5))))
+    cover = scene.cover_at(point_at(step.at(0.5)))
     seen += Int(cover != :unseen)
     green += Int(cover == :green)
   }
