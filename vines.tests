@@ -1499,3 +1499,10 @@ test "nor does one that's as wide as three rows, or that fills the mask of a lon
     patch,
   })
 }
+
+test "a narrow vine keeps its temperature in a hedge with no gap, if the mask is a little wide" {
+  from = 8.5 * 1.2
+  narrowings = [Narrowing { row: 2, from, to: from - 0.001, width: 0.4 }]
+  hedges = Vineyard { ..planted(4, 20).hedge(), canopy_width: 1.2, end_margin: 0.74, narrowings }
+  expect_true_every_way(hedges.without((1, 6)).without((4, 13)))
+}

@@ -26,12 +26,16 @@ pub fn divide(
   found = find_canopies(scene, axes, extent, lines, given_spacing)
   (canopies, plant_spacing) = (found.rows, found.spacing else given_spacing)
   block_overhang = overhang_of(canopies, plant_spacing, stand_apart(canopies, plant_spacing))
-  rows = List.filled_by(canopies.size, index => {
-    line = Line { axes, across: lines.across[index], along: extent.along, plant_spacing }
-    overhang = overhang_in(canopies[index], plant_spacing, block_overhang)
-    centers = centers_from(canopies[index], plant_spacing, overhang)
-    center = mean_remainder(centers, plant_spacing) else line.center_from_mask(scene)
-    line.row(scene, center, doubt(centers.size) * plant_spacing)
+  row_lines = lines.across.map(across => Line { axes, across, along: extent.along, plant_spacing })
+  centers = canopies.map(
+    runs => centers_from(runs, plant_spacing, overhang_in(runs, plant_spacing, block_overhang))
+  )
+  lean = if centers.any(it => it.is_empty()) { mask_lean(scene, row_lines, centers) } else { 0.0 }
+  rows = List.filled_by(row_lines.size, index => {
+    line = row_lines[index]
+    center =
+      mean_remainder(centers[index], plant_spacing) else (line.center_from_mask(scene) + lean)
+    line.row(scene, center, doubt(centers[index].size) * plant_spacing)
   })
 
   // A line that only passes by the block isn't its first row, or its last.
@@ -170,6 +174,29 @@ fn Line.center_from_mask(self, scene: Scene) -> F64 {
   entry =
     around.split(scene.pixel_size / 8.0).first_where(step => @is_planted(scene, step.low))?.low
   (entry else @along.low) + margin
+}
+
+// A mask that's drawn about half a spacing past the trunks leans by up to this many spacings.
+const max_lean = 0.375
+
+// More rows than this would take longer and change nothing.
+const max_leaning_rows = 5
+
+// The places that the mask gives lie a little before the vines. Returns by how much, if the rows
+// that show their own centers agree on that, and otherwise 0.
+fn mask_lean(scene: Scene, lines: [Line], centers: [List<F64>]) -> F64 {
+  var leans = List<F64>()
+  for index, line in lines {
+    if centers[index].size < 2 or leans.size == max_leaning_rows { continue }
+
+    from_mask = line.center_from_mask(scene)
+    lean = mean_remainder(centers[index].map(it => it - from_mask), line.plant_spacing)
+      else panic("the row has centers")
+    if not -mask_slack <= lean / line.plant_spacing <= max_lean { return 0.0 }
+    leans.push(lean)
+  }
+
+  if leans.size < 2 { 0.0 } else { max(leans.sum() / F64(leans.size), 0.0) }
 }
 
 fn Line.is_planted(self, scene: Scene, along: F64) -> Bool {
