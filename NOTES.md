@@ -31,7 +31,7 @@ None.
 - One patch of weeds is left out of the search for the rows' direction and lines, unless no rows show without it. A patch is unbroken foliage that's at least 1.2 m and 3% of the block's width across every way, is about half again as wide as any elsewhere in the block, and spreads over under a third of the block's diagonal.
 - Along a row, foliage is canopy if it reaches 36 cm in width or three fifths of the row's usual width, whichever is less. It lasts until it falls to two thirds of that.
 - A bare stretch of a row that's under a quarter of a plant spacing, plus a pixel and a half, is a break, and says nothing about where the plants are. So is one between a hedge and the mask's edge or a hole in the data, unless the row has one at each end.
-- Such stretches count as the spaces between vines only if the row and its block are mostly separate vines, or if they're whole spacings apart, both in the row and in the block, more often than chance would give. That takes six distances or more. If most of those are the same few spacings, they're posts.
+- Such stretches count as the spaces between vines only if the row and its block are mostly separate vines, or if they're whole spacings apart, both in the row and in the block, more often than chance would give. That takes six distances or more, or thirteen for a spacing that's over 2% from the given one. If most of those are the same few spacings, they're posts.
 - A row that shows no center is divided from an eighth of a spacing outside the mask. Its places are moved on by up to three eighths, if that fits each of the first five rows that show two centers or more, and there are at least two of those.
 - The plant spacing isn't corrected if a pixel is 0.3 of it or more.
 - A vine is missing if under 5% of the middle of its place is green, and its center and 75% of that middle were seen. The middle is half the place's length and width. So weeds there, or a large neighbor's leaves, can hide a gap. Ground past the image's edge is unseen.

@@ -1506,3 +1506,9 @@ test "a narrow vine keeps its temperature in a hedge with no gap, if the mask is
   hedges = Vineyard { ..planted(4, 20).hedge(), canopy_width: 1.2, end_margin: 0.74, narrowings }
   expect_true_every_way(hedges.without((1, 6)).without((4, 13)))
 }
+
+test "a few breaks that happen to fit a far spacing aren't taken for seams" {
+  starts = [0.4, 3.16, 5.92, 7.3, 10.06, 14.2, 15.58, 19.72]
+  breaks = starts.map(start => Break { row: 2, start, length: 0.2 })
+  expect_true_every_way(Vineyard { ..planted(3, 20).hedge(), breaks })
+}

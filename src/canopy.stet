@@ -8,7 +8,7 @@ import ./outline { Extent, Range }
 import ./profile { Profile, Run, green_share }
 import ./rows { Lines, gaps_between }
 import ./scene { Scene }
-import ./spacing { measured_spacing }
+import ./spacing { measured_spacing, usual_error }
 
 // The runs of each row, and the plant spacing if they settle it.
 pub data Canopies { rows: List<List<Run>>, spacing: F64? }
@@ -121,15 +121,20 @@ fn with_sure_edges(runs: [Run], profile: Profile, longest: F64, plant_spacing: F
 // at least six steps between them.
 const min_significance = 3.3
 
+// Far more spacings are tried that aren't near the given one, so those have to do better.
+const min_far_significance = 5.0
+
 // Returns the spacing that all the edges give, if the breaks under `longest` are in step with it.
 // Such breaks are the seams between vines that nearly touch.
 fn spacing_of_breaks(rows: [List<Run>], longest: F64, given: F64, pixel_size: F64) -> F64? {
   distances = rows.flat_map(runs => between_breaks(runs, longest))
-  least_fit = min_significance * (F64(distances.size) / 2.0).sqrt()
-  if F64(distances.size) <= least_fit { return none }
+  deviation = (F64(distances.size) / 2.0).sqrt()
+  if F64(distances.size) <= min_significance * deviation { return none }
 
   spacing = measured_spacing(rows, given, pixel_size) else given
-  if fit(distances, spacing) <= least_fit { return none }
+  is_near = (given - spacing).abs() <= usual_error * spacing
+  significance = if is_near { min_significance } else { min_far_significance }
+  if fit(distances, spacing) <= significance * deviation { return none }
 
   // Posts can be in step too, but they're all the same few vines apart.
   steps = distances.map(it => (it / spacing).round()).sorted_by(it => it)

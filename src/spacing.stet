@@ -9,7 +9,7 @@ import ./geometry { round_up }
 import ./profile { Run }
 
 // As fractions of the spacing, how far off a planting record usually is, and how far it may be.
-const usual_error = 0.02
+pub const usual_error = 0.02
 const max_error = 0.25
 
 // From this many spacings up, edges can line up with the pixels as well as with the vines.
