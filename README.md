@@ -163,7 +163,28 @@ A saved layout is used as it is. Otherwise the plant spacing is measured from th
 
 To get it that close, measure a row from its first trunk to its last, and divide by the number of spaces between them. With a larger error, vines can get wrong numbers, and losing one can renumber others.
 
-Within either limit, and with the mask drawn as above, each vine and gap has its true number, so a missing vine renumbers nothing. Both limits were found with canopies that vary by 10% and trunks about 5 cm off their marks. Whole rows can also be up to 40% smaller than the others, though about one such made-up block in 2,000 still has a misnumbered row. So does one in 6,000 whose vines are about a meter apart and nearly touch. Holes in a hedge that aren't missing vines can mislead the measure if there are few true gaps, and misnumber a row in about one small made-up block in 10,000.
+Within either limit, and with the mask drawn as above, each vine and gap has its true number, so a missing vine renumbers nothing. Both limits were found with canopies that vary by 10% and trunks about 5 cm off their marks. Whole rows can also be up to 40% smaller than the others, though about one such made-up block in 2,000 still has a misnumbered row. So does one in 6,000 whose vines are about a meter apart and nearly touch.
+
+## Breaks, narrow stretches and patches of weeds
+
+These hold with a row spacing or without, if the mask and the plant spacing are within the limits above. The rates are from 1,000 to 6,000 made-up blocks of each kind.
+
+**In a hedge, a break of up to a quarter of a plant spacing changes no number and hides no missing vine.** The images can't tell a break from a gap that has nearly grown over, so the rule is that bare soil shorter than that, plus a pixel and a half, says nothing about where the plants are. It only counts where it's the space between vines, which shows in most of them standing apart, or in many such spaces being whole spacings from each other.
+
+| Breaks | Blocks with a wrong number or a hidden gap |
+|-|-|
+| One in the block | None |
+| Ten in the block | About 1 in 1,000 |
+| Up to one for every two vines of a row | About 1 in 1,000 |
+| One for every five vines, in rows of 3 to 8 | About 1 in 200 |
+
+- Breaks with no canopy between them are one longer break, which is read as a gap. A break at nearly every vine is read as the spaces between them.
+- A break across a vine's middle can leave it with too few pixels for a score.
+- Vines that touch except here and there may not show the spacing, so give it as exactly as for a hedge. With canopies 0.95 to 1.1 spacings long, no gaps, and a spacing up to 2% off, one block in twelve was misnumbered.
+
+**A hedge may narrow to a third of its width, suddenly or gradually, if it's still 40 cm wide.** Foliage that wide is always canopy, so weeds that wide in a gap are too. About one such block in 3,000 is misnumbered. In one in 600, a narrow vine gets a wide neighbor's temperature, since a row with no gap can have its places a quarter of a spacing off. The hedge has to stay over its trunks: where one side alone was cut back, one block in fifty was `NoRows` or had wrong rows.
+
+**In a row of separate vines, one patch of weeds may touch up to a quarter of them,** and may cover other rows too. It changes no number, but it can be measured as leaves, or hide a gap, in the places that it grows into. Among blocks of at least four rows of twelve, under one in 1,000 went wrong. Among smaller ones, one in 250 did, and about half of those were `NoRows`. A patch that joins rows has to be unbroken green, and clearly the widest foliage in its block, so rows may still be lost to two such patches.
 
 ## With a row spacing
 
@@ -229,7 +250,7 @@ The proofs leave out three things:
 
 - That geometry, and which places the mask includes. A place's measurement is compared with a plain scan of drawn images and thermal grids, including at their edges.
 - How fine and how well aligned a thermal grid must be.
-- Finding a layout: the direction, the rows, the plants and their spacing, both limits on that spacing, those on cover crops, weeds and dead vines with a row spacing and without, nearly square grids, and stunted rows.
+- Finding a layout: the direction, the rows, the plants and their spacing, both limits on that spacing, those on cover crops, weeds and dead vines with a row spacing and without, nearly square grids, stunted rows, breaks, narrow stretches and patches of weeds.
 - That a loss renumbers nothing when the layout is found afresh. Drawn blocks of 1 to 12 rows, with hedges or separate vines 0.9 to 2.4 m apart, are surveyed before and after a loss. Every number and temperature has to be true, and every gap missing unless a neighbor's painted leaves make 5% of its middle green.
 - That the colors and masks of other blocks don't change a found layout, and nor does which mark for no data is used.
 - The default settings, that a bad scale or offset is refused with its reason, and which `Problem` or `GridProblem` a refused call reports.
