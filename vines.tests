@@ -477,7 +477,7 @@ test "the two ends of a block whose middle is dead aren't joined a row apart" {
   expect_true_afresh(vineyard.without_plants(4, 6))
 }
 
-// The ticket's blocks have 5 cm pixels, and a mask that's half a spacing outside the trunks.
+// Even vines at 20 degrees, in 5 cm pixels. The mask is half a spacing outside the trunks.
 fn planted(rows: Int, plants: Int) -> Vineyard {
   Vineyard { direction: 20.0, rows, plants, canopy_width: 0.8, side_margin: 1.25, pixel_size: 0.05 }
 }
@@ -527,7 +527,7 @@ test "dead rows change no number if the others show their spacing, even if some 
   expect_true_rows_with_dead_and_stunted(seed)
 }
 
-test "nor if a stunted row's vines nearly touch, so that it looks like a strip" {
+test "dead rows change no number beside a stunted row whose vines nearly touch, like a strip" {
   expect_true_rows_with_dead_and_stunted(each(2211, 3922, 4528, 5302, 5663))
 }
 
@@ -580,7 +580,7 @@ test "vigorous and stunted rows in one block keep their numbers and temperatures
   expect_true_with_stunted_rows(seed)
 }
 
-test "so do rows that barely close, among hedges that grow far into their gaps" {
+test "rows that barely close keep their numbers among hedges that grow far into their gaps" {
   expect_true_with_stunted_rows(each(170, 1456, 1535, 6357, 8112, 23_823))
 }
 
@@ -758,7 +758,7 @@ test "a row spacing that the rows plainly don't fit gives no rows" {
   expect outcome_given(each(planted(12, 20), planted(12, 20).hedge()), 3.0) is :no_rows
 }
 
-test "so does one that most of the rows come near by chance" {
+test "a wrong row spacing that most of the rows come near by chance gives no rows" {
   expect outcome_given(any_block(2754, 8, 8), 2.361224445800746) is :no_rows
 }
 
@@ -961,7 +961,7 @@ test "a thermal grid that misses the block, or is empty, scores nothing" {
   expect findings(hedge_on(grid)) == List.filled(5, hidden_vine)
 }
 
-test "nor does one whose corner or pixels are as large as a number can be" {
+test "a thermal grid whose corner or pixels are as large as a number can be scores nothing" {
   huge = each(1e9, 1e15, 1e19, 1e300, F64.max_value())
   corner = each(huge, -huge)
   grid = each(
@@ -1228,7 +1228,7 @@ test "65535 and -9999 that pad a thermal grid aren't leaves, though they convert
   expect coarse.reference == found.reference
 }
 
-test "a value that's next to one of those marks is still a temperature" {
+test "a value that's next to 65535 or -9999 is still a temperature" {
   (is_kelvin, value, degrees) =
     each<(Bool, F32, F64)>((true, 65534.0, 382.19), (false, -9998.0, -99.98))
   (hedge, thermal_units) = hedge_in_hundredths(is_kelvin)
@@ -1408,7 +1408,7 @@ test "breaks of up to a quarter of a spacing, anywhere in any hedge, change noth
   expect_true_either_way(vineyard, vineyard.plant_spacing, edit rng)
 }
 
-test "nor do they stop the gaps from correcting the spacing" (seed: u16) {
+test "short breaks in hedges don't stop the gaps from correcting the spacing" (seed: u16) {
   var rng = random.new(seed)
   drawn = any_block(seed, 2, 40 + rng.below(10)).hedge().without_any(16)
   var vineyard = Vineyard { ..drawn, end_margin: drawn.plant_spacing / 2.0 }
@@ -1489,7 +1489,7 @@ test "any patch of weeds on up to a quarter of a row's separate vines changes no
   expect_true_either_way(vineyard, spacing, edit rng, settings)
 }
 
-test "nor does one that's as wide as three rows, or that fills the mask of a lone row" {
+test "a patch of weeds that's as wide as three rows, or fills a lone row's mask, changes no number" {
   (rows, across) = each((4, 2.5), (1, 0.0))
   patch = Patch { along: 9.0 * 1.2, across, length: 6.4, width: 6.4 }
   expect_true_every_way(Vineyard {

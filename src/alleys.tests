@@ -61,7 +61,7 @@ test "a cover crop gives no rows if the mask doesn't say which lines they are" {
   expect lines_in(sown.repeat(6)[5..115], 20.0) == []
 }
 
-test "nor if the mask points at weeds, or at lines between ones too wide for a cover crop" {
+test "a mask that points at weeds, or between lines too wide for a cover crop, gives no rows" {
   wide = "####.....##.....####"
   marks = each(wide.repeat(6), "#..................#".repeat(5) + "#........##........#")
   expect lines_in(marks, 20.0) == []

@@ -94,7 +94,7 @@ test "a narrow block of many short rows isn't taken for a lone row" {
   expect_true_numbers(each(vineyard, vineyard.hedge()))
 }
 
-test "nor is one whose short hedges have a headland at each end" {
+test "a narrow block whose short hedges have a headland at each end isn't a lone row" {
   sketch = Vineyard { direction: 28.0, rows: 12, plants: 2, end_margin: 2.0 }.hedge().paint()
   expect lone_row_direction(sketch.scene(), outline_of(sketch.scene()), 1.2) is none
 }
@@ -294,7 +294,7 @@ test "the seams between vines that mostly touch still correct the spacing" {
   expect_own_places(vineyard.uneven(each(1, 2, 3)), each(1.18, 1.22))
 }
 
-test "so do gaps that large neighbors leave no longer than breaks" {
+test "gaps that large neighbors leave no longer than breaks still correct the spacing" {
   vineyard = Vineyard { direction: 20.0, rows: 3, plants: 60, canopy_length: 2.0 }
   expect_own_places(vineyard.uneven(each(1, 2, 3)).without_any(18), each(1.18, 1.22))
 }

@@ -102,7 +102,7 @@ fn a_thermal_grid_of_17_cm_scores_every_vine() {
 }
 
 #[test]
-fn one_of_60_cm_scores_none_and_says_so() {
+fn a_thermal_grid_of_60_cm_scores_none_and_says_so() {
     let grid = save_coarse("coarse", twelve_rows(), 0.6);
     let (code, table, errors) = run_on("coarse", &["--thermal", &grid]);
     let warning = "block 1: 238 of 238 vines have too few clean pixels\n";
