@@ -7,29 +7,12 @@ import ./src/table { Condition }
 import ./src/vineyard {
   Break, Narrowing, Patch, Vineyard, Weeds, any_vineyard, leaf_temperature, shows_its_spacing,
 }
-
-fn flight_of(sketch: Sketch) -> Flight {
-  Flight {
-    width: sketch.width,
-    height: sketch.height,
-    pixel_size: sketch.pixel_size,
-    red: sketch.red,
-    near_infrared: sketch.near_infrared,
-    thermal: sketch.thermal,
-    block_ids: sketch.block_ids,
-  }
-}
-
-fn block(id: u16) -> Block { Block { id, planting: :spaced(1.2) } }
-
-fn survey_of(
-  sketch: Sketch,
-  planting: Planting = :spaced(1.2),
-  settings: Settings = Settings {},
-) -> Survey {
-  outcomes = survey(flight_of(sketch), [Block { id: 1, planting }], settings)
-  :surveyed(found) = outcomes[0] else panic("the vineyard has rows")
-  found
+import ./tests/support/calls { block, flight_of, places_that_are, survey_of, survey_on }
+import ./tests/support/camera { grid_of, grid_over, seen_through }
+import ./tests/support/hedge {
+  centikelvin, centikelvin_hedge, expect_true_scores, fill_past, findings, five_places,
+  survey_hedge, hedge_storing, warming_hedge_on, hidden_vine, read_in, scored_at, two_tone_hedge,
+  warming_hedge,
 }
 
 test "each vine gets its own leaf temperature, and each gap is listed" {
@@ -600,88 +583,61 @@ fn expect_true_with_stunted_rows(seed: u16) {
   expect_true_survey(vineyard, sketch, survey_of(sketch, :spaced(drawn.plant_spacing), settings))
 }
 
-// An unbroken hedge in 144 by 40 pixels of 5 cm. Its leaves are at 30 degrees up to 3.2 m from the
-// left, and at 34 past that.
-fn one_hedge() -> Sketch {
-  (soil, leaves) = (".".repeat(144), "0".repeat(64) + "4".repeat(80))
-  lines = List.filled_by(40, y => if 12 <= y < 28 { leaves[..] } else { soil[..] })
-  Sketch { ..Sketch(lines), pixel_size: 0.05 }
-}
-
-// Divides that hedge into five plants, which are 1.2 m apart and begin 1.2 m from the left.
-fn five_places() -> Planting {
-  row = Row { across: 1.0, first_plant: 1.2, plants: 5 }
-  :known(Layout { direction: 0.0, plant_spacing: 1.2, reach: 0.8, rows: [row] })
-}
-
-fn five_plants(sketch: Sketch) -> Survey { survey_of(sketch, five_places()) }
-
-// Fills one of that hedge's grids with a value, from this many meters to its right edge.
-fn fill_past(edit grid: [F32], meters: F64, value: F32) {
-  for index, edit it in grid {
-    if (F64(index % 144) + 0.5) * 0.05 > meters { it = value }
-  }
-}
-
-fn findings(found: Survey) -> List<(Int, Condition)> {
-  found.vines.map(vine => (Int(vine.clean_pixels), vine.condition))
-}
-
 const cool_vine: (Int, Condition) = (336, :scored(stress: 0, leaf_temperature: 30.0))
 const hot_vine: (Int, Condition) = (336, :scored(stress: 100, leaf_temperature: 34.0))
-const hidden_vine: (Int, Condition) = (0, :too_few_pixels)
 
-expect findings(five_plants(one_hedge())) == [cool_vine, cool_vine, hot_vine, hot_vine, hot_vine]
+expect findings(survey_hedge(two_tone_hedge()))
+  == [cool_vine, cool_vine, hot_vine, hot_vine, hot_vine]
 
 test "zeros that pad the thermal grid aren't cold leaves" {
-  var sketch = one_hedge()
+  var sketch = two_tone_hedge()
   fill_past(edit sketch.thermal, 5.4, each(0.0, -0.0))
-  found = five_plants(sketch)
+  found = survey_hedge(sketch)
   expect findings(found) == [cool_vine, cool_vine, hot_vine, hot_vine, hidden_vine]
   expect found.reference == Reference { cool: 30.0, hot: 34.0 }
 }
 
 test "leaves just above 0 degrees are still scored" {
-  var sketch = one_hedge()
+  var sketch = two_tone_hedge()
   fill_past(edit sketch.thermal, 5.4, 0.01)
-  expect findings(five_plants(sketch))[4] == (336, :scored(stress: 0, leaf_temperature: 0.01))
+  expect findings(survey_hedge(sketch))[4] == (336, :scored(stress: 0, leaf_temperature: 0.01))
 }
 
 test "soil and mixed pixels needn't have a temperature" {
-  var sketch = one_hedge()
+  var sketch = two_tone_hedge()
   mark: F32 = each(F32.nan(), 0.0)
   for index, edit degrees in sketch.thermal {
     is_wholly_leaf = 1 <= index % 144 < 143 and 13 <= index / 144 < 27
     if not is_wholly_leaf { degrees = mark }
   }
 
-  expect five_plants(sketch) == five_plants(one_hedge())
+  expect survey_hedge(sketch) == survey_hedge(two_tone_hedge())
 }
 
 test "a vine isn't scored if over half of the leaves in its middle have no temperature" {
-  var sketch = one_hedge()
+  var sketch = two_tone_hedge()
   fill_past(edit sketch.thermal, each(3.3, 3.55), F32.nan())
-  found = five_plants(sketch)
+  found = survey_hedge(sketch)
   expect findings(found) == [cool_vine, cool_vine, hidden_vine, hidden_vine, hidden_vine]
   expect found.reference == Reference { cool: 30.0, hot: 32.0 }
 }
 
 test "a vine isn't scored if over half of its middle has no colors" {
-  var sketch = one_hedge()
+  var sketch = two_tone_hedge()
   edge = each(3.4, 3.55)
   fill_past(edit sketch.red, edge, F32.nan())
   fill_past(edit sketch.near_infrared, edge, F32.nan())
-  expect findings(five_plants(sketch))
+  expect findings(survey_hedge(sketch))
     == [cool_vine, cool_vine, hidden_vine, (0, :unseen), (0, :unseen)]
 }
 
 test "exactly half of a vine's middle is enough for a score" {
-  var no_thermal = one_hedge(), no_colors = one_hedge()
+  var no_thermal = two_tone_hedge(), no_colors = two_tone_hedge()
   fill_past(edit no_thermal.thermal, 3.6, F32.nan())
   fill_past(edit no_colors.red, 3.6, F32.nan())
   fill_past(edit no_colors.near_infrared, 3.6, F32.nan())
-  expect findings(five_plants(no_thermal))[2] == (168, hot_vine.1)
-  expect findings(five_plants(no_colors))[2] == (154, hot_vine.1)
+  expect findings(survey_hedge(no_thermal))[2] == (168, hot_vine.1)
+  expect findings(survey_hedge(no_colors))[2] == (154, hot_vine.1)
 }
 
 test "wherever the data ends across a hedge, no vine is given its neighbor's temperature" (
@@ -840,78 +796,20 @@ test "a row spacing that's from 15% to a factor of three off gives no rows" (see
   expect outcome_given(drawn, given) is :no_rows
 }
 
-fn grid_of(width: u32, height: u32, pixel_size: F64, x: F64, y: F64) -> ThermalGrid {
-  ThermalGrid { width, height, pixel_size, corner: Point { x, y } }
-}
-
-// Replaces a sketch's temperatures with the mean of the ground under each pixel of a thermal grid.
-// Past the sketch's edges is soil at 50 degrees.
-fn seen_through(sketch: Sketch, grid: ThermalGrid) -> Sketch {
-  side = grid.pixel_size / sketch.pixel_size
-  thermal = List.filled_by(Int(grid.width) * grid.height, index => {
-    left = grid.corner.x / sketch.pixel_size + F64(index % grid.width) * side
-    top = grid.corner.y / sketch.pixel_size + F64(index / grid.width) * side
-    var total = 0.0
-    for y in round_down(top)..round_up(top + side) {
-      for x in round_down(left)..round_up(left + side) {
-        is_inside = 0 <= x < sketch.width and 0 <= y < sketch.height
-        degrees = if is_inside { F64(sketch.thermal[y * sketch.width + x]) } else { 50.0 }
-        total += degrees * (min(left + side, F64(x + 1)) - max(left, F64(x)))
-          * (min(top + side, F64(y + 1)) - max(top, F64(y)))
-      }
-    }
-
-    F32(total / (side * side))
-  })
-
-  Sketch { ..sketch, thermal }
-}
-
-fn survey_on(
-  sketch: Sketch,
-  grid: ThermalGrid,
-  planting: Planting = five_places(),
-  settings: ThermalSettings = ThermalSettings {},
-) -> Survey {
-  blocks = [Block { id: 1, planting }]
-  outcomes = survey_with_thermal_grid(flight_of(sketch), grid, blocks, settings)
-  :surveyed(found) = outcomes[0] else panic("the vineyard has rows")
-  found
-}
-
-// The same hedge, but its five plants are at 30, 31, 32, 33 and 34 degrees.
-fn warming_hedge() -> Sketch {
-  soil = ".".repeat(144)
-  leaves = "0".repeat(36) + "1".repeat(24) + "2".repeat(24) + "3".repeat(24) + "4".repeat(36)
-  lines = List.filled_by(40, y => if 12 <= y < 28 { leaves[..] } else { soil[..] })
-  Sketch { ..Sketch(lines), pixel_size: 0.05 }
-}
-
-fn hedge_on(grid: ThermalGrid, settings: ThermalSettings = ThermalSettings {}) -> Survey {
-  survey_on(seen_through(warming_hedge(), grid), grid, settings: settings)
-}
-
-fn expect_true_scores(found: Survey, clean_pixels: [Int]) {
-  expect found.reference == Reference { cool: 30.0, hot: 34.0 }
-  expect findings(found) == List.filled_by(5, index => {
-    (clean_pixels[index], Condition.scored(stress: 25 * index, leaf_temperature: 30.0 + F64(index)))
-  })
-}
-
 test "the default settings for a thermal grid differ only in that a score takes 3 pixels" {
   expect ThermalSettings {}.in_general() == Settings { scoring: Scoring { min_pixels: 3 } }
 }
 
 test "a vine's clean pixels are the thermal pixels that lie wholly on its leaves" {
-  expect_true_scores(hedge_on(grid_of(36, 10, 0.2, 0.0, 0.0)), [12; 5])
-  expect_true_scores(hedge_on(grid_of(37, 11, 0.2, -0.1, -0.1)), [15; 5])
-  expect_true_scores(hedge_on(grid_of(43, 12, 0.17, -0.03, 0.02)), [18, 18, 18, 18, 21])
-  expect_true_scores(hedge_on(grid_of(48, 14, 0.15, 0.0, 0.0)), [32; 5])
+  expect_true_scores(warming_hedge_on(grid_of(36, 10, 0.2, 0.0, 0.0)), [12; 5])
+  expect_true_scores(warming_hedge_on(grid_of(37, 11, 0.2, -0.1, -0.1)), [15; 5])
+  expect_true_scores(warming_hedge_on(grid_of(43, 12, 0.17, -0.03, 0.02)), [18, 18, 18, 18, 21])
+  expect_true_scores(warming_hedge_on(grid_of(48, 14, 0.15, 0.0, 0.0)), [32; 5])
 }
 
 test "the margin is in color pixels" {
   settings = ThermalSettings { thresholds: Thresholds { leaf_margin: 0 } }
-  expect_true_scores(hedge_on(grid_of(36, 10, 0.2, 0.0, 0.0), settings), [24; 5])
+  expect_true_scores(warming_hedge_on(grid_of(36, 10, 0.2, 0.0, 0.0), settings), [24; 5])
 }
 
 test "thermal pixels on soil or across two vines change nothing, whatever they hold" {
@@ -924,15 +822,15 @@ test "thermal pixels on soil or across two vines change nothing, whatever they h
   }
 
   expect kept == 75
-  expect survey_on(sketch, grid) == hedge_on(grid)
+  expect survey_on(sketch, grid, five_places()) == warming_hedge_on(grid)
 }
 
 test "a score takes three thermal pixels, or as many as the caller says" {
   grid = grid_of(18, 5, 0.4, 0.0, 0.0)
-  expect findings(hedge_on(grid)) == List.filled(5, (2, Condition.too_few_pixels))
-  expect hedge_on(grid).reference is none
-  expect_true_scores(hedge_on(grid, ThermalSettings { min_pixels: each(1, 2) }), [2; 5])
-  expect findings(hedge_on(grid_of(9, 3, 0.8, 0.0, 0.0))) == List.filled(5, hidden_vine)
+  expect findings(warming_hedge_on(grid)) == List.filled(5, (2, Condition.too_few_pixels))
+  expect warming_hedge_on(grid).reference is none
+  expect_true_scores(warming_hedge_on(grid, ThermalSettings { min_pixels: each(1, 2) }), [2; 5])
+  expect findings(warming_hedge_on(grid_of(9, 3, 0.8, 0.0, 0.0))) == List.filled(5, hidden_vine)
 }
 
 test "one color pixel of soil or of another block spoils the thermal pixels that it's near" {
@@ -944,21 +842,23 @@ test "one color pixel of soil or of another block spoils the thermal pixels that
   sketch.block_ids[20 * 144 + 48] = 2
 
   grid = grid_of(36, 10, 0.2, 0.0, 0.0)
-  expect_true_scores(survey_on(seen_through(sketch, grid), grid), [8, 11, 12, 12, 12])
+  expect_true_scores(survey_on(seen_through(sketch, grid), grid, five_places()), [
+    8, 11, 12, 12, 12,
+  ])
 }
 
 test "past a thermal grid's edge, its pixels have no temperature" {
   first = (15, Condition.scored(0, 30.0))
   second = (15, Condition.scored(50, 31.0))
-  expect findings(hedge_on(grid_of(19, 11, 0.2, -0.1, -0.1)))
+  expect findings(warming_hedge_on(grid_of(19, 11, 0.2, -0.1, -0.1)))
     == [first, second, (9, :scored(100, 32.0)), hidden_vine, hidden_vine]
-  expect findings(hedge_on(grid_of(18, 11, 0.2, -0.1, -0.1)))
+  expect findings(warming_hedge_on(grid_of(18, 11, 0.2, -0.1, -0.1)))
     == [first, second, hidden_vine, hidden_vine, hidden_vine]
 }
 
 test "a thermal grid that misses the block, or is empty, scores nothing" {
   grid = each(grid_of(36, 10, 0.2, 100.0, 0.0), grid_of(0, 0, 0.2, 0.0, 0.0))
-  expect findings(hedge_on(grid)) == List.filled(5, hidden_vine)
+  expect findings(warming_hedge_on(grid)) == List.filled(5, hidden_vine)
 }
 
 test "a thermal grid whose corner or pixels are as large as a number can be scores nothing" {
@@ -973,14 +873,15 @@ test "a thermal grid whose corner or pixels are as large as a number can be scor
 
   sketch = Sketch { ..warming_hedge(), thermal: List.filled(4, F32(30.0)) }
   settings = ThermalSettings { thresholds: Thresholds { leaf_margin: 0 }, min_pixels: 1 }
-  expect findings(survey_on(sketch, grid, settings: settings)) == List.filled(5, hidden_vine)
+  expect findings(survey_on(sketch, grid, five_places(), settings)) == List.filled(5, hidden_vine)
 }
 
 test "a thermal grid with the colors' own pixels gives the same table as the plain call" {
   // The second grid has a border of two pixels.
-  found = hedge_on(each(grid_of(144, 40, 0.05, 0.0, 0.0), grid_of(148, 44, 0.05, -0.1, -0.1)))
+  found =
+    warming_hedge_on(each(grid_of(144, 40, 0.05, 0.0, 0.0), grid_of(148, 44, 0.05, -0.1, -0.1)))
   expect_true_scores(found, [336; 5])
-  expect found == five_plants(warming_hedge())
+  expect found == survey_hedge(warming_hedge())
 }
 
 test "a thermal grid that can't be placed, or isn't full, is refused with the reason" {
@@ -1000,15 +901,8 @@ test "a thermal grid that can't be placed, or isn't full, is refused with the re
 
 fn refusal(grid: ThermalGrid, values: Size) -> Text {
   sketch = Sketch { ..warming_hedge(), thermal: List.filled(values, F32(30.0)) }
-  _ = survey_on(sketch, grid) catch problem { return "{problem}" }
+  _ = survey_on(sketch, grid, five_places()) catch problem { return "{problem}" }
   "accepted"
-}
-
-// A grid from this corner that covers the whole sketch.
-fn grid_over(sketch: Sketch, pixel_size: F64, x: F64, y: F64) -> ThermalGrid {
-  width = round_up((F64(sketch.width) * sketch.pixel_size - x) / pixel_size)
-  height = round_up((F64(sketch.height) * sketch.pixel_size - y) / pixel_size)
-  grid_of(u32(width), u32(height), pixel_size, x, y)
 }
 
 test "rows at an angle get their own temperatures from 17 cm pixels, and none from 60 cm" {
@@ -1112,48 +1006,20 @@ test "a thermal grid that's out of line by the margin, on both axes, still gives
   expect_true_survey(vineyard, sketch, found)
 }
 
-const centikelvin = ThermalUnits { scale: 0.01, offset: -273.15 }
-
-// The warming hedge, with these values for its five plants' leaves and for the soil.
-fn hedge_of(leaves: [F32], soil: F32) -> Sketch {
-  sketch = warming_hedge()
-  thermal = sketch.thermal.map(degrees => {
-    if [F32(30.0), 31.0, 32.0, 33.0, 34.0].find(degrees) is some(at) { leaves[at] } else { soil }
-  })
-
-  Sketch { ..sketch, thermal }
-}
-
-fn centikelvin_hedge() -> Sketch {
-  hedge_of([30315.0, 30415.0, 30515.0, 30615.0, 30715.0], 32315.0)
-}
-
-// Both calls have to agree, since the thermal grid is aligned.
-fn read_in(sketch: Sketch, thermal_units: ThermalUnits) -> Survey {
-  found = survey_of(sketch, five_places(), Settings { thermal_units })
-  settings = ThermalSettings { thermal_units }
-  expect survey_on(sketch, grid_of(144, 40, 0.05, 0.0, 0.0), settings: settings) == found
-  found
-}
-
-fn scored_at(degrees: [F64], scores: [Int]) -> List<(Int, Condition)> {
-  List.filled_by(degrees.size, index => (336, Condition.scored(scores[index], degrees[index])))
-}
-
 test "hundredths of a kelvin are scored given their units, and are too hot without" {
   expect_true_scores(read_in(centikelvin_hedge(), centikelvin), [336; 5])
-  expect findings(five_plants(centikelvin_hedge())) == List.filled(5, hidden_vine)
+  expect findings(survey_hedge(centikelvin_hedge())) == List.filled(5, hidden_vine)
 }
 
 test "a thermal grid with its own pixels can have units too" {
   grid = grid_of(36, 10, 0.2, 0.0, 0.0)
   settings = ThermalSettings { thermal_units: centikelvin }
-  found = survey_on(seen_through(centikelvin_hedge(), grid), grid, settings: settings)
+  found = survey_on(seen_through(centikelvin_hedge(), grid), grid, five_places(), settings)
   expect_true_scores(found, [12; 5])
 }
 
 test "the least spread is 2 degrees Celsius, even for a grid in Fahrenheit" {
-  sketch = hedge_of([86.0, 86.45, 86.9, 87.35, 87.8], 122.0)
+  sketch = hedge_storing([86.0, 86.45, 86.9, 87.35, 87.8], 122.0)
   found = read_in(sketch, ThermalUnits { scale: 0.555556, offset: -17.7778 })
   expect findings(found) == scored_at([30.0, 30.25, 30.5, 30.75, 31.0], [0, 12, 25, 37, 50])
   expect found.reference == Reference { cool: 30.0, hot: 32.0 }
@@ -1167,7 +1033,7 @@ test "an offset corrects a camera that reads warm" {
 }
 
 test "a value that converts to over 1,000 degrees is no temperature" {
-  sketch = hedge_of([7579.0, 7604.0, 7629.0, 7654.0, 40000.0], 8079.0)
+  sketch = hedge_storing([7579.0, 7604.0, 7629.0, 7654.0, 40000.0], 8079.0)
   expect findings(read_in(sketch, ThermalUnits { scale: 0.04, offset: -273.15 }))
     == scored_at([30.01, 31.01, 32.01, 33.01], [0, 33, 66, 100]) + [hidden_vine]
 }
@@ -1201,14 +1067,10 @@ test "no units change a layout that's found, or its gaps and unseen places" {
   expect places_that_are(found, :unseen) == [(1, 6)]
 }
 
-fn places_that_are(found: Survey, condition: Condition) -> List<(Int, Int)> {
-  found.vines.filter(vine => vine.condition == condition).map(vine => (vine.row, vine.plant))
-}
-
 // The warming hedge in hundredths of a kelvin, or of a degree, with the units that read it.
 fn hedge_in_hundredths(is_kelvin: Bool) -> (Sketch, ThermalUnits) {
   if is_kelvin { return (centikelvin_hedge(), centikelvin) }
-  (hedge_of([3000.0, 3100.0, 3200.0, 3300.0, 3400.0], 5000.0), ThermalUnits { scale: 0.01 })
+  (hedge_storing([3000.0, 3100.0, 3200.0, 3300.0, 3400.0], 5000.0), ThermalUnits { scale: 0.01 })
 }
 
 test "65535 and -9999 that pad a thermal grid aren't leaves, though they convert to temperatures" {
@@ -1223,7 +1085,8 @@ test "65535 and -9999 that pad a thermal grid aren't leaves, though they convert
   expect found.reference == Reference { cool: 30.0, hot: 33.0 }
 
   grid = grid_of(36, 10, 0.2, 0.0, 0.0)
-  coarse = survey_on(seen_through(sketch, grid), grid, settings: ThermalSettings { thermal_units })
+  coarse =
+    survey_on(seen_through(sketch, grid), grid, five_places(), ThermalSettings { thermal_units })
   expect findings(coarse) == scored.map(vine => (12, vine.1)) + [hidden_vine]
   expect coarse.reference == found.reference
 }
@@ -1250,7 +1113,7 @@ test "white that pads the colors isn't bare soil, though a pair that's nearly wh
   var sketch = warming_hedge()
   fill_past(edit sketch.red, 4.2, red)
   fill_past(edit sketch.near_infrared, 4.2, near_infrared)
-  found = five_plants(sketch)
+  found = survey_hedge(sketch)
   expect findings(found)[..3] == scored_at([30.0, 31.0], [0, 50]) + [(322, :scored(100, 32.0))]
   expect findings(found)[3..] == List.filled(2, (0, past_the_edge))
   expect found.reference == Reference { cool: 30.0, hot: 32.0 }
