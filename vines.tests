@@ -14,6 +14,9 @@ import ./tests/support/hedge {
   survey_hedge, hedge_storing, warming_hedge_on, hidden_vine, read_in, scored_at, two_tone_hedge,
   warming_hedge,
 }
+import ./tests/support/truth {
+  Excuse, expect_surveyed_truly, expect_true_table, shifts_and_green_gaps,
+}
 
 test "each vine gets its own leaf temperature, and each gap is listed" {
   missing: List<(Int, Int)> = [(1, 1), (2, 4), (2, 5), (5, 10)]
@@ -147,9 +150,9 @@ test "nothing past a block's leaf margin changes its rows, numbers or scores" (
   outcomes = survey(flight_of(other), [block(3), block(1)], Settings {})
   expect outcomes[1] == :surveyed(survey_of(sketch))
 
-  with_rows = [Block { id: 1, planting: :spaced_with_rows(1.2, 2.5) }]
-  expect survey(flight_of(other), with_rows, Settings {})
-    == survey(flight_of(sketch), with_rows, Settings {})
+  blocks = [Block { id: 1, planting: :spaced_with_rows(1.2, 2.5) }]
+  expect survey(flight_of(other), blocks, Settings {})
+    == survey(flight_of(sketch), blocks, Settings {})
 }
 
 fn is_beside_block_1(sketch: Sketch, index: Int) -> Bool {
@@ -261,38 +264,21 @@ fn long_hedges() -> Vineyard {
   }
 }
 
-// Expects each place to be within 0.3 m of its own trunk, and just the absent vines to be missing.
-fn expect_true_table(vineyard: Vineyard, given_spacing: Meters) {
-  found = survey_of(vineyard.paint(), :spaced(given_spacing))
-  expect found.layout.rows.map(row => Int(row.plants))
-    == List.filled(vineyard.rows, vineyard.plants)
-  expect found.vines.size == vineyard.rows * vineyard.plants
-  for vine in found.vines {
-    trunk = vineyard.center_of(vine.row, vine.plant)
-    expect (vine.center.x - trunk.x).hypot(vine.center.y - trunk.y) < 0.3
-    if vineyard.missing.has((vine.row, vine.plant)) {
-      expect vine.condition == :missing
-    } else {
-      expect vine.condition is :scored(_, _)
-    }
-  }
-}
-
 test "a few gaps correct a spacing that's a centimeter or two off along a long hedge" {
-  expect_true_table(long_hedges(), each(1.18, 1.19, 1.2, 1.21, 1.22))
+  expect_surveyed_truly(long_hedges(), :spaced(each(1.18, 1.19, 1.2, 1.21, 1.22)))
 }
 
 test "a long hedge that loses another vine keeps its numbers" {
-  expect_true_table(long_hedges().without(each((3, 110), (2, 1))), each(1.19, 1.21))
+  expect_surveyed_truly(long_hedges().without(each((3, 110), (2, 1))), :spaced(each(1.19, 1.21)))
 }
 
 test "a long hedge's spacing is corrected at an angle too" {
-  expect_true_table(Vineyard { ..long_hedges(), direction: 35.0 }, 1.21)
+  expect_surveyed_truly(Vineyard { ..long_hedges(), direction: 35.0 }, :spaced(1.21))
 }
 
 test "a hedge with no gap takes its spacing from the other rows, and keeps it when it loses a vine" {
   vineyard = Vineyard { ..long_hedges(), missing: long_hedges().missing.filter(gap => gap.0 != 4) }
-  expect_true_table(each(vineyard, vineyard.without((4, 60))), 1.21)
+  expect_surveyed_truly(each(vineyard, vineyard.without((4, 60))), :spaced(1.21))
 }
 
 test "a long hedge of uneven vines is numbered truly in any direction" {
@@ -312,55 +298,12 @@ test "a long hedge of uneven vines is numbered truly in any direction" {
     missing: rng.sample(places, places.size / 50),
   }
 
-  expect_true_table(vineyard, 1.212)
+  expect_surveyed_truly(vineyard, :spaced(1.212))
 }
 
 test "a long hedge with no gaps, or one, is numbered by the given spacing" {
   whole = Vineyard { ..long_hedges(), missing: [] }
-  expect_true_table(each(whole, whole.without((3, 60))), 1.2)
-}
-
-// Expects one place for each trunk, which has its number. Each vine has to have its own
-// temperature, and each gap to be missing.
-fn expect_true_survey(vineyard: Vineyard, sketch: Sketch, found: Survey) {
-  expect found.layout.rows.size == vineyard.rows
-  expect found.layout.rows.all(row => row.plants == vineyard.plants)
-  expect found.vines.size == vineyard.rows * vineyard.plants
-
-  plan = Plan(found.layout)
-  for vine in found.vines {
-    mark = vineyard.center_of(vine.row, vine.plant)
-    expect plan.place_at(mark) == Place { row: vine.row, plant: vine.plant }
-
-    if not vineyard.missing.has((vine.row, vine.plant)) {
-      expect vine.condition is :scored(_, degrees)
-        and degrees == leaf_temperature(vine.row, vine.plant)
-    } else {
-      // By NOTES.md, a gap is hidden if its neighbors' leaves make 5% of its middle green.
-      off = (plan.axes.along(vine.center) - plan.axes.along(mark)).abs()
-      is_reached = vineyard.room_at(vine.row, vine.plant) - off < vineyard.plant_spacing / 4.0
-      expect vine.condition == :missing
-        or (is_reached and has_green_middle(sketch, found.layout, vine.center))
-    }
-  }
-}
-
-// Counts the painted pixels, with none of the library's code.
-fn has_green_middle(sketch: Sketch, layout: Layout, center: Point) -> Bool {
-  (sin, cos) = (layout.direction.to_radians().sin(), layout.direction.to_radians().cos())
-  var pixels = 0, green = 0
-  for index, red in sketch.red {
-    right = (F64(index % sketch.width) + 0.5) * sketch.pixel_size - center.x
-    down = (F64(index / sketch.width) + 0.5) * sketch.pixel_size - center.y
-    if (right * cos + down * sin).abs() > layout.plant_spacing / 4.0 { continue }
-    if (down * cos - right * sin).abs() > layout.reach / 2.0 { continue }
-
-    infrared = sketch.near_infrared[index]
-    pixels += 1
-    green += Int((infrared - red) / (infrared + red) >= 0.4)
-  }
-
-  20 * green >= pixels
+  expect_surveyed_truly(each(whole, whole.without((3, 60))))
 }
 
 // Surveys a vineyard, takes away up to three vines in a line, and surveys it again: afresh, and
@@ -374,10 +317,15 @@ fn expect_a_loss_to_renumber_nothing(before: Vineyard, given_spacing: Meters) {
 
   first_sketch = before.paint()
   first = survey_of(first_sketch, :spaced(given_spacing))
-  expect_true_survey(before, first_sketch, first)
+  expect_true_table(before, first_sketch, first, excusing: shifts_and_green_gaps)
 
   sketch = after.paint()
-  expect_true_survey(after, sketch, survey_of(sketch, :spaced(given_spacing)))
+  expect_true_table(
+    after,
+    sketch,
+    survey_of(sketch, :spaced(given_spacing)),
+    excusing: shifts_and_green_gaps,
+  )
 
   // With one layout, no place but the lost vines' and their neighbors' changes at all.
   again = survey_of(sketch, :known(first.layout))
@@ -419,45 +367,47 @@ test "a loss renumbers nothing in many short rows" (seed: u16, error: u8) {
 
 test "a short row that loses every vine keeps its numbers" {
   vineyard = any_vineyard(748, 7, 3).without_rows([4])
-  sketch = vineyard.paint()
-  expect_true_survey(vineyard, sketch, survey_of(sketch, :spaced(2.12)))
+  expect_surveyed_truly(vineyard, :spaced(2.12), excusing: shifts_and_green_gaps)
 }
 
 test "a strip of weeds in one alley of a small block adds no rows" {
   vineyard = Vineyard { rows: each(3, 5, 7), weeds: [Weeds { after_row: 2, width: 0.3 }] }
-  expect_true_table(vineyard, 1.2)
+  expect_surveyed_truly(vineyard)
 }
 
 test "weeds in two of three alleys aren't rows on each side of a dead one" {
   weeds = [1, 3].map(after_row => Weeds { after_row, width: 0.3 })
-  expect_true_table(Vineyard { rows: 4, weeds }, 1.2)
+  expect_surveyed_truly(Vineyard { rows: 4, weeds })
 }
 
 test "a strip that's half as wide as the rows isn't a row, however the pixels round it" {
   weeds = [Weeds { after_row: 2, width: 0.452 }, Weeds { after_row: 4, width: 0.16 }]
-  expect_true_afresh(Vineyard { ..any_vineyard(301, 6, 16), missing: [(6, 16)], weeds })
+  expect_surveyed_truly(
+    Vineyard { ..any_vineyard(301, 6, 16), missing: [(6, 16)], weeds },
+    excusing: shifts_and_green_gaps,
+  )
 
   one = [Weeds { after_row: 2, width: 0.4408 }]
-  expect_true_afresh(Vineyard {
-    ..any_vineyard(2730, 4, 14),
-    missing: [(1, 8), (3, 14)],
-    weeds: one,
-  })
+  small = Vineyard { ..any_vineyard(2730, 4, 14), missing: [(1, 8), (3, 14)], weeds: one }
+  expect_surveyed_truly(small, excusing: shifts_and_green_gaps)
 }
 
 test "weeds that touch a row don't pull its line toward them" {
   weeds = [Weeds { after_row: 4, width: 0.67 }]
-  expect_true_afresh(Vineyard { ..any_vineyard(310, 6, 18), missing: [(1, 1), (3, 4)], weeds })
+  expect_surveyed_truly(
+    Vineyard { ..any_vineyard(310, 6, 18), missing: [(1, 1), (3, 4)], weeds },
+    excusing: shifts_and_green_gaps,
+  )
 }
 
 test "a dead stretch across a block neither turns its rows nor hides them" {
   vineyard = Vineyard { direction: 20.0, rows: each(10, 4), plants: 20, row_spacing: 2.0 }
-  expect_true_table(vineyard.hedge().without_plants(6, 10), 1.2)
+  expect_surveyed_truly(vineyard.hedge().without_plants(6, 10))
 }
 
 test "the two ends of a block whose middle is dead aren't joined a row apart" {
   vineyard = Vineyard { ..any_vineyard(4147, 4, 12), canopy_width: 1.6 }
-  expect_true_afresh(vineyard.without_plants(4, 6))
+  expect_surveyed_truly(vineyard.without_plants(4, 6), excusing: shifts_and_green_gaps)
 }
 
 // Even vines at 20 degrees, in 5 cm pixels. The mask is half a spacing outside the trunks.
@@ -466,12 +416,12 @@ fn planted(rows: Int, plants: Int) -> Vineyard {
 }
 
 test "dead rows that alternate with living ones keep their numbers" {
-  expect_true_table(planted(9, 20).without_rows([2, 4, 6]), 1.2)
+  expect_surveyed_truly(planted(9, 20).without_rows([2, 4, 6]))
 }
 
 test "a stunted row beside a dead one isn't taken for weeds" {
   vineyard = Vineyard { ..planted(4, 20), last_vigorous_row: 3, stunting: 0.6 }
-  expect_true_table(vineyard.without_rows([2]), 1.2)
+  expect_surveyed_truly(vineyard.without_rows([2]))
 }
 
 // The next five tests are the limits on weeds and dead vines that README.md gives.
@@ -485,7 +435,7 @@ test "narrow strips of weeds in up to every other alley change no number" (seed:
     }
   }
 
-  expect_true_afresh(Vineyard { ..vineyard, weeds })
+  expect_surveyed_truly(Vineyard { ..vineyard, weeds }, excusing: shifts_and_green_gaps)
 }
 
 test "one strip of weeds as wide as a row changes no number among eight rows or more" (seed: u16) {
@@ -495,13 +445,16 @@ test "one strip of weeds as wide as a row changes no number among eight rows or 
   // Any wider, and the weeds would be within the vines' reach.
   width = min(vineyard.canopy_width, vineyard.row_spacing / 3.0)
   strip = Weeds { after_row: 1 + rng.below(vineyard.rows - 1), width }
-  expect_true_afresh(Vineyard { ..vineyard, weeds: [strip] })
+  expect_surveyed_truly(Vineyard { ..vineyard, weeds: [strip] }, excusing: shifts_and_green_gaps)
 }
 
 test "any two dead rows among six or more change no number" (seed: u16) {
   var rng = random.new(seed)
   vineyard = any_vineyard(seed, 6 + rng.below(4), 10 + rng.below(10))
-  expect_true_afresh(vineyard.without_rows(List.filled_by(2, _ => 1 + rng.below(vineyard.rows))))
+  expect_surveyed_truly(
+    vineyard.without_rows(List.filled_by(2, _ => 1 + rng.below(vineyard.rows))),
+    excusing: shifts_and_green_gaps,
+  )
 }
 
 test "dead rows change no number if the others show their spacing, even if some are stunted" (
@@ -541,22 +494,23 @@ test "a dead stretch across up to half of a block changes no number" (seed: u16)
   canopy_width = min(drawn.row_spacing * (0.35 + 0.15 * rng.float()), 1.6)
   count = drawn.plants / 2 - rng.below(4)
   first = 1 + rng.below(drawn.plants - count + 1)
-  expect_true_afresh(Vineyard { ..drawn, canopy_width }.without_plants(first, count))
-}
-
-fn expect_true_afresh(vineyard: Vineyard) {
-  sketch = vineyard.paint()
-  expect_true_survey(vineyard, sketch, survey_of(sketch, :spaced(vineyard.plant_spacing)))
+  expect_surveyed_truly(
+    Vineyard { ..drawn, canopy_width }.without_plants(first, count),
+    excusing: shifts_and_green_gaps,
+  )
 }
 
 test "one uneven end of a hedge doesn't put a place before its first vine" {
   barely_seen = Vineyard { ..any_vineyard(6429, 7, 16), missing: [(2, 3), (7, 16)] }
   cut_short = Vineyard { ..any_vineyard(4214, 9, 16), canopy_width: 1.38 }.without_plants(11, 6)
-  expect_true_afresh(each(barely_seen, cut_short))
+  expect_surveyed_truly(each(barely_seen, cut_short), excusing: shifts_and_green_gaps)
 }
 
 test "a hedge with no gap lists no place past its last vine" {
-  expect_true_afresh(Vineyard { canopy_length: 1.7, end_margin: 0.8 })
+  expect_surveyed_truly(
+    Vineyard { canopy_length: 1.7, end_margin: 0.8 },
+    excusing: shifts_and_green_gaps,
+  )
 }
 
 test "vigorous and stunted rows in one block keep their numbers and temperatures" (seed: u16) {
@@ -579,8 +533,7 @@ fn expect_true_with_stunted_rows(seed: u16) {
 
   // The smallest vines have only a few clean pixels.
   settings = Settings { scoring: Scoring { min_pixels: 1 } }
-  sketch = vineyard.paint()
-  expect_true_survey(vineyard, sketch, survey_of(sketch, :spaced(drawn.plant_spacing), settings))
+  expect_surveyed_truly(vineyard, excusing: shifts_and_green_gaps, settings: settings)
 }
 
 const cool_vine: (Int, Condition) = (336, :scored(stress: 0, leaf_temperature: 30.0))
@@ -682,15 +635,13 @@ fn shifted_layout(vineyard: Vineyard, shift: F64) -> Layout {
   }
 }
 
-fn expect_true_given(vineyard: Vineyard, row_spacing: Meters) {
-  sketch = vineyard.paint()
-  found = survey_of(sketch, :spaced_with_rows(vineyard.plant_spacing, row_spacing))
-  expect_true_survey(vineyard, sketch, found)
+fn with_rows(vineyard: Vineyard, row_spacing: Meters) -> Planting {
+  :spaced_with_rows(vineyard.plant_spacing, row_spacing)
 }
 
 fn outcome_given(vineyard: Vineyard, row_spacing: Meters) -> Outcome {
-  planting = Planting.spaced_with_rows(vineyard.plant_spacing, row_spacing)
-  survey(flight_of(vineyard.paint()), [Block { id: 1, planting }], Settings {})[0]
+  blocks = [Block { id: 1, planting: with_rows(vineyard, row_spacing) }]
+  survey(flight_of(vineyard.paint()), blocks, Settings {})[0]
 }
 
 test "given the row spacing, a cover crop in every alley isn't listed as rows" {
@@ -701,13 +652,13 @@ test "given the row spacing, a cover crop in every alley isn't listed as rows" {
   vineyard = each(sown, Vineyard { ..sown, weeds: sown.weeds + on_edges })
   sketch = vineyard.paint()
   found = survey_of(sketch, :spaced_with_rows(1.2, each(2.4, 2.5, 2.6)))
-  expect_true_survey(vineyard, sketch, found)
+  expect_true_table(vineyard, sketch, found, excusing: shifts_and_green_gaps)
   expect found.vines.count(vine => vine.condition == :missing) == 2
 }
 
 test "given the row spacing, every other row may be dead, or one of two" {
   vineyard = each(planted(7, 20).without_rows([2, 4, 6]), planted(2, 20).without_rows([1]))
-  expect_true_given(vineyard, 2.5)
+  expect_surveyed_truly(vineyard, with_rows(vineyard, 2.5), excusing: shifts_and_green_gaps)
 }
 
 test "a row spacing that the rows plainly don't fit gives no rows" {
@@ -724,21 +675,23 @@ test "given the row spacing, a cover crop isn't listed as rows where every vine 
 }
 
 test "given the row spacing, a mask through the outer rows keeps them, however narrow they are" {
-  expect_true_given(
-    Vineyard { ..planted(5, 10), canopy_width: 0.6, side_margin: each(0.1, 0.4) },
-    2.5,
-  )
+  vineyard = Vineyard { ..planted(5, 10), canopy_width: 0.6, side_margin: each(0.1, 0.4) }
+  expect_surveyed_truly(vineyard, with_rows(vineyard, 2.5), excusing: shifts_and_green_gaps)
 }
 
 test "two short rows that stand 4% too far apart still fit a spacing that's 5% too small" {
   vineyard = any_block(5022, 2, 11)
-  expect_true_given(vineyard, 0.95 * vineyard.row_spacing)
+  expect_surveyed_truly(
+    vineyard,
+    with_rows(vineyard, 0.95 * vineyard.row_spacing),
+    excusing: shifts_and_green_gaps,
+  )
 }
 
 test "given the row spacing, young vines are found beside a cover crop that's far greener" {
   young = Vineyard { plant_spacing: 2.2, end_margin: 1.1, canopy_length: 0.45, canopy_width: 0.45 }
   vineyard = Vineyard { ..young, side_margin: 1.25, pixel_size: 0.05 }.with_cover_crop(0.6)
-  expect_true_given(vineyard, 2.5)
+  expect_surveyed_truly(vineyard, with_rows(vineyard, 2.5), excusing: shifts_and_green_gaps)
 }
 
 test "a cover crop doesn't turn rows that are about one or two plant spacings apart" {
@@ -751,7 +704,8 @@ test "a cover crop doesn't turn rows that are about one or two plant spacings ap
     side_margin: row_spacing / 2.0,
   }
 
-  expect_true_given(vineyard.with_cover_crop(row_spacing / 4.0), row_spacing)
+  sown = vineyard.with_cover_crop(row_spacing / 4.0)
+  expect_surveyed_truly(sown, with_rows(sown, row_spacing), excusing: shifts_and_green_gaps)
 }
 
 // Draws a block whose mask is half a row spacing outside its outer rows.
@@ -777,7 +731,9 @@ fn with_any_strips(vineyard: Vineyard, edit rng: random.Rng) -> Vineyard {
 test "given the row spacing, strips in any alleys change no number and no temperature" (seed: u16) {
   var rng = random.new(seed)
   drawn = any_block(seed, 2 + rng.below(6), 8 + rng.below(6)).without_any(rng.below(3))
-  expect_true_given(with_any_strips(drawn, edit rng), near_row_spacing(drawn, edit rng))
+  sown = with_any_strips(drawn, edit rng)
+  given = near_row_spacing(drawn, edit rng)
+  expect_surveyed_truly(sown, with_rows(sown, given), excusing: shifts_and_green_gaps)
 }
 
 test "given the row spacing, any half of the rows may be dead" (seed: u16) {
@@ -785,7 +741,8 @@ test "given the row spacing, any half of the rows may be dead" (seed: u16) {
   drawn = any_block(seed, 2 + rng.below(8), 8 + rng.below(6))
   dead = rng.sample(List.filled_by(drawn.rows, index => index + 1), drawn.rows / 2 - rng.below(2))
   given = if drawn.rows == 2 { drawn.row_spacing } else { near_row_spacing(drawn, edit rng) }
-  expect_true_given(drawn.without_rows(dead), given)
+  vineyard = drawn.without_rows(dead)
+  expect_surveyed_truly(vineyard, with_rows(vineyard, given), excusing: shifts_and_green_gaps)
 }
 
 test "a row spacing that's from 15% to a factor of three off gives no rows" (seed: u16) {
@@ -909,7 +866,12 @@ test "rows at an angle get their own temperatures from 17 cm pixels, and none fr
   vineyard = planted(12, 20).without((3, 7)).without((8, 20))
   (sketch, planting) = (vineyard.paint(), Planting.spaced_with_rows(1.2, 2.5))
   fine = grid_over(sketch, 0.17, -0.03, -0.11)
-  expect_true_survey(vineyard, sketch, survey_on(seen_through(sketch, fine), fine, planting))
+  expect_true_table(
+    vineyard,
+    sketch,
+    survey_on(seen_through(sketch, fine), fine, planting),
+    excusing: shifts_and_green_gaps,
+  )
 
   coarse = grid_over(sketch, 0.6, -0.03, -0.11)
   vines = survey_on(seen_through(sketch, coarse), coarse, planting).vines
@@ -1003,7 +965,7 @@ test "a thermal grid that's out of line by the margin, on both axes, still gives
     ThermalSettings { thresholds: Thresholds { leaf_margin } },
   )
 
-  expect_true_survey(vineyard, sketch, found)
+  expect_true_table(vineyard, sketch, found, excusing: shifts_and_green_gaps)
 }
 
 test "hundredths of a kelvin are scored given their units, and are too hot without" {
@@ -1173,45 +1135,12 @@ test "any marks for no data, anywhere, give the survey that NaN does" (seed: u16
     == survey(flight_of(with_nan), blocks, settings)
 }
 
-// Expects true numbers and temperatures. Wherever the places are put, a gap has to be missing
-// unless a neighbor comes within 0.35 spacings of its mark.
-fn expect_true_despite_flaws(vineyard: Vineyard, found: Survey) {
-  expect found.layout.rows.map(row => Int(row.plants))
-    == List.filled(vineyard.rows, vineyard.plants)
-  expect found.vines.size == vineyard.rows * vineyard.plants
-
-  for vine in found.vines {
-    (row, plant) = (vine.row, vine.plant)
-    expect Plan(found.layout).place_at(vineyard.center_of(row, plant)) == Place { row, plant }
-
-    if vineyard.has_weeds_at(row, plant) {
-      // Weeds can be measured as leaves, and can hide a gap.
-      expect vine.condition is :scored(_, _) or vineyard.missing.has((row, plant))
-    } else if vineyard.missing.has((row, plant)) {
-      expect vine.condition == :missing
-        or vineyard.room_at(row, plant) < 0.35 * vineyard.plant_spacing
-    } else if vine.condition is :scored(_, degrees) {
-      expect degrees == leaf_temperature(row, plant)
-    } else {
-      // A break and the margin beside it can leave no wholly leaf pixel in a vine's middle.
-      expect vine.condition == :too_few_pixels and vineyard.has_break_at(row, plant)
-    }
-  }
-}
-
-// Expects the same true table with the row spacing and without, for rows at 0 degrees and at 20.
-fn expect_true_every_way(block: Vineyard) {
+// Surveys a block with its rows at 0 degrees and at 20, given its row spacing and not.
+fn expect_true_at_each_angle(block: Vineyard, excusing: [Excuse] = []) {
   vineyard = Vineyard { ..block, direction: each(0.0, 20.0) }
   sketch = vineyard.paint()
   for planting in [Planting.spaced(1.2), :spaced_with_rows(1.2, 2.5)] {
-    found = survey_of(sketch, planting)
-    expect_true_despite_flaws(vineyard, found)
-    expect places_that_are(found, :missing) == vineyard.missing
-    expect places_that_are(found, :too_few_pixels).is_empty()
-    for vine in found.vines {
-      trunk = vineyard.center_of(vine.row, vine.plant)
-      expect (vine.center.x - trunk.x).hypot(vine.center.y - trunk.y) < 0.3
-    }
+    expect_true_table(vineyard, sketch, survey_of(sketch, planting), excusing)
   }
 }
 
@@ -1221,12 +1150,12 @@ fn broken_hedges() -> Vineyard {
   Vineyard { ..planted(8, 20).hedge(), canopy_width: 0.9, breaks }
 }
 
-test "a short break in a hedge changes no number" { expect_true_every_way(broken_hedges()) }
+test "a short break in a hedge changes no number" { expect_true_at_each_angle(broken_hedges()) }
 
 test "one break in a hedge doesn't hide a missing vine, and nor do three" {
   one = broken_hedges().without((4, 16))
   more = [2.0, 5.0].map(before => Break { row: 4, start: before * 1.2 + 0.3, length: 0.2 })
-  expect_true_every_way(each(one, Vineyard { ..one, breaks: one.breaks + more }))
+  expect_true_at_each_angle(each(one, Vineyard { ..one, breaks: one.breaks + more }))
 }
 
 // Draws a block that has lost a few vines, with its mask just where README.md says.
@@ -1235,15 +1164,9 @@ fn any_true_block(seed: u16, edit rng: random.Rng) -> Vineyard {
   Vineyard { ..drawn, end_margin: drawn.plant_spacing / 2.0 }
 }
 
-fn expect_true_either_way(
-  vineyard: Vineyard,
-  given: Meters,
-  edit rng: random.Rng,
-  settings: Settings = Settings {},
-) {
-  with_rows = Planting.spaced_with_rows(given, vineyard.row_spacing)
-  planting: Planting = if rng.chance(0.5) { :spaced(given) } else { with_rows }
-  expect_true_despite_flaws(vineyard, survey_of(vineyard.paint(), planting, settings))
+// Gives this plant spacing, and half of the time the row spacing too.
+fn any_planting(vineyard: Vineyard, given: Meters, edit rng: random.Rng) -> Planting {
+  if rng.chance(0.5) { :spaced(given) } else { :spaced_with_rows(given, vineyard.row_spacing) }
 }
 
 // Breaks a row in some places, out to its ends. They're often a whole quarter of a spacing long,
@@ -1268,7 +1191,8 @@ test "breaks of up to a quarter of a spacing, anywhere in any hedge, change noth
     vineyard = with_any_breaks(vineyard, row, rng.below(vineyard.plants / 4 + 1), edit rng)
   }
 
-  expect_true_either_way(vineyard, vineyard.plant_spacing, edit rng)
+  planting = any_planting(vineyard, vineyard.plant_spacing, edit rng)
+  expect_surveyed_truly(vineyard, planting, excusing: [:shift, :narrow_gap, :unscored_at_break])
 }
 
 test "short breaks in hedges don't stop the gaps from correcting the spacing" (seed: u16) {
@@ -1276,12 +1200,14 @@ test "short breaks in hedges don't stop the gaps from correcting the spacing" (s
   drawn = any_block(seed, 2, 40 + rng.below(10)).hedge().without_any(16)
   var vineyard = Vineyard { ..drawn, end_margin: drawn.plant_spacing / 2.0 }
   for row in 1..=2 { vineyard = with_any_breaks(vineyard, row, 5, edit rng) }
-  expect_true_either_way(vineyard, drawn.plant_spacing * (0.98 + 0.04 * rng.float()), edit rng)
+  given = drawn.plant_spacing * (0.98 + 0.04 * rng.float())
+  planting = any_planting(vineyard, given, edit rng)
+  expect_surveyed_truly(vineyard, planting, excusing: [:shift, :narrow_gap, :unscored_at_break])
 }
 
 test "a break at the mask's edge isn't where its hedge ends" {
   breaks = [Break { row: 2, start: each(-0.6, 11.1), length: 0.3 }]
-  expect_true_every_way(Vineyard { ..planted(3, 10).hedge(), breaks })
+  expect_true_at_each_angle(Vineyard { ..planted(3, 10).hedge(), breaks })
 }
 
 test "posts that break every hedge at every few vines aren't the seams between them" {
@@ -1290,14 +1216,14 @@ test "posts that break every hedge at every few vines aren't the seams between t
     Break { row: index / 7 + 1, start: F64(index % 7) * apart + offset, length: 0.2 }
   })
 
-  expect_true_every_way(Vineyard { ..planted(4, 16).hedge(), breaks })
+  expect_true_at_each_angle(Vineyard { ..planted(4, 16).hedge(), breaks })
 }
 
 test "a hedge that's 45 cm wide for half its length keeps its places, and shows a gap there" {
   from = 9.0 * 1.2 + 0.15
   narrowings = [Narrowing { row: 4, from, to: from + 0.001, width: 0.45 }]
   vineyard = Vineyard { ..planted(8, 20).hedge(), canopy_width: 1.2, narrowings }
-  expect_true_every_way(each(vineyard, vineyard.without((4, 16))))
+  expect_true_at_each_angle(each(vineyard, vineyard.without((4, 16))))
 }
 
 test "any hedge may narrow to a third of its width, suddenly or gradually, down to 40 cm" (
@@ -1317,7 +1243,9 @@ test "any hedge may narrow to a third of its width, suddenly or gradually, down 
 
   // The narrowest vines have only a few clean pixels.
   settings = Settings { scoring: Scoring { min_pixels: 1 } }
-  expect_true_either_way(vineyard, vineyard.plant_spacing, edit rng, settings)
+  planting = any_planting(vineyard, vineyard.plant_spacing, edit rng)
+  excusing: List<Excuse> = [:shift, :narrow_gap]
+  expect_surveyed_truly(vineyard, planting, excusing, settings)
 }
 
 test "a patch of weeds on three small vines of twenty leaves the others as they were" {
@@ -1326,7 +1254,8 @@ test "a patch of weeds on three small vines of twenty leaves the others as they 
   places = List.filled_by(160, index => (index / 20 + 1, index % 20 + 1))
   expect places.filter(((row, plant)) => vineyard.has_weeds_at(row, plant))
     == [(4, 9), (4, 10), (4, 11)]
-  expect_true_every_way(each(vineyard, vineyard.without((4, 16))))
+  weedy = each(vineyard, vineyard.without((4, 16)))
+  expect_true_at_each_angle(weedy, excusing: [:temperature_in_patch])
 }
 
 test "any patch of weeds on up to a quarter of a row's separate vines changes no number" (
@@ -1349,29 +1278,27 @@ test "any patch of weeds on up to a quarter of a row's separate vines changes no
   // The smallest vines have only a few clean pixels.
   settings = Settings { scoring: Scoring { min_pixels: 1 } }
   vineyard = Vineyard { ..drawn, canopy_length: size, canopy_width: size, patch }
-  expect_true_either_way(vineyard, spacing, edit rng, settings)
+  planting = any_planting(vineyard, spacing, edit rng)
+  excusing: List<Excuse> = [:shift, :narrow_gap, :gap_in_patch, :temperature_in_patch]
+  expect_surveyed_truly(vineyard, planting, excusing, settings)
 }
 
 test "a patch of weeds that's as wide as three rows, or fills a lone row's mask, changes no number" {
   (rows, across) = each((4, 2.5), (1, 0.0))
   patch = Patch { along: 9.0 * 1.2, across, length: 6.4, width: 6.4 }
-  expect_true_every_way(Vineyard {
-    ..planted(rows, 20),
-    canopy_length: 0.5,
-    canopy_width: 0.5,
-    patch,
-  })
+  vineyard = Vineyard { ..planted(rows, 20), canopy_length: 0.5, canopy_width: 0.5, patch }
+  expect_true_at_each_angle(vineyard, excusing: [:temperature_in_patch])
 }
 
 test "a narrow vine keeps its temperature in a hedge with no gap, if the mask is a little wide" {
   from = 8.5 * 1.2
   narrowings = [Narrowing { row: 2, from, to: from - 0.001, width: 0.4 }]
   hedges = Vineyard { ..planted(4, 20).hedge(), canopy_width: 1.2, end_margin: 0.74, narrowings }
-  expect_true_every_way(hedges.without((1, 6)).without((4, 13)))
+  expect_true_at_each_angle(hedges.without((1, 6)).without((4, 13)))
 }
 
 test "a few breaks that happen to fit a far spacing aren't taken for seams" {
   starts = [0.4, 3.16, 5.92, 7.3, 10.06, 14.2, 15.58, 19.72]
   breaks = starts.map(start => Break { row: 2, start, length: 0.2 })
-  expect_true_every_way(Vineyard { ..planted(3, 20).hedge(), breaks })
+  expect_true_at_each_angle(Vineyard { ..planted(3, 20).hedge(), breaks })
 }
