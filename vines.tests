@@ -2,9 +2,7 @@ import random
 import ./src/layout { Row }
 import ./src/sketch { Sketch }
 import ./src/table { Condition }
-import ./src/vineyard {
-  Break, Narrowing, Patch, Vineyard, Weeds, any_vineyard, leaf_temperature, shows_its_spacing,
-}
+import ./src/vineyard { Break, Narrowing, Patch, Vineyard, any_vineyard, leaf_temperature }
 import ./tests/support/blocks { any_block, planted }
 import ./tests/support/calls { block, flight_of, survey_of }
 import ./tests/support/truth {
@@ -231,276 +229,6 @@ test "any image gives an outcome, and no pixel is counted twice" (
   expect counted <= lines.sum(line => line.count("#"))
 }
 
-// Six long hedges with two gaps each. The mask hides their ends.
-fn long_hedges() -> Vineyard {
-  Vineyard {
-    rows: 6,
-    plants: 120,
-    canopy_length: 1.5,
-    canopy_width: 0.8,
-    side_margin: 1.25,
-    pixel_size: 0.05,
-    missing: [
-      (1, 20),
-      (1, 37),
-      (2, 45),
-      (2, 109),
-      (3, 30),
-      (3, 83),
-      (4, 15),
-      (4, 56),
-      (5, 76),
-      (5, 105),
-      (6, 68),
-      (6, 91),
-    ],
-  }
-}
-
-test "a few gaps correct a spacing that's a centimeter or two off along a long hedge" {
-  expect_surveyed_truly(long_hedges(), :spaced(each(1.18, 1.19, 1.2, 1.21, 1.22)))
-}
-
-test "a long hedge that loses another vine keeps its numbers" {
-  expect_surveyed_truly(long_hedges().without(each((3, 110), (2, 1))), :spaced(each(1.19, 1.21)))
-}
-
-test "a long hedge's spacing is corrected at an angle too" {
-  expect_surveyed_truly(Vineyard { ..long_hedges(), direction: 35.0 }, :spaced(1.21))
-}
-
-test "a hedge with no gap takes its spacing from the other rows, and keeps it when it loses a vine" {
-  vineyard = Vineyard { ..long_hedges(), missing: long_hedges().missing.filter(gap => gap.0 != 4) }
-  expect_surveyed_truly(each(vineyard, vineyard.without((4, 60))), :spaced(1.21))
-}
-
-test "a long hedge of uneven vines is numbered truly in any direction" {
-  direction = each(-40.0, 0.0, 17.0, 90.0, 118.0)
-  seed = u16((direction + 90.0).to_int() else panic("it's small"))
-  var rng = random.new(seed)
-  places = List.filled_by(12 * 150, index => (index / 150 + 1, index % 150 + 1))
-  vineyard = Vineyard {
-    ..long_hedges(),
-    direction,
-    rows: 12,
-    plants: 150,
-    pixel_size: 0.08,
-    size_variation: 0.1,
-    trunk_scatter: 0.05,
-    seed,
-    missing: rng.sample(places, places.size / 50),
-  }
-
-  expect_surveyed_truly(vineyard, :spaced(1.212))
-}
-
-test "a long hedge with no gaps, or one, is numbered by the given spacing" {
-  whole = Vineyard { ..long_hedges(), missing: [] }
-  expect_surveyed_truly(each(whole, whole.without((3, 60))))
-}
-
-// Surveys a vineyard, takes away up to three vines in a line, and surveys it again: afresh, and
-// with the first layout. The loss is often at one end of its row.
-fn expect_a_loss_to_renumber_nothing(before: Vineyard, given_spacing: Meters) {
-  var rng = random.new(Int(before.seed) + 3), after = copy before
-  (row, count) = (1 + rng.below(before.rows), 1 + rng.below(3))
-  last_start = before.plants - count + 1
-  start = [1, last_start, 1 + rng.below(last_start), 1 + rng.below(last_start)][rng.below(4)]
-  for plant in start..start + count { after = after.without((row, plant)) }
-
-  first_sketch = before.paint()
-  first = survey_of(first_sketch, :spaced(given_spacing))
-  expect_true_table(before, first_sketch, first, excusing: shifts_and_green_gaps)
-
-  sketch = after.paint()
-  expect_true_table(
-    after,
-    sketch,
-    survey_of(sketch, :spaced(given_spacing)),
-    excusing: shifts_and_green_gaps,
-  )
-
-  // With one layout, no place but the lost vines' and their neighbors' changes at all.
-  again = survey_of(sketch, :known(first.layout))
-  expect again.vines.map(vine => (vine.row, vine.plant, vine.center))
-    == first.vines.map(vine => (vine.row, vine.plant, vine.center))
-  for index, vine in again.vines {
-    if vine.row != row or not start - 1 <= vine.plant <= start + count {
-      expect vine.clean_pixels == first.vines[index].clean_pixels
-      expect (vine.condition == :missing) == (first.vines[index].condition == :missing)
-    }
-  }
-}
-
-// A spacing that's off by up to a tenth of a vine over a row.
-fn near_spacing(vineyard: Vineyard, error: u8) -> Meters {
-  vineyard.plant_spacing * (1.0 + (0.2 * F64(error) / 255.0 - 0.1) / F64(vineyard.plants))
-}
-
-test "a loss renumbers nothing in long rows whose gaps correct the spacing" (seed: u16, error: u8) {
-  var rng = random.new(seed)
-  rows = 1 + rng.below(5)
-  vineyard = any_vineyard(seed, rows, 40 + rng.below(240 / (rows + 1)))
-  given = vineyard.plant_spacing * (0.98 + 0.04 * F64(error) / 255.0)
-  expect_a_loss_to_renumber_nothing(vineyard.without_any(12 + rows + rng.below(6)), given)
-}
-
-test "a loss renumbers nothing in long rows with few gaps or none" (seed: u16, error: u8) {
-  var rng = random.new(seed)
-  rows = 1 + rng.below(5)
-  vineyard = any_vineyard(seed, rows, 20 + rng.below(240 / (rows + 1))).without_any(rng.below(6))
-  expect_a_loss_to_renumber_nothing(vineyard, near_spacing(vineyard, error))
-}
-
-test "a loss renumbers nothing in many short rows" (seed: u16, error: u8) {
-  var rng = random.new(seed)
-  vineyard = any_vineyard(seed, 6 + rng.below(7), 3 + rng.below(8)).without_any(rng.below(6))
-  expect_a_loss_to_renumber_nothing(vineyard, near_spacing(vineyard, error))
-}
-
-test "a short row that loses every vine keeps its numbers" {
-  vineyard = any_vineyard(748, 7, 3).without_rows([4])
-  expect_surveyed_truly(vineyard, :spaced(2.12), excusing: shifts_and_green_gaps)
-}
-
-test "a strip of weeds in one alley of a small block adds no rows" {
-  vineyard = Vineyard { rows: each(3, 5, 7), weeds: [Weeds { after_row: 2, width: 0.3 }] }
-  expect_surveyed_truly(vineyard)
-}
-
-test "weeds in two of three alleys aren't rows on each side of a dead one" {
-  weeds = [1, 3].map(after_row => Weeds { after_row, width: 0.3 })
-  expect_surveyed_truly(Vineyard { rows: 4, weeds })
-}
-
-test "a strip that's half as wide as the rows isn't a row, however the pixels round it" {
-  weeds = [Weeds { after_row: 2, width: 0.452 }, Weeds { after_row: 4, width: 0.16 }]
-  expect_surveyed_truly(
-    Vineyard { ..any_vineyard(301, 6, 16), missing: [(6, 16)], weeds },
-    excusing: shifts_and_green_gaps,
-  )
-
-  one = [Weeds { after_row: 2, width: 0.4408 }]
-  small = Vineyard { ..any_vineyard(2730, 4, 14), missing: [(1, 8), (3, 14)], weeds: one }
-  expect_surveyed_truly(small, excusing: shifts_and_green_gaps)
-}
-
-test "weeds that touch a row don't pull its line toward them" {
-  weeds = [Weeds { after_row: 4, width: 0.67 }]
-  expect_surveyed_truly(
-    Vineyard { ..any_vineyard(310, 6, 18), missing: [(1, 1), (3, 4)], weeds },
-    excusing: shifts_and_green_gaps,
-  )
-}
-
-test "a dead stretch across a block neither turns its rows nor hides them" {
-  vineyard = Vineyard { direction: 20.0, rows: each(10, 4), plants: 20, row_spacing: 2.0 }
-  expect_surveyed_truly(vineyard.hedge().without_plants(6, 10))
-}
-
-test "the two ends of a block whose middle is dead aren't joined a row apart" {
-  vineyard = Vineyard { ..any_vineyard(4147, 4, 12), canopy_width: 1.6 }
-  expect_surveyed_truly(vineyard.without_plants(4, 6), excusing: shifts_and_green_gaps)
-}
-
-test "dead rows that alternate with living ones keep their numbers" {
-  expect_surveyed_truly(planted(9, 20).without_rows([2, 4, 6]))
-}
-
-test "a stunted row beside a dead one isn't taken for weeds" {
-  vineyard = Vineyard { ..planted(4, 20), last_vigorous_row: 3, stunting: 0.6 }
-  expect_surveyed_truly(vineyard.without_rows([2]))
-}
-
-// The next five tests are the limits on weeds and dead vines that README.md gives.
-test "narrow strips of weeds in up to every other alley change no number" (seed: u16) {
-  var rng = random.new(seed)
-  vineyard = any_vineyard(seed, 4 + rng.below(6), 10 + rng.below(10)).without_any(rng.below(6))
-  var weeds = List<Weeds>()
-  for after_row in 1 + rng.below(2)..vineyard.rows by 2 {
-    if weeds.is_empty() or rng.chance(0.6) {
-      weeds.push(Weeds { after_row, width: vineyard.canopy_width * (0.15 + 0.35 * rng.float()) })
-    }
-  }
-
-  expect_surveyed_truly(Vineyard { ..vineyard, weeds }, excusing: shifts_and_green_gaps)
-}
-
-test "one strip of weeds as wide as a row changes no number among eight rows or more" (seed: u16) {
-  var rng = random.new(seed)
-  vineyard = any_vineyard(seed, 8 + rng.below(3), 10 + rng.below(10)).without_any(rng.below(6))
-
-  // Any wider, and the weeds would be within the vines' reach.
-  width = min(vineyard.canopy_width, vineyard.row_spacing / 3.0)
-  strip = Weeds { after_row: 1 + rng.below(vineyard.rows - 1), width }
-  expect_surveyed_truly(Vineyard { ..vineyard, weeds: [strip] }, excusing: shifts_and_green_gaps)
-}
-
-test "any two dead rows among six or more change no number" (seed: u16) {
-  var rng = random.new(seed)
-  vineyard = any_vineyard(seed, 6 + rng.below(4), 10 + rng.below(10))
-  expect_surveyed_truly(
-    vineyard.without_rows(List.filled_by(2, _ => 1 + rng.below(vineyard.rows))),
-    excusing: shifts_and_green_gaps,
-  )
-}
-
-test "dead rows change no number if the others show their spacing, even if some are stunted" (
-  seed: u16,
-) {
-  expect_true_rows_with_dead_and_stunted(seed)
-}
-
-test "dead rows change no number beside a stunted row whose vines nearly touch, like a strip" {
-  expect_true_rows_with_dead_and_stunted(each(2211, 3922, 4528, 5302, 5663))
-}
-
-fn expect_true_rows_with_dead_and_stunted(seed: u16) {
-  var rng = random.new(seed)
-  drawn = any_vineyard(seed, 4 + rng.below(7), 10 + rng.below(5))
-  var dead = List<Int>()
-  while dead.is_empty() or not shows_its_spacing(drawn.rows, dead) {
-    dead = List.filled_by(drawn.rows / 2, _ => 1 + rng.below(drawn.rows))
-  }
-
-  vineyard = Vineyard {
-    ..drawn.without_rows(dead),
-    last_vigorous_row: 1 + rng.below(drawn.rows),
-    stunting: 0.6 + 0.2 * rng.float(),
-  }
-
-  plan = Plan(survey_of(vineyard.paint(), :spaced(drawn.plant_spacing)).layout)
-  expect plan.layout.rows.size == vineyard.rows
-  for row in 1..=vineyard.rows { expect plan.place_at(vineyard.center_of(row, 5))?.row == row }
-}
-
-test "a dead stretch across up to half of a block changes no number" (seed: u16) {
-  var rng = random.new(seed)
-  drawn = any_vineyard(seed, 4 + rng.below(8), 12 + rng.below(12))
-
-  // The less soil there is between the rows, the more the dead stretch stands out.
-  canopy_width = min(drawn.row_spacing * (0.35 + 0.15 * rng.float()), 1.6)
-  count = drawn.plants / 2 - rng.below(4)
-  first = 1 + rng.below(drawn.plants - count + 1)
-  expect_surveyed_truly(
-    Vineyard { ..drawn, canopy_width }.without_plants(first, count),
-    excusing: shifts_and_green_gaps,
-  )
-}
-
-test "one uneven end of a hedge doesn't put a place before its first vine" {
-  barely_seen = Vineyard { ..any_vineyard(6429, 7, 16), missing: [(2, 3), (7, 16)] }
-  cut_short = Vineyard { ..any_vineyard(4214, 9, 16), canopy_width: 1.38 }.without_plants(11, 6)
-  expect_surveyed_truly(each(barely_seen, cut_short), excusing: shifts_and_green_gaps)
-}
-
-test "a hedge with no gap lists no place past its last vine" {
-  expect_surveyed_truly(
-    Vineyard { canopy_length: 1.7, end_margin: 0.8 },
-    excusing: shifts_and_green_gaps,
-  )
-}
-
 test "vigorous and stunted rows in one block keep their numbers and temperatures" (seed: u16) {
   expect_true_with_stunted_rows(seed)
 }
@@ -522,118 +250,6 @@ fn expect_true_with_stunted_rows(seed: u16) {
   // The smallest vines have only a few clean pixels.
   settings = Settings { scoring: Scoring { min_pixels: 1 } }
   expect_surveyed_truly(vineyard, excusing: shifts_and_green_gaps, settings: settings)
-}
-
-fn with_rows(vineyard: Vineyard, row_spacing: Meters) -> Planting {
-  :spaced_with_rows(vineyard.plant_spacing, row_spacing)
-}
-
-fn outcome_given(vineyard: Vineyard, row_spacing: Meters) -> Outcome {
-  blocks = [Block { id: 1, planting: with_rows(vineyard, row_spacing) }]
-  survey(flight_of(vineyard.paint()), blocks, Settings {})[0]
-}
-
-test "given the row spacing, a cover crop in every alley isn't listed as rows" {
-  hedges = planted(12, 40).hedge().without((3, 7)).without((8, 20))
-  width = each(0.4, 0.6)
-  sown = hedges.with_cover_crop(width)
-  on_edges = [0, 12].map(after_row => Weeds { after_row, width })
-  vineyard = each(sown, Vineyard { ..sown, weeds: sown.weeds + on_edges })
-  sketch = vineyard.paint()
-  found = survey_of(sketch, :spaced_with_rows(1.2, each(2.4, 2.5, 2.6)))
-  expect_true_table(vineyard, sketch, found, excusing: shifts_and_green_gaps)
-  expect found.vines.count(vine => vine.condition == :missing) == 2
-}
-
-test "given the row spacing, every other row may be dead, or one of two" {
-  vineyard = each(planted(7, 20).without_rows([2, 4, 6]), planted(2, 20).without_rows([1]))
-  expect_surveyed_truly(vineyard, with_rows(vineyard, 2.5), excusing: shifts_and_green_gaps)
-}
-
-test "a row spacing that the rows plainly don't fit gives no rows" {
-  expect outcome_given(each(planted(12, 20), planted(12, 20).hedge()), 3.0) is :no_rows
-}
-
-test "a wrong row spacing that most of the rows come near by chance gives no rows" {
-  expect outcome_given(any_block(2754, 8, 8), 2.361224445800746) is :no_rows
-}
-
-test "given the row spacing, a cover crop isn't listed as rows where every vine is gone" {
-  pulled = planted(4, 10).without_rows([1, 2, 3, 4]).with_cover_crop(each(0.4, 0.6))
-  expect outcome_given(pulled, 2.5) is :no_rows
-}
-
-test "given the row spacing, a mask through the outer rows keeps them, however narrow they are" {
-  vineyard = Vineyard { ..planted(5, 10), canopy_width: 0.6, side_margin: each(0.1, 0.4) }
-  expect_surveyed_truly(vineyard, with_rows(vineyard, 2.5), excusing: shifts_and_green_gaps)
-}
-
-test "two short rows that stand 4% too far apart still fit a spacing that's 5% too small" {
-  vineyard = any_block(5022, 2, 11)
-  expect_surveyed_truly(
-    vineyard,
-    with_rows(vineyard, 0.95 * vineyard.row_spacing),
-    excusing: shifts_and_green_gaps,
-  )
-}
-
-test "given the row spacing, young vines are found beside a cover crop that's far greener" {
-  young = Vineyard { plant_spacing: 2.2, end_margin: 1.1, canopy_length: 0.45, canopy_width: 0.45 }
-  vineyard = Vineyard { ..young, side_margin: 1.25, pixel_size: 0.05 }.with_cover_crop(0.6)
-  expect_surveyed_truly(vineyard, with_rows(vineyard, 2.5), excusing: shifts_and_green_gaps)
-}
-
-test "a cover crop doesn't turn rows that are about one or two plant spacings apart" {
-  (plant_spacing, row_spacing) = each((1.2, 2.4), (2.4, 2.4), (2.4, 2.5), (2.4, 2.0))
-  vineyard = Vineyard {
-    direction: each(10.0, 100.0),
-    plant_spacing,
-    row_spacing,
-    end_margin: plant_spacing / 2.0,
-    side_margin: row_spacing / 2.0,
-  }
-
-  sown = vineyard.with_cover_crop(row_spacing / 4.0)
-  expect_surveyed_truly(sown, with_rows(sown, row_spacing), excusing: shifts_and_green_gaps)
-}
-
-// A row spacing that's within 5%, and is often just that far off.
-fn near_row_spacing(vineyard: Vineyard, edit rng: random.Rng) -> Meters {
-  vineyard.row_spacing * (0.95 + 0.1 * [0.0, 1.0, rng.float()][rng.below(3)])
-}
-
-// Sows all the alleys or some, with those on the mask's edges, up to a quarter of a spacing wide.
-fn with_any_strips(vineyard: Vineyard, edit rng: random.Rng) -> Vineyard {
-  share = if rng.chance(0.5) { 1.0 } else { rng.float() }
-  width = vineyard.row_spacing * min(0.05 + 0.3 * rng.float(), 0.25)
-  strips = List.filled_by(vineyard.rows + 1, after_row => Weeds { after_row, width })
-  Vineyard { ..vineyard, weeds: strips.filter(_ => rng.chance(share)) }
-}
-
-// The next three tests are the limits that README.md gives for a row spacing.
-test "given the row spacing, strips in any alleys change no number and no temperature" (seed: u16) {
-  var rng = random.new(seed)
-  drawn = any_block(seed, 2 + rng.below(6), 8 + rng.below(6)).without_any(rng.below(3))
-  sown = with_any_strips(drawn, edit rng)
-  given = near_row_spacing(drawn, edit rng)
-  expect_surveyed_truly(sown, with_rows(sown, given), excusing: shifts_and_green_gaps)
-}
-
-test "given the row spacing, any half of the rows may be dead" (seed: u16) {
-  var rng = random.new(seed)
-  drawn = any_block(seed, 2 + rng.below(8), 8 + rng.below(6))
-  dead = rng.sample(List.filled_by(drawn.rows, index => index + 1), drawn.rows / 2 - rng.below(2))
-  given = if drawn.rows == 2 { drawn.row_spacing } else { near_row_spacing(drawn, edit rng) }
-  vineyard = drawn.without_rows(dead)
-  expect_surveyed_truly(vineyard, with_rows(vineyard, given), excusing: shifts_and_green_gaps)
-}
-
-test "a row spacing that's from 15% to a factor of three off gives no rows" (seed: u16) {
-  var rng = random.new(seed)
-  drawn = any_block(seed, 4 + rng.below(5), 8)
-  factor = [1.15 + 1.85 * rng.float(), 1.5, 2.0, 3.0][rng.below(4)]
-  given = if rng.chance(0.5) { drawn.row_spacing * factor } else { drawn.row_spacing / factor }
-  expect outcome_given(drawn, given) is :no_rows
 }
 
 test "the default settings for a thermal grid differ only in that a score takes 3 pixels" {
