@@ -162,13 +162,13 @@ test "a hedge that has lost only end vines is divided truly" {
   expect_centered_places(vineyard.hedge())
 }
 
-// Three uneven hedges of 40 to 167 vines, in any direction.
+// Three uneven hedges of 40 to 167 vines, in any direction. The tests that draw them are the
+// limits that README.md gives for the plant spacing.
 fn drawn_hedges(seed: u16, direction: u8, length: u8) -> Vineyard {
   plants = 40 + Int(length) / 2
   Vineyard { direction: F64(direction) * 0.69 - 50.0, rows: 3, plants }.hedge().uneven(seed)
 }
 
-// The next three tests are the limits that README.md gives.
 test "scattered gaps give the true numbers from any spacing within 2%" (
   seed: u16,
   direction: u8,
