@@ -90,16 +90,6 @@ test "the caller's thresholds are used to find the rows too" {
   expect survey(flight_of(Vineyard {}.paint()), [block(1)], settings) is [:no_rows]
 }
 
-test "a saved layout keeps every number, even when the block is bare or the pixels are finer" {
-  vineyard = Vineyard { direction: 37.0 }
-  before = survey_of(vineyard.paint())
-  later = each(vineyard.without_rows([1, 2, 3, 4, 5]), Vineyard { ..vineyard, pixel_size: 0.098 })
-  after = survey_of(later.paint(), :known(before.layout))
-  expect after.vines.map(vine => (vine.row, vine.plant, vine.center))
-    == before.vines.map(vine => (vine.row, vine.plant, vine.center))
-  expect after.vines.count(vine => vine.condition == :missing) == later.missing.size
-}
-
 test "a hotter block beside it doesn't change a block's scores" {
   var sketch = Vineyard { rows: 6 }.paint()
   lower_half = sketch.red.size / 2

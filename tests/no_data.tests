@@ -5,8 +5,8 @@ import ./support/blocks { any_block, planted, shifted_layout }
 import ./support/calls { flight_of, survey_of, survey_on }
 import ./support/camera { grid_of, seen_through }
 import ./support/hedge {
-  centikelvin, centikelvin_hedge, fill_past, findings, five_places, hedge_storing, hidden_vine,
-  read_in, scored_at, survey_hedge, two_tone_hedge, warming_hedge,
+  centikelvin, centikelvin_hedge, expect_true_scores, fill_past, findings, five_places,
+  hedge_storing, hidden_vine, read_in, scored_at, survey_hedge, two_tone_hedge, warming_hedge,
 }
 import /src/geometry { Axes }
 import /src/scene { Pixel }
@@ -34,6 +34,12 @@ test "leaves just above 0 degrees are still scored" {
   var sketch = two_tone_hedge()
   fill_past(edit sketch.thermal, 5.4, 0.01)
   expect findings(survey_hedge(sketch))[4] == (336, :scored(stress: 0, leaf_temperature: 0.01))
+}
+
+test "leaves below 0 degrees are scored like any others" {
+  found = survey_hedge(hedge_storing([-5.0, -4.0, -3.0, -2.0, -1.0], 50.0))
+  expect findings(found) == scored_at([-5.0, -4.0, -3.0, -2.0, -1.0], [0, 25, 50, 75, 100])
+  expect found.reference == Reference { cool: -5.0, hot: -1.0 }
 }
 
 test "zeros that pad a grid in kelvin aren't leaves at absolute zero" {
@@ -94,6 +100,28 @@ test "white that pads the colors isn't bare soil, though a pair that's nearly wh
   expect findings(found)[..3] == scored_at([30.0, 31.0], [0, 50]) + [(322, :scored(100, 32.0))]
   expect findings(found)[3..] == List.filled(2, (0, past_the_edge))
   expect found.reference == Reference { cool: 30.0, hot: 32.0 }
+}
+
+test "one band that's negative or infinite is enough to hide a pixel" {
+  var sketch = warming_hedge()
+  (is_red, mark) = each<(Bool, F32)>((true, -0.01), (false, -0.01), (false, F32.infinity()))
+  edit band = if is_red { sketch.red } else { sketch.near_infrared }
+  fill_past(edit band, 4.2, mark)
+  found = survey_hedge(sketch)
+  expect findings(found)[..3] == scored_at([30.0, 31.0], [0, 50]) + [(322, :scored(100, 32.0))]
+  expect findings(found)[3..] == List.filled(2, (0, Condition.unseen))
+  expect found.reference == Reference { cool: 30.0, hot: 32.0 }
+}
+
+test "colors on a scale of 10,000, and leaves with no red at all, are still data" {
+  (leaf, soil) =
+    each<((F32, F32), (F32, F32))>(((400.0, 5000.0), (2000.0, 2600.0)), ((0.0, 0.5), (0.2, 0.26)))
+
+  var sketch = warming_hedge()
+  colors = sketch.thermal.map(degrees => if degrees < 50.0 { leaf } else { soil })
+  sketch.red = colors.map(it => it.0)
+  sketch.near_infrared = colors.map(it => it.1)
+  expect_true_scores(survey_hedge(sketch), [336; 5])
 }
 
 test "vines past the end of a mosaic that's padded with white are unseen" {
