@@ -88,13 +88,12 @@ That's the same made-up flight with 17 cm thermal pixels, and these are the same
 In Rust, put the camera's values in `flight.thermal`, and say where they lie. `borrowed::survey_with_thermal_grid` takes the grids as slices.
 
 ```rust
-use stet_vines::{survey_with_thermal_grid, Block, Outcome, Planting, Point};
+use stet_vines::{survey_with_thermal_grid, Block, Outcome, Planting};
 use stet_vines::{ThermalGrid, ThermalSettings};
 
 // A made-up flight, whose thermal grid has 215 by 178 values.
-use vine_map::sample::{coarsen, Vineyard};
-let mut flight = Vineyard { rows: 8, plants: 25, direction: 20.0, half_length: 0.5 }.fly();
-let corner = Point { x: -0.03, y: -0.11 };
+use vine_map::sample::{coarsen, THERMAL_CORNER, VINEYARD};
+let (mut flight, corner) = (VINEYARD.fly(), THERMAL_CORNER);
 coarsen(&mut flight, 0.17, corner);
 
 let grid = ThermalGrid { width: 215, height: 178, pixel_size: 0.17, corner };

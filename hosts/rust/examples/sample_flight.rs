@@ -2,19 +2,13 @@
 //! size, its thermal grid has pixels of that size and its own corner.
 
 use std::{env, error::Error, path::Path};
-use stet_vines::Point;
-use vine_map::sample::{coarsen, grid_argument, write_flight, Vineyard, PIXEL_SIZE, PLANT_SPACING};
+use vine_map::sample::{coarsen, grid_argument, write_flight};
+use vine_map::sample::{PIXEL_SIZE, PLANT_SPACING, THERMAL_CORNER, VINEYARD};
 
 fn main() -> Result<(), Box<dyn Error>> {
     let usage = "usage: sample_flight FOLDER [THERMAL_PIXEL_SIZE]";
     let folder = env::args().nth(1).ok_or(usage)?;
-    let vineyard = Vineyard {
-        rows: 8,
-        plants: 25,
-        direction: 20.0,
-        half_length: 0.5,
-    };
-    let mut flight = vineyard.fly();
+    let mut flight = VINEYARD.fly();
     let mut option = String::new();
     if let Some(arg) = env::args().nth(2) {
         let size = arg
@@ -22,7 +16,7 @@ fn main() -> Result<(), Box<dyn Error>> {
             .ok()
             .filter(|&it| it >= PIXEL_SIZE)
             .ok_or(usage)?;
-        let grid = coarsen(&mut flight, size, Point { x: -0.03, y: -0.11 });
+        let grid = coarsen(&mut flight, size, THERMAL_CORNER);
         option = format!(" --thermal {}", grid_argument(&grid));
     }
     write_flight(Path::new(&folder), &flight)?;

@@ -8,6 +8,17 @@ pub const PIXEL_SIZE: f64 = 0.05;
 pub const ROW_SPACING: f64 = 2.5;
 pub const PLANT_SPACING: f64 = 1.2;
 
+/// The vineyard of README.md's examples. Its flight is 728 by 603 pixels.
+pub const VINEYARD: Vineyard = Vineyard {
+    rows: 8,
+    plants: 25,
+    direction: 20.0,
+    half_length: 0.5,
+};
+
+/// Where a coarser thermal grid begins, so that its edges aren't the colors'.
+pub const THERMAL_CORNER: Point = Point { x: -0.03, y: -0.11 };
+
 pub struct Vineyard {
     pub rows: i64,
     pub plants: i64,

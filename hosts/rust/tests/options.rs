@@ -1,27 +1,12 @@
 //! The mapping job's `--thermal`, `--thermal-units` and `--min-pixels`.
 
-use std::{path::Path, process::Command};
-use stet_vines::{Flight, Point};
-use vine_map::sample::{coarsen, grid_argument, store_in_centikelvin, write_flight, Vineyard};
+mod common;
 
-/// The exit code, the table and what was printed on standard error.
-type Output = (Option<i32>, String, String);
+use common::{refusal, run, run_on_sample, save, Output};
+use stet_vines::Flight;
+use vine_map::sample::{coarsen, grid_argument, store_in_centikelvin, THERMAL_CORNER, VINEYARD};
 
-fn run(args: &[&str]) -> Output {
-    let output = Command::new(env!("CARGO_BIN_EXE_vine-map"))
-        .current_dir(env!("CARGO_TARGET_TMPDIR"))
-        .args(args)
-        .output()
-        .unwrap();
-    let text = |bytes| String::from_utf8(bytes).unwrap();
-    let code = output.status.code();
-    (code, text(output.stdout), text(output.stderr))
-}
-
-fn save(folder: &str, flight: &Flight) {
-    write_flight(&Path::new(env!("CARGO_TARGET_TMPDIR")).join(folder), flight).unwrap();
-}
-
+/// Runs the job on a saved flight of `twelve_rows`.
 fn run_on(folder: &str, options: &[&str]) -> Output {
     run(&[&[folder, "720", "760", "0.05", "1=1.2x2.5"], options].concat())
 }
@@ -67,7 +52,7 @@ fn twelve_rows() -> Flight {
 
 /// Saves a flight with a coarser thermal grid, and returns the argument for that grid.
 fn save_coarse(folder: &str, mut flight: Flight, pixel_size: f64) -> String {
-    let grid = coarsen(&mut flight, pixel_size, Point { x: -0.03, y: -0.11 });
+    let grid = coarsen(&mut flight, pixel_size, THERMAL_CORNER);
     save(folder, &flight);
     grid_argument(&grid)
 }
@@ -233,19 +218,18 @@ fn a_refused_grid_says_why() {
     for (grid, why) in [
         (
             "720,760,0.04,0,0",
-            "the thermal grid's pixels are smaller than the color pixels\n",
+            "the thermal grid's pixels are smaller than the color pixels",
         ),
         (
             "720,760,0.2,NaN,0",
-            "the thermal grid's pixel size or corner isn't finite\n",
+            "the thermal grid's pixel size or corner isn't finite",
         ),
         (
             "36,10,0.2,0,0",
-            "the thermal grid has 547200 values, and not width times height\n",
+            "the thermal grid has 547200 values, and not width times height",
         ),
     ] {
-        let output = run_on("refused", &["--thermal", grid]);
-        assert_eq!(output, (Some(1), String::new(), why.into()));
+        assert_eq!(run_on("refused", &["--thermal", grid]), refusal(why));
     }
 }
 
@@ -253,25 +237,20 @@ const CENTIKELVIN: [&str; 2] = ["--thermal-units", "0.01,-273.15"];
 
 #[test]
 fn the_sample_flight_gives_the_same_vines_in_hundredths_of_a_kelvin() {
-    let vineyard = Vineyard {
-        rows: 8,
-        plants: 25,
-        direction: 20.0,
-        half_length: 0.5,
-    };
-    let (plain, mut coarse) = (vineyard.fly(), vineyard.fly());
-    coarsen(&mut coarse, 0.17, Point { x: -0.03, y: -0.11 });
+    let (plain, mut coarse) = (VINEYARD.fly(), VINEYARD.fly());
+    coarsen(&mut coarse, 0.17, THERMAL_CORNER);
     let own_pixels = ["--thermal", "215,178,0.17,-0.03,-0.11"];
     for (mut flight, options) in [(plain, &[][..]), (coarse, &own_pixels)] {
-        let args = [&["sample", "728", "603", "0.05", "1=1.2"], options].concat();
+        let args = [&["1=1.2"], options].concat();
         save("sample", &flight);
-        let before = run(&args);
-        let in_celsius = run(&[&args[..], &["--thermal-units", "1,0"]].concat());
+        let before = run_on_sample("sample", &args);
+        let in_celsius =
+            run_on_sample("sample", &[&args[..], &["--thermal-units", "1,0"]].concat());
         assert_eq!(in_celsius, before);
 
         store_in_centikelvin(&mut flight);
         save("sample", &flight);
-        let (code, table, errors) = run(&[&args[..], &CENTIKELVIN].concat());
+        let (code, table, errors) = run_on_sample("sample", &[&args[..], &CENTIKELVIN].concat());
         assert_eq!((code, &errors[..]), (Some(0), ""));
         assert_eq!(places(&table).len(), 200);
         let counts = (count(&table, "scored"), count(&table, "missing"));

@@ -1,16 +1,11 @@
-use std::{path::Path, process::Command, time::Instant};
+//! The library, as Rust calls it.
+
+use std::time::Instant;
 use stet_vines::{borrowed, Point, Settings, Survey, ThermalSettings};
 use stet_vines::{stet, survey, Block, Condition, Flight, Outcome, Planting, Problem};
 use stet_vines::{survey_with_thermal_grid, ThermalGrid, ThermalUnits};
-use vine_map::sample::{coarsen, store_in_centikelvin, write_flight};
+use vine_map::sample::{coarsen, store_in_centikelvin, THERMAL_CORNER, VINEYARD};
 use vine_map::sample::{Vineyard, PLANT_SPACING, ROW_SPACING};
-
-const SMALL: Vineyard = Vineyard {
-    rows: 8,
-    plants: 25,
-    direction: 20.0,
-    half_length: 0.5,
-};
 
 fn try_survey(flight: &Flight, planting: Planting) -> Result<Survey, stet::Error<Problem>> {
     match survey(flight, &[Block { id: 1, planting }], &Settings::default())?.pop() {
@@ -52,22 +47,26 @@ fn every_vine_is_found_and_measured() {
             let vineyard = Vineyard {
                 direction,
                 half_length,
-                ..SMALL
+                ..VINEYARD
             };
             assert_surveyed_truly(&vineyard, Planting::Spaced(PLANT_SPACING));
         }
     }
 }
 
+fn ten_hectares(half_length: f64) -> Vineyard {
+    Vineyard {
+        rows: 125,
+        plants: 270,
+        direction: 7.3,
+        half_length,
+    }
+}
+
 #[test]
 fn a_ten_hectare_block_is_numbered_to_its_far_corner() {
     for half_length in [0.5, 0.7] {
-        let vineyard = Vineyard {
-            rows: 125,
-            plants: 270,
-            direction: 7.3,
-            half_length,
-        };
+        let vineyard = ten_hectares(half_length);
         for given_spacing in [PLANT_SPACING, 1.02 * PLANT_SPACING] {
             assert_surveyed_truly(&vineyard, Planting::Spaced(given_spacing));
         }
@@ -81,14 +80,9 @@ fn a_ten_hectare_block_is_numbered_to_its_far_corner() {
 
 #[test]
 fn a_ten_hectare_thermal_grid_is_read_where_it_lies_in_any_units() {
-    let vineyard = Vineyard {
-        rows: 125,
-        plants: 270,
-        direction: 7.3,
-        half_length: 0.7,
-    };
+    let vineyard = ten_hectares(0.7);
     let mut flight = vineyard.fly();
-    let grid = coarsen(&mut flight, 0.13, Point { x: -0.03, y: -0.11 });
+    let grid = coarsen(&mut flight, 0.13, THERMAL_CORNER);
     let mut settings = ThermalSettings::default();
     assert_true_table(&vineyard, &survey_in_place(&flight, &grid, &settings));
 
@@ -125,7 +119,7 @@ fn survey_in_place(flight: &Flight, grid: &ThermalGrid, settings: &ThermalSettin
 
 #[test]
 fn a_saved_layout_gives_the_same_table() {
-    let flight = SMALL.fly();
+    let flight = VINEYARD.fly();
     let first = try_survey(&flight, Planting::Spaced(PLANT_SPACING)).unwrap();
     let again = try_survey(&flight, Planting::Known(first.layout.clone())).unwrap();
     assert_eq!(again, first);
@@ -133,7 +127,7 @@ fn a_saved_layout_gives_the_same_table() {
 
 #[test]
 fn the_callers_settings_reach_the_library() {
-    let flight = SMALL.fly();
+    let flight = VINEYARD.fly();
     let planting = Planting::Spaced(PLANT_SPACING);
     let blocks = [Block { id: 1, planting }];
     let reference = |settings: &Settings| match survey(&flight, &blocks, settings).unwrap().pop() {
@@ -152,7 +146,7 @@ fn the_callers_settings_reach_the_library() {
 
 #[test]
 fn a_bad_spacing_or_layout_is_rejected() {
-    let flight = SMALL.fly();
+    let flight = VINEYARD.fly();
     let found = try_survey(&flight, Planting::Spaced(PLANT_SPACING));
     let mut layout = found.unwrap().layout;
     layout.rows.swap(0, 1);
@@ -174,7 +168,7 @@ fn a_bad_spacing_or_layout_is_rejected() {
 fn bad_thermal_units_are_rejected_with_the_reason() {
     let bad_scale = "the thermal scale must be finite and above zero";
     let bad_offset = "the thermal offset must be finite";
-    let mut flight = SMALL.fly();
+    let mut flight = VINEYARD.fly();
     let grid = coarsen(&mut flight, 0.05, Point { x: 0.0, y: 0.0 });
     for (scale, offset, why) in [
         (0.0, 0.0, bad_scale),
@@ -197,59 +191,4 @@ fn bad_thermal_units_are_rejected_with_the_reason() {
             assert!(message.ends_with(why), "{scale},{offset}: {message}");
         }
     }
-}
-
-#[test]
-fn the_job_prints_a_table_and_reports_what_went_wrong() {
-    let folder = Path::new(env!("CARGO_TARGET_TMPDIR")).join("flight");
-    let flight = SMALL.fly();
-    write_flight(&folder, &flight).unwrap();
-    let run = |width: u32, blocks: &[&str]| {
-        let output = Command::new(env!("CARGO_BIN_EXE_vine-map"))
-            .arg(&folder)
-            .args([width.to_string(), flight.height.to_string(), "0.05".into()])
-            .args(blocks)
-            .output()
-            .unwrap();
-        let text = |bytes| String::from_utf8(bytes).unwrap();
-        (
-            output.status.code(),
-            text(output.stdout),
-            text(output.stderr),
-        )
-    };
-
-    let (code, table, errors) = run(flight.width, &["1=1.2"]);
-    assert_eq!((code, &errors[..]), (Some(0), ""));
-    assert_eq!(table.lines().count(), 1 + 8 * 25);
-    for line in table.lines().skip(1) {
-        let cells: Vec<&str> = line.split(',').collect();
-        let (row, plant) = (cells[1].parse().unwrap(), cells[2].parse().unwrap());
-        if SMALL.is_missing(row, plant) {
-            assert_eq!(cells[5..], ["0", "missing", "", ""]);
-        } else {
-            assert_eq!(cells[8].parse::<u8>().unwrap() > 50, row == 3, "{line}");
-        }
-    }
-
-    assert_eq!(run(flight.width, &["1=1.2x2.5"]).1, table);
-    let coarse = "the plants or rows of block 1 are less than two pixels apart\n".into();
-    assert_eq!(
-        run(flight.width, &["1=1.2x0.09"]),
-        (Some(1), String::new(), coarse)
-    );
-    for bad in ["1=1.2x", "1=x2.5", "1=1.2x2.5x3"] {
-        let (code, _, errors) = run(flight.width, &[bad]);
-        assert!(code == Some(1) && errors.starts_with("usage"), "{errors}");
-    }
-
-    let absent = "block 2 isn't in this flight\n".into();
-    assert_eq!(
-        run(flight.width, &["1=1.2", "2=1.2"]),
-        (Some(1), table, absent)
-    );
-
-    let size = flight.red.len();
-    let wrong = format!("the red grid has {size} values, and not width times height\n");
-    assert_eq!(run(7, &["1=1.2"]), (Some(1), String::new(), wrong));
 }

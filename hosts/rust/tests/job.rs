@@ -1,0 +1,70 @@
+//! The mapping job's table, and what it says when a block, a file or an argument is wrong.
+
+mod common;
+
+use common::{refusal, run, run_on_sample, save};
+use vine_map::sample::VINEYARD;
+
+/// Saves the sample flight, and returns its table.
+fn save_and_survey(folder: &str) -> String {
+    save(folder, &VINEYARD.fly());
+    let (code, table, errors) = run_on_sample(folder, &["1=1.2"]);
+    assert_eq!((code, &errors[..]), (Some(0), ""));
+    assert_eq!(table.lines().count(), 1 + 8 * 25);
+    table
+}
+
+#[test]
+fn the_table_shows_each_gap_and_the_thirsty_row() {
+    for line in save_and_survey("table").lines().skip(1) {
+        let cells: Vec<&str> = line.split(',').collect();
+        let (row, plant) = (cells[1].parse().unwrap(), cells[2].parse().unwrap());
+        if VINEYARD.is_missing(row, plant) {
+            assert_eq!(cells[5..], ["0", "missing", "", ""]);
+        } else {
+            assert_eq!(cells[8].parse::<u8>().unwrap() > 50, row == 3, "{line}");
+        }
+    }
+}
+
+#[test]
+fn the_true_row_spacing_gives_the_same_table() {
+    let table = save_and_survey("row_spacing");
+    assert_eq!(run_on_sample("row_spacing", &["1=1.2x2.5"]).1, table);
+}
+
+#[test]
+fn a_row_spacing_under_two_pixels_is_refused() {
+    save("close_rows", &VINEYARD.fly());
+    assert_eq!(
+        run_on_sample("close_rows", &["1=1.2x0.09"]),
+        refusal("the plants or rows of block 1 are less than two pixels apart")
+    );
+}
+
+#[test]
+fn a_malformed_spacing_prints_the_usage() {
+    save("bad_spacing", &VINEYARD.fly());
+    for bad in ["1=1.2x", "1=x2.5", "1=1.2x2.5x3"] {
+        let (code, _, errors) = run_on_sample("bad_spacing", &[bad]);
+        assert!(code == Some(1) && errors.starts_with("usage"), "{errors}");
+    }
+}
+
+#[test]
+fn an_absent_block_fails_the_job_but_leaves_the_table() {
+    let table = save_and_survey("absent_block");
+    assert_eq!(
+        run_on_sample("absent_block", &["1=1.2", "2=1.2"]),
+        (Some(1), table, "block 2 isn't in this flight\n".into())
+    );
+}
+
+#[test]
+fn a_wrong_width_is_refused() {
+    save("wrong_width", &VINEYARD.fly());
+    assert_eq!(
+        run(&["wrong_width", "7", "603", "0.05", "1=1.2"]),
+        refusal("the red grid has 438984 values, and not width times height")
+    );
+}
