@@ -3,6 +3,7 @@
 mod common;
 
 use common::{refusal, run, run_on_sample, save};
+use std::fs;
 use vine_map::sample::VINEYARD;
 
 /// Saves the sample flight, and returns its table.
@@ -58,6 +59,48 @@ fn an_absent_block_fails_the_job_but_leaves_the_table() {
         run_on_sample("absent_block", &["1=1.2", "2=1.2"]),
         (Some(1), table, "block 2 isn't in this flight\n".into())
     );
+}
+
+#[test]
+fn a_block_with_no_rows_fails_the_job_but_leaves_the_table() {
+    let table = save_and_survey("bare_block");
+    assert_eq!(
+        run_on_sample("bare_block", &["0=1.2", "1=1.2"]),
+        (Some(1), table, "block 0 shows no rows\n".into())
+    );
+}
+
+#[test]
+fn a_block_that_is_listed_twice_is_refused() {
+    save("twice", &VINEYARD.fly());
+    assert_eq!(
+        run_on_sample("twice", &["1=1.2", "1=1.3"]),
+        refusal("block 1 is listed twice")
+    );
+}
+
+#[test]
+fn a_file_that_is_cut_short_is_refused() {
+    let file = save("short", &VINEYARD.fly()).join("thermal.f32");
+    let bytes = fs::read(&file).unwrap();
+    for (lost, why) in [
+        (1, "short/thermal.f32: ends in the middle of a number"),
+        (
+            4,
+            "the thermal grid has 438983 values, and not width times height",
+        ),
+    ] {
+        fs::write(&file, &bytes[..bytes.len() - lost]).unwrap();
+        assert_eq!(run_on_sample("short", &["1=1.2"]), refusal(why));
+    }
+}
+
+#[test]
+fn a_file_that_is_absent_is_named() {
+    fs::remove_file(save("no_file", &VINEYARD.fly()).join("thermal.f32")).unwrap();
+    let (code, table, errors) = run_on_sample("no_file", &["1=1.2"]);
+    assert_eq!((code, &table[..]), (Some(1), ""));
+    assert!(errors.starts_with("no_file/thermal.f32: "), "{errors}");
 }
 
 #[test]
