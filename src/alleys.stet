@@ -8,6 +8,7 @@ import ./geometry { Axes, round_down, round_nearest, round_up }
 import ./outline { Extent, Range }
 import ./rows { Lines, gaps_between, lines_through, max_width_ratio, mean_spacing, profile_across }
 import ./scene { Scene }
+import ./view { View }
 
 // How far the given spacing may be from the rows' own, as a fraction. That's the 5% that a caller
 // is allowed, and as much again for measuring it from two short rows.
@@ -28,16 +29,10 @@ const min_lean = 0.5
 const min_row_foliage = 0.025
 
 // Returns none if the rows don't fit the spacing, or can't be told from a cover crop.
-pub fn fit_lines(
-  scene: Scene,
-  axes: Axes,
-  extent: Extent,
-  plant_spacing: F64,
-  given: F64,
-) -> Lines? {
+pub fn fit_lines(view: View, axes: Axes, extent: Extent, plant_spacing: F64, given: F64) -> Lines? {
   if given > max_block_widths * extent.across.length() { return none }
 
-  all = bands_of(scene, axes, extent, plant_spacing)
+  all = bands_of(view, axes, extent, plant_spacing)
   if all.is_empty() { return none }
 
   // The middle of a band that the mask cuts isn't its line.
@@ -48,7 +43,7 @@ pub fn fit_lines(
   between = Comb { ..comb, origin: comb.origin + comb.spacing / 2.0 }
 
   // The mask is drawn half a spacing outside the outer rows, so its sides run along the alleys.
-  lean = side_lean(scene, axes, extent, comb)
+  lean = side_lean(view.scene, axes, extent, comb)
   (inside, on_sides) = if lean < 0.0 {
     (comb.pick(bands), between.pick(bands))
   } else {
@@ -61,7 +56,7 @@ pub fn fit_lines(
     margin < comb.spacing / 4.0 and foliage_in(inside) <= min_row_foliage * foliage_in(on_sides)
   is_by_mask = lean.abs() > min_lean
     and not is_through_rows
-    and could_be_cover_crop(on_sides, inside, comb.spacing, scene.pixel_size)
+    and could_be_cover_crop(on_sides, inside, comb.spacing, view.scene.pixel_size)
 
   rows = try choose_rows(inside, on_sides, is_by_mask)
 
@@ -85,8 +80,8 @@ data Band { across: F64, width: F64, foliage: F64, is_whole: Bool }
 
 fn foliage_in(bands: [Band]) -> F64 { bands.sum(band => band.foliage) }
 
-fn bands_of(scene: Scene, axes: Axes, extent: Extent, plant_spacing: F64) -> List<Band> {
-  profile = profile_across(scene, axes, extent, plant_spacing)
+fn bands_of(view: View, axes: Axes, extent: Extent, plant_spacing: F64) -> List<Band> {
+  profile = profile_across(view, axes, extent, plant_spacing)
 
   // A cover crop can leave little bare ground, and beside it young vines are very faint.
   background = profile.low_share(30) else return []

@@ -6,7 +6,7 @@ fn lines_in(marks: Str, given: F64) -> List<Int> {
   lines = marks.char_list().map(mark => "{mark}".repeat(8))
   sketch = Sketch(lines.map(line => line[..]))
   (scene, axes) = (sketch.scene(), Axes(0.0))
-  found = fit_lines(scene, axes, outline_of(scene).extent(scene, axes), 4.0, given)
+  found = fit_lines(sketch.view(), axes, outline_of(scene).extent(scene, axes), 4.0, given)
   (found?.across else []).map(line => round_nearest(line))
 }
 

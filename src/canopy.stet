@@ -9,6 +9,7 @@ import ./profile { Profile, Run, green_share }
 import ./rows { Lines, gaps_between }
 import ./scene { Scene }
 import ./spacing { measured_spacing, usual_error }
+import ./view { View }
 
 // The runs of each row, and the plant spacing if they settle it.
 pub data Canopies { rows: List<List<Run>>, spacing: F64? }
@@ -64,12 +65,13 @@ pub fn find_canopies(
 }
 
 fn profile_along(scene: Scene, axes: Axes, band: Extent) -> Profile {
+  view = View { scene }
   steps = band.across.split(scene.pixel_size)
   shares = band.along.split(scene.pixel_size).map(slice => {
     // If the mask's edge hid the line but not the soil beside it, the canopy would seem to end.
     on_line = scene.pixel_at(axes.point(slice.at(0.5), band.across.at(0.5)))
     if scene.cover(on_line) == :unseen { return none }
-    green_share(scene, steps, min_seen_share, across => axes.point(slice.at(0.5), across))
+    green_share(view, steps, min_seen_share, across => axes.point(slice.at(0.5), across))
   })
 
   Profile { range: band.along, shares }

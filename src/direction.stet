@@ -5,7 +5,7 @@ import parallel
 import random
 import ./geometry { Axes, Meters, Point, round_down, round_nearest, round_up }
 import ./outline { Extent, Outline }
-import ./scene { Scene }
+import ./view { View }
 
 // Directions are given from here to 180 degrees more. Numbering is reversed at the ends of that
 // range, so they're kept away from the round angles that vineyards are planted at.
@@ -40,20 +40,20 @@ pub data Directions { clearest: F64, crosswise: F64? }
 
 // Returns none if the block shows no rows.
 pub fn find_directions(
-  scene: Scene,
+  view: View,
   outline: Outline,
   plant_spacing: F64,
   row_spacing: Meters? = none,
 ) -> Directions? {
-  extent = outline.extent(scene, Axes(0.0))
-  patches = sample_patches(scene, extent, patch_side * plant_spacing)
+  extent = outline.extent(view.scene, Axes(0.0))
+  patches = sample_patches(view, extent, patch_side * plant_spacing)
   if patches.is_empty() { return none }
 
   // A cover crop puts lines half a row spacing apart, and the strips have to be thinner than that.
   // No vineyard needs them four times thinner, which would be slow.
   closest = row_spacing.map(rows => (rows / 2.0).clamp(plant_spacing / 4.0, plant_spacing))
     else plant_spacing
-  strip = max(closest / 4.0, scene.pixel_size)
+  strip = max(closest / 4.0, view.scene.pixel_size)
 
   // Each patch counts by its size, since one that only clips a corner of the block is all noise.
   samples = F64(patches.sum(patch => patch.size))
@@ -68,8 +68,8 @@ pub fn find_directions(
 
   square = (best + 90) % 180
   is_grid = contrasts[square] >= max(least, min_crosswise * contrasts[best])
-  foliage = sample(scene, extent, samples_per_block).filter(it => it.is_green)
-  fine = max(closest / 8.0, scene.pixel_size)
+  foliage = sample(view, extent, samples_per_block).filter(it => it.is_green)
+  fine = max(closest / 8.0, view.scene.pixel_size)
   Directions {
     clearest: in_range(refine(foliage, extent, F64(best), fine)),
     crosswise: if is_grid { in_range(refine(foliage, extent, F64(square), fine)) } else { none },
@@ -86,18 +86,18 @@ const min_strip_contrast = 0.2
 
 // Returns the direction of a block that's a strip, if its foliage runs along it. That needn't be
 // the clearest direction, since the gaps in a lone row stand out from almost any angle.
-pub fn along_the_strip(scene: Scene, outline: Outline, plant_spacing: F64) -> F64? {
-  rough = outline.lengthwise(scene)
-  strip = outline.extent(scene, Axes(rough))
+pub fn along_the_strip(view: View, outline: Outline, plant_spacing: F64) -> F64? {
+  rough = outline.lengthwise(view.scene)
+  strip = outline.extent(view.scene, Axes(rough))
   width = strip.across.length()
   if width >= max_strip_width * plant_spacing { return none }
   if strip.along.length() < min_strip_ratio * width { return none }
 
-  extent = outline.extent(scene, Axes(0.0))
-  samples = sample(scene, extent, samples_per_block)
+  extent = outline.extent(view.scene, Axes(0.0))
+  samples = sample(view, extent, samples_per_block)
   if not is_mixed(samples) { return none }
 
-  fine = max(plant_spacing / 8.0, scene.pixel_size)
+  fine = max(plant_spacing / 8.0, view.scene.pixel_size)
   foliage = samples.filter(it => it.is_green)
 
   // A few vines that are close together say less about the direction than the mask does.
@@ -193,7 +193,7 @@ fn is_mixed(samples: [Sample]) -> Bool {
 
 // Samples some squares that have both foliage and soil. Judging each on its own keeps a dead or
 // unplanted part of the block from looking like one huge row.
-fn sample_patches(scene: Scene, extent: Extent, side: F64) -> List<List<Sample>> {
+fn sample_patches(view: View, extent: Extent, side: F64) -> List<List<Sample>> {
   var squares = List<Extent>()
   for across in extent.across.split(side) {
     for along in extent.along.split(side) { squares.push(Extent { along, across }) }
@@ -202,7 +202,7 @@ fn sample_patches(scene: Scene, extent: Extent, side: F64) -> List<List<Sample>>
   var rng = random.new(1), patches = List<List<Sample>>()
   rng.shuffle(edit squares)
   for square in squares {
-    samples = sample(scene, square, samples_per_patch)
+    samples = sample(view, square, samples_per_patch)
     if is_mixed(samples) { patches.push(samples) }
     if patches.size == max_patches { break }
   }
@@ -212,14 +212,14 @@ fn sample_patches(scene: Scene, extent: Extent, side: F64) -> List<List<Sample>>
 
 // Looks at about `count` points of an upright rectangle. They're scattered, since a regular grid
 // could fall in step with the rows, or with the strips.
-fn sample(scene: Scene, area: Extent, count: F64) -> List<Sample> {
-  step = max((area.along.length() * area.across.length() / count).sqrt(), scene.pixel_size)
+fn sample(view: View, area: Extent, count: F64) -> List<Sample> {
+  step = max((area.along.length() * area.across.length() / count).sqrt(), view.scene.pixel_size)
   columns = area.along.split(step)
   var rng = random.new(1), samples = List<Sample>()
   for ys in area.across.split(step) {
     for xs in columns {
       point = Point { x: xs.at(rng.float()), y: ys.at(rng.float()) }
-      cover = scene.cover_at(point)
+      cover = view.cover_outside_patch(point)
       if cover != :unseen { samples.push(Sample { point, is_green: cover == :green }) }
     }
   }

@@ -3,7 +3,7 @@ import ./sketch { Sketch }
 import ./vineyard { Vineyard, outline_of }
 
 fn direction_in(sketch: Sketch, plant_spacing: F64 = 1.2) -> F64? {
-  find_directions(sketch.scene(), outline_of(sketch.scene()), plant_spacing)?.clearest
+  find_directions(sketch.view(), outline_of(sketch.scene()), plant_spacing)?.clearest
 }
 
 fn is_found(vineyard: Vineyard) -> Bool {
@@ -42,7 +42,7 @@ test "patches that only clip a narrow diagonal block don't hide its rows" {
 test "the foliage runs along a strip of one row, but not along one of many short hedges" {
   (rows, plants) = each((1, 25), (12, 2))
   sketch = Vineyard { direction: 28.0, rows, plants }.hedge().paint()
-  found = along_the_strip(sketch.scene(), outline_of(sketch.scene()), 1.2)
+  found = along_the_strip(sketch.view(), outline_of(sketch.scene()), 1.2)
   expect if rows == 1 { found is some(it) and it.is_near(28.0, 0.3) } else { found is none }
 }
 

@@ -8,7 +8,8 @@ import ./outline { Outline }
 import ./plants { divide }
 import ./rows { find_lines }
 import ./scene { Scene }
-import ./weeds { find_weeds }
+import ./view { View }
+import ./weeds { find_patch }
 
 // Returns none if the block shows no rows, or none that fit the row spacing.
 pub fn find_layout(
@@ -17,35 +18,30 @@ pub fn find_layout(
   plant_spacing: Meters,
   row_spacing: Meters? = none,
 ) -> Layout? {
-  // What looks like weeds may be all the vines that are left, so the whole block is tried too.
-  var view = Scene { ..scene, weeds: find_weeds(scene, outline) }
-  loop {
-    layout = layout_in(view, outline, plant_spacing, row_spacing)
-    if layout is not none or view.weeds is none { return layout }
-    view.weeds = none
+  if find_patch(scene, outline) is some(patch) {
+    past_patch = layout_in(View { scene, patch }, outline, plant_spacing, row_spacing)
+    if past_patch is not none { return past_patch }
   }
+
+  // What looks like weeds may be all the vines that are left, so the whole block is tried too.
+  layout_in(View { scene }, outline, plant_spacing, row_spacing)
 }
 
-fn layout_in(
-  scene: Scene,
-  outline: Outline,
-  plant_spacing: Meters,
-  row_spacing: Meters?,
-) -> Layout? {
-  direction = lone_row_direction(scene, outline, plant_spacing) else {
-    directions = try find_directions(scene, outline, plant_spacing, row_spacing)
-    choose_direction(scene, outline, directions, plant_spacing, row_spacing)
+fn layout_in(view: View, outline: Outline, plant_spacing: Meters, row_spacing: Meters?) -> Layout? {
+  direction = lone_row_direction(view, outline, plant_spacing) else {
+    directions = try find_directions(view, outline, plant_spacing, row_spacing)
+    choose_direction(view, outline, directions, plant_spacing, row_spacing)
   }
 
   axes = Axes(direction)
-  extent = outline.extent(scene, axes)
+  extent = outline.extent(view.scene, axes)
   lines = try match row_spacing {
-    some(given) => fit_lines(scene, axes, extent, plant_spacing, given)
-    none => find_lines(scene, axes, extent, plant_spacing)
+    some(given) => fit_lines(view, axes, extent, plant_spacing, given)
+    none => find_lines(view, axes, extent, plant_spacing)
   }
 
   // Along a row, a patch is just one more run, and the gaps beside it still count.
-  division = divide(Scene { ..scene, weeds: none }, axes, extent, lines, plant_spacing)
+  division = divide(view.scene, axes, extent, lines, plant_spacing)
   if division.rows.is_empty() { return none }
 
   Layout {
@@ -61,10 +57,10 @@ const max_lone_row_width = 1.5
 
 // Returns none unless the block is one row. Its mask then says which way it runs, so that losing
 // vines can't turn it into many rows of one plant.
-fn lone_row_direction(scene: Scene, outline: Outline, plant_spacing: F64) -> F64? {
-  direction = try along_the_strip(scene, outline, plant_spacing)
+fn lone_row_direction(view: View, outline: Outline, plant_spacing: F64) -> F64? {
+  direction = try along_the_strip(view, outline, plant_spacing)
   axes = Axes(direction)
-  lines = try find_lines(scene, axes, outline.extent(scene, axes), plant_spacing)
+  lines = try find_lines(view, axes, outline.extent(view.scene, axes), plant_spacing)
   if lines.spacing is none and lines.reach < max_lone_row_width * plant_spacing {
     direction
   } else {
@@ -81,7 +77,7 @@ const square_tolerance = 0.02
 
 // Vines on a grid form lines both ways, and those that cross the rows are one plant spacing apart.
 fn choose_direction(
-  scene: Scene,
+  view: View,
   outline: Outline,
   found: Directions,
   plant_spacing: F64,
@@ -89,11 +85,11 @@ fn choose_direction(
 ) -> F64 {
   crosswise = found.crosswise else return found.clearest
   clearest_misfit =
-    misfit(scene, outline, found.clearest, plant_spacing, row_spacing) else return found.clearest
+    misfit(view, outline, found.clearest, plant_spacing, row_spacing) else return found.clearest
   if clearest_misfit > max_misfit { return found.clearest }
 
   crosswise_misfit =
-    misfit(scene, outline, crosswise, plant_spacing, row_spacing) else return found.clearest
+    misfit(view, outline, crosswise, plant_spacing, row_spacing) else return found.clearest
 
   // On a square grid either would do, but a missing vine mustn't tip the choice.
   if (clearest_misfit - crosswise_misfit).abs() < square_tolerance {
@@ -105,20 +101,20 @@ fn choose_direction(
 
 // Returns how far the lines in a direction are from being one plant spacing apart, as a fraction.
 fn misfit(
-  scene: Scene,
+  view: View,
   outline: Outline,
   direction: F64,
   plant_spacing: F64,
   row_spacing: Meters?,
 ) -> F64? {
   axes = Axes(direction)
-  extent = outline.extent(scene, axes)
-  var spacings: List<F64?> = [find_lines(scene, axes, extent, plant_spacing)?.spacing]
+  extent = outline.extent(view.scene, axes)
+  var spacings: List<F64?> = [find_lines(view, axes, extent, plant_spacing)?.spacing]
 
   // Rows and a cover crop between them can be one plant spacing apart too, but they fit the row
   // spacing as well.
   if row_spacing is some(given) {
-    spacings.push(fit_lines(scene, axes, extent, plant_spacing, given)?.spacing)
+    spacings.push(fit_lines(view, axes, extent, plant_spacing, given)?.spacing)
   }
 
   spacings.filter_map(it => it).map(spacing => (spacing / plant_spacing - 1.0).abs()).max()

@@ -105,7 +105,7 @@ test "a narrow block of many short rows isn't taken for a lone row" {
 
 test "a narrow block whose short hedges have a headland at each end isn't a lone row" {
   sketch = Vineyard { direction: 28.0, rows: 12, plants: 2, end_margin: 2.0 }.hedge().paint()
-  expect lone_row_direction(sketch.scene(), outline_of(sketch.scene()), 1.2) is none
+  expect lone_row_direction(sketch.view(), outline_of(sketch.scene()), 1.2) is none
 }
 
 test "a line that only passes by the block isn't its first row, or its last" {
@@ -130,7 +130,7 @@ test "a strip of bare soil, closed canopy or scattered weeds isn't a lone row" (
   })
 
   sketch = Sketch { ..Sketch(lines.map(line => line[..])), pixel_size: 0.1 }
-  expect lone_row_direction(sketch.scene(), outline_of(sketch.scene()), 1.2) is none
+  expect lone_row_direction(sketch.view(), outline_of(sketch.scene()), 1.2) is none
 }
 
 test "the first gap in a hedge that runs off the mask renumbers nothing" {

@@ -2,7 +2,7 @@
 
 import ./geometry { Point, round_nearest }
 import ./outline { Range }
-import ./scene { Scene }
+import ./view { View }
 
 // The share of each step that's green, or none where it wasn't seen. The steps divide the range.
 pub data Profile { range: Range, shares: List<F64?> }
@@ -22,15 +22,10 @@ pub table Strength | peak: F64 | edge: F64 {
 }
 
 // Looks at the middle of each step of a line, and returns the share of what it saw that's green.
-pub fn green_share(
-  scene: Scene,
-  steps: [Range],
-  min_seen: F64,
-  point_at: fn(F64) -> Point,
-) -> F64? {
+pub fn green_share(view: View, steps: [Range], min_seen: F64, point_at: fn(F64) -> Point) -> F64? {
   var seen = 0, green = 0
   for step in steps {
-    cover = scene.cover_at(point_at(step.at(0.5)))
+    cover = view.cover_outside_patch(point_at(step.at(0.5)))
     seen += Int(cover != :unseen)
     green += Int(cover == :green)
   }

@@ -5,7 +5,7 @@ import ./geometry { Axes, round_down, round_nearest }
 import ./layout { mask_slack }
 import ./outline { Extent, Range }
 import ./profile { Profile, green_share }
-import ./scene { Scene }
+import ./view { View }
 
 // Where the rows are, across the block and in order. One row alone has no spacing.
 pub data Lines { across: List<F64>, spacing: F64?, reach: F64 }
@@ -28,8 +28,8 @@ pub const max_width_ratio = 1.5
 // A narrow strip of weeds is up to half as wide as a row, and a stunted row at least three fifths.
 const max_narrow_ratio = 0.58
 
-pub fn find_lines(scene: Scene, axes: Axes, extent: Extent, plant_spacing: F64) -> Lines? {
-  runs = canopy_runs(scene, axes, extent, plant_spacing)
+pub fn find_lines(view: View, axes: Axes, extent: Extent, plant_spacing: F64) -> Lines? {
+  runs = canopy_runs(view, axes, extent, plant_spacing)
   first = try runs.first()
   if runs.size == 1 {
     return Lines { across: [first.at(0.5)], spacing: none, reach: first.length() }
@@ -38,9 +38,10 @@ pub fn find_lines(scene: Scene, axes: Axes, extent: Extent, plant_spacing: F64) 
   median = runs.sorted_by(run => run.length())[runs.size / 2]
   candidates = runs.map(run => Candidate(run, median.length()))
   rough = rough_spacing(candidates, line => {
-    widths = widths_along(scene, axes, Extent { ..extent, across: line.run }, plant_spacing)
-    usual = widths_along(scene, axes, Extent { ..extent, across: median }, plant_spacing)
-    full_width(widths, scene.pixel_size) < max_narrow_ratio * full_width(usual, scene.pixel_size)
+    widths = widths_along(view, axes, Extent { ..extent, across: line.run }, plant_spacing)
+    usual = widths_along(view, axes, Extent { ..extent, across: median }, plant_spacing)
+    full_width(widths, view.scene.pixel_size)
+        < max_narrow_ratio * full_width(usual, view.scene.pixel_size)
       and not shows_plants(widths)
   })
 
@@ -55,17 +56,17 @@ pub fn lines_through(seen: [F64], spacing: F64, extent: Extent, plant_spacing: F
   Lines { across: fill_in(seen, spacing, room), spacing, reach: reach_in_spacings * spacing }
 }
 
-pub fn profile_across(scene: Scene, axes: Axes, extent: Extent, plant_spacing: F64) -> Profile {
-  steps = extent.along.split(max(plant_spacing / 12.0, scene.pixel_size))
-  shares = parallel.map(extent.across.split(scene.pixel_size), strip => {
-    green_share(scene, steps, 0.0, along => axes.point(along, strip.at(0.5)))
+pub fn profile_across(view: View, axes: Axes, extent: Extent, plant_spacing: F64) -> Profile {
+  steps = extent.along.split(max(plant_spacing / 12.0, view.scene.pixel_size))
+  shares = parallel.map(extent.across.split(view.scene.pixel_size), strip => {
+    green_share(view, steps, 0.0, along => axes.point(along, strip.at(0.5)))
   })
 
   Profile { range: extent.across, shares }
 }
 
-fn canopy_runs(scene: Scene, axes: Axes, extent: Extent, plant_spacing: F64) -> List<Range> {
-  profile = profile_across(scene, axes, extent, plant_spacing)
+fn canopy_runs(view: View, axes: Axes, extent: Extent, plant_spacing: F64) -> List<Range> {
+  profile = profile_across(view, axes, extent, plant_spacing)
   background = profile.low_share(10) else return []
 
   // Rows that have lost many vines are faint. If every other row were overlooked, the spacing would
@@ -93,15 +94,15 @@ fn Candidate.new(run: Range, median: F64) -> Candidate {
 const steps_per_plant = 12
 
 // Returns how wide a line's foliage is at each step along it, or none where it wasn't seen.
-fn widths_along(scene: Scene, axes: Axes, line: Extent, plant_spacing: F64) -> List<F64?> {
+fn widths_along(view: View, axes: Axes, line: Extent, plant_spacing: F64) -> List<F64?> {
   band = Range {
-    low: line.across.low - scene.pixel_size,
-    high: line.across.high + scene.pixel_size,
+    low: line.across.low - view.scene.pixel_size,
+    high: line.across.high + view.scene.pixel_size,
   }
 
-  steps = band.split(scene.pixel_size)
+  steps = band.split(view.scene.pixel_size)
   line.along.split(plant_spacing / F64(steps_per_plant)).map(slice => {
-    share = green_share(scene, steps, 0.0, across => axes.point(slice.at(0.5), across))
+    share = green_share(view, steps, 0.0, across => axes.point(slice.at(0.5), across))
     share.map(it => it * band.length())
   })
 }

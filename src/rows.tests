@@ -3,7 +3,7 @@ import ./vineyard { Vineyard, outline_of, shows_its_spacing }
 
 fn lines_in(sketch: Sketch, direction: F64) -> List<F64> {
   (scene, axes) = (sketch.scene(), Axes(direction))
-  find_lines(scene, axes, outline_of(scene).extent(scene, axes), 1.2)?.across else []
+  find_lines(sketch.view(), axes, outline_of(scene).extent(scene, axes), 1.2)?.across else []
 }
 
 fn expect_every_row(vineyard: Vineyard) {
@@ -63,7 +63,7 @@ test "a vine reaches a third of the way to the next row, or a lone row's own wid
   (marks, reach) = each((".##.......##.......##.", 3.0), ("...##...", 2.0))
   sketch = stripes(marks)
   extent = outline_of(sketch.scene()).extent(sketch.scene(), Axes(0.0))
-  expect find_lines(sketch.scene(), Axes(0.0), extent, 1.2) is some(lines)
+  expect find_lines(sketch.view(), Axes(0.0), extent, 1.2) is some(lines)
     and lines.reach.is_near(reach, 1e-9)
 }
 

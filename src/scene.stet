@@ -1,7 +1,7 @@
 // Tells leaves from soil. It uses only red and near-infrared light, so no temperature can change
 // which pixels are chosen.
 
-import ./geometry { Disc, Meters, Point }
+import ./geometry { Meters, Point }
 
 // (near-infrared - red) / (near-infrared + red), which is about 0.85 for leaves and 0.15 for soil.
 pub type Ndvi = F32 where 0.0 < it <= 1.0
@@ -27,8 +27,6 @@ pub data Scene {
   block_ids: [u16],
   block: u16,
   thresholds: Thresholds,
-  // A patch that the search for rows looks past. Measuring a vine takes no notice of it.
-  weeds: Disc? = none,
 } where red.size == Int(width) * height, near_infrared.size == red.size, block_ids.size == red.size
 
 pub data Pixel { x: Int, y: Int }
@@ -76,11 +74,6 @@ pub fn Scene.cover(self, pixel: Pixel) -> Cover {
   if not @is_in_block(pixel) { return :unseen }
   ndvi = @ndvi(pixel) else return :unseen
   if ndvi >= @thresholds.green_ndvi { :green } else { :bare }
-}
-
-// What the search for rows sees at a point. It can't see under the weeds.
-pub fn Scene.cover_at(self, point: Point) -> Cover {
-  if @weeds is some(patch) and patch.has(point) { :unseen } else { @cover(@pixel_at(point)) }
 }
 
 // A pixel at the canopy's edge can have a leaf's NDVI and still hold some hot soil. So its

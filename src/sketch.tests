@@ -2,6 +2,7 @@
 
 import ./scene { Scene, Thresholds }
 import ./thermal { Thermal, ThermalGrid }
+import ./view { View }
 
 pub data Sketch {
   width: u32,
@@ -55,3 +56,5 @@ pub fn Sketch.scene(self, thresholds: Thresholds = Thresholds {}) -> Scene {
     thresholds,
   }
 }
+
+pub fn Sketch.view(self) -> View { View { scene: @scene() } }

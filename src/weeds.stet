@@ -20,7 +20,7 @@ const min_width_ratio = 1.5
 
 // Tries greater and greater widths, until all the foliage that's so wide is in one place. Returns a
 // disc that covers it.
-pub fn find_weeds(scene: Scene, outline: Outline) -> Disc? {
+pub fn find_patch(scene: Scene, outline: Outline) -> Disc? {
   area = outline.extent(scene, Axes(0.0))
   widest = max_spread * area.along.length().hypot(area.across.length())
   block_width = outline.extent(scene, Axes(outline.lengthwise(scene))).across.length()

@@ -1,20 +1,20 @@
 import ./vineyard { Patch, Vineyard, outline_of }
 
-fn weeds_in(vineyard: Vineyard) -> Disc? {
+fn patch_in(vineyard: Vineyard) -> Disc? {
   sketch = vineyard.paint()
-  find_weeds(sketch.scene(), outline_of(sketch.scene()))
+  find_patch(sketch.scene(), outline_of(sketch.scene()))
 }
 
 test "vines, hedges of any width and a closed canopy aren't a patch" {
   vineyard = Vineyard { direction: each(0.0, 33.0), plants: 20 }.uneven(1)
   hedges = Vineyard { ..vineyard.hedge(), canopy_width: each(0.9, 1.5, 2.2, 3.0) }
-  expect weeds_in(vineyard) is none and weeds_in(hedges) is none
+  expect patch_in(vineyard) is none and patch_in(hedges) is none
 }
 
 test "a patch is covered closely, among small vines or wide hedges" {
   patch = Patch { along: 9.0 * 1.2, across: 2.0 * 2.5, length: 5.0, width: 5.0 }
   vineyard = Vineyard { direction: 33.0, plants: 20, patch }
-  found = weeds_in(each(vineyard, Vineyard { ..vineyard.hedge(), canopy_width: 1.5 }))
+  found = patch_in(each(vineyard, Vineyard { ..vineyard.hedge(), canopy_width: 1.5 }))
     else panic("there's a patch")
 
   center = vineyard.center_of(3, 10)
