@@ -11,13 +11,13 @@ import ./view { View }
 // range, so they're kept away from the round angles that vineyards are planted at.
 const least_direction = -52.5
 
-// A patch's side, in plant spacings. It holds several rows, but is short enough for them to stand
+// A tile's side, in plant spacings. It holds several rows, but is short enough for them to stand
 // out from half a degree away.
-const patch_side = 16.0
+const tile_side = 16.0
 
-// More patches or samples than these would take longer and change nothing.
-const max_patches = 48
-const samples_per_patch = 2500.0
+// More tiles or samples than these would take longer and change nothing.
+const max_tiles = 48
+const samples_per_tile = 2500.0
 const samples_per_block = 400_000.0
 
 // A strip is compared with those within this many plant spacings of it. That takes in the soil
@@ -46,8 +46,8 @@ pub fn find_directions(
   row_spacing: Meters? = none,
 ) -> Directions? {
   extent = outline.extent(view.scene, Axes(0.0))
-  patches = sample_patches(view, extent, patch_side * plant_spacing)
-  if patches.is_empty() { return none }
+  tiles = sample_tiles(view, extent, tile_side * plant_spacing)
+  if tiles.is_empty() { return none }
 
   // A cover crop puts lines half a row spacing apart, and the strips have to be thinner than that.
   // No vineyard needs them four times thinner, which would be slow.
@@ -55,11 +55,11 @@ pub fn find_directions(
     else plant_spacing
   strip = max(closest / 4.0, view.scene.pixel_size)
 
-  // Each patch counts by its size, since one that only clips a corner of the block is all noise.
-  samples = F64(patches.sum(patch => patch.size))
+  // Each tile counts by its size, since one that only clips a corner of the block is all noise.
+  samples = F64(tiles.sum(tile => tile.size))
   around = surroundings * plant_spacing
   contrasts = parallel.filled_by(180, degrees => {
-    patches.sum(patch => F64(patch.size) * contrast(patch, F64(degrees), strip, around)) / samples
+    tiles.sum(tile => F64(tile.size) * contrast(tile, F64(degrees), strip, around)) / samples
   })
 
   best = contrasts.find_max_by(it => it) else panic("there are 180 directions")
@@ -193,21 +193,21 @@ fn is_mixed(samples: [Sample]) -> Bool {
 
 // Samples some squares that have both foliage and soil. Judging each on its own keeps a dead or
 // unplanted part of the block from looking like one huge row.
-fn sample_patches(view: View, extent: Extent, side: F64) -> List<List<Sample>> {
+fn sample_tiles(view: View, extent: Extent, side: F64) -> List<List<Sample>> {
   var squares = List<Extent>()
   for across in extent.across.split(side) {
     for along in extent.along.split(side) { squares.push(Extent { along, across }) }
   }
 
-  var rng = random.new(1), patches = List<List<Sample>>()
+  var rng = random.new(1), tiles = List<List<Sample>>()
   rng.shuffle(edit squares)
   for square in squares {
-    samples = sample(view, square, samples_per_patch)
-    if is_mixed(samples) { patches.push(samples) }
-    if patches.size == max_patches { break }
+    samples = sample(view, square, samples_per_tile)
+    if is_mixed(samples) { tiles.push(samples) }
+    if tiles.size == max_tiles { break }
   }
 
-  patches
+  tiles
 }
 
 // Looks at about `count` points of an upright rectangle. They're scattered, since a regular grid

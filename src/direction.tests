@@ -26,7 +26,7 @@ test "rows are found in a block whose far end is dead" {
   expect is_found(Vineyard { direction, rows: 4, plants: 40, missing: dead, pixel_size: 0.2 })
 }
 
-test "patches that only clip a narrow diagonal block don't hide its rows" {
+test "tiles that only clip a narrow diagonal block don't hide its rows" {
   vineyard = Vineyard {
     direction: each(-43.6, 45.5),
     rows: 1,

@@ -21,7 +21,7 @@ pub data Vineyard {
   side_margin: F64 = 1.2,
   // The row and plant numbers of the vines that are gone.
   missing: List<(Int, Int)> = [],
-  weeds: List<Weeds> = [],
+  strips: List<WeedStrip> = [],
   breaks: List<Break> = [],
   narrowings: List<Narrowing> = [],
   patch: Patch? = none,
@@ -37,7 +37,7 @@ pub data Vineyard {
 }
 
 // A green strip down the middle of the alley that follows a row. Row 0's is before the first.
-pub data Weeds { after_row: Int, width: F64 }
+pub data WeedStrip { after_row: Int, width: F64 }
 
 // Bare soil across a row's whole width. It starts this far along from the mark of plant 1.
 pub data Break { row: Int, start: F64, length: F64 }
@@ -79,7 +79,7 @@ pub fn Vineyard.without_rows(self, rows: [Int]) -> Vineyard {
 pub fn Vineyard.with_cover_crop(self, width: F64) -> Vineyard {
   Vineyard {
     ..self,
-    weeds: List.filled_by(@rows - 1, index => Weeds { after_row: index + 1, width }),
+    strips: List.filled_by(@rows - 1, index => WeedStrip { after_row: index + 1, width }),
   }
 }
 
@@ -145,7 +145,7 @@ pub fn Vineyard.has_break_at(self, row: Int, plant: Int) -> Bool {
 }
 
 // Says whether the patch grows into a place, as NOTES.md lays one out.
-pub fn Vineyard.has_weeds_at(self, row: Int, plant: Int) -> Bool {
+pub fn Vineyard.has_patch_at(self, row: Int, plant: Int) -> Bool {
   (along, across) = (F64(plant - 1) * @plant_spacing, F64(row - 1) * @row_spacing)
   @patch_reaches(along, across, @plant_spacing, 2.0 / 3.0 * @row_spacing)
 }
@@ -250,7 +250,7 @@ fn Vineyard.foliage_at(self, along: F64, across: F64, growths: [Growth?]) -> (F6
     return (1.0, weed_temperature)
   }
 
-  var most = (@weeds_at(row_position), weed_temperature)
+  var most = (@strips_at(row_position), weed_temperature)
   if not 1 <= row <= @rows { return most }
 
   if @breaks.any(it => it.row == row and it.start <= at < it.start + it.length) { return most }
@@ -280,9 +280,9 @@ fn Vineyard.narrowed(self, row: Int, at: F64, width: F64) -> F64 {
 
 const weed_temperature = 36.0
 
-// Returns how much of a pixel is weeds.
-fn Vineyard.weeds_at(self, row_position: F64) -> F64 {
-  @weeds.sum(strip => {
+// Returns how much of a pixel the strips cover.
+fn Vineyard.strips_at(self, row_position: F64) -> F64 {
+  @strips.sum(strip => {
     outside = (row_position - F64(strip.after_row) - 0.5).abs() * @row_spacing - strip.width / 2.0
     (0.5 - outside / @pixel_size).clamp(0.0, 1.0)
   })

@@ -163,7 +163,7 @@ test "a patch of weeds on three small vines of twenty leaves the others as they 
   patch = Patch { along: 9.0 * 1.2, across: 3.0 * 2.5, length: 3.0, width: 3.0 }
   vineyard = Vineyard { ..planted(8, 20), canopy_length: 0.5, canopy_width: 0.5, patch }
   places = List.filled_by(160, index => (index / 20 + 1, index % 20 + 1))
-  expect places.filter(((row, plant)) => vineyard.has_weeds_at(row, plant))
+  expect places.filter(((row, plant)) => vineyard.has_patch_at(row, plant))
     == [(4, 9), (4, 10), (4, 11)]
   weedy = each(vineyard, vineyard.without((4, 16)))
   expect_true_at_each_angle(weedy, excusing: [:temperature_in_patch])

@@ -6,7 +6,7 @@ import ./support/blocks { any_block, planted }
 import ./support/calls { flight_of, survey_of }
 import ./support/truth { expect_surveyed_truly, expect_true_table, shifts_and_green_gaps }
 import /src/geometry { Meters }
-import /src/vineyard { Vineyard, Weeds }
+import /src/vineyard { Vineyard, WeedStrip }
 import /vines { Block, Outcome, Planting, Settings, survey }
 
 fn with_rows(vineyard: Vineyard, row_spacing: Meters) -> Planting {
@@ -27,16 +27,16 @@ fn near_row_spacing(vineyard: Vineyard, edit rng: random.Rng) -> Meters {
 fn with_any_strips(vineyard: Vineyard, edit rng: random.Rng) -> Vineyard {
   share = if rng.chance(0.5) { 1.0 } else { rng.float() }
   width = vineyard.row_spacing * min(0.05 + 0.3 * rng.float(), 0.25)
-  strips = List.filled_by(vineyard.rows + 1, after_row => Weeds { after_row, width })
-  Vineyard { ..vineyard, weeds: strips.filter(_ => rng.chance(share)) }
+  strips = List.filled_by(vineyard.rows + 1, after_row => WeedStrip { after_row, width })
+  Vineyard { ..vineyard, strips: strips.filter(_ => rng.chance(share)) }
 }
 
 test "given the row spacing, a cover crop in every alley isn't listed as rows" {
   hedges = planted(12, 40).hedge().without((3, 7)).without((8, 20))
   width = each(0.4, 0.6)
   sown = hedges.with_cover_crop(width)
-  on_edges = [0, 12].map(after_row => Weeds { after_row, width })
-  vineyard = each(sown, Vineyard { ..sown, weeds: sown.weeds + on_edges })
+  on_edges = [0, 12].map(after_row => WeedStrip { after_row, width })
+  vineyard = each(sown, Vineyard { ..sown, strips: sown.strips + on_edges })
   sketch = vineyard.paint()
   found = survey_of(sketch, :spaced_with_rows(1.2, each(2.4, 2.5, 2.6)))
   expect_true_table(vineyard, sketch, found, excusing: shifts_and_green_gaps)

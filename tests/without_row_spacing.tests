@@ -6,34 +6,34 @@ import ./support/blocks { planted }
 import ./support/calls { survey_of }
 import ./support/truth { expect_surveyed_truly, shifts_and_green_gaps }
 import /src/layout { Plan }
-import /src/vineyard { Vineyard, Weeds, any_vineyard, shows_its_spacing }
+import /src/vineyard { Vineyard, WeedStrip, any_vineyard, shows_its_spacing }
 
 test "a strip of weeds in one alley of a small block adds no rows" {
-  vineyard = Vineyard { rows: each(3, 5, 7), weeds: [Weeds { after_row: 2, width: 0.3 }] }
+  vineyard = Vineyard { rows: each(3, 5, 7), strips: [WeedStrip { after_row: 2, width: 0.3 }] }
   expect_surveyed_truly(vineyard)
 }
 
 test "weeds in two of three alleys aren't rows on each side of a dead one" {
-  weeds = [1, 3].map(after_row => Weeds { after_row, width: 0.3 })
-  expect_surveyed_truly(Vineyard { rows: 4, weeds })
+  strips = [1, 3].map(after_row => WeedStrip { after_row, width: 0.3 })
+  expect_surveyed_truly(Vineyard { rows: 4, strips })
 }
 
 test "a strip that's half as wide as the rows isn't a row, however the pixels round it" {
-  weeds = [Weeds { after_row: 2, width: 0.452 }, Weeds { after_row: 4, width: 0.16 }]
+  strips = [WeedStrip { after_row: 2, width: 0.452 }, WeedStrip { after_row: 4, width: 0.16 }]
   expect_surveyed_truly(
-    Vineyard { ..any_vineyard(301, 6, 16), missing: [(6, 16)], weeds },
+    Vineyard { ..any_vineyard(301, 6, 16), missing: [(6, 16)], strips },
     excusing: shifts_and_green_gaps,
   )
 
-  one = [Weeds { after_row: 2, width: 0.4408 }]
-  small = Vineyard { ..any_vineyard(2730, 4, 14), missing: [(1, 8), (3, 14)], weeds: one }
+  one = [WeedStrip { after_row: 2, width: 0.4408 }]
+  small = Vineyard { ..any_vineyard(2730, 4, 14), missing: [(1, 8), (3, 14)], strips: one }
   expect_surveyed_truly(small, excusing: shifts_and_green_gaps)
 }
 
 test "weeds that touch a row don't pull its line toward them" {
-  weeds = [Weeds { after_row: 4, width: 0.67 }]
+  strips = [WeedStrip { after_row: 4, width: 0.67 }]
   expect_surveyed_truly(
-    Vineyard { ..any_vineyard(310, 6, 18), missing: [(1, 1), (3, 4)], weeds },
+    Vineyard { ..any_vineyard(310, 6, 18), missing: [(1, 1), (3, 4)], strips },
     excusing: shifts_and_green_gaps,
   )
 }
@@ -41,14 +41,17 @@ test "weeds that touch a row don't pull its line toward them" {
 test "narrow strips of weeds in up to every other alley change no number" (seed: u16) {
   var rng = random.new(seed)
   vineyard = any_vineyard(seed, 4 + rng.below(6), 10 + rng.below(10)).without_any(rng.below(6))
-  var weeds = List<Weeds>()
+  var strips = List<WeedStrip>()
   for after_row in 1 + rng.below(2)..vineyard.rows by 2 {
-    if weeds.is_empty() or rng.chance(0.6) {
-      weeds.push(Weeds { after_row, width: vineyard.canopy_width * (0.15 + 0.35 * rng.float()) })
+    if strips.is_empty() or rng.chance(0.6) {
+      strips.push(WeedStrip {
+        after_row,
+        width: vineyard.canopy_width * (0.15 + 0.35 * rng.float()),
+      })
     }
   }
 
-  expect_surveyed_truly(Vineyard { ..vineyard, weeds }, excusing: shifts_and_green_gaps)
+  expect_surveyed_truly(Vineyard { ..vineyard, strips }, excusing: shifts_and_green_gaps)
 }
 
 test "one strip of weeds as wide as a row changes no number among eight rows or more" (seed: u16) {
@@ -57,8 +60,8 @@ test "one strip of weeds as wide as a row changes no number among eight rows or 
 
   // Any wider, and the weeds would be within the vines' reach.
   width = min(vineyard.canopy_width, vineyard.row_spacing / 3.0)
-  strip = Weeds { after_row: 1 + rng.below(vineyard.rows - 1), width }
-  expect_surveyed_truly(Vineyard { ..vineyard, weeds: [strip] }, excusing: shifts_and_green_gaps)
+  strip = WeedStrip { after_row: 1 + rng.below(vineyard.rows - 1), width }
+  expect_surveyed_truly(Vineyard { ..vineyard, strips: [strip] }, excusing: shifts_and_green_gaps)
 }
 
 test "dead rows that alternate with living ones keep their numbers" {

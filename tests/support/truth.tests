@@ -61,10 +61,10 @@ pub fn expect_true_table(
         or (excusing.has(:green_gap) and is_green_gap(vineyard, sketch, found.layout, vine))
         or (excusing.has(:narrow_gap)
           and vineyard.room_at(row, plant) < 0.35 * vineyard.plant_spacing)
-        or (excusing.has(:gap_in_patch) and vineyard.has_weeds_at(row, plant))
+        or (excusing.has(:gap_in_patch) and vineyard.has_patch_at(row, plant))
     } else if vine.condition is :scored(_, degrees) {
       expect degrees == leaf_temperature(row, plant)
-        or (excusing.has(:temperature_in_patch) and vineyard.has_weeds_at(row, plant))
+        or (excusing.has(:temperature_in_patch) and vineyard.has_patch_at(row, plant))
     } else {
       expect vine.condition == :too_few_pixels
         and excusing.has(:unscored_at_break)
