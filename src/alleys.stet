@@ -6,8 +6,9 @@ import math { tau }
 import parallel
 import ./geometry { Axes, round_down, round_nearest, round_up }
 import ./outline { Extent, Range }
-import ./rows { Lines, gaps_between, lines_through, max_width_ratio, mean_spacing, profile_across }
+import ./rows { Lines, lines_through, max_width_ratio, mean_spacing, profile_across }
 import ./scene { Scene }
+import ./series { gaps_between, upper_median }
 import ./view { View }
 
 // How far the given spacing may be from the rows' own, as a fraction. That's the 5% that a caller
@@ -179,9 +180,7 @@ fn could_be_cover_crop(strips: [Band], rows: [Band], spacing: F64, pixel_size: F
   median_width(strips) <= max(spacing / 4.0 + 2.0 * pixel_size, median_width(rows))
 }
 
-fn median_width(bands: [Band]) -> F64 {
-  bands.map(band => band.width).sorted_by(it => it).get(bands.size / 2) else 0.0
-}
+fn median_width(bands: [Band]) -> F64 { upper_median(bands.map(band => band.width)) else 0.0 }
 
 // Where the mask doesn't say, only a few strips of weeds can be told from the rows. And where it
 // says that the few are the rows, either it's drawn wrongly or most of them are dead.

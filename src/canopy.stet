@@ -6,8 +6,9 @@ import parallel
 import ./geometry { Axes }
 import ./outline { Extent, Range }
 import ./profile { Profile, Run, green_share }
-import ./rows { Lines, gaps_between }
+import ./rows { Lines }
 import ./scene { Scene }
+import ./series { gaps_between, upper_median }
 import ./spacing { measured_spacing, usual_error }
 import ./view { View }
 
@@ -139,8 +140,8 @@ fn spacing_of_breaks(rows: [List<Run>], longest: F64, given: F64, pixel_size: F6
   if fit(distances, spacing) <= significance * deviation { return none }
 
   // Posts can be in step too, but they're all the same few vines apart.
-  steps = distances.map(it => (it / spacing).round()).sorted_by(it => it)
-  median = steps[steps.size / 2]
+  steps = distances.map(it => (it / spacing).round())
+  median = upper_median(steps) else panic("there are distances")
   if median > 1.0 and 2 * steps.count(it => it == median) > steps.size { none } else { spacing }
 }
 
@@ -165,7 +166,7 @@ fn has_seams(runs: [Run], longest: F64, spacing: F64) -> Bool {
 // Lists the distances from the end of each break to that of the next.
 fn between_breaks(runs: [Run], longest: F64) -> List<F64> {
   ends = bare_stretches(runs).filter(it => it.length() < longest).map(it => it.high)
-  if ends.is_empty() { [] } else { gaps_between(ends) }
+  gaps_between(ends)
 }
 
 fn bare_stretches(runs: [Run]) -> List<Range> {

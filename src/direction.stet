@@ -5,6 +5,7 @@ import parallel
 import random
 import ./geometry { Axes, Meters, Point, round_down, round_nearest, round_up }
 import ./outline { Extent, Outline }
+import ./series { upper_median }
 import ./view { View }
 
 // Directions are given from here to 180 degrees more. Numbering is reversed at the ends of that
@@ -63,7 +64,8 @@ pub fn find_directions(
   })
 
   best = contrasts.find_max_by(it => it) else panic("there are 180 directions")
-  least = max(min_prominence * contrasts.sorted_by(it => it)[90], min_contrast)
+  typical = upper_median(contrasts) else panic("there are 180 directions")
+  least = max(min_prominence * typical, min_contrast)
   if contrasts[best] < least { return none }
 
   square = (best + 90) % 180

@@ -9,6 +9,7 @@ import ./outline { Extent, Range }
 import ./profile { Run }
 import ./rows { Lines }
 import ./scene { Scene }
+import ./series { upper_median }
 
 pub data Division { plant_spacing: F64, rows: List<Row> }
 
@@ -67,10 +68,9 @@ fn overhang_of(canopies: [List<Run>], plant_spacing: F64, are_apart: Bool) -> F6
     }
   }
 
-  if excesses.is_empty() { return usual_overhang * plant_spacing }
-
   // A mean of vigorous and stunted vines would suit neither, so this is the median.
-  excesses.sorted_by(it => it)[excesses.size / 2] / 2.0
+  median = upper_median(excesses) else return usual_overhang * plant_spacing
+  median / 2.0
 }
 
 // Returns how far a length is over a whole number of spacings, by `least` of one or more.

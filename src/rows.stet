@@ -5,6 +5,7 @@ import ./geometry { Axes, round_down, round_nearest }
 import ./layout { mask_slack }
 import ./outline { Extent, Range }
 import ./profile { Profile, green_share }
+import ./series { gaps_between, lower_median, upper_median_by }
 import ./view { View }
 
 // Where the rows are, across the block and in order. One row alone has no spacing.
@@ -30,12 +31,11 @@ const max_narrow_ratio = 0.58
 
 pub fn find_lines(view: View, axes: Axes, extent: Extent, plant_spacing: F64) -> Lines? {
   runs = canopy_runs(view, axes, extent, plant_spacing)
-  first = try runs.first()
-  if runs.size == 1 {
-    return Lines { across: [first.at(0.5)], spacing: none, reach: first.length() }
+  median = try upper_median_by(runs, run => run.length())
+  if runs is [only] {
+    return Lines { across: [only.at(0.5)], spacing: none, reach: only.length() }
   }
 
-  median = runs.sorted_by(run => run.length())[runs.size / 2]
   candidates = runs.map(run => Candidate(run, median.length()))
   rough = rough_spacing(candidates, line => {
     widths = widths_along(view, axes, Extent { ..extent, across: line.run }, plant_spacing)
@@ -77,10 +77,6 @@ fn canopy_runs(view: View, axes: Axes, extent: Extent, plant_spacing: F64) -> Li
   // is.
   whole = runs.filter(run => run.is_whole())
   (if whole.size >= 2 { whole } else { runs }).map(run => run.range)
-}
-
-pub fn gaps_between(lines: [F64]) -> List<F64> {
-  List.filled_by(lines.size - 1, index => lines[index + 1] - lines[index])
 }
 
 fn Candidate.new(run: Range, median: F64) -> Candidate {
@@ -152,7 +148,8 @@ fn common_spacing(gaps: [F64]) -> F64 {
 
   in_order = gaps.sorted_by(it => it)
   in_order.last_where(unit => 4 * gaps.count(gap => is_multiple(gap, unit)) >= 3 * gaps.size)
-    else in_order[(gaps.size - 1) / 2]
+    else lower_median(gaps)
+    else panic("there are gaps")
 }
 
 // Weeds in the middle of an alley make every gap a multiple of half the spacing, just as if most of
