@@ -2,8 +2,8 @@
 // of foliage fall into two sets, half a spacing apart. One is the rows, and the other is the
 // middles of the alleys.
 
-import math { tau }
 import parallel
+import ./angles { AngleSum, angle_of, sum_angles }
 import ./geometry { Axes, round_down, round_nearest, round_up }
 import ./outline { Extent, Range }
 import ./rows { Lines, lines_through, max_width_ratio, mean_spacing, profile_across }
@@ -123,21 +123,17 @@ fn likeliest_comb(bands: [Band], given: F64) -> Comb {
   // cover crop, and then the nearest to the given one.
   fits = parallel.map(errors, error => {
     spacing = given / (1.0 + error)
-    fit = agreement(bands, spacing / 2.0).strength + 0.1 * agreement(bands, spacing).strength
+    fit = agreement(bands, spacing / 2.0).strength() + 0.1 * agreement(bands, spacing).strength()
     fit * (1.0 - 2.0 * error * error)
   })
 
   spacing = given / (1.0 + errors[fits.find_max_by(it => it) else panic("some were tried")])
-  Comb { origin: agreement(bands, spacing / 2.0).remainder, spacing }
+  Comb { origin: agreement(bands, spacing / 2.0).remainder(spacing / 2.0), spacing }
 }
 
-data Agreement { remainder: F64, strength: F64 }
-
-// Takes each band as an angle, with a period for a full turn, and adds them up by their foliage.
-fn agreement(bands: [Band], period: F64) -> Agreement {
-  x = bands.sum(band => band.foliage * (tau * band.across / period).cos())
-  y = bands.sum(band => band.foliage * (tau * band.across / period).sin())
-  Agreement { remainder: y.atan2(x) / tau * period, strength: x.hypot(y) }
+// Each band counts by its foliage.
+fn agreement(bands: [Band], period: F64) -> AngleSum {
+  sum_angles(bands, band => angle_of(band.across, period), band => band.foliage)
 }
 
 // This much of the foliage has to be on the lines of the rows and alleys. And it has to agree this
@@ -147,7 +143,7 @@ const min_agreement = 0.8
 
 fn fits(on_lines: [Band], all: [Band], spacing: F64) -> Bool {
   foliage_in(on_lines) >= min_fitting_share * foliage_in(all)
-    and agreement(on_lines, spacing / 2.0).strength >= min_agreement * foliage_in(on_lines)
+    and agreement(on_lines, spacing / 2.0).strength() >= min_agreement * foliage_in(on_lines)
 }
 
 // A side of the mask runs along a line if it's within this many row spacings of it.

@@ -1,7 +1,7 @@
 // Divides rows into plants. The canopy says where the plants' centers fall, but only the mask says
 // which of them is plant 1, since the first vine that's seen may not be the first that was planted.
 
-import math { tau }
+import ./angles { angle_of, sum_angles }
 import ./canopy { find_canopies, is_one_vine, max_vine_length }
 import ./geometry { Axes, round_down, round_up }
 import ./layout { Row, is_planted, mask_slack }
@@ -154,13 +154,10 @@ table doubt(centers_shown: Size) -> F64 {
   else => 0.0
 }
 
-// Distances that differ by whole periods agree, so they're averaged as angles. The result is within
-// half a period of 0.
+// Distances that differ by whole periods agree. The result is within half a period of 0.
 fn mean_remainder(distances: [F64], period: F64) -> F64? {
   if distances.is_empty() { return none }
-
-  angles = distances.map(distance => tau * distance.floor_mod(period) / period)
-  angles.sum(it => it.sin()).atan2(angles.sum(it => it.cos())) / tau * period
+  sum_angles(distances, it => angle_of(it.floor_mod(period), period), _ => 1.0).remainder(period)
 }
 
 data Line { axes: Axes, across: F64, along: Range, plant_spacing: F64 }

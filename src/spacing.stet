@@ -5,6 +5,7 @@
 import math { tau }
 import parallel
 import random
+import ./angles { AngleSum, sum_angles }
 import ./geometry { round_up }
 import ./profile { Run }
 
@@ -93,8 +94,9 @@ fn try_spacings(series: [List<F64>], given: F64, step: F64) -> List<Trial> {
 // and each adds at most 2.
 fn misfit(edges: [F64], spacing: F64) -> F64 {
   turn = tau / spacing
-  x = edges.sum(edge => (turn * edge).cos())
-  y = edges.sum(edge => (turn * edge).sin())
+  AngleSum { x, y } = sum_angles(edges, edge => turn * edge, _ => 1.0)
+
+  // `angle_of` and `strength` round differently, which could tip a tie between two spacings.
   F64(edges.size) - (x * x + y * y).sqrt()
 }
 
