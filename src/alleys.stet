@@ -13,7 +13,7 @@ import ./view { View }
 
 // How far the given spacing may be from the rows' own, as a fraction. That's the 5% that a caller
 // is allowed, and as much again for measuring it from two short rows.
-const max_error = 0.1
+const max_row_spacing_error = 0.1
 
 // How far a line of foliage may be from the line of a row or an alley, in row spacings.
 const max_offset = 0.1
@@ -64,14 +64,16 @@ pub fn fit_lines(view: View, axes: Axes, extent: Extent, plant_spacing: F64, giv
   // A line that's much narrower than the rows is weeds, wherever it is.
   least = median_width(rows) / max_width_ratio
   on_lines = (inside + on_sides).filter(band => band.width >= least)
-  if not fits(on_lines, bands.filter(band => band.width >= least), comb.spacing) { return none }
+  if not is_foliage_on_lines(on_lines, bands.filter(band => band.width >= least), comb.spacing) {
+    return none
+  }
 
   seen = rows.map(row => row.across)
   if seen.size == 1 { return lines_through(seen, given, extent, plant_spacing) }
 
   gaps = gaps_between(seen)
   spacing = mean_spacing(gaps, comb.spacing)
-  if (given / spacing - 1.0).abs() > max_error { return none }
+  if (given / spacing - 1.0).abs() > max_row_spacing_error { return none }
   if is_a_fraction(spacing, gaps, is_by_mask) { return none }
   lines_through(seen, spacing, extent, plant_spacing)
 }
@@ -116,18 +118,19 @@ fn likeliest_comb(bands: [Band], given: F64) -> Comb {
 
   // From one trial to the next, the far band moves by a fiftieth of a spacing.
   span = bands[bands.size - 1].across - bands[0].across
-  steps = max(round_up(50.0 * max_error * span / given), 1)
-  errors = List.filled_by(2 * steps + 1, index => max_error * F64(index - steps) / F64(steps))
+  steps = max(round_up(50.0 * max_row_spacing_error * span / given), 1)
+  errors =
+    List.filled_by(2 * steps + 1, index => max_row_spacing_error * F64(index - steps) / F64(steps))
 
   // A few bands that are far apart fit several spacings. Of those, it prefers one that needs no
   // cover crop, and then the nearest to the given one.
-  fits = parallel.map(errors, error => {
+  scores = parallel.map(errors, error => {
     spacing = given / (1.0 + error)
-    fit = agreement(bands, spacing / 2.0).strength() + 0.1 * agreement(bands, spacing).strength()
-    fit * (1.0 - 2.0 * error * error)
+    score = agreement(bands, spacing / 2.0).strength() + 0.1 * agreement(bands, spacing).strength()
+    score * (1.0 - 2.0 * error * error)
   })
 
-  spacing = given / (1.0 + errors[fits.find_max_by(it => it) else panic("some were tried")])
+  spacing = given / (1.0 + errors[scores.find_max_by(it => it) else panic("some were tried")])
   Comb { origin: agreement(bands, spacing / 2.0).remainder(spacing / 2.0), spacing }
 }
 
@@ -141,7 +144,7 @@ fn agreement(bands: [Band], period: F64) -> AngleSum {
 const min_fitting_share = 0.75
 const min_agreement = 0.8
 
-fn fits(on_lines: [Band], all: [Band], spacing: F64) -> Bool {
+fn is_foliage_on_lines(on_lines: [Band], all: [Band], spacing: F64) -> Bool {
   foliage_in(on_lines) >= min_fitting_share * foliage_in(all)
     and agreement(on_lines, spacing / 2.0).strength() >= min_agreement * foliage_in(on_lines)
 }

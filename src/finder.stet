@@ -69,7 +69,7 @@ fn lone_row_direction(view: View, outline: Outline, plant_spacing: F64) -> F64? 
 }
 
 // Lines whose spacing is further than this fraction from the plant spacing don't cross the rows.
-const max_misfit = 0.1
+const max_crossing_error = 0.1
 
 // Spacings that differ by less than this fraction of the plant spacing are taken to be the same.
 // That's more than the error in measuring them, and half of the 4% of a grid of 2.4 by 2.5 m.
@@ -84,23 +84,23 @@ fn choose_direction(
   row_spacing: Meters?,
 ) -> F64 {
   crosswise = found.crosswise else return found.clearest
-  clearest_misfit =
-    misfit(view, outline, found.clearest, plant_spacing, row_spacing) else return found.clearest
-  if clearest_misfit > max_misfit { return found.clearest }
+  clearest_error = crossing_error(view, outline, found.clearest, plant_spacing, row_spacing)
+    else return found.clearest
+  if clearest_error > max_crossing_error { return found.clearest }
 
-  crosswise_misfit =
-    misfit(view, outline, crosswise, plant_spacing, row_spacing) else return found.clearest
+  crosswise_error =
+    crossing_error(view, outline, crosswise, plant_spacing, row_spacing) else return found.clearest
 
   // On a square grid either would do, but a missing vine mustn't tip the choice.
-  if (clearest_misfit - crosswise_misfit).abs() < square_tolerance {
+  if (clearest_error - crosswise_error).abs() < square_tolerance {
     return min(found.clearest, crosswise)
   }
 
-  if clearest_misfit < crosswise_misfit { crosswise } else { found.clearest }
+  if clearest_error < crosswise_error { crosswise } else { found.clearest }
 }
 
 // Returns how far the lines in a direction are from being one plant spacing apart, as a fraction.
-fn misfit(
+fn crossing_error(
   view: View,
   outline: Outline,
   direction: F64,

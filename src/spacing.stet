@@ -11,7 +11,7 @@ import ./profile { Run }
 
 // As fractions of the spacing, how far off a planting record usually is, and how far it may be.
 pub const usual_error = 0.02
-const max_error = 0.25
+const max_plant_spacing_error = 0.25
 
 // From this many spacings up, edges can line up with the pixels as well as with the vines.
 const max_pixel_size = 0.3
@@ -42,7 +42,7 @@ pub fn measured_spacing(canopies: [List<Run>], given: F64, pixel_size: F64) -> F
   near = best_of(trials.filter(it => it.is_near_given))
   best = best_of(trials)
   is_far = near.misfit > 2.0 * best.misfit + stray_hole_misfit
-  most = max_misfit(if is_far { best } else { near }, series, pixel_size)
+  most = misfit_limit(if is_far { best } else { near }, series, pixel_size)
 
   // Each stretch of trials that fit is one way to count the vines between the gaps.
   ways = trials
@@ -79,7 +79,7 @@ fn length_of(runs: [Run]) -> F64? { (try runs.last()).range.high - (try runs.fir
 
 // The trials are in order, and the given spacing is one of them.
 fn try_spacings(series: [List<F64>], given: F64, step: F64) -> List<Trial> {
-  steps = round_up(max_error * given / step)
+  steps = round_up(max_plant_spacing_error * given / step)
   parallel.filled_by(2 * steps + 1, index => {
     spacing = given + F64(index - steps) * step
     Trial {
@@ -107,7 +107,7 @@ fn best_of(trials: [Trial]) -> Trial {
 // Returns the misfit above which a spacing is ruled out. The best one shows how uneven the vines
 // are, though no fit is truly closer than the pixels allow. The fewer distances there are, the more
 // of that fit may be luck, and one pair of gaps rules out nothing.
-fn max_misfit(best: Trial, series: [List<F64>], pixel_size: F64) -> F64 {
+fn misfit_limit(best: Trial, series: [List<F64>], pixel_size: F64) -> F64 {
   distances = F64(series.sum(edges => edges.size - 1))
   from_rounding = distances * (tau * pixel_size / best.spacing).powi(2) / 24.0
   1.5 * max(best.misfit, from_rounding) + 10.0 / distances
