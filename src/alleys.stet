@@ -33,8 +33,28 @@ const min_row_foliage = 0.025
 pub fn fit_lines(view: View, axes: Axes, extent: Extent, plant_spacing: F64, given: F64) -> Lines? {
   if given > max_block_widths * extent.across.length() { return none }
 
-  all = bands_of(view, axes, extent, plant_spacing)
-  if all.is_empty() { return none }
+  bands = bands_of(view, axes, extent, plant_spacing)
+  sets = try sort_bands(view.scene, axes, extent, bands, given)
+  seen = (try sets.rows()).map(row => row.across)
+  lines_through(seen, try sets.row_spacing(seen, given), extent, plant_spacing)
+}
+
+// A block's bands, and the two sets of them that could be its rows.
+data Sets {
+  bands: List<Band>,
+  // The bands that are half a spacing from the lines that the mask's sides run along.
+  inside: List<Band>,
+  // The bands on those lines.
+  on_sides: List<Band>,
+  // About how far apart each set's lines are.
+  spacing: F64,
+  // Whether the mask says that `inside` are the rows.
+  is_by_mask: Bool,
+}
+
+// Returns none if there are no bands.
+fn sort_bands(scene: Scene, axes: Axes, extent: Extent, all: [Band], given: F64) -> Sets? {
+  (first, last) = (try all.first(), try all.last())
 
   // The middle of a band that the mask cuts isn't its line.
   is_any_whole = all.any(band => band.is_whole)
@@ -44,7 +64,7 @@ pub fn fit_lines(view: View, axes: Axes, extent: Extent, plant_spacing: F64, giv
   between = Comb { ..comb, origin: comb.origin + comb.spacing / 2.0 }
 
   // The mask is drawn half a spacing outside the outer rows, so its sides run along the alleys.
-  lean = side_lean(view.scene, axes, extent, comb)
+  lean = side_lean(scene, axes, extent, comb)
   (inside, on_sides) = if lean < 0.0 {
     (comb.pick(bands), between.pick(bands))
   } else {
@@ -52,30 +72,35 @@ pub fn fit_lines(view: View, axes: Axes, extent: Extent, plant_spacing: F64, giv
   }
 
   // A mask may also be drawn through the outer rows, and then there's next to nothing between them.
-  margin = min(all[0].across - extent.across.low, extent.across.high - all[all.size - 1].across)
+  margin = min(first.across - extent.across.low, extent.across.high - last.across)
   is_through_rows =
     margin < comb.spacing / 4.0 and foliage_in(inside) <= min_row_foliage * foliage_in(on_sides)
   is_by_mask = lean.abs() > min_lean
     and not is_through_rows
-    and could_be_cover_crop(on_sides, inside, comb.spacing, view.scene.pixel_size)
+    and could_be_cover_crop(on_sides, inside, comb.spacing, scene.pixel_size)
 
-  rows = try choose_rows(inside, on_sides, is_by_mask)
+  Sets { bands, inside, on_sides, spacing: comb.spacing, is_by_mask }
+}
+
+// Returns none if neither set can be told to be the rows, or too much foliage is in neither.
+fn Sets.rows(self) -> [Band]? {
+  rows = try choose_rows(@inside, @on_sides, @is_by_mask)
 
   // A line that's much narrower than the rows is weeds, wherever it is.
   least = median_width(rows) / max_width_ratio
-  on_lines = (inside + on_sides).filter(band => band.width >= least)
-  if not is_foliage_on_lines(on_lines, bands.filter(band => band.width >= least), comb.spacing) {
-    return none
-  }
+  on_lines = (@inside + @on_sides).filter(band => band.width >= least)
+  all = @bands.filter(band => band.width >= least)
+  if is_foliage_on_lines(on_lines, all, @spacing) { rows } else { none }
+}
 
-  seen = rows.map(row => row.across)
-  if seen.size == 1 { return lines_through(seen, given, extent, plant_spacing) }
+// Measures the spacing of the rows that were seen. Returns none if the given one isn't theirs.
+fn Sets.row_spacing(self, seen: [F64], given: F64) -> F64? {
+  if seen.size == 1 { return given }
 
   gaps = gaps_between(seen)
-  spacing = mean_spacing(gaps, comb.spacing)
-  if (given / spacing - 1.0).abs() > max_row_spacing_error { return none }
-  if is_a_fraction(spacing, gaps, is_by_mask) { return none }
-  lines_through(seen, spacing, extent, plant_spacing)
+  spacing = mean_spacing(gaps, @spacing)
+  is_too_far = (given / spacing - 1.0).abs() > max_row_spacing_error
+  if is_too_far or is_a_fraction(spacing, gaps, @is_by_mask) { none } else { spacing }
 }
 
 // A line of foliage. `foliage` is how wide it would be if it had no gaps.
