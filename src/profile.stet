@@ -13,6 +13,14 @@ pub data Run { range: Range, is_start_seen: Bool, is_end_seen: Bool }
 
 pub fn Run.is_whole(self) -> Bool { @is_start_seen and @is_end_seen }
 
+// Lists what lies between each run and the next.
+pub fn bare_stretches(runs: [Run]) -> List<Range> {
+  List.filled_by(max(runs.size - 1, 0), index => Range {
+    low: runs[index].range.high,
+    high: runs[index + 1].range.low,
+  })
+}
+
 // A run must rise to `peak` of a typical canopy, and lasts until it falls to `edge`. With one
 // level, noise would split its edges into slivers.
 pub table Strength | peak: F64 | edge: F64 {
