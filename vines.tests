@@ -55,7 +55,7 @@ test "the default settings are those that README.md gives" {
 }
 
 test "the default settings for a thermal grid differ only in that a score takes 3 pixels" {
-  expect ThermalSettings {}.in_general() == Settings { scoring: Scoring { min_pixels: 3 } }
+  expect ThermalSettings {}.to_settings() == Settings { scoring: Scoring { min_pixels: 3 } }
 }
 
 test "the caller's thresholds decide what's green and what's wholly leaf" {
