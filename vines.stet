@@ -10,7 +10,7 @@ import ./src/outline { Outline, outlines_of }
 import ./src/scene { Scene, Thresholds, show_the_same_block }
 import ./src/stress { Spread }
 import ./src/table {
-  Reference, Scoring, Vine, fill_table, has_earned_its_score, other_blocks_are_ignored,
+  Reference, Scoring, Vine, fill_table, has_earned_its_score, soil_and_other_blocks_are_ignored,
   ranks_by_temperature,
 }
 import ./src/thermal { Thermal, ThermalGrid, ThermalUnits }

@@ -51,25 +51,6 @@ spec fn unconverted_reading(degrees: F32) -> Hundredths? {
   Hundredths.of(try (F64(degrees) * 100.0).round().to_int())
 }
 
-// Two thermal grids measure the same if they differ only at pixels that cover soil, a mixed pixel,
-// another block or parts of two vines.
-pub proof fn soil_is_ignored(
-  scene: Scene,
-  a: Thermal,
-  b: Thermal,
-  plan: Plan,
-  place: Place,
-  min_pixels: MinPixels,
-) {
-  require have_the_same_leaves(scene, plan, a, b)
-
-  claim if measure(scene, a, plan, place, min_pixels) returns from_a {
-    if measure(scene, b, plan, place, min_pixels) returns from_b { from_a == from_b }
-  }
-
-  measures_the_same(scene, scene, a, b, plan, place, min_pixels)
-}
-
 // Says that two thermal grids have the same pixels and units, and agree wherever a pixel belongs
 // to a vine.
 pub spec fn have_the_same_leaves(scene: Scene, plan: Plan, a: Thermal, b: Thermal) -> Bool {
@@ -85,7 +66,9 @@ pub spec fn mean_the_same(a: F32, b: F32) -> Bool {
   identical(a, b) or (marks_no_data(a) and marks_no_data(b))
 }
 
-// Nor do the colors and ids of other blocks matter, past the leaf margin.
+// A place measures the same whatever the temperatures of pixels that cover soil, a mixed pixel,
+// another block or parts of two vines. Nor do the colors and ids of other blocks matter, past the
+// leaf margin.
 pub proof fn measures_the_same(
   a: Scene,
   b: Scene,

@@ -99,7 +99,7 @@ pub fn fill_table(scene: Scene, thermal: Thermal, plan: Plan, scoring: Scoring) 
 }
 
 // Other blocks and hot soil change nothing in a block's table, not even the ends of its scale.
-pub proof fn other_blocks_are_ignored(
+pub proof fn soil_and_other_blocks_are_ignored(
   a: Scene,
   b: Scene,
   thermal_a: Thermal,

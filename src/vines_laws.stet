@@ -35,7 +35,7 @@ pub proof fn only_its_leaves_warm_a_block(
     scene = scene_of(flight, block.id, settings.thresholds)
     prove identical(scene, scene_of(other, block.id, settings.thresholds))
     if before is :surveyed(found) and have_the_same_leaves(scene, Plan(found.layout), a, b) {
-      other_blocks_are_ignored(scene, scene, a, b, Plan(found.layout), settings.scoring)
+      soil_and_other_blocks_are_ignored(scene, scene, a, b, Plan(found.layout), settings.scoring)
     }
   }
 }
