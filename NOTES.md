@@ -14,9 +14,8 @@ None.
 8. The thermal scale and offset never change the layout, a vine's number, or which places are `Missing` or `Unseen`.
 
 ## Other rules
-- A direction is from -52.5 up to 127.5 degrees, clockwise from the image's x axis. Plants are numbered that way, and row 1 is on the left of someone who walks that way.
 - A place is in a block if its center is within an eighth of a plant spacing of the mask, both along the row and across it. A row whose canopy shows only one center has to end inside the mask, and one that shows none an eighth of a spacing inside. Places in a hole of the mask aren't listed, but use up their numbers.
-- A place is one plant spacing long, and reaches a third of the way to the next row. A lone row reaches the width of its canopy to each side, or a third of the row spacing if that's given. Its middle is half its length and width, and a pixel's center that's exactly on the middle's edge can be rounded to either side.
+- A place is one plant spacing long, and reaches a third of the way to the next row. A lone row reaches the width of its canopy to each side, or a third of the row spacing if that's given. A pixel's center that's exactly on the edge of a place's middle can be rounded to either side.
 - With a row spacing, a line of foliage is a row only if it's within a tenth of a spacing of where one should be. If the living rows are all a multiple of two or more spacings apart, the block is `NoRows` unless the mask agrees, and either that step is two or just two rows live. So is a block that's under a quarter of the spacing wide.
 - Without a row spacing, where lines could be read as weeds or as rows between dead ones, the dead rows come first. A line is then weeds only if it's narrow and shows no separate plants, or if three quarters of the gaps fit the wider spacing.
 - If vines form lines both ways, those that are one plant spacing apart cross the rows. If the two fit the given spacing within 2% of each other, the grid is square, and the lower direction is the rows', unless a cover crop runs the other way.
@@ -28,6 +27,4 @@ None.
 - Many gaps, or separate vines, correct a plant spacing that's up to a quarter off. But one that's more than 2% from the given spacing has to fit much better than any within 2%. The spacing isn't corrected if a pixel is 0.3 of it or more.
 - A row that shows no center is divided from an eighth of a spacing outside the mask. Its places are moved on by up to three eighths, if that fits each of the first five rows that show two centers or more, and there are at least two of those.
 - Holes in the colors and in the temperatures are each judged alone. So a vine is scored if 40% of its middle has no colors, and 40% of the leaves that are left have no temperature.
-- A leaf temperature is the median of the clean pixels, or the lower of two, to a hundredth of a degree.
-- A block that's absent or shows no rows doesn't stop the others.
-- The mapping job prints its usage for an option that it can't read, or a `--min-pixels` of 0. A `--thermal` or `--thermal-units` whose numbers can be read, even as NaN, is left for the library to refuse.
+- The job doesn't print its usage for a `--thermal` or `--thermal-units` whose numbers can be read, even as NaN. It leaves those for the library to refuse.

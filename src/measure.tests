@@ -164,7 +164,7 @@ test "the places share out the pixels just as a scan of the whole image does" (
   }
 }
 
-// Follows NOTES.md for the one place of a layout. It reads the sketch's marks, and searches no box.
+// Follows README.md for a layout's one place. It reads the sketch's marks, and searches no box.
 fn plain_finding(lines: [Text], layout: Layout, center: Point, min_pixels: Int) -> (Finding, Int) {
   (sin, cos) = (layout.direction.to_radians().sin(), layout.direction.to_radians().cos())
   var middle = List<u8>(), leaves = List<u8>(), at_center = u8('_')
@@ -234,7 +234,7 @@ fn compare_a_drawn_place(edit rng: random.Rng) {
     == plain_finding(lines, layout, center, min_pixels)
 }
 
-// Follows NOTES.md for a thermal grid with its own pixels, where the colors show a vine. It
+// Follows README.md for a thermal grid with its own pixels, where the colors show a vine. It
 // compares every thermal pixel near the image with every color pixel, and searches no box.
 fn plain_readings(
   lines: [Text],

@@ -4,7 +4,7 @@ mod common;
 
 use common::{refusal, run, run_on_sample, save};
 use std::fs;
-use vine_map::sample::VINEYARD;
+use vine_map::sample::{coarsen, THERMAL_CORNER, VINEYARD};
 
 /// Saves the sample flight, and returns its table.
 fn save_and_survey(folder: &str) -> String {
@@ -24,6 +24,27 @@ fn the_table_shows_each_gap_and_the_thirsty_row() {
             assert_eq!(cells[5..], ["0", "missing", "", ""]);
         } else {
             assert_eq!(cells[8].parse::<u8>().unwrap() > 50, row == 3, "{line}");
+        }
+    }
+}
+
+#[test]
+fn the_readme_shows_lines_that_the_job_prints() {
+    let mut flight = VINEYARD.fly();
+    coarsen(&mut flight, 0.17, THERMAL_CORNER);
+    save("readme_coarse", &flight);
+    let args = ["1=1.2", "--thermal", "215,178,0.17,-0.03,-0.11"];
+    let tables = [
+        save_and_survey("readme"),
+        run_on_sample("readme_coarse", &args).1,
+    ];
+
+    let readme = include_str!("../../../README.md");
+    let samples: Vec<&str> = readme.split("```csv\n").skip(1).collect();
+    assert_eq!(samples.len(), tables.len());
+    for (sample, table) in samples.iter().zip(&tables) {
+        for line in sample.lines().take_while(|&it| it != "```") {
+            assert!(table.lines().any(|it| it == line), "{line}");
         }
     }
 }
